@@ -1,0 +1,16 @@
+import keys
+import server/scenarios { anonymous }
+import ./scenes { add_lab, curator, with_server }
+
+with scenarios
+with Keys, keys.KeyChecks = scenes.fake_keys()
+
+test "only curators hand out tokens, and a new token ends the last one" {
+  with_server(() => {
+    lab = add_lab("Sendai")
+    expect anonymous().post("/accounts/2/token", "").status() == 401
+    expect lab.post("/accounts/2/token", "").status() == 403
+    expect curator().post("/accounts/2/token", "").status() == 201
+    expect lab.post("/accounts/2/token", "").status() == 401
+  })
+}

@@ -1,0 +1,42 @@
+// The tables, and the rules that the database keeps whichever route or program writes to it.
+import server/db
+import server/idempotency_sql
+
+pub type Migrations {}
+
+// At startup the server runs any of these that it hasn't run before. To change a table, add a step
+// at the end, and never edit one that has run.
+pub Migrations is db.Schema {
+  steps = [
+    db.app_id("3f83d6cc1477581a"),
+    idempotency_sql.create_table,
+    db.step(
+      "create_account",
+      """
+        create table account (
+          id bigserial primary key,
+          name text not null,
+          role text not null,
+          token_hash bytea unique);
+        insert into account (name, role) values ('admin', 'curator')
+        """,
+    ),
+    // A grain is a fragment with no parent. A fragment's `loss_ug` is null until it's divided.
+    db.step(
+      "create_fragment",
+      """
+        create table fragment (
+          id bigserial primary key,
+          grain text not null,
+          parent_id bigint check (parent_id < id),
+          mass_ug bigint not null check (mass_ug > 0),
+          exposures text[] not null,
+          loss_ug bigint check (loss_ug >= 0),
+          unique (grain, id),
+          foreign key (grain, parent_id) references fragment (grain, id));
+        create unique index grain_named_once on fragment (grain) where parent_id is null;
+        create index fragment_by_parent on fragment (parent_id)
+        """,
+    ),
+  ]
+}
