@@ -1,5 +1,6 @@
 // The tables, and the rules that the database keeps whichever route or program writes to it.
 import server/db
+import server/db_rules
 import server/idempotency_sql
 
 pub type Migrations {}
@@ -38,5 +39,33 @@ pub Migrations is db.Schema {
         create index fragment_by_parent on fragment (parent_id)
         """,
     ),
+    db_rules.always(
+      "mass_balances",
+      "fragment",
+      """
+        (select coalesce(sum(piece.mass_ug), 0) from fragment piece where piece.parent_id = fragment.id)
+          = case when loss_ug is null then 0 else mass_ug - loss_ug end
+        """,
+    ),
+    db_rules.always(
+      "exposures_are_inherited",
+      "fragment",
+      """
+        not exists (
+          select 1 from fragment parent
+          where parent.id = fragment.parent_id and not parent.exposures <@ fragment.exposures)
+        """,
+    ),
+    db_rules.on_update(
+      "history_is_only_added_to",
+      "fragment",
+      """
+        new.exposures @> old.exposures
+          and (new.id, new.grain, new.mass_ug) = (old.id, old.grain, old.mass_ug)
+          and new.parent_id is not distinct from old.parent_id
+          and (old.loss_ug is null or new.loss_ug = old.loss_ug)
+        """,
+    ),
+    db_rules.on_delete("fragment_is_kept", "fragment", "false"),
   ]
 }

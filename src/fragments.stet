@@ -2,14 +2,20 @@
 import error
 import json { Json }
 import sql { Row }
-import server/db { Tx }
+import server/db { Page, Tx }
 import server/http { Created }
+import server/owned
 import server/row_ids { Id }
 import server/verbs { Verbs }
 import ./access { Curator, Fragments }
-import ./material { Exposure, Mass, Micrograms }
+import ./material { Exposure, Mass, Material, Micrograms, Weighing }
 
-pub fn add_routes(edit router: http.Router<Text>) { router.change("POST /grains", add_grain) }
+pub fn add_routes(edit router: http.Router<Text>) {
+  router.change("POST /grains", register_grain)
+  router.read("GET /fragments", list_fragments)
+  router.query("GET /fragments/:id", show_fragment)
+  router.change("POST /fragments/:id/division", divide_in_vault)
+}
 
 pub data Fragment is Row {
   id: Id<Fragments>,
@@ -22,10 +28,16 @@ pub data Fragment is Row {
 
 pub Fragment is Json { writes_null = true }
 
+pub fn Fragment.material(self) -> Material { Material { mass_ug: @mass_ug, exposures: @exposures } }
+
+pub fn find(edit tx: Tx, id: Id<Fragments>) -> Fragment? {
+  tx.find<Fragment>(access.fragments(), id)
+}
+
 type GrainName = Text where 1 <= it.char_count() <= 100
 data NewGrain is Json { name: GrainName, mass_ug: Mass, exposures: List<Exposure> = [] }
 
-fn add_grain(_: Curator, edit tx: Tx, new: NewGrain) -> Created<Fragment> {
+fn register_grain(_: Curator, edit tx: Tx, new: NewGrain) -> Created<Fragment> {
   exposures = material.merged(new.exposures, [])
   Created(
     tx.execute_one<Fragment>("""
@@ -35,4 +47,60 @@ fn add_grain(_: Curator, edit tx: Tx, new: NewGrain) -> Created<Fragment> {
       """)
       else fail error.conflict("another grain has that name", code: "name_taken")
   )
+}
+
+data Filter is http.Query { grain: Text? = none, divided: Bool? = none }
+
+fn list_fragments(_: Curator, filter: Filter, paging: owned.Wanted<200>) -> Page<Fragment> {
+  var rows = access.fragments().read_only()
+  if filter.grain is some(grain) { rows = rows.where("grain = {grain}") }
+  if filter.divided is some(divided) { rows = rows.where("(loss_ug is not null) = {divided}") }
+  db.page<Fragment>(rows, "id", paging.page())
+}
+
+fn show_fragment(_: Curator, edit tx: Tx, id: Id<Fragments>) -> Fragment {
+  error.found(find(edit tx, id))
+}
+
+const max_pieces = 1000
+
+data NewPiece is Row {
+  grain: Text,
+  parent_id: Id<Fragments>,
+  mass_ug: Mass,
+  exposures: List<Exposure>,
+}
+
+// Replaces a fragment with its pieces, and returns them in the order that they were weighed in.
+pub fn divide(edit tx: Tx, parent: Fragment, weighing: Weighing) -> List<Fragment> {
+  error.check(weighing.pieces_ug.size <= max_pieces, "there may be at most {max_pieces} pieces")
+  if parent.loss_ug is not none {
+    fail error.conflict("that fragment has already been divided or used up", code: "divided")
+  }
+
+  pieces = material.divide(parent.material(), weighing) else fail error.conflict(
+    "the pieces and the loss have to add up to {parent.mass_ug} micrograms",
+    code: "unbalanced",
+  )
+
+  rows = access.fragments()
+  tx.must_change("update {rows} set loss_ug = {weighing.loss_ug} where id = {parent.id}")
+  for piece in pieces {
+    Material { mass_ug, exposures } = piece
+    tx.insert(rows, NewPiece { grain: parent.grain, parent_id: parent.id, mass_ug, exposures })
+  }
+
+  tx.all<Fragment>("select * from {rows} where parent_id = {parent.id} order by id")
+}
+
+data Division is Json { pieces: List<Fragment> }
+
+// A curator chips a piece off, or writes off material that has been lost.
+fn divide_in_vault(
+  _: Curator,
+  edit tx: Tx,
+  id: Id<Fragments>,
+  weighing: Weighing,
+) -> Created<Division> {
+  Created(Division { pieces: divide(edit tx, error.found(find(edit tx, id)), weighing) })
 }

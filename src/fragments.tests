@@ -1,6 +1,7 @@
 import keys
+import tasks
 import server/scenarios
-import ./scenes { add_lab, curator, is_conflict, with_server }
+import ./scenes { add_grain, add_lab, curator, chip, is_conflict, is_stopped_by, with_server }
 
 with scenarios
 with Keys, keys.KeyChecks = scenes.fake_keys()
@@ -28,5 +29,72 @@ test "a grain needs a name, a mass and known exposures" {
     ] {
       expect curator().post("/grains", body).status() == 400
     }
+  })
+}
+
+test "pieces inherit their parent's exposures, and account for its mass" {
+  with_server(() => {
+    grain = add_grain("A0001", 900, `["air"]`)
+    _ = add_grain("A0002", 50)
+    expect is_conflict(chip(grain, [600, 290], 9), "unbalanced")
+    expect is_conflict(chip(grain, [600, 290], 11), "unbalanced")
+    expect chip(grain, [900, 0], 0).status() == 400
+    expect chip(grain, [901], -1).status() == 400
+    expect chip(999, [900], 0).status() == 404
+
+    pieces = chip(grain, [600, 290], 10)
+    expect pieces.int_at("pieces.0.mass_ug") == 600 and pieces.int_at("pieces.1.mass_ug") == 290
+    expect pieces.json_at("pieces.1.exposures") == `["air","split"]`
+    expect pieces.int_at("pieces.1.parent_id") == grain
+    expect curator().get("/fragments/{grain}").int_at("loss_ug") == 10
+    expect curator().get("/fragments?grain=A0001").int_at("items.size") == 3
+    expect curator().get("/fragments?divided=false").int_at("items.size") == 3
+    expect curator().get("/fragments?divided=true").int_at("items.size") == 1
+  })
+}
+
+test "one piece isn't a split, and no pieces is a total loss" {
+  with_server(() => {
+    lighter = chip(add_grain("A0001", 900), [899], 1)
+    expect lighter.json_at("pieces.0.exposures") == "[]"
+    expect chip(lighter.int_at("pieces.0.id"), [], 899).int_at("pieces.size") == 0
+    expect is_conflict(chip(lighter.int_at("pieces.0.id"), [899], 0), "divided")
+  })
+}
+
+test "when two curators divide a fragment at once, only one does" {
+  with_server(() => {
+    grain = add_grain("A0001", 900)
+    statuses = tasks.map_index(2, i => chip(grain, [400 + i, 500 - i], 0).status())
+    expect statuses.sorted() == [201, 409]
+    expect curator().get("/fragments").int_at("items.size") == 3
+  })
+}
+
+test "the database refuses a write that loses mass or an exposure" {
+  with_server(() => {
+    _ = chip(add_grain("A0001", 900, `["air"]`), [600, 290], 10)
+    lone = add_grain("A0002", 50, `["air"]`)
+    expect is_stopped_by("mass_balances", "update fragment set loss_ug = 1 where id = {lone}")
+    expect is_stopped_by(
+      "mass_balances",
+      """
+        insert into fragment (grain, parent_id, mass_ug, exposures)
+        values ('A0001', 1, 5, array['air'])
+        """,
+    )
+    expect is_stopped_by(
+      "exposures_are_inherited",
+      "update fragment set exposures = array['air', 'heat'] where id = 1",
+    )
+    expect is_stopped_by(
+      "history_is_only_added_to",
+      "update fragment set exposures = array['heat'] where id = {lone}",
+    )
+    expect is_stopped_by(
+      "history_is_only_added_to",
+      "update fragment set mass_ug = 51 where id = {lone}",
+    )
+    expect is_stopped_by("fragment_is_kept", "delete from fragment where id = {lone}")
   })
 }

@@ -23,3 +23,34 @@ pub fn merged(first: [Exposure], second: [Exposure]) -> List<Exposure> {
 }
 
 expect merged([:heat, :air, :heat], [:coating, :air]) == [:air, :coating, :heat]
+
+pub data Material { mass_ug: Mass, exposures: List<Exposure> }
+
+// What was weighed after a fragment was worked on. No pieces means that it was used up.
+pub data Weighing is Json { pieces_ug: List<Mass>, loss_ug: Micrograms }
+
+// Returns the pieces that `parent` has become, or none if the masses don't add up to its own.
+pub fn divide(parent: Material, weighing: Weighing) -> List<Material>? {
+  claim (result is not none) == (weighing.pieces_ug.sum() + weighing.loss_ug == parent.mass_ug)
+  claim if result is some(pieces) {
+    pieces.size == weighing.pieces_ug.size
+      and (every at, piece in pieces { piece.mass_ug == weighing.pieces_ug[at] })
+      and pieces.sum(piece => piece.mass_ug) + weighing.loss_ug == parent.mass_ug
+  }
+
+  // A piece has its parent's exposures, and gains none but `split`.
+  claim if result is some(pieces) {
+    every piece in pieces {
+      every exposure: Exposure {
+        piece.exposures.has(exposure)
+          == (parent.exposures.has(exposure) or (exposure == :split and pieces.size > 1))
+      }
+    }
+  }
+
+  total = weighing.pieces_ug.sum(mass => i128(mass)) + weighing.loss_ug
+  if total != parent.mass_ug { return none }
+
+  exposures = merged(parent.exposures, if weighing.pieces_ug.size > 1 { [:split] } else { [] })
+  weighing.pieces_ug.map(mass_ug => Material { mass_ug, exposures })
+}

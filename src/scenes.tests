@@ -2,7 +2,8 @@
 // simulated network and clock.
 import json
 import keys { FakeKeys }
-import server/db { Schema }
+import sql
+import server/db { Db, Schema }
 import server/scenarios { Reply, TestClient, as_user }
 import server/test_db
 import ./database
@@ -31,4 +32,31 @@ pub fn add_lab(name: Str) -> TestClient {
 
 pub fn is_conflict(reply: Reply, code: Str) -> Bool {
   reply.status() == 409 and reply.text_at("code") == code
+}
+
+// Returns the id of a new grain's first fragment.
+pub fn add_grain(name: Str, mass_ug: Int, exposures: Str = "[]") -> Int {
+  body = "\{\"name\":\"{name}\",\"mass_ug\":{mass_ug},\"exposures\":{exposures}}"
+  curator().post("/grains", body).int_at("id")
+}
+
+pub fn weighing(pieces_ug: [Int], loss_ug: Int) -> Text {
+  json.object().put("pieces_ug", pieces_ug).int("loss_ug", loss_ug).finish()
+}
+
+pub fn chip(fragment_id: Int, pieces_ug: [Int], loss_ug: Int) -> Reply {
+  curator().post("/fragments/{fragment_id}/division", weighing(pieces_ug, loss_ug))
+}
+
+pub fn exposures_of(fragment_id: Int) -> Text {
+  curator().get("/fragments/{fragment_id}").json_at("exposures")
+}
+
+// Sends a statement past the routes, as another program might, and says whether `rule` stopped it.
+pub fn is_stopped_by(rule: Str, statement: Sql) -> Bool {
+  with db.Pool = db.new_pool(), Db = test_db.of_scene() {
+    _ = db.execute(db.unchecked(statement)) catch e { return "{e.detail()}".contains(rule) }
+  }
+
+  false
 }
