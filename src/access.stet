@@ -39,6 +39,10 @@ pub fn sign_in(request: http.SignInRequest, admin_token: keys.Key) -> auth.SignI
   })
 }
 
+pub fn account_id(caller: SignedIn<Text>) -> Int {
+  caller.id.to_int() else panic("sign_in only returns the ids of accounts")
+}
+
 // ## Tables
 
 pub type Accounts {}
@@ -61,3 +65,13 @@ pub Fragments is row_ids.Table {
 }
 
 pub fn fragments() -> sql.Writable<Fragments, sql.Everyone> { Fragments.rows() }
+
+pub type Treatments {}
+Treatments is tables.Shared { name = "treatment" }
+
+pub Treatments is row_ids.Table {
+  Key = Int
+  fn column() -> row_ids.Column { Treatments.whole().ids_in("id") }
+}
+
+pub fn treatments() -> sql.Writable<Treatments, sql.Everyone> { Treatments.rows() }

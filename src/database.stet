@@ -67,5 +67,25 @@ pub Migrations is db.Schema {
         """,
     ),
     db_rules.on_delete("fragment_is_kept", "fragment", "false"),
+    db.step(
+      "create_treatment",
+      """
+        create table treatment (
+          id bigserial primary key,
+          fragment_id bigint not null references fragment,
+          exposures text[] not null,
+          note text not null,
+          recorded_by bigint not null references account,
+          recorded_at timestamptz not null default now());
+        create index treatment_by_fragment on treatment (fragment_id, id)
+        """,
+    ),
+    db_rules.on_insert(
+      "treatment_is_applied",
+      "treatment",
+      "exists (select 1 from fragment where id = new.fragment_id and exposures @> new.exposures)",
+    ),
+    db_rules.on_update("treatment_is_final", "treatment", "false"),
+    db_rules.on_delete("treatment_is_kept", "treatment", "false"),
   ]
 }

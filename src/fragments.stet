@@ -62,6 +62,35 @@ fn show_fragment(_: Curator, edit tx: Tx, id: Id<Fragments>) -> Fragment {
   error.found(find(edit tx, id))
 }
 
+// Adds exposures to a fragment, and to every fragment that has come of it.
+pub fn expose(edit tx: Tx, id: Id<Fragments>, exposures: [Exposure]) {
+  rows = access.fragments()
+  lacking = tx.all<Fragment>("""
+    with recursive line as (
+      select * from {rows} where id = {id}
+      union all
+      select fragment.* from {rows} join line on fragment.parent_id = line.id)
+    select * from line where not exposures @> {exposures}::text[]
+    """)
+
+  for fragment in lacking {
+    all_exposures = material.merged(fragment.exposures, exposures)
+    tx.must_change("update {rows} set exposures = {all_exposures}::text[] where id = {fragment.id}")
+  }
+}
+
+// Returns the ids of a fragment and of all those that it came from.
+pub fn ancestry(edit tx: Tx, id: Id<Fragments>) -> List<Id<Fragments>> {
+  rows = access.fragments()
+  tx.all<Id<Fragments>>("""
+    with recursive line as (
+      select id, parent_id from {rows} where id = {id}
+      union all
+      select fragment.id, fragment.parent_id from {rows} join line on fragment.id = line.parent_id)
+    select id from line
+    """)
+}
+
 const max_pieces = 1000
 
 data NewPiece is Row {

@@ -13,10 +13,12 @@ import ./access { Role }
 import ./accounts
 import ./database
 import ./fragments
+import ./treatments
 
 fn add_routes(edit router: http.Router<Text>) {
   accounts.add_routes(edit router)
   fragments.add_routes(edit router)
+  treatments.add_routes(edit router)
   router.health("/healthz", () => true)
 }
 

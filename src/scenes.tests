@@ -60,3 +60,7 @@ pub fn is_stopped_by(rule: Str, statement: Sql) -> Bool {
 
   false
 }
+
+pub fn expose_in_vault(fragment_id: Int, exposures: Str) -> Reply {
+  curator().post("/fragments/{fragment_id}/treatments", "\{\"exposures\":{exposures}}")
+}

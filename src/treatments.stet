@@ -1,0 +1,74 @@
+// The record of what has been done to each fragment. It's only ever added to.
+import error
+import json { Json }
+import sql { Row }
+import server/db { Page, Tx }
+import server/http { Created, SignedIn }
+import server/owned
+import server/row
+import server/row_ids { Id }
+import server/verbs { Verbs }
+import ./access { Curator, Fragments, Treatments }
+import ./fragments
+import ./material { Exposure }
+
+pub fn add_routes(edit router: http.Router<Text>) {
+  router.change("POST /fragments/:id/treatments", treat_fragment)
+  router.query("GET /fragments/:id/treatments", list_history)
+}
+
+pub data Treatment is Row {
+  id: Id<Treatments>,
+  fragment_id: Id<Fragments>,
+  exposures: List<Exposure>,
+  note: Text,
+  recorded_by: Int,
+  recorded_at: Moment,
+}
+
+pub Treatment is Json { writes_null = true }
+
+pub type Note = Text where it.char_count() <= 2000
+pub data NewTreatment is Json { exposures: List<Exposure>, note: Note = "" }
+
+// The fragment may have been divided since, as when a leak is found late.
+pub fn record(
+  edit tx: Tx,
+  caller: SignedIn<Text>,
+  fragment_id: Id<Fragments>,
+  new: NewTreatment,
+) -> Treatment {
+  exposures = material.merged(new.exposures, [])
+  fragments.expose(edit tx, fragment_id, exposures)
+  row.required(tx.execute_one<Treatment>("""
+    insert into {access.treatments()} (fragment_id, exposures, note, recorded_by)
+    values ({fragment_id}, {exposures}::text[], {new.note}, {access.account_id(caller)})
+    returning *
+    """))
+}
+
+fn treat_fragment(
+  curator: Curator,
+  edit tx: Tx,
+  id: Id<Fragments>,
+  new: NewTreatment,
+) -> Created<Treatment> {
+  fragment = error.found(fragments.find(edit tx, id))
+  Created(record(edit tx, http.caller_of_staff(curator), fragment.id, new))
+}
+
+// Lists the treatments of a fragment and of those that it came from.
+fn list_history(
+  _: Curator,
+  edit tx: Tx,
+  id: Id<Fragments>,
+  paging: owned.Wanted<200>,
+) -> Page<Treatment> {
+  ancestry = fragments.ancestry(edit tx, id)
+  if ancestry.is_empty() { fail error.not_found() }
+  tx.page<Treatment>(
+    access.treatments().where("fragment_id = any({ancestry})"),
+    "id",
+    paging.page(),
+  )
+}
