@@ -12,6 +12,7 @@ import server/tables
 // ## Callers
 
 pub type Curator = Staff<Text>
+pub type User = MaybeStaff<Text>  // A curator or a lab.
 
 // In order of rank, since the library knows a role by its number.
 pub type Role = lab | curator
@@ -75,3 +76,37 @@ pub Treatments is row_ids.Table {
 }
 
 pub fn treatments() -> sql.Writable<Treatments, sql.Everyone> { Treatments.rows() }
+
+pub type Techniques {}
+Techniques is tables.Shared { name = "technique" }
+
+pub Techniques is row_ids.Table {
+  Key = Int
+  fn column() -> row_ids.Column { Techniques.whole().ids_in("id") }
+}
+
+pub fn techniques() -> sql.Rows<Techniques> { Techniques.rows().read_only() }
+
+pub fn techniques_to_edit(_: Curator) -> sql.Writable<Techniques, sql.Everyone> {
+  Techniques.rows()
+}
+
+pub type Studies {}
+
+Studies is tables.Shared {
+  name = "study"
+  fixed = ["lab_id", "forbids", "min_ug", "exposes", "loss_ug", "pieces"]
+}
+
+pub Studies is row_ids.Table {
+  Key = Int
+  fn column() -> row_ids.Column { Studies.whole().ids_in("id") }
+}
+
+pub fn studies(_: Curator) -> sql.Writable<Studies, sql.Everyone> { Studies.rows() }
+
+// A curator reaches every study, and a lab only its own.
+pub fn studies_of(user: User) -> sql.Writable<Studies, sql.Everyone> {
+  if user.staff is not none { return Studies.rows() }
+  Studies.rows().where("lab_id = {account_id(user.caller)}")
+}

@@ -87,5 +87,36 @@ pub Migrations is db.Schema {
     ),
     db_rules.on_update("treatment_is_final", "treatment", "false"),
     db_rules.on_delete("treatment_is_kept", "treatment", "false"),
+    db.step(
+      "create_technique",
+      """
+        create table technique (
+          id bigserial primary key,
+          name text not null unique,
+          forbids text[] not null,
+          exposes text[] not null,
+          loss_ug bigint not null check (loss_ug >= 0),
+          pieces bigint not null check (pieces >= 0))
+        """,
+    ),
+    // A study has its own copy of its technique's terms, with what the lab added to them.
+    db.step(
+      "create_study",
+      """
+        create table study (
+          id bigserial primary key,
+          lab_id bigint not null references account,
+          title text not null,
+          technique_id bigint not null references technique,
+          status text not null,
+          forbids text[] not null,
+          min_ug bigint not null check (min_ug > 0),
+          exposes text[] not null,
+          loss_ug bigint not null check (loss_ug >= 0),
+          pieces bigint not null check (pieces >= 0));
+        create index study_by_lab on study (lab_id, id);
+        create index study_by_status on study (status, id)
+        """,
+    ),
   ]
 }

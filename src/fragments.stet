@@ -9,6 +9,7 @@ import server/row_ids { Id }
 import server/verbs { Verbs }
 import ./access { Curator, Fragments }
 import ./material { Exposure, Mass, Material, Micrograms, Weighing }
+import ./protocol { max_pieces }
 
 pub fn add_routes(edit router: http.Router<Text>) {
   router.change("POST /grains", register_grain)
@@ -90,8 +91,6 @@ pub fn ancestry(edit tx: Tx, id: Id<Fragments>) -> List<Id<Fragments>> {
     select id from line
     """)
 }
-
-const max_pieces = 1000
 
 data NewPiece is Row {
   grain: Text,

@@ -13,12 +13,16 @@ import ./access { Role }
 import ./accounts
 import ./database
 import ./fragments
+import ./studies
+import ./techniques
 import ./treatments
 
 fn add_routes(edit router: http.Router<Text>) {
   accounts.add_routes(edit router)
   fragments.add_routes(edit router)
   treatments.add_routes(edit router)
+  techniques.add_routes(edit router)
+  studies.add_routes(edit router)
   router.health("/healthz", () => true)
 }
 

@@ -64,3 +64,37 @@ pub fn is_stopped_by(rule: Str, statement: Sql) -> Bool {
 pub fn expose_in_vault(fragment_id: Int, exposures: Str) -> Reply {
   curator().post("/fragments/{fragment_id}/treatments", "\{\"exposures\":{exposures}}")
 }
+
+pub data Catalog { imaging: Int, probe: Int, cutting: Int, digestion: Int }
+
+// Adds a technique of each kind: one is gentle, one alters, one splits and one consumes.
+pub fn add_techniques() -> Catalog {
+  Catalog {
+    imaging: add_technique(`{"name":"imaging","forbids":["air","coating"],"exposes":[]}`),
+    probe: add_technique(
+      `{"name":"probe","forbids":["coating"],"exposes":["air","coating"],"loss_ug":5}`
+    ),
+    cutting: add_technique(`{"name":"cutting","forbids":[],"exposes":[],"loss_ug":10,"pieces":2}`),
+    digestion: add_technique(
+      `{"name":"digestion","forbids":["resin"],"exposes":["water"],"pieces":0}`
+    ),
+  }
+}
+
+fn add_technique(body: Str) -> Int { curator().post("/techniques", body).int_at("id") }
+
+pub fn propose(lab: TestClient, technique_id: Int, min_ug: Int, also_forbids: [Str] = []) -> Reply {
+  body = json.object()
+    .text("title", "A study by {lab.name}")
+    .int("technique_id", technique_id)
+    .int("min_ug", min_ug)
+    .put("also_forbids", also_forbids)
+
+  lab.post("/studies", body.finish())
+}
+
+// Returns the id of a study that has been approved.
+pub fn add_study(lab: TestClient, technique_id: Int, min_ug: Int) -> Int {
+  id = propose(lab, technique_id, min_ug).int_at("id")
+  curator().post("/studies/{id}/approve", "").int_at("id")
+}

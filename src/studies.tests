@@ -1,0 +1,49 @@
+import keys
+import server/scenarios
+import ./scenes { add_lab, add_techniques, curator, is_conflict, propose, with_server }
+
+with scenarios
+with keys.Keys, KeyChecks = scenes.fake_keys()
+
+test "curators keep the catalog of techniques, and labs read it" {
+  with_server(() => {
+    (lab, _) = (add_lab("Sendai"), add_techniques())
+    expect lab.get("/techniques").int_at("items.size") == 4
+    expect lab.post("/techniques", `{"name":"new","forbids":[],"exposes":[]}`).status() == 403
+    expect curator().post("/techniques", `{"name":"new","forbids":[]}`).status() == 400
+
+    again = curator().post("/techniques", `{"name":"probe","forbids":[],"exposes":[]}`)
+    expect is_conflict(again, "name_taken")
+  })
+}
+
+test "a study forbids what its technique does, and what its lab adds" {
+  with_server(() => {
+    (lab, catalog) = (add_lab("Sendai"), add_techniques())
+    study = propose(lab, catalog.probe, 6, ["heat", "air"])
+    expect study.json_at("protocol.forbids") == `["air","coating","heat"]`
+    expect study.text_at("status") == "proposed"
+
+    expect propose(lab, catalog.probe, 5).status() == 400  // The probe may lose all 5.
+    expect propose(lab, 999, 50).status() == 400
+    expect propose(curator(), catalog.probe, 50).status() == 403
+  })
+}
+
+test "only a curator decides on a study, and only its lab sees it" {
+  with_server(() => {
+    (lab, other) = (add_lab("Sendai"), add_lab("Nancy"))
+    path = "/studies/{propose(lab, add_techniques().imaging, 50).int_at("id")}"
+    expect other.get(path).status() == 404 and other.get("/studies").int_at("items.size") == 0
+    expect other.post("{path}/withdraw", "").status() == 404
+    expect lab.post("{path}/approve", "").status() == 403
+
+    expect curator().post("{path}/decline", "").text_at("status") == "declined"
+    expect curator().post("{path}/approve", "").text_at("status") == "approved"
+    expect lab.get("/studies?status=approved").int_at("items.size") == 1
+    expect lab.get("/studies?status=proposed").int_at("items.size") == 0
+
+    expect lab.post("{path}/withdraw", "").text_at("status") == "withdrawn"
+    expect is_conflict(curator().post("{path}/approve", ""), "wrong_status")
+  })
+}

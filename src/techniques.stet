@@ -1,0 +1,57 @@
+// The curators' catalog of techniques. An entry is never changed, so labs can rely on it.
+import error
+import json { Json }
+import sql { Row }
+import server/db { Page, Tx }
+import server/http { Created, SignedIn }
+import server/owned
+import server/row_ids { Id }
+import server/verbs { Verbs }
+import ./access { Curator, Techniques }
+import ./material { Exposure, Micrograms }
+import ./protocol { PieceCount }
+
+pub fn add_routes(edit router: http.Router<Text>) {
+  router.change("POST /techniques", register_technique)
+  router.read("GET /techniques", list_techniques)
+}
+
+pub data Technique is Json, Row {
+  id: Id<Techniques>,
+  name: Text,
+  forbids: List<Exposure>,
+  exposes: List<Exposure>,
+  loss_ug: Micrograms,
+  pieces: PieceCount,
+}
+
+pub fn find(edit tx: Tx, id: Id<Techniques>) -> Technique? {
+  tx.find<Technique>(access.techniques(), id)
+}
+
+type Name = Text where 1 <= it.char_count() <= 100
+
+// `forbids` and `exposes` have no default, since leaving one out by mistake could ruin a grain.
+data NewTechnique is Json {
+  name: Name,
+  forbids: List<Exposure>,
+  exposes: List<Exposure>,
+  loss_ug: Micrograms = 0,
+  pieces: PieceCount = 1,
+}
+
+fn register_technique(curator: Curator, edit tx: Tx, new: NewTechnique) -> Created<Technique> {
+  (forbids, exposes) = (material.merged(new.forbids, []), material.merged(new.exposes, []))
+  Created(
+    tx.execute_one<Technique>("""
+      insert into {access.techniques_to_edit(curator)} (name, forbids, exposes, loss_ug, pieces)
+      values ({new.name}, {forbids}::text[], {exposes}::text[], {new.loss_ug}, {new.pieces})
+      on conflict (name) do nothing returning *
+      """)
+      else fail error.conflict("another technique has that name", code: "name_taken")
+  )
+}
+
+fn list_techniques(_: SignedIn<Text>, paging: owned.Wanted<200>) -> Page<Technique> {
+  db.page<Technique>(access.techniques(), "id", paging.page())
+}
