@@ -26,6 +26,13 @@ expect merged([:heat, :air, :heat], [:coating, :air]) == [:air, :coating, :heat]
 
 pub data Material { mass_ug: Mass, exposures: List<Exposure> }
 
+// A piece that was only broken off is as fresh as its grain was.
+pub fn is_untouched(exposures: [Exposure]) -> Bool { exposures.all(exposure => exposure == :split) }
+
+pub fn Material.untouched_ug(self) -> Micrograms {
+  if is_untouched(@exposures) { @mass_ug } else { 0 }
+}
+
 // What was weighed after a fragment was worked on. No pieces means that it was used up.
 pub data Weighing is Json { pieces_ug: List<Mass>, loss_ug: Micrograms }
 

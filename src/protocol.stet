@@ -33,3 +33,25 @@ pub fn Protocol.refusal(self, offered: Material) -> Refusal? {
 
   if offered.mass_ug < @min_ug { :too_light } else { none }
 }
+
+// A gentle study gives its material back just as it came.
+pub fn Protocol.is_gentle(self) -> Bool { @exposes.is_empty() and @loss_ug == 0 and @pieces == 1 }
+
+// Returns true if none of the material comes back untouched.
+pub fn Protocol.spoils(self) -> Bool { @pieces == 0 or not material.is_untouched(@exposes) }
+
+// Returns the exposures that the study is expected to leave on what it returns.
+pub fn Protocol.marks(self) -> List<Exposure> {
+  material.merged(@exposes, if @pieces > 1 { [:split] } else { [] })
+}
+
+// Returns the least that the heaviest returned piece can weigh, or none if nothing may be left.
+pub fn Protocol.mass_after(self, mass_ug: Mass) -> Mass? {
+  claim (result is none) == (@pieces == 0 or @loss_ug >= mass_ug)
+  claim if result is some(left) {
+    (left - 1) * @pieces < mass_ug - @loss_ug <= left * @pieces and left <= mass_ug - @loss_ug
+  }
+
+  if @pieces == 0 or @loss_ug >= mass_ug { return none }
+  (mass_ug - @loss_ug).ceil_div(@pieces)
+}

@@ -1,0 +1,104 @@
+// A chain is the studies that one fragment goes to, in order. After a split, the heaviest piece
+// goes on. Every chain is judged here, whether a curator wrote it or the planner did.
+import ./material { Exposure, Material, Micrograms }
+import ./protocol { Protocol, Refusal }
+
+pub const max_studies = 50
+
+// The worst that one study can expect to receive, and the most untouched material that it spends.
+pub data Visit { arrives: Material, untouched_spent_ug: Micrograms }
+
+pub type Problem = unsuited(Refusal) | nothing_left | gentle_too_late
+pub data Flaw { position: Size, problem: Problem }
+
+spec fn can_follow(earlier: Protocol, later: Protocol) -> Bool {
+  earlier.pieces > 0
+    and (every exposure in earlier.exposes { not later.forbids.has(exposure) })
+    and not (earlier.pieces > 1 and later.forbids.has(:split))
+    and (is_harmless(earlier) or not is_harmless(later))
+}
+
+spec fn is_harmless(study: Protocol) -> Bool {
+  study.exposes.size == 0 and study.loss_ug == 0 and study.pieces == 1
+}
+
+spec fn ruins(study: Protocol) -> Bool {
+  study.pieces == 0 or any exposure in study.exposes { exposure != :split }
+}
+
+// Nobody knows how a split will fall, so the whole fragment counts once any of it is spoiled.
+spec fn spending(start: Material, studies: [Protocol]) -> Int {
+  if any exposure in start.exposures { exposure != :split } { return 0 }
+  if any study in studies { ruins(study) } { return start.mass_ug }
+  min(studies.sum(study => study.loss_ug), start.mass_ug)
+}
+
+// Returns a visit for each study, or fails with the first thing that's wrong with the chain.
+pub fn forecast(start: Material, studies: [Protocol]) -> List<Visit> {
+  claim if succeeds {
+    result.size == studies.size
+      and every at, visit in result { protocol.suits(studies[at], visit.arrives) }
+  }
+
+  // Nothing that was done before a study's turn is something that it forbids, nothing follows a
+  // study that consumes, and gentle studies come first.
+  claim if succeeds {
+    every study in studies { protocol.suits(study, start) }
+  }
+
+  claim if succeeds {
+    every later in 0..studies.size {
+      every earlier in 0..later { can_follow(studies[earlier], studies[later]) }
+    }
+  }
+
+  claim if succeeds {
+    result.sum(visit => visit.untouched_spent_ug) == spending(start, studies)
+  }
+
+  var visits = List<Visit>(), left: Material? = start, untouched_ug = start.untouched_ug()
+  for position, study in studies {
+    invariant visits.size == position
+    invariant every at, visit in visits { protocol.suits(studies[at], visit.arrives) }
+    invariant every done in studies[..position] { protocol.suits(done, start) }
+    invariant every later in 0..position {
+      every earlier in 0..later { can_follow(studies[earlier], studies[later]) }
+    }
+
+    invariant if left is some(piece) {
+      piece.mass_ug <= start.mass_ug
+        and (every exposure in start.exposures { piece.exposures.has(exposure) })
+        and every done in studies[..position] { has_been_through(piece, done) }
+    }
+
+    invariant visits.sum(visit => visit.untouched_spent_ug) == spending(start, studies[..position])
+    invariant untouched_ug == start.untouched_ug() - spending(start, studies[..position])
+
+    arrives = left else fail Flaw { position, problem: :nothing_left }
+    if study.refusal(arrives) is some(refusal) {
+      fail Flaw { position, problem: :unsuited(refusal) }
+    }
+
+    if position > 0 and study.is_gentle() and not studies[position - 1].is_gentle() {
+      fail Flaw { position, problem: :gentle_too_late }
+    }
+
+    spent_ug = if study.spoils() { untouched_ug } else { min(study.loss_ug, untouched_ug) }
+    untouched_ug -= spent_ug
+    visits.push(Visit { arrives, untouched_spent_ug: spent_ug })
+    left = after(study, arrives)
+  }
+
+  visits
+}
+
+fn after(study: Protocol, arrives: Material) -> Material? {
+  mass_ug = try study.mass_after(arrives.mass_ug)
+  Material { mass_ug, exposures: material.merged(arrives.exposures, study.marks()) }
+}
+
+spec fn has_been_through(piece: Material, study: Protocol) -> Bool {
+  study.pieces > 0
+    and (every exposure in study.exposes { piece.exposures.has(exposure) })
+    and (study.pieces == 1 or piece.exposures.has(:split))
+}
