@@ -83,7 +83,7 @@ pub fn forecast(start: Material, studies: [Protocol]) -> List<Visit> {
       fail Flaw { position, problem: :gentle_too_late }
     }
 
-    spent_ug = if study.spoils() { untouched_ug } else { min(study.loss_ug, untouched_ug) }
+    spent_ug = study.spends(untouched_ug)
     untouched_ug -= spent_ug
     visits.push(Visit { arrives, untouched_spent_ug: spent_ug })
     left = after(study, arrives)

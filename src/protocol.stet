@@ -40,6 +40,11 @@ pub fn Protocol.is_gentle(self) -> Bool { @exposes.is_empty() and @loss_ug == 0 
 // Returns true if none of the material comes back untouched.
 pub fn Protocol.spoils(self) -> Bool { @pieces == 0 or not material.is_untouched(@exposes) }
 
+// Returns the most that the study spends, of the untouched material that it's given.
+pub fn Protocol.spends(self, untouched_ug: Micrograms) -> Micrograms {
+  if @spoils() { untouched_ug } else { min(@loss_ug, untouched_ug) }
+}
+
 // Returns the exposures that the study is expected to leave on what it returns.
 pub fn Protocol.marks(self) -> List<Exposure> {
   material.merged(@exposes, if @pieces > 1 { [:split] } else { [] })
