@@ -110,3 +110,18 @@ pub fn studies_of(user: User) -> sql.Writable<Studies, sql.Everyone> {
   if user.staff is not none { return Studies.rows() }
   Studies.rows().where("lab_id = {account_id(user.caller)}")
 }
+
+pub type Plans {}
+Plans is tables.Shared { name = "plan" }
+
+pub Plans is row_ids.Table {
+  Key = Int
+  fn column() -> row_ids.Column { Plans.whole().ids_in("id") }
+}
+
+pub fn plans(_: Curator) -> sql.Writable<Plans, sql.Everyone> { Plans.rows() }
+
+pub type PlanSteps {}
+PlanSteps is tables.Shared { name = "plan_step" }
+
+pub fn plan_steps(_: Curator) -> sql.Writable<PlanSteps, sql.Everyone> { PlanSteps.rows() }

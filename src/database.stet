@@ -118,5 +118,28 @@ pub Migrations is db.Schema {
         create index study_by_status on study (status, id)
         """,
     ),
+    db.step(
+      "create_plan",
+      """
+        create table plan (
+          id bigserial primary key,
+          name text not null,
+          status text not null,
+          studies_served bigint not null,
+          fragments_used bigint not null,
+          untouched_spent_ug bigint not null,
+          unplaced_study_ids bigint[] not null);
+        create table plan_step (
+          plan_id bigint not null references plan on delete cascade,
+          fragment_id bigint not null references fragment,
+          position bigint not null,
+          study_id bigint not null references study,
+          mass_ug bigint not null,
+          exposures text[] not null,
+          untouched_spent_ug bigint not null,
+          primary key (plan_id, fragment_id, position),
+          unique (plan_id, study_id))
+        """,
+    ),
   ]
 }

@@ -35,6 +35,13 @@ pub fn find(edit tx: Tx, id: Id<Fragments>) -> Fragment? {
   tx.find<Fragment>(access.fragments(), id)
 }
 
+// Returns the fragments that a plan may use, of those listed or else of all.
+pub fn available(edit tx: Tx, among: List<Id<Fragments>>?) -> List<Fragment> {
+  var rows = access.fragments().where("loss_ug is null")
+  if among is some(ids) { rows = rows.where("id = any({ids})") }
+  tx.all<Fragment>("select * from {rows} order by id")
+}
+
 type GrainName = Text where 1 <= it.char_count() <= 100
 data NewGrain is Json { name: GrainName, mass_ug: Mass, exposures: List<Exposure> = [] }
 

@@ -13,6 +13,7 @@ import ./access { Role }
 import ./accounts
 import ./database
 import ./fragments
+import ./plans
 import ./studies
 import ./techniques
 import ./treatments
@@ -23,6 +24,7 @@ fn add_routes(edit router: http.Router<Text>) {
   treatments.add_routes(edit router)
   techniques.add_routes(edit router)
   studies.add_routes(edit router)
+  plans.add_routes(edit router)
   router.health("/healthz", () => true)
 }
 

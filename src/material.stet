@@ -24,7 +24,7 @@ pub fn merged(first: [Exposure], second: [Exposure]) -> List<Exposure> {
 
 expect merged([:heat, :air, :heat], [:coating, :air]) == [:air, :coating, :heat]
 
-pub data Material { mass_ug: Mass, exposures: List<Exposure> }
+pub data Material is Json, Row { mass_ug: Mass, exposures: List<Exposure> }
 
 // A piece that was only broken off is as fresh as its grain was.
 pub fn is_untouched(exposures: [Exposure]) -> Bool { exposures.all(exposure => exposure == :split) }

@@ -98,3 +98,15 @@ pub fn add_study(lab: TestClient, technique_id: Int, min_ug: Int) -> Int {
   id = propose(lab, technique_id, min_ug).int_at("id")
   curator().post("/studies/{id}/approve", "").int_at("id")
 }
+
+pub fn draft(chains: [(Int, List<Int>)]) -> Reply {
+  written = chains.map(((fragment_id, study_ids)) => {
+    json.object().int("fragment_id", fragment_id).put("study_ids", study_ids).finish()
+  })
+
+  curator().post("/plans", "\{\"name\":\"By hand\",\"chains\":[{written.join(",")}]}")
+}
+
+pub fn suggest(wishes: Str = `{"name":"Suggested"}`) -> Reply {
+  curator().post("/plans/suggested", wishes)
+}

@@ -10,7 +10,7 @@ import server/row_ids { Id }
 import server/verbs { Verbs }
 import ./access { Curator, Studies, Techniques, User }
 import ./material { Exposure, Mass }
-import ./protocol { Protocol }
+import ./protocol { Protocol, Refusal }
 import ./techniques
 
 pub fn add_routes(edit router: http.Router<Text>) {
@@ -33,6 +33,21 @@ pub data Study is Json, Row {
   technique_id: Id<Techniques>,
   status: Status,
   protocol: Protocol,
+}
+
+// Returns the studies that a plan may serve, of those listed or else of all.
+pub fn waiting(edit tx: Tx, curator: Curator, among: List<Id<Studies>>?) -> List<Study> {
+  var rows = access.studies(curator).where("status = {Status.approved}")
+  if among is some(ids) { rows = rows.where("id = any({ids})") }
+  tx.all<Study>("select * from {rows} order by id")
+}
+
+pub fn unsuited(id: Id<Studies>, refusal: Refusal) -> error.Error {
+  match refusal {
+    :altered(exposure) =>
+      error.conflict("study {id.value} forbids {exposure}", code: "forbidden_exposure")
+    :too_light => error.conflict("study {id.value} needs more material", code: "too_light")
+  }
 }
 
 type Title = Text where 1 <= it.char_count() <= 200

@@ -1,0 +1,244 @@
+// A plan is a set of chains, with the untouched material that they would spend. A draft holds
+// nothing back, so curators can make several and compare them.
+import error
+import format { Flat }
+import json { Json }
+import sql { Row }
+import server/db { Page, Tx }
+import server/http { Created }
+import server/owned
+import server/row
+import server/row_ids { Id }
+import server/verbs { Verbs }
+import ./access { Curator, Fragments, Plans, Studies }
+import ./chain { Flaw }
+import ./fragments
+import ./material { Material, Micrograms }
+import ./planner
+import ./protocol { Protocol }
+import ./studies
+
+pub fn add_routes(edit router: http.Router<Text>) {
+  router.with(http.Options { cpu: 10s }, group => {
+    group.change("POST /plans", write_plan)
+    group.change("POST /plans/suggested", suggest_plan)
+  })
+
+  router.read("GET /plans", list_plans)
+  router.query("GET /plans/:id", show_plan)
+  router.change("DELETE /plans/:id", discard_plan)
+}
+
+type Status = draft | adopted
+Status is Json
+Status is Row
+
+data Summary is Json, Row {
+  id: Id<Plans>,
+  name: Text,
+  status: Status,
+  studies_served: Int,
+  fragments_used: Int,
+  untouched_spent_ug: Int,
+  unplaced_study_ids: List<Id<Studies>>,
+}
+
+data Step is Json, Row {
+  fragment_id: Id<Fragments>,  // The fragment that its chain starts from.
+  position: Int,
+  study_id: Id<Studies>,
+  arrives: Material,
+  untouched_spent_ug: Micrograms,
+}
+
+data Plan is Json { summary: Flat<Summary>, steps: List<Step> }
+
+// ## Judging chains
+
+type StudyIds = List<Id<Studies>> where 1 <= it.size <= chain.max_studies
+data Chain is Json { fragment_id: Id<Fragments>, study_ids: StudyIds }
+
+// The fragments and the studies that a plan may use.
+data Stock { fragments: Map<Id<Fragments>, Material>, studies: Map<Id<Studies>, Protocol> }
+
+// With no list of ids, this loads all that are available.
+fn load_stock(
+  edit tx: Tx,
+  curator: Curator,
+  fragment_ids: List<Id<Fragments>>?,
+  study_ids: List<Id<Studies>>?,
+) -> Stock {
+  Stock {
+    fragments: Map.of(
+      fragments.available(edit tx, fragment_ids),
+      free => (free.id, free.material()),
+    ),
+    studies: Map.of(
+      studies.waiting(edit tx, curator, study_ids),
+      study => (study.id, study.protocol),
+    ),
+  }
+}
+
+fn load_stock_for(edit tx: Tx, curator: Curator, chains: [Chain]) -> Stock {
+  fragment_ids = chains.map(each => each.fragment_id)
+  load_stock(edit tx, curator, fragment_ids, chains.flat_map(each => each.study_ids))
+}
+
+fn fragment_unavailable(id: Id<Fragments>) -> error.Error {
+  error.conflict("fragment {id.value} isn't free, or is named twice", code: "fragment_unavailable")
+}
+
+fn study_unavailable(id: Id<Studies>) -> error.Error {
+  error.conflict(
+    "study {id.value} isn't approved and waiting, or is named twice",
+    code: "study_unavailable",
+  )
+}
+
+// Each fragment and study is taken out of the stock as it's used, so none is used twice.
+fn steps_of(take stock: Stock, chains: [Chain]) -> List<Step> {
+  var left = stock, steps = List<Step>()
+  for Chain { fragment_id, study_ids } in chains {
+    start = left.fragments.swap_remove(fragment_id) else fail fragment_unavailable(fragment_id)
+    var protocols = List<Protocol>()
+    for id in study_ids {
+      protocols.push(left.studies.swap_remove(id) else fail study_unavailable(id))
+    }
+
+    visits = chain.forecast(start, protocols) catch flaw {
+      fail explain(flaw, study_ids[flaw.position])
+    }
+
+    for position, visit in visits {
+      steps.push(Step {
+        fragment_id,
+        position,
+        study_id: study_ids[position],
+        arrives: visit.arrives,
+        untouched_spent_ug: visit.untouched_spent_ug,
+      })
+    }
+  }
+
+  steps
+}
+
+fn explain(flaw: Flaw, study_id: Id<Studies>) -> error.Error {
+  match flaw.problem {
+    :unsuited(refusal) => studies.unsuited(study_id, refusal)
+    :nothing_left =>
+      error.conflict("nothing would be left for study {study_id.value}", code: "nothing_left")
+    :gentle_too_late => error.conflict(
+      "study {study_id.value} is gentle, so it goes before those that alter the material",
+      code: "gentle_too_late",
+    )
+  }
+}
+
+// ## Drafts
+
+type Name = Text where 1 <= it.char_count() <= 100
+data NewPlan is Json { name: Name, chains: List<Chain> }
+
+fn write_plan(curator: Curator, edit tx: Tx, new: NewPlan) -> Created<Plan> {
+  steps = steps_of(load_stock_for(edit tx, curator, new.chains), new.chains)
+  Created(save_draft(edit tx, curator, new.name, steps, []))
+}
+
+type ChainSize = Int where 1 <= it <= chain.max_studies
+
+data Wishes is Json {
+  name: Name,
+  fragment_ids: List<Id<Fragments>>? = none,
+  study_ids: List<Id<Studies>>? = none,
+  max_studies_per_fragment: ChainSize = chain.max_studies,
+}
+
+fn suggest_plan(curator: Curator, edit tx: Tx, wishes: Wishes) -> Created<Plan> {
+  stock = load_stock(edit tx, curator, wishes.fragment_ids, wishes.study_ids)
+  for id in wishes.fragment_ids else [] {
+    if not stock.fragments.has(id) { fail fragment_unavailable(id) }
+  }
+
+  for id in wishes.study_ids else [] {
+    if not stock.studies.has(id) { fail study_unavailable(id) }
+  }
+
+  (fragment_ids, study_ids) = (stock.fragments.keys(), stock.studies.keys())
+  suggestion = planner.suggest(
+    stock.fragments.values(),
+    stock.studies.values(),
+    wishes.max_studies_per_fragment,
+  )
+  chains = suggestion.routes.map(route => Chain {
+    fragment_id: fragment_ids[route.fragment],
+    study_ids: route.studies.map(study => study_ids[study]),
+  })
+
+  steps = steps_of(stock, chains) catch _ { panic("the planner only suggests sound chains") }
+  Created(
+    save_draft(
+      edit tx,
+      curator,
+      wishes.name,
+      steps,
+      suggestion.unplaced.map(study => study_ids[study]),
+    )
+  )
+}
+
+data StepRow is Row { plan_id: Id<Plans>, step: Step }
+
+fn save_draft(
+  edit tx: Tx,
+  curator: Curator,
+  name: Str,
+  steps: [Step],
+  unplaced: [Id<Studies>],
+) -> Plan {
+  fragments_used = steps.count(step => step.position == 0)
+  spent_ug = steps.sum(step => Int(step.untouched_spent_ug))
+  summary = row.required(tx.execute_one<Summary>("""
+    insert into {access.plans(curator)}
+      (name, status, studies_served, fragments_used, untouched_spent_ug, unplaced_study_ids)
+    values ({name}, {Status.draft}, {steps.size}, {fragments_used}, {spent_ug}, {unplaced}::bigint[])
+    returning *
+    """))
+
+  _ = tx.insert_all(
+    access.plan_steps(curator),
+    steps.map(step => StepRow { plan_id: summary.id, step }),
+  )
+  load_plan(edit tx, curator, summary.id)
+}
+
+fn load_plan(edit tx: Tx, curator: Curator, id: Id<Plans>) -> Plan {
+  summary = error.found(tx.find<Summary>(access.plans(curator), id))
+  steps = tx.all<Step>(
+    "select * from {access.plan_steps(curator)} where plan_id = {id} order by fragment_id, position"
+  )
+
+  Plan { summary: Flat(summary), steps }
+}
+
+fn list_plans(curator: Curator, paging: owned.Wanted<200>) -> Page<Summary> {
+  db.page<Summary>(access.plans(curator), "id", paging.page())
+}
+
+fn show_plan(curator: Curator, edit tx: Tx, id: Id<Plans>) -> Plan {
+  load_plan(edit tx, curator, id)
+}
+
+fn find_draft(edit tx: Tx, curator: Curator, id: Id<Plans>) -> Summary {
+  summary = error.found(tx.find<Summary>(access.plans(curator), id))
+  if summary.status != :draft {
+    fail error.conflict("that plan has been adopted", code: "wrong_status")
+  }
+
+  summary
+}
+
+fn discard_plan(curator: Curator, edit tx: Tx, id: Id<Plans>) {
+  tx.delete(access.plans(curator), find_draft(edit tx, curator, id))
+}

@@ -1,0 +1,81 @@
+import keys
+import server/scenarios
+import ./scenes {
+  add_grain, add_lab, add_study, add_techniques, chip, curator, draft, is_conflict, propose,
+  suggest, with_server,
+}
+
+with scenarios
+with keys.Keys, KeyChecks = scenes.fake_keys()
+
+test "curators compare what each plan would spend" {
+  with_server(() => {
+    (lab, catalog) = (add_lab("Sendai"), add_techniques())
+    (large, small) = (add_grain("A0001", 900), add_grain("A0002", 80))
+    digest = add_study(lab, catalog.digestion, 50)
+    probe = add_study(lab, catalog.probe, 50)
+    image = add_study(lab, catalog.imaging, 50)
+    huge = add_study(lab, catalog.imaging, 5000)
+    _ = propose(lab, catalog.imaging, 50)  // It isn't approved, so no plan has it.
+
+    plan = suggest()
+    expect plan.int_at("untouched_spent_ug") == 80 and plan.int_at("studies_served") == 3
+    expect plan.json_at("unplaced_study_ids") == "[{huge}]"
+    expect [0, 1, 2].map(at => plan.int_at("steps.{at}.study_id")) == [image, probe, digest]
+    expect plan.int_at("steps.2.fragment_id") == small
+    expect plan.json_at("steps.2.arrives") == `{"mass_ug":75,"exposures":["air","coating"]}`
+    expect curator().get("/plans/{plan.int_at("id")}").body == plan.body
+
+    _ = draft([(large, [digest]), (small, [probe])])
+    _ = suggest("\{\"name\":\"Large\",\"fragment_ids\":[{large}],\"study_ids\":[{image}]}")
+    _ = suggest(`{"name":"Quick","max_studies_per_fragment":2}`)
+    listed = curator().get("/plans")
+    expect [0, 1, 2, 3].map(at => listed.int_at("items.{at}.untouched_spent_ug"))
+      == [80, 980, 0, 80]
+    expect listed.int_at("items.3.fragments_used") == 2
+
+    expect curator().delete("/plans/{plan.int_at("id")}").status() == 204
+    expect curator().get("/plans/{plan.int_at("id")}").status() == 404
+  })
+}
+
+test "a plan that would fail a study is refused" {
+  with_server(() => {
+    (lab, catalog) = (add_lab("Sendai"), add_techniques())
+    (grain, aired) = (add_grain("A0001", 60), add_grain("A0002", 60, `["air"]`))
+    (image, probe) = (add_study(lab, catalog.imaging, 10), add_study(lab, catalog.probe, 50))
+    (cut, digest) = (add_study(lab, catalog.cutting, 50), add_study(lab, catalog.digestion, 10))
+
+    expect is_conflict(draft([(aired, [image])]), "forbidden_exposure")
+    expect is_conflict(draft([(grain, [probe, image])]), "forbidden_exposure")
+    expect is_conflict(draft([(grain, [cut, image])]), "gentle_too_late")
+    expect is_conflict(draft([(grain, [cut, probe])]), "too_light")
+    expect is_conflict(draft([(grain, [digest, probe])]), "nothing_left")
+    expect draft([(grain, [])]).status() == 400
+    expect curator().get("/plans").int_at("items.size") == 0
+  })
+}
+
+test "a plan uses each whole fragment and each approved study at most once" {
+  with_server(() => {
+    (lab, catalog) = (add_lab("Sendai"), add_techniques())
+    (first, second) = (add_grain("A0001", 60), add_grain("A0002", 60))
+    (image, probe) = (add_study(lab, catalog.imaging, 10), add_study(lab, catalog.probe, 50))
+    unapproved = propose(lab, catalog.imaging, 10).int_at("id")
+
+    expect is_conflict(draft([(first, [image]), (first, [probe])]), "fragment_unavailable")
+    expect is_conflict(draft([(first, [image]), (second, [image])]), "study_unavailable")
+    expect is_conflict(draft([(first, [unapproved])]), "study_unavailable")
+    expect is_conflict(
+      suggest("\{\"name\":\"A\",\"study_ids\":[{unapproved}]}"),
+      "study_unavailable",
+    )
+
+    _ = chip(first, [30, 30], 0)
+    expect is_conflict(draft([(first, [image])]), "fragment_unavailable")
+    expect is_conflict(
+      suggest("\{\"name\":\"A\",\"fragment_ids\":[{first}]}"),
+      "fragment_unavailable",
+    )
+  })
+}
