@@ -7,4 +7,5 @@ limits src/main.stet
 
   // One file says which rows a statement can reach. Plain SQL can reach any.
   only src/access may use server/tables
+  only src/loans may use src/access.loans_in_chain, src/access.study_of_loan
   nobody may use db.unchecked

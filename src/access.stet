@@ -125,3 +125,44 @@ pub type PlanSteps {}
 PlanSteps is tables.Shared { name = "plan_step" }
 
 pub fn plan_steps(_: Curator) -> sql.Writable<PlanSteps, sql.Everyone> { PlanSteps.rows() }
+
+pub type Loans {}
+
+Loans is tables.Shared {
+  name = "loan"
+  fixed = ["study_id", "lab_id"]
+}
+
+pub Loans is row_ids.Table {
+  Key = Int
+  fn column() -> row_ids.Column { Loans.whole().ids_in("id") }
+}
+
+pub fn loans(_: Curator) -> sql.Writable<Loans, sql.Everyone> { Loans.rows() }
+
+// A curator reaches every loan, and a lab only its own.
+pub fn loans_of(user: User) -> sql.Writable<Loans, sql.Everyone> {
+  if user.staff is not none { return Loans.rows() }
+  Loans.rows().where("lab_id = {account_id(user.caller)}")
+}
+
+// The end of one lab's loan moves other labs' along, so these two have no caller. package.stet lets
+// only loans.stet use them.
+pub fn loans_in_chain(
+  plan_id: Id<Plans>,
+  chain_id: Id<Fragments>,
+) -> sql.Writable<Loans, sql.Everyone> {
+  Loans.rows().where("plan_id = {plan_id} and chain_id = {chain_id}")
+}
+
+pub fn study_of_loan(study_id: Id<Studies>) -> sql.Writable<Studies, sql.Everyone> {
+  Studies.rows().where("id = {study_id}")
+}
+
+// The fragments that are in one piece, and that no loan holds.
+pub fn free_fragments() -> sql.Rows<Fragments> {
+  Fragments.rows().read_only().where("""
+    loss_ug is null
+      and not exists (select 1 from {Loans.rows()} where loan.fragment_id = fragment.id and loan.is_open)
+    """)
+}

@@ -141,5 +141,39 @@ pub Migrations is db.Schema {
           unique (plan_id, study_id))
         """,
     ),
+    db.step(
+      "create_loan",
+      """
+        create table loan (
+          id bigserial primary key,
+          plan_id bigint not null references plan,
+          chain_id bigint not null references fragment,
+          position bigint not null,
+          study_id bigint not null references study,
+          lab_id bigint not null references account,
+          status text not null,
+          is_open boolean not null
+            generated always as (status in ('planned', 'shipped', 'received')) stored,
+          fragment_id bigint references fragment,
+          shipped_at timestamptz,
+          received_at timestamptz,
+          ended_at timestamptz,
+          unique (plan_id, chain_id, position),
+          check (fragment_id is not null or status in ('planned', 'canceled')));
+        create unique index fragment_lent_once on loan (fragment_id) where is_open;
+        create unique index study_served_once on loan (study_id) where is_open;
+        create index loan_by_fragment on loan (fragment_id);
+        create index loan_by_study on loan (study_id);
+        create index loan_by_lab on loan (lab_id, id)
+        """,
+    ),
+    db_rules.always(
+      "lent_fragment_is_whole",
+      "loan",
+      """
+        not is_open or not exists (
+          select 1 from fragment where fragment.id = loan.fragment_id and loss_ug is not null)
+        """,
+    ),
   ]
 }

@@ -37,7 +37,7 @@ pub fn find(edit tx: Tx, id: Id<Fragments>) -> Fragment? {
 
 // Returns the fragments that a plan may use, of those listed or else of all.
 pub fn available(edit tx: Tx, among: List<Id<Fragments>>?) -> List<Fragment> {
-  var rows = access.fragments().where("loss_ug is null")
+  var rows = access.free_fragments()
   if among is some(ids) { rows = rows.where("id = any({ids})") }
   tx.all<Fragment>("select * from {rows} order by id")
 }
@@ -137,5 +137,10 @@ fn divide_in_vault(
   id: Id<Fragments>,
   weighing: Weighing,
 ) -> Created<Division> {
-  Created(Division { pieces: divide(edit tx, error.found(find(edit tx, id)), weighing) })
+  fragment = error.found(find(edit tx, id))
+  if fragment.loss_ug is none and available(edit tx, [id]).is_empty() {
+    fail error.conflict("a loan holds that fragment", code: "fragment_unavailable")
+  }
+
+  Created(Division { pieces: divide(edit tx, fragment, weighing) })
 }

@@ -13,6 +13,7 @@ import ./access { Role }
 import ./accounts
 import ./database
 import ./fragments
+import ./loans
 import ./plans
 import ./studies
 import ./techniques
@@ -25,6 +26,7 @@ fn add_routes(edit router: http.Router<Text>) {
   techniques.add_routes(edit router)
   studies.add_routes(edit router)
   plans.add_routes(edit router)
+  loans.add_routes(edit router)
   router.health("/healthz", () => true)
 }
 

@@ -13,6 +13,7 @@ import server/verbs { Verbs }
 import ./access { Curator, Fragments, Plans, Studies }
 import ./chain { Flaw }
 import ./fragments
+import ./loans
 import ./material { Material, Micrograms }
 import ./planner
 import ./protocol { Protocol }
@@ -22,6 +23,7 @@ pub fn add_routes(edit router: http.Router<Text>) {
   router.with(http.Options { cpu: 10s }, group => {
     group.change("POST /plans", write_plan)
     group.change("POST /plans/suggested", suggest_plan)
+    group.change("POST /plans/:id/adopt", adopt_plan)
   })
 
   router.read("GET /plans", list_plans)
@@ -241,4 +243,23 @@ fn find_draft(edit tx: Tx, curator: Curator, id: Id<Plans>) -> Summary {
 
 fn discard_plan(curator: Curator, edit tx: Tx, id: Id<Plans>) {
   tx.delete(access.plans(curator), find_draft(edit tx, curator, id))
+}
+
+// The chains are judged again, so curators only ever adopt the figures that they were shown.
+fn adopt_plan(curator: Curator, edit tx: Tx, id: Id<Plans>) -> Plan {
+  summary = find_draft(edit tx, curator, id)
+  shown = load_plan(edit tx, curator, id).steps
+  chains = shown.chunks_by(step => step.fragment_id).map(steps => Chain {
+    fragment_id: steps[0].fragment_id,
+    study_ids: steps.map(step => step.study_id),
+  })
+
+  if steps_of(load_stock_for(edit tx, curator, chains), chains) != shown {
+    fail error.conflict("its material has changed since it was drafted", code: "stale_plan")
+  }
+
+  adopted = Summary { ..copy summary, status: :adopted }
+  tx.save(access.plans(curator), summary, adopted)
+  loans.schedule(edit tx, curator, id)
+  Plan { summary: Flat(adopted), steps: shown }
 }

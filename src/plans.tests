@@ -1,8 +1,9 @@
 import keys
+import tasks
 import server/scenarios
 import ./scenes {
-  add_grain, add_lab, add_study, add_techniques, chip, curator, draft, is_conflict, propose,
-  suggest, with_server,
+  add_grain, add_lab, adopt, expose_in_vault, add_study, add_techniques, chip, curator, draft,
+  is_conflict, propose, suggest, with_server,
 }
 
 with scenarios
@@ -77,5 +78,46 @@ test "a plan uses each whole fragment and each approved study at most once" {
       suggest("\{\"name\":\"A\",\"fragment_ids\":[{first}]}"),
       "fragment_unavailable",
     )
+  })
+}
+
+test "adopting a plan reserves its fragments and its studies" {
+  with_server(() => {
+    (lab, catalog) = (add_lab("Sendai"), add_techniques())
+    (grain, spare) = (add_grain("A0001", 60), add_grain("A0002", 70))
+    study = add_study(lab, catalog.probe, 50)
+    plan = suggest()
+    expect adopt(plan).text_at("status") == "adopted"
+    expect is_conflict(adopt(plan), "wrong_status")
+    expect is_conflict(curator().delete("/plans/{plan.int_at("id")}"), "wrong_status")
+
+    expect is_conflict(chip(grain, [30, 30], 0), "fragment_unavailable")
+    expect is_conflict(draft([(spare, [study])]), "study_unavailable")
+    expect is_conflict(lab.post("/studies/{study}/withdraw", ""), "wrong_status")
+
+    _ = add_study(lab, catalog.probe, 50)
+    expect suggest().int_at("steps.0.fragment_id") == spare
+  })
+}
+
+test "a draft can't be adopted once its material has changed" {
+  with_server(() => {
+    grain = add_grain("A0001", 60)
+    _ = add_study(add_lab("Sendai"), add_techniques().probe, 50)
+    plan = suggest()
+    _ = expose_in_vault(grain, `["heat"]`)
+    expect is_conflict(adopt(plan), "stale_plan")
+    _ = expose_in_vault(grain, `["coating"]`)
+    expect is_conflict(adopt(plan), "forbidden_exposure")
+  })
+}
+
+test "when two plans and a division want a fragment at once, only one gets it" {
+  with_server(() => {
+    (lab, catalog, grain) = (add_lab("Sendai"), add_techniques(), add_grain("A0001", 60))
+    drafts = List.filled_by(2, _ => draft([(grain, [add_study(lab, catalog.probe, 50)])]))
+    replies = tasks.map_index(3, i => if i < 2 { adopt(drafts[i]) } else { chip(grain, [60], 0) })
+    expect replies.count(reply => is_conflict(reply, "fragment_unavailable")) == 2
+    expect replies.count(reply => reply.status() < 300) == 1
   })
 }

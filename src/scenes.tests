@@ -110,3 +110,12 @@ pub fn draft(chains: [(Int, List<Int>)]) -> Reply {
 pub fn suggest(wishes: Str = `{"name":"Suggested"}`) -> Reply {
   curator().post("/plans/suggested", wishes)
 }
+
+pub fn adopt(plan: Reply) -> Reply { curator().post("/plans/{plan.int_at("id")}/adopt", "") }
+
+// Adopts a plan of one chain, and returns the path of each study's loan.
+pub fn schedule_chain(fragment_id: Int, study_ids: [Int]) -> List<Text> {
+  plan_id = adopt(draft([(fragment_id, copy study_ids)])).int_at("id")
+  listed = curator().get("/loans?plan_id={plan_id}")
+  List.filled_by(study_ids.size, at => "/loans/{listed.int_at("items.{at}.id")}")
+}

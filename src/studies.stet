@@ -22,7 +22,8 @@ pub fn add_routes(edit router: http.Router<Text>) {
   router.change("POST /studies/:id/withdraw", withdraw_study)
 }
 
-pub type Status = proposed | approved | declined | withdrawn
+// A study is `scheduled` while it has an open loan.
+pub type Status = proposed | approved | declined | withdrawn | scheduled
 pub Status is Json
 pub Status is Row
 

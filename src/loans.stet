@@ -1,0 +1,159 @@
+// A loan is one step of an adopted plan. The first open loan of a chain holds the chain's material,
+// and hands it on to the next when it ends.
+import error
+import json { Json }
+import sql { Row }
+import server/db { Page, Tx }
+import server/http
+import server/owned
+import server/row
+import server/row_ids { Id }
+import server/verbs { Verbs }
+import ./access { Curator, Fragments, Loans, Plans, Studies, User }
+import ./fragments { Fragment }
+import ./studies
+
+pub fn add_routes(edit router: http.Router<Text>) {
+  router.query("GET /loans", list_loans)
+  router.query("GET /loans/:id", show_loan)
+  router.change("POST /loans/:id/cancel", cancel_loan)
+}
+
+type Status = planned | shipped | received | returned | canceled
+Status is Json
+Status is Row
+
+data Loan is Row {
+  id: Id<Loans>,
+  plan_id: Id<Plans>,
+  chain_id: Id<Fragments>,  // The fragment that its chain starts from.
+  position: Int,
+  study_id: Id<Studies>,
+  lab_id: Int,
+  status: Status,
+  fragment_id: Id<Fragments>?,  // It's none until the loan's turn comes.
+  shipped_at: Moment?,
+  received_at: Moment?,
+  ended_at: Moment?,
+}
+
+// Adds a loan for each step of a plan, which reserves its fragments and its studies.
+pub fn schedule(edit tx: Tx, curator: Curator, plan_id: Id<Plans>) {
+  (steps, every_study) = (access.plan_steps(curator), access.studies(curator))
+  tx.execute("""
+    insert into {access.loans(curator)}
+      (plan_id, chain_id, position, study_id, lab_id, status, fragment_id)
+    select plan_id, fragment_id, position, study_id, study.lab_id, {Status.planned},
+      case when position = 0 then fragment_id end
+    from {steps} join {every_study} on study.id = plan_step.study_id
+    where plan_id = {plan_id} order by fragment_id, position
+    """)
+
+  tx.execute("""
+    update {every_study} set status = {studies.Status.scheduled}
+    where id in (select plan_step.study_id from {steps} where plan_step.plan_id = {plan_id})
+    """)
+}
+
+// ## Showing loans
+
+data View {
+  id: Id<Loans>,
+  plan_id: Id<Plans>,
+  study_id: Id<Studies>,
+  lab_id: Int,
+  status: Status,
+  fragment: Fragment?,
+  shipped_at: Moment?,
+  received_at: Moment?,
+  ended_at: Moment?,
+}
+
+View is Json { writes_null = true }
+
+fn view(edit tx: Tx, loan: Loan) -> View {
+  // A canceled loan's fragment goes on to other labs, and what they do to it isn't shown here.
+  is_shown = loan.status != :canceled and loan.fragment_id is not none
+  View {
+    id: loan.id,
+    plan_id: loan.plan_id,
+    study_id: loan.study_id,
+    lab_id: loan.lab_id,
+    status: loan.status,
+    fragment: if is_shown { fragment_of(edit tx, loan) } else { none },
+    shipped_at: loan.shipped_at,
+    received_at: loan.received_at,
+    ended_at: loan.ended_at,
+  }
+}
+
+fn fragment_of(edit tx: Tx, loan: Loan) -> Fragment {
+  id = loan.fragment_id
+    else fail error.conflict("an earlier study still has the material", code: "not_its_turn")
+  fragments.find(edit tx, id) else panic("a foreign key keeps a loan's fragment")
+}
+
+data Filter is http.Query {
+  status: Status? = none,
+  plan_id: Int? = none,
+  study_id: Int? = none,
+  fragment_id: Int? = none,
+}
+
+fn list_loans(user: User, edit tx: Tx, filter: Filter, paging: owned.Wanted<100>) -> Page<View> {
+  var rows = access.loans_of(user).read_only()
+  if filter.status is some(status) { rows = rows.where("status = {status}") }
+  if filter.plan_id is some(id) { rows = rows.where("plan_id = {id}") }
+  if filter.study_id is some(id) { rows = rows.where("study_id = {id}") }
+  if filter.fragment_id is some(id) { rows = rows.where("fragment_id = {id}") }
+
+  page = tx.page<Loan>(rows, "id", paging.page())
+  Page { items: page.items.map(loan => view(edit tx, loan)), next: page.next }
+}
+
+fn show_loan(user: User, edit tx: Tx, id: Id<Loans>) -> View {
+  view(edit tx, error.found(tx.find<Loan>(access.loans_of(user), id)))
+}
+
+// ## Moving a loan along
+
+// Another lab's loan gets 404, as if it didn't exist.
+fn find_in(
+  edit tx: Tx,
+  rows: sql.Writable<Loans, sql.Everyone>,
+  id: Id<Loans>,
+  allowed: [Status],
+) -> Loan {
+  loan = error.found(tx.find<Loan>(rows, id))
+  if not allowed.has(loan.status) {
+    fail error.conflict("that loan is {loan.status}", code: "wrong_status")
+  }
+
+  loan
+}
+
+// A loan that has been shipped is canceled once its material is back, or has been given up for
+// lost.
+fn cancel_loan(curator: Curator, edit tx: Tx, id: Id<Loans>) -> View {
+  loan = find_in(edit tx, access.loans(curator), id, [:planned, :shipped])
+  canceled = end(edit tx, loan, :canceled, :approved)
+  if loan.fragment_id is some(fragment_id) { hand_on(edit tx, loan, fragment_id) }
+  view(edit tx, canceled)
+}
+
+fn end(edit tx: Tx, loan: Loan, status: Status, study_status: studies.Status) -> Loan {
+  tx.must_change("update {access.study_of_loan(loan.study_id)} set status = {study_status}")
+  row.required(tx.execute_one<Loan>("""
+    update {access.loans_in_chain(loan.plan_id, loan.chain_id)} set status = {status}, ended_at = now()
+    where id = {loan.id} returning *
+    """))
+}
+
+// Gives the chain's material to its next loan, or frees it if there's none.
+fn hand_on(edit tx: Tx, ended: Loan, fragment_id: Id<Fragments>) {
+  chain = access.loans_in_chain(ended.plan_id, ended.chain_id)
+  waiting = tx.all<Loan>("select * from {chain} where status = {Status.planned} order by position")
+  if waiting.first() is some(next) {
+    tx.must_change("update {chain} set fragment_id = {fragment_id} where id = {next.id}")
+  }
+}
