@@ -175,5 +175,18 @@ pub Migrations is db.Schema {
           select 1 from fragment where fragment.id = loan.fragment_id and loss_ug is not null)
         """,
     ),
+    db_rules.on_insert("loan_starts_as_planned", "loan", "new.status = 'planned'"),
+    db_rules.on_update(
+      "study_gets_suitable_material",
+      "loan",
+      """
+        new.status not in ('shipped', 'received')
+          or (new.status, new.fragment_id, new.study_id) = (old.status, old.fragment_id, old.study_id)
+          or exists (
+            select 1 from fragment, study
+            where fragment.id = new.fragment_id and study.id = new.study_id
+              and fragment.mass_ug >= study.min_ug and not fragment.exposures && study.forbids)
+        """,
+    ),
   ]
 }

@@ -11,11 +11,14 @@ import server/row_ids { Id }
 import server/verbs { Verbs }
 import ./access { Curator, Fragments, Loans, Plans, Studies, User }
 import ./fragments { Fragment }
+import ./protocol { Protocol }
 import ./studies
 
 pub fn add_routes(edit router: http.Router<Text>) {
   router.query("GET /loans", list_loans)
   router.query("GET /loans/:id", show_loan)
+  router.change("POST /loans/:id/shipment", record_shipment)
+  router.change("POST /loans/:id/receipt", record_receipt)
   router.change("POST /loans/:id/cancel", cancel_loan)
 }
 
@@ -93,6 +96,10 @@ fn fragment_of(edit tx: Tx, loan: Loan) -> Fragment {
   fragments.find(edit tx, id) else panic("a foreign key keeps a loan's fragment")
 }
 
+fn protocol_of(edit tx: Tx, loan: Loan) -> Protocol {
+  row.required(tx.one<Protocol>("select * from {access.study_of_loan(loan.study_id)}"))
+}
+
 data Filter is http.Query {
   status: Status? = none,
   plan_id: Int? = none,
@@ -130,6 +137,39 @@ fn find_in(
   }
 
   loan
+}
+
+fn check_material(edit tx: Tx, loan: Loan) {
+  offered = fragment_of(edit tx, loan).material()
+  if protocol_of(edit tx, loan).refusal(offered) is some(refusal) {
+    fail studies.unsuited(loan.study_id, refusal)
+  }
+}
+
+// The plan only had a forecast, so this looks at the material as it really is.
+fn record_shipment(curator: Curator, edit tx: Tx, id: Id<Loans>) -> View {
+  rows = access.loans(curator)
+  check_material(edit tx, find_in(edit tx, rows, id, [:planned]))
+  shipped = row.required(
+    tx.execute_one<Loan>(
+      "update {rows} set status = {Status.shipped}, shipped_at = now() where id = {id} returning *"
+    )
+  )
+
+  view(edit tx, shipped)
+}
+
+// An exposure may have been recorded since it was shipped, so this looks again.
+fn record_receipt(user: User, edit tx: Tx, id: Id<Loans>) -> View {
+  rows = access.loans_of(user)
+  check_material(edit tx, find_in(edit tx, rows, id, [:shipped]))
+  received = row.required(
+    tx.execute_one<Loan>(
+      "update {rows} set status = {Status.received}, received_at = now() where id = {id} returning *"
+    )
+  )
+
+  view(edit tx, received)
 }
 
 // A loan that has been shipped is canceled once its material is back, or has been given up for

@@ -119,3 +119,9 @@ pub fn schedule_chain(fragment_id: Int, study_ids: [Int]) -> List<Text> {
   listed = curator().get("/loans?plan_id={plan_id}")
   List.filled_by(study_ids.size, at => "/loans/{listed.int_at("items.{at}.id")}")
 }
+
+// Ships a loan, and has its lab receive it.
+pub fn deliver(lab: TestClient, loan_path: Str) {
+  expect curator().post("{loan_path}/shipment", "").status() == 200
+  expect lab.post("{loan_path}/receipt", "").status() == 200
+}
