@@ -188,5 +188,9 @@ pub Migrations is db.Schema {
               and fragment.mass_ug >= study.min_ug and not fragment.exposures && study.forbids)
         """,
     ),
+    db.step(
+      "add_treatment_loan",
+      "alter table treatment add column loan_id bigint references loan",
+    ),
   ]
 }

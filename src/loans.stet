@@ -4,21 +4,26 @@ import error
 import json { Json }
 import sql { Row }
 import server/db { Page, Tx }
-import server/http
+import server/http { Created }
 import server/owned
 import server/row
 import server/row_ids { Id }
 import server/verbs { Verbs }
 import ./access { Curator, Fragments, Loans, Plans, Studies, User }
 import ./fragments { Fragment }
+import ./material { Mass, Micrograms, Weighing }
 import ./protocol { Protocol }
 import ./studies
+import ./treatments { NewTreatment, Treatment }
 
 pub fn add_routes(edit router: http.Router<Text>) {
   router.query("GET /loans", list_loans)
   router.query("GET /loans/:id", show_loan)
   router.change("POST /loans/:id/shipment", record_shipment)
   router.change("POST /loans/:id/receipt", record_receipt)
+  router.change("POST /loans/:id/treatments", record_treatment)
+  router.query("GET /loans/:id/treatments", list_treatments)
+  router.change("POST /loans/:id/return", record_return)
   router.change("POST /loans/:id/cancel", cancel_loan)
 }
 
@@ -172,6 +177,55 @@ fn record_receipt(user: User, edit tx: Tx, id: Id<Loans>) -> View {
   view(edit tx, received)
 }
 
+// A lab can report a seal that broke on the way, and a leak that it finds after the return.
+fn record_treatment(
+  user: User,
+  edit tx: Tx,
+  id: Id<Loans>,
+  new: NewTreatment,
+) -> Created<Treatment> {
+  loan = find_in(edit tx, access.loans_of(user), id, [:shipped, :received, :returned])
+  fragment = fragment_of(edit tx, loan)
+  Created(treatments.record(edit tx, user.caller, fragment.id, id, new))
+}
+
+fn list_treatments(
+  user: User,
+  edit tx: Tx,
+  id: Id<Loans>,
+  paging: owned.Wanted<200>,
+) -> Page<Treatment> {
+  loan = error.found(tx.find<Loan>(access.loans_of(user), id))
+  rows = access.treatments().where("fragment_id = {loan.fragment_id} and loan_id = {id}")
+  tx.page<Treatment>(rows, "id", paging.page())
+}
+
+data Return is Json { pieces_ug: List<Mass>, loss_ug: Micrograms, study_ran: Bool = true }
+data Returned is Json { loan: View, pieces: List<Fragment> }
+
+// This records what happened, even if it isn't what the technique led curators to expect.
+fn record_return(user: User, edit tx: Tx, id: Id<Loans>, report: Return) -> Returned {
+  loan = find_in(edit tx, access.loans_of(user), id, [:received])
+
+  // A treatment that the lab forgot to record mustn't leave the material looking untouched.
+  exposures = protocol_of(edit tx, loan).exposes
+  if report.study_ran and not exposures.is_empty() {
+    implied = NewTreatment { exposures, note: "Implied by the study's technique." }
+    fragment_id = fragment_of(edit tx, loan).id
+    _ = treatments.record(edit tx, user.caller, fragment_id, id, implied)
+  }
+
+  parent = fragment_of(edit tx, loan)
+  pieces = fragments.divide(edit tx, parent, Weighing {
+    pieces_ug: report.pieces_ug,
+    loss_ug: report.loss_ug,
+  })
+
+  returned = end(edit tx, loan, :returned, if report.study_ran { :completed } else { :approved })
+  hand_on(edit tx, loan, pieces.max_by(piece => piece.mass_ug)?.id)
+  Returned { loan: view(edit tx, returned), pieces }
+}
+
 // A loan that has been shipped is canceled once its material is back, or has been given up for
 // lost.
 fn cancel_loan(curator: Curator, edit tx: Tx, id: Id<Loans>) -> View {
@@ -189,11 +243,14 @@ fn end(edit tx: Tx, loan: Loan, status: Status, study_status: studies.Status) ->
     """))
 }
 
-// Gives the chain's material to its next loan, or frees it if there's none.
-fn hand_on(edit tx: Tx, ended: Loan, fragment_id: Id<Fragments>) {
+// Gives the chain's material to its next loan, if it has one. If no material is left, the rest of
+// the chain is canceled.
+fn hand_on(edit tx: Tx, ended: Loan, left: Id<Fragments>?) {
   chain = access.loans_in_chain(ended.plan_id, ended.chain_id)
   waiting = tx.all<Loan>("select * from {chain} where status = {Status.planned} order by position")
-  if waiting.first() is some(next) {
-    tx.must_change("update {chain} set fragment_id = {fragment_id} where id = {next.id}")
+  if left is none {
+    for loan in waiting { _ = end(edit tx, loan, :canceled, :approved) }
+  } else if waiting.first() is some(next) {
+    tx.must_change("update {chain} set fragment_id = {left} where id = {next.id}")
   }
 }

@@ -1,8 +1,9 @@
 import keys
+import tasks
 import server/scenarios
 import ./scenes {
-  add_grain, add_lab, expose_in_vault, add_study, add_techniques, chip, curator, is_conflict,
-  is_stopped_by, schedule_chain, with_server,
+  add_grain, add_lab, deliver, exposures_of, weighing, expose_in_vault, add_study, add_techniques,
+  chip, curator, is_conflict, is_stopped_by, schedule_chain, with_server,
 }
 
 with scenarios
@@ -72,6 +73,115 @@ test "material that's exposed after planning is neither shipped nor received" {
     _ = curator().post("{paths[0]}/cancel", "")
     expect is_conflict(curator().post("{paths[1]}/shipment", ""), "forbidden_exposure")
     _ = curator().post("{paths[1]}/cancel", "")
-    scenes.deliver(lab, paths[2])  // The probe doesn't mind air.
+    deliver(lab, paths[2])  // The probe doesn't mind air.
+  })
+}
+
+test "one grain serves four labs, and its fragments show what each did" {
+  with_server(() => {
+    (catalog, grain) = (add_techniques(), add_grain("A0001", 200))
+    labs = ["Sendai", "Nancy", "Tucson", "Bern"].map(name => add_lab(name))
+    used = [catalog.imaging, catalog.cutting, catalog.probe, catalog.digestion]
+    paths = schedule_chain(grain, List.filled_by(4, at => add_study(labs[at], used[at], 50)))
+
+    deliver(labs[0], paths[0])
+    expect labs[0].post("{paths[0]}/return", weighing([200], 0)).json_at("pieces.0.exposures")
+      == "[]"
+
+    deliver(labs[1], paths[1])
+    offcut = labs[1].post("{paths[1]}/return", weighing([70, 122], 8)).int_at("pieces.0.id")
+
+    deliver(labs[2], paths[2])
+    expect labs[2].get(paths[2]).int_at("fragment.mass_ug") == 122
+    expect labs[2].post("{paths[2]}/treatments", `{"exposures":["heat"],"note":"Baked"}`).status()
+      == 201
+    probed = labs[2].post("{paths[2]}/return", weighing([120], 2))
+    expect probed.json_at("pieces.0.exposures") == `["air","coating","heat","split"]`
+    expect labs[2].get("{paths[2]}/treatments").int_at("items.size") == 2
+
+    deliver(labs[3], paths[3])
+    expect labs[3].post("{paths[3]}/return", weighing([], 120)).int_at("loan.fragment.loss_ug")
+      == 120
+    expect curator().get("/studies?status=completed").int_at("items.size") == 4
+    expect curator().get("/fragments?divided=false").int_at("items.size") == 1
+    expect exposures_of(offcut) == `["split"]`
+  })
+}
+
+test "a return that doesn't add up changes nothing" {
+  with_server(() => {
+    (lab, grain) = (add_lab("Sendai"), add_grain("A0001", 60))
+    path = schedule_chain(grain, [add_study(lab, add_techniques().probe, 50)])[0]
+    expect is_conflict(lab.post("{path}/return", weighing([60], 0)), "wrong_status")
+    expect is_conflict(lab.post("{path}/treatments", `{"exposures":["air"]}`), "wrong_status")
+
+    deliver(lab, path)
+    expect is_conflict(lab.post("{path}/return", weighing([61], 0)), "unbalanced")
+    expect is_conflict(lab.post("{path}/return", weighing([55], 4)), "unbalanced")
+    expect exposures_of(grain) == "[]" and lab.get(path).text_at("status") == "received"
+  })
+}
+
+test "a study that didn't run leaves only the exposures that were recorded, and waits again" {
+  with_server(() => {
+    lab = add_lab("Sendai")
+    study = add_study(lab, add_techniques().probe, 50)
+    path = schedule_chain(add_grain("A0001", 60), [study])[0]
+    deliver(lab, path)
+    _ = lab.post("{path}/treatments", `{"exposures":["air"]}`)
+    unused = lab.post("{path}/return", `{"pieces_ug":[60],"loss_ug":0,"study_ran":false}`)
+    expect unused.json_at("pieces.0.exposures") == `["air"]`
+    expect lab.get("/studies/{study}").text_at("status") == "approved"
+  })
+}
+
+test "a lab that loses more than planned stops the studies that follow" {
+  with_server(() => {
+    (lab, catalog, grain) = (add_lab("Sendai"), add_techniques(), add_grain("A0001", 60))
+    study_ids = [50, 50, 10, 10, 10].map(min_ug => add_study(lab, catalog.imaging, min_ug))
+    paths = schedule_chain(grain, study_ids)
+    deliver(lab, paths[0])
+    _ = lab.post("{paths[0]}/return", weighing([49], 11))
+    expect is_conflict(curator().post("{paths[1]}/shipment", ""), "too_light")
+
+    _ = curator().post("{paths[1]}/cancel", "")
+    deliver(lab, paths[2])
+    _ = lab.post("{paths[2]}/return", weighing([], 49))
+    expect lab.get("/loans?status=canceled").int_at("items.size") == 3
+    expect lab.get("/studies?status=approved").int_at("items.size") == 3
+  })
+}
+
+test "two returns and a treatment at once make one set of pieces, with the exposure" {
+  with_server(() => {
+    lab = add_lab("Sendai")
+    path = schedule_chain(add_grain("A0001", 60), [add_study(lab, add_techniques().imaging, 50)])[0]
+    deliver(lab, path)
+    statuses = tasks.map_index(3, i => {
+      if i == 0 {
+        return lab.post("{path}/treatments", `{"exposures":["air"]}`).status()
+      }
+
+      lab.post("{path}/return", weighing([60 - i], i)).status()
+    })
+
+    expect statuses.sorted() == [200, 201, 409]
+    left = curator().get("/fragments?divided=false")
+    expect left.int_at("items.size") == 1 and left.json_at("items.0.exposures") == `["air"]`
+  })
+}
+
+test "a return that's sent again counts once, whatever failed the first time" {
+  set_time_limit(5m)
+  with_server(() => {
+    lab = add_lab("Sendai")
+    path = schedule_chain(add_grain("A0001", 60), [add_study(lab, add_techniques().probe, 50)])[0]
+    deliver(lab, path)
+
+    keyed = lab.with_header("idempotency-key", "return-1")
+    _ = simulate(() => keyed.post("{path}/return", weighing([30, 25], 5)))
+    expect keyed.post("{path}/return", weighing([30, 25], 5)).int_at("pieces.size") == 2
+    expect curator().get("/fragments").int_at("items.size") == 3
+    expect lab.get("{path}/treatments").int_at("items.size") == 1
   })
 }

@@ -23,7 +23,7 @@ pub fn add_routes(edit router: http.Router<Text>) {
 }
 
 // A study is `scheduled` while it has an open loan.
-pub type Status = proposed | approved | declined | withdrawn | scheduled
+pub type Status = proposed | approved | declined | withdrawn | scheduled | completed
 pub Status is Json
 pub Status is Row
 

@@ -8,7 +8,7 @@ import server/owned
 import server/row
 import server/row_ids { Id }
 import server/verbs { Verbs }
-import ./access { Curator, Fragments, Treatments }
+import ./access { Curator, Fragments, Loans, Treatments }
 import ./fragments
 import ./material { Exposure }
 
@@ -20,6 +20,7 @@ pub fn add_routes(edit router: http.Router<Text>) {
 pub data Treatment is Row {
   id: Id<Treatments>,
   fragment_id: Id<Fragments>,
+  loan_id: Id<Loans>?,  // It's none if a curator recorded it outside any loan.
   exposures: List<Exposure>,
   note: Text,
   recorded_by: Int,
@@ -36,13 +37,14 @@ pub fn record(
   edit tx: Tx,
   caller: SignedIn<Text>,
   fragment_id: Id<Fragments>,
+  loan_id: Id<Loans>?,
   new: NewTreatment,
 ) -> Treatment {
   exposures = material.merged(new.exposures, [])
   fragments.expose(edit tx, fragment_id, exposures)
   row.required(tx.execute_one<Treatment>("""
-    insert into {access.treatments()} (fragment_id, exposures, note, recorded_by)
-    values ({fragment_id}, {exposures}::text[], {new.note}, {access.account_id(caller)})
+    insert into {access.treatments()} (fragment_id, loan_id, exposures, note, recorded_by)
+    values ({fragment_id}, {loan_id}, {exposures}::text[], {new.note}, {access.account_id(caller)})
     returning *
     """))
 }
@@ -54,7 +56,7 @@ fn treat_fragment(
   new: NewTreatment,
 ) -> Created<Treatment> {
   fragment = error.found(fragments.find(edit tx, id))
-  Created(record(edit tx, http.caller_of_staff(curator), fragment.id, new))
+  Created(record(edit tx, http.caller_of_staff(curator), fragment.id, none, new))
 }
 
 // Lists the treatments of a fragment and of those that it came from.
