@@ -11,7 +11,7 @@ import server/row_ids { Id }
 import server/verbs { Verbs }
 import ./access { Curator, Fragments, Loans, Plans, Studies, User }
 import ./fragments { Fragment }
-import ./material { Mass, Micrograms, Weighing }
+import ./material { Exposure, Mass, Micrograms, Weighing }
 import ./protocol { Protocol }
 import ./studies
 import ./treatments { NewTreatment, Treatment }
@@ -72,6 +72,7 @@ data View {
   lab_id: Int,
   status: Status,
   fragment: Fragment?,
+  spoiled_by: List<Exposure>,
   shipped_at: Moment?,
   received_at: Moment?,
   ended_at: Moment?,
@@ -82,17 +83,32 @@ View is Json { writes_null = true }
 fn view(edit tx: Tx, loan: Loan) -> View {
   // A canceled loan's fragment goes on to other labs, and what they do to it isn't shown here.
   is_shown = loan.status != :canceled and loan.fragment_id is not none
+  fragment = if is_shown { some(fragment_of(edit tx, loan)) } else { none }
+  spoiled_by = if fragment is some(lent) { spoilers(edit tx, loan, lent) } else { [] }
   View {
     id: loan.id,
     plan_id: loan.plan_id,
     study_id: loan.study_id,
     lab_id: loan.lab_id,
     status: loan.status,
-    fragment: if is_shown { fragment_of(edit tx, loan) } else { none },
+    fragment,
+    spoiled_by,
     shipped_at: loan.shipped_at,
     received_at: loan.received_at,
     ended_at: loan.ended_at,
   }
+}
+
+// Returns what the material has that its study forbids, leaving out what the study did to it
+// itself. Once it has been received, that can only be an exposure that was reported late.
+fn spoilers(edit tx: Tx, loan: Loan, lent: Fragment) -> List<Exposure> {
+  exposures = if loan.received_at is none {
+    lent.exposures
+  } else {
+    treatments.exposures_apart_from(edit tx, lent, loan.id)
+  }
+
+  protocol_of(edit tx, loan).forbids.filter(exposure => exposures.has(exposure))
 }
 
 fn fragment_of(edit tx: Tx, loan: Loan) -> Fragment {

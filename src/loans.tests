@@ -185,3 +185,22 @@ test "a return that's sent again counts once, whatever failed the first time" {
     expect lab.get("{path}/treatments").int_at("items.size") == 1
   })
 }
+
+test "a leak that's reported late warns the studies that came after it" {
+  with_server(() => {
+    (lab, catalog, grain) = (add_lab("Sendai"), add_techniques(), add_grain("A0001", 60))
+    paths = schedule_chain(grain, List.filled_by(3, _ => add_study(lab, catalog.imaging, 50)))
+    for path in paths[..2] {
+      deliver(lab, path)
+      _ = lab.post("{path}/return", weighing([60], 0))
+    }
+
+    expect paths.all(path => lab.get(path).json_at("spoiled_by") == "[]")
+    expect lab.post("{paths[0]}/treatments", `{"exposures":["air","heat"]}`).status() == 201
+    expect paths.map(path => lab.get(path).json_at("spoiled_by")) == ["[]", `["air"]`, `["air"]`]
+    expect is_conflict(curator().post("{paths[2]}/shipment", ""), "forbidden_exposure")
+
+    _ = expose_in_vault(grain, `["coating"]`)
+    expect lab.get(paths[0]).json_at("spoiled_by") == `["coating"]`
+  })
+}

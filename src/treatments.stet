@@ -9,7 +9,7 @@ import server/row
 import server/row_ids { Id }
 import server/verbs { Verbs }
 import ./access { Curator, Fragments, Loans, Treatments }
-import ./fragments
+import ./fragments { Fragment }
 import ./material { Exposure }
 
 pub fn add_routes(edit router: http.Router<Text>) {
@@ -47,6 +47,16 @@ pub fn record(
     values ({fragment_id}, {loan_id}, {exposures}::text[], {new.note}, {access.account_id(caller)})
     returning *
     """))
+}
+
+// Returns the exposures that a fragment inherited, or was given by anyone outside this loan.
+pub fn exposures_apart_from(edit tx: Tx, fragment: Fragment, loan_id: Id<Loans>) -> List<Exposure> {
+  tx.all<Exposure>("""
+    select unnest(exposures) from {access.fragments()} where id = {fragment.parent_id}
+    union
+    select unnest(exposures) from {access.treatments()}
+    where fragment_id = {fragment.id} and loan_id is distinct from {loan_id}
+    """)
 }
 
 fn treat_fragment(
