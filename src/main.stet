@@ -13,6 +13,7 @@ import ./access { Role }
 import ./accounts
 import ./database
 import ./fragments
+import ./inventory
 import ./loans
 import ./plans
 import ./studies
@@ -27,6 +28,7 @@ fn add_routes(edit router: http.Router<Text>) {
   studies.add_routes(edit router)
   plans.add_routes(edit router)
   loans.add_routes(edit router)
+  inventory.add_routes(edit router)
   router.health("/healthz", () => true)
 }
 
