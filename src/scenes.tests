@@ -81,7 +81,7 @@ pub fn add_techniques() -> Catalog {
   }
 }
 
-fn add_technique(body: Str) -> Int { curator().post("/techniques", body).int_at("id") }
+pub fn add_technique(body: Str) -> Int { curator().post("/techniques", body).int_at("id") }
 
 pub fn propose(lab: TestClient, technique_id: Int, min_ug: Int, also_forbids: [Str] = []) -> Reply {
   body = json.object()

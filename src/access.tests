@@ -1,0 +1,53 @@
+// This finds each route by itself, so it covers any that's added later.
+import keys
+import server/access_test { Customer }
+import server/scenarios
+import ./scenes {
+  add_grain, add_lab, add_study, curator, deliver, propose, schedule_chain, suggest, weighing,
+  with_server,
+}
+
+with scenarios
+with keys.Keys, KeyChecks = scenes.fake_keys()
+
+// The lab has a loan in each state, a study that's undecided and one that's in a draft.
+fn set_up_lab(name: Str) -> Customer {
+  lab = add_lab(name)
+  technique = scenes.add_technique("\{\"name\":\"of {name}\",\"forbids\":[\"air\"],\"exposes\":[]}")
+  paths = List.filled_by(4, at => {
+    schedule_chain(add_grain("{name} {at}", 60), [add_study(lab, technique, 50)])[0]
+  })
+
+  _ = curator().post("{paths[1]}/shipment", "")
+  deliver(lab, paths[2])
+  deliver(lab, paths[3])
+  _ = lab.post("{paths[3]}/treatments", "\{\"exposures\":[\"heat\"],\"note\":\"By {name}\"}")
+  _ = lab.post("{paths[3]}/return", weighing([30, 25], 5))
+  _ = propose(lab, technique, 10)
+  _ = suggest("\{\"name\":\"For {name}\",\"study_ids\":[{add_study(lab, technique, 10)}]}")
+
+  Customer {
+    people: [lab],
+    staff: [curator()],
+    staff_only: [
+      "/accounts/*",
+      "/grains",
+      "/fragments/*",
+      "/inventory",
+      "/plans/*",
+      "POST /techniques",
+      "POST /studies/:id/approve",
+      "POST /studies/:id/decline",
+      "POST /loans/:id/shipment",
+      "POST /loans/:id/cancel",
+    ],
+  }
+}
+
+test "each route keeps labs apart, and keeps them from a curator's work" {
+  set_time_limit(5m)
+  access_test.run(with_server, set_up_lab, [
+    :shared("GET /techniques"),
+    :shared_input("POST /studies", "technique_id"),
+  ])
+}
