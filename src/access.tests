@@ -14,6 +14,10 @@ with keys.Keys, KeyChecks = scenes.fake_keys()
 fn set_up_lab(name: Str) -> Customer {
   lab = add_lab(name)
   technique = scenes.add_technique("\{\"name\":\"of {name}\",\"forbids\":[\"air\"],\"exposes\":[]}")
+  waiting = add_study(lab, technique, 10)
+  _ = scenes.draft([(add_grain("{name} spare", 60), [waiting, add_study(lab, technique, 10)])])
+  _ = suggest("\{\"name\":\"For {name}\",\"study_ids\":[{waiting}]}")
+
   paths = List.filled_by(4, at => {
     schedule_chain(add_grain("{name} {at}", 60), [add_study(lab, technique, 50)])[0]
   })
@@ -24,7 +28,6 @@ fn set_up_lab(name: Str) -> Customer {
   _ = lab.post("{paths[3]}/treatments", "\{\"exposures\":[\"heat\"],\"note\":\"By {name}\"}")
   _ = lab.post("{paths[3]}/return", weighing([30, 25], 5))
   _ = propose(lab, technique, 10)
-  _ = suggest("\{\"name\":\"For {name}\",\"study_ids\":[{add_study(lab, technique, 10)}]}")
 
   Customer {
     people: [lab],

@@ -47,3 +47,71 @@ test "a chain is refused at its first flaw" {
   weighing = Protocol { ..imaging, forbids: [] }
   expect forecast(fresh, [probe, weighing]) fails Flaw { position: 1, problem: :gentle_too_late }
 }
+
+// ## Against labs that keep to their techniques
+
+type Small = Int where 0 <= it <= 3
+type Weight = Int where 1 <= it <= 40
+
+// `exposes` and `forbids` have one exposure at most, so that many chains are sound. The lab loses
+// `spared_ug` less than it may, and its heaviest piece is `lopsided_ug` more than an even share.
+data Turn {
+  forbids: Exposure?,
+  exposes: Exposure?,
+  min_ug: Small,
+  loss_ug: Small,
+  pieces: Small,
+  spared_ug: Small,
+  lopsided_ug: Small,
+}
+
+type Turns = List<Turn> where it.size <= 4
+
+fn Turn.protocol(self) -> Protocol {
+  Protocol {
+    forbids: if @forbids is some(exposure) { [exposure] } else { [] },
+    min_ug: 1 + 3 * @min_ug,
+    exposes: if @exposes is some(exposure) { [exposure] } else { [] },
+    loss_ug: @loss_ug,
+    pieces: @pieces,
+  }
+}
+
+// Plays a chain out, and returns the untouched mass that it spent, or none if a study was failed.
+fn play(start_ug: Int, turns: [Turn]) -> Int? {
+  var mass_ug = start_ug, marks = Set<Exposure>(), untouched_offcuts_ug = 0
+  for turn in turns {
+    if mass_ug < turn.protocol().min_ug { return none }
+    if turn.forbids is some(exposure) and marks.has(exposure) { return none }
+    if turn.exposes is some(exposure) { marks.add(exposure) }
+    if turn.pieces > 1 { marks.add(:split) }
+
+    back_ug = if turn.pieces == 0 {
+      0
+    } else {
+      max(mass_ug - max(turn.loss_ug - turn.spared_ug, 0), 0)
+    }
+
+    mass_ug = min(back_ug.ceil_div(max(turn.pieces, 1)) + turn.lopsided_ug, back_ug)
+    if marks.all(mark => mark == :split) { untouched_offcuts_ug += back_ug - mass_ug }
+  }
+
+  start_ug - untouched_offcuts_ug - if marks.all(mark => mark == :split) { mass_ug } else { 0 }
+}
+
+test "a sound chain works out and spends no more than it showed, and no other is refused" (
+  mass_ug: Weight,
+  turns: Turns,
+) {
+  protocols = turns.map(turn => turn.protocol())
+  visits = forecast(Material { mass_ug, exposures: [] }, protocols) catch _ {
+    at_worst = turns.map(turn => Turn { ..turn, spared_ug: 0, lopsided_ug: 0 })
+    is_altering =
+      turns.map(turn => turn.exposes is not none or turn.loss_ug > 0 or turn.pieces != 1)
+    expect play(mass_ug, at_worst) is none or not is_altering.is_sorted()
+    return
+  }
+
+  expect play(mass_ug, turns) is some(spent_ug)
+    and spent_ug <= visits.sum(visit => Int(visit.untouched_spent_ug))
+}
