@@ -22,7 +22,7 @@ import ./studies
 pub fn add_routes(edit router: http.Router<Text>) {
   router.with(http.Options { cpu: 10s }, group => {
     group.change("POST /plans", write_plan)
-    group.change("POST /plans/suggested", suggest_plan)
+    group.change_after("POST /plans/suggested", search, save_suggested)
     group.change("POST /plans/:id/adopt", adopt_plan)
   })
 
@@ -82,11 +82,6 @@ fn load_stock(
   }
 }
 
-fn load_stock_for(edit tx: Tx, curator: Curator, chains: [Chain]) -> Stock {
-  fragment_ids = chains.map(each => each.fragment_id)
-  load_stock(edit tx, curator, fragment_ids, chains.flat_map(each => each.study_ids))
-}
-
 fn fragment_unavailable(id: Id<Fragments>) -> error.Error {
   error.conflict("fragment {id.value} isn't free, or is named twice", code: "fragment_unavailable")
 }
@@ -98,9 +93,16 @@ fn study_unavailable(id: Id<Studies>) -> error.Error {
   )
 }
 
-// Each fragment and study is taken out of the stock as it's used, so none is used twice.
-fn steps_of(take stock: Stock, chains: [Chain]) -> List<Step> {
-  var left = stock, steps = List<Step>()
+// Returns the steps of these chains as things stand now, or fails if any couldn't be carried out.
+fn judge(edit tx: Tx, curator: Curator, chains: [Chain]) -> List<Step> {
+  // Each fragment and study is taken out of the stock as it's used, so none is used twice.
+  var left = load_stock(
+    edit tx,
+    curator,
+    chains.map(each => each.fragment_id),
+    chains.flat_map(each => each.study_ids),
+  )
+  var steps = List<Step>()
   for Chain { fragment_id, study_ids } in chains {
     start = left.fragments.swap_remove(fragment_id) else fail fragment_unavailable(fragment_id)
     var protocols = List<Protocol>()
@@ -144,7 +146,7 @@ type Name = Text where 1 <= it.char_count() <= 100
 data NewPlan is Json { name: Name, chains: List<Chain> }
 
 fn write_plan(curator: Curator, edit tx: Tx, new: NewPlan) -> Created<Plan> {
-  steps = steps_of(load_stock_for(edit tx, curator, new.chains), new.chains)
+  steps = judge(edit tx, curator, new.chains)
   Created(save_draft(edit tx, curator, new.name, steps, []))
 }
 
@@ -157,8 +159,16 @@ data Wishes is Json {
   max_studies_per_fragment: ChainSize = chain.max_studies,
 }
 
-fn suggest_plan(curator: Curator, edit tx: Tx, wishes: Wishes) -> Created<Plan> {
-  stock = load_stock(edit tx, curator, wishes.fragment_ids, wishes.study_ids)
+data Suggested { name: Text, chains: List<Chain>, unplaced: List<Id<Studies>> }
+
+// The search runs outside any transaction, so a long one holds nobody up.
+fn search(
+  curator: Curator,
+  take _: http.CallKey,
+  request: http.Request,
+  wishes: Wishes,
+) -> Suggested {
+  stock = db.snapshot(tx => load_stock(edit tx, curator, wishes.fragment_ids, wishes.study_ids))
   for id in wishes.fragment_ids else [] {
     if not stock.fragments.has(id) { fail fragment_unavailable(id) }
   }
@@ -167,27 +177,29 @@ fn suggest_plan(curator: Curator, edit tx: Tx, wishes: Wishes) -> Created<Plan> 
     if not stock.studies.has(id) { fail study_unavailable(id) }
   }
 
-  (fragment_ids, study_ids) = (stock.fragments.keys(), stock.studies.keys())
-  suggestion = planner.suggest(
-    stock.fragments.values(),
-    stock.studies.values(),
-    wishes.max_studies_per_fragment,
-  )
-  chains = suggestion.routes.map(route => Chain {
-    fragment_id: fragment_ids[route.fragment],
-    study_ids: route.studies.map(study => study_ids[study]),
+  suggestion = request.compute(() => {
+    planner.suggest(
+      stock.fragments.values(),
+      stock.studies.values(),
+      wishes.max_studies_per_fragment,
+    )
   })
 
-  steps = steps_of(stock, chains) catch _ { panic("the planner only suggests sound chains") }
-  Created(
-    save_draft(
-      edit tx,
-      curator,
-      wishes.name,
-      steps,
-      suggestion.unplaced.map(study => study_ids[study]),
-    )
-  )
+  (fragment_ids, study_ids) = (stock.fragments.keys(), stock.studies.keys())
+  Suggested {
+    name: wishes.name,
+    chains: suggestion.routes.map(route => Chain {
+      fragment_id: fragment_ids[route.fragment],
+      study_ids: route.studies.map(study => study_ids[study]),
+    }),
+    unplaced: suggestion.unplaced.map(study => study_ids[study]),
+  }
+}
+
+// The stock may have changed during the search, and then this fails as a written plan would.
+fn save_suggested(curator: Curator, edit tx: Tx, found: Suggested) -> Created<Plan> {
+  steps = judge(edit tx, curator, found.chains)
+  Created(save_draft(edit tx, curator, found.name, steps, found.unplaced))
 }
 
 data StepRow is Row { plan_id: Id<Plans>, step: Step }
@@ -254,7 +266,7 @@ fn adopt_plan(curator: Curator, edit tx: Tx, id: Id<Plans>) -> Plan {
     study_ids: steps.map(step => step.study_id),
   })
 
-  if steps_of(load_stock_for(edit tx, curator, chains), chains) != shown {
+  if judge(edit tx, curator, chains) != shown {
     fail error.conflict("its material has changed since it was drafted", code: "stale_plan")
   }
 
