@@ -14,3 +14,10 @@ test "only curators hand out tokens, and a new token ends the last one" {
     expect lab.post("/accounts/2/token", "").status() == 401
   })
 }
+
+test "a curator can look up which lab an id stands for" {
+  with_server(() => {
+    expect add_lab("Sendai").get("/accounts").status() == 403
+    expect curator().get("/accounts").json_at("items.1") == `{"id":2,"name":"Sendai","role":"lab"}`
+  })
+}
