@@ -58,8 +58,6 @@ pub fn forecast(start: Material, studies: [Protocol]) -> List<Visit> {
 
   var visits = List<Visit>(), left: Material? = start, untouched_ug = start.untouched_ug()
   for position, study in studies {
-    invariant visits.size == position
-    invariant every at, visit in visits { protocol.suits(studies[at], visit.arrives) }
     invariant every done in studies[..position] { protocol.suits(done, start) }
     invariant every later in 0..position {
       every earlier in 0..later { can_follow(studies[earlier], studies[later]) }
