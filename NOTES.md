@@ -22,3 +22,25 @@
 6. A plan sends a grain to gentle studies first, and doesn't spend more untouched material than it
    showed, if the labs keep to their techniques.
 7. A lab sees and records only its own studies and loans, and only curators decide who gets what.
+
+## Other rules
+- Material is only lent through an adopted plan, and comes back to the curators between labs.
+- A study is gentle if its technique exposes nothing, loses nothing and returns one piece. A plan
+  that has a gentle study after any other is refused, even if a curator wrote it.
+- After a split, the heaviest piece goes on and the others are free. A plan only counts on an even
+  share for that piece, but counts the whole fragment as spent if a later study spoils any of it.
+- A draft reserves nothing. It can't be adopted once its figures no longer hold, or once another plan
+  has one of its fragments or studies.
+- A return is recorded even if it lost more, or came back in more pieces, than its technique allows.
+  If that leaves the next study unsuited, shipping is refused until a curator cancels that loan. If
+  nothing comes back, the rest of the chain is canceled.
+- A study whose loan is canceled, or is returned with `study_ran` false, is approved and waiting again.
+- A loan that has been received can't be canceled, only returned. To write off material that's lost
+  on the way, cancel its chain's loans and divide it into no pieces.
+- A loan's `spoiled_by` lists what its material is known to have that its study forbids, apart from
+  what that lab did to it. A curator's report on the lent fragment counts, since it has no date.
+- A lab can record a treatment from the shipment on, even after its return, but not on a canceled loan.
+- Grains, techniques, a study's terms, masses and treatments can't be edited, even to mend a mistake.
+- A study's `min_ug` has to be more than its technique's loss, unless the technique consumes.
+- A chain has at most 50 studies, a division or a return 1,000 pieces, and a grain a tonne. Labs have
+  no quotas, since curators choose who gets an account.

@@ -1,3 +1,103 @@
 # Grains From an Asteroid
 
-An HTTP service on Postgres that tracks how each loan changes an asteroid grain's condition.
+An HTTP service on Postgres for the curators of an asteroid sample. It tracks how each loan changes
+a grain's condition, and chains approved studies so that one grain serves several, gentlest first.
+Each plan shows how much untouched material it would spend.
+
+## Running it
+It needs Postgres 14 or later, and makes its own tables. Build it with `stet release`, and set
+`DATABASE_URL` to an empty database's address. Then:
+
+    export ADMIN_TOKEN=$(openssl rand -hex 16)    # the first curator's token
+    out/main &                                    # on 127.0.0.1:8080, or HOST and PORT
+
+Once it's listening, this takes a grain to its first lab and back:
+
+    api() { curl -s "127.0.0.1:8080$2" -H "Authorization: Bearer $1" ${3:+--json "$3"}; echo; }
+    curator=$ADMIN_TOKEN
+
+    api $curator /accounts '{"name": "Sendai", "role": "lab"}'
+    lab=$(api $curator /accounts/2/token '{}' | jq -r .token)
+    api $curator /grains '{"name": "A0001", "mass_ug": 900}'
+    api $curator /grains '{"name": "A0002", "mass_ug": 80}'
+    api $curator /techniques '{"name": "digestion", "forbids": ["coating"], "exposes": [], "pieces": 0}'
+    api $curator /techniques '{"name": "imaging", "forbids": ["air"], "exposes": []}'
+
+    api $lab /studies '{"title": "Amino acids", "technique_id": 1, "min_ug": 50}'
+    api $lab /studies '{"title": "Porosity", "technique_id": 2, "min_ug": 20}'
+    api $curator /studies/1/approve '{}'
+    api $curator /studies/2/approve '{}'
+    api $curator /plans/suggested '{"name": "Spring"}'    # images A0002, then digests it: 80 µg
+    api $curator /plans/1/adopt '{}'
+
+    api $curator /loans/1/shipment '{}'
+    api $lab /loans/1/receipt '{}'
+    api $lab /loans/1/treatments '{"exposures": ["air"], "note": "The glovebox leaked."}'
+    api $lab /loans/1/return '{"pieces_ug": [60, 18], "loss_ug": 2}'
+    api $curator /loans/2                                 # holds the 60 µg piece, with air and split
+    api $curator /inventory
+
+## The API
+Masses are whole micrograms. The exposures are `air`, `coating`, `resin`, `water`, `heat`,
+`radiation` and `split`. A grain is a *fragment* with no parent, and each return or division replaces
+a fragment with new ones. A field marked ? may be left out.
+
+| Curators only | Body or query | |
+|-|-|-|
+| `POST /accounts` | `name`, `role` | The role is `lab` or `curator` |
+| `GET /accounts` | | |
+| `POST /accounts/:id/token` | | Replaces the account's token |
+| `POST /grains` | `name`, `mass_ug`, `exposures`? | |
+| `GET /fragments`, `/fragments/:id` | `grain`?, `divided`? | `loss_ug` is null until it's divided |
+| `POST /fragments/:id/division` | `pieces_ug`, `loss_ug` | Splits or writes off a fragment that no loan holds |
+| `POST /fragments/:id/treatments` | `exposures`, `note`? | |
+| `GET /fragments/:id/treatments` | | Includes those of its ancestors |
+| `GET /inventory` | | The untouched, altered and lost mass |
+| `POST /techniques` | `name`, `forbids`, `exposes`, `loss_ug`?, `pieces`? | The most that it loses (0 by default) and returns (1). With 0 pieces it consumes |
+| `POST /studies/:id/approve`, `/decline` | | |
+| `POST /plans/suggested` | `name`, `fragment_ids`?, `study_ids`?, `max_studies_per_fragment`? | Drafts a plan, by default from all that's free and approved |
+| `POST /plans` | `name`, `chains` of `fragment_id` and `study_ids` | Drafts a plan of your own |
+| `GET /plans`, `/plans/:id` | | Each has its `untouched_spent_ug`, and so has each step |
+| `POST /plans/:id/adopt` | | Makes a loan of each step |
+| `DELETE /plans/:id` | | Discards a draft |
+| `POST /loans/:id/shipment`, `/cancel` | | |
+
+| A lab for its own, or a curator for any | Body or query | |
+|-|-|-|
+| `GET /techniques` | | |
+| `POST /studies` | `title`, `technique_id`, `min_ug`, `also_forbids`? | Labs only |
+| `GET /studies`, `/studies/:id` | `status`? | `proposed`, `approved`, `declined`, `withdrawn`, `scheduled` or `completed` |
+| `POST /studies/:id/withdraw` | | |
+| `GET /loans`, `/loans/:id` | `status`?, `plan_id`?, `study_id`?, `fragment_id`? | `planned`, `shipped`, `received`, `returned` or `canceled` |
+| `POST /loans/:id/receipt` | | |
+| `POST /loans/:id/treatments` | `exposures`, `note`? | `GET` lists them |
+| `POST /loans/:id/return` | `pieces_ug`, `loss_ug`, `study_ran`? | No pieces means that it was consumed |
+
+A list has `items`, and a `next` to pass as `after`. A request that a rule refuses gets 409, with a
+`code` such as `forbidden_exposure` or `unbalanced`. A write that's sent again with the same
+`idempotency-key` header is only done once, apart from replacing a token.
+
+## What's proved, checked and tested
+**Proved,** of the functions that decide, for every input:
+- A division is accepted exactly when the pieces and the loss add up to the parent. Each piece has
+  its parent's exposures and no others, but for `split` when there are several.
+- Adding exposures to a list of them drops none.
+- Material passes a study's check exactly when it's heavy enough and has nothing that it forbids.
+- In a chain that's accepted, no study forbids what the fragment has or what an earlier study is
+  expected to do, nothing follows a study that consumes, and gentle studies come first.
+- The spending shown for a chain is nothing if the fragment is already altered, all of it if any
+  study consumes it or exposes it to more than a split, and otherwise the losses, up to its mass.
+
+That the routes give these functions the right rows, and save their answers, is only tested.
+
+**Checked by the database at every commit,** whichever program writes: masses balance, fragments have
+their parents' exposures, no exposure, treatment or fragment is erased, a loan is only shipped or
+received with material that suits its study, and no fragment or study is in two open loans.
+
+**Only tested:** who may see and do what; the order of a loan's steps; warnings about late reports;
+races, crashes and retries; that no workable chain is refused; and that labs which keep to their
+techniques get enough mass and spend no more than the plan showed. Generated histories are compared
+with a model, and test/collection.py takes 500 grains and 1,000 studies through the built program.
+
+The planner is a greedy search. It's tested to leave out no study that would fit into one of its
+chains or onto an unused fragment, but a plan that serves more or spends less may exist.
