@@ -192,5 +192,29 @@ pub Migrations is db.Schema {
       "add_treatment_loan",
       "alter table treatment add column loan_id bigint references loan",
     ),
+    // `study_gets_suitable_material` is only as good as the terms that it reads.
+    db_rules.on_insert(
+      "study_follows_its_technique",
+      "study",
+      """
+        exists (
+          select 1 from technique
+          where technique.id = new.technique_id and technique.forbids <@ new.forbids
+            and (technique.exposes, technique.loss_ug, technique.pieces)
+              = (new.exposes, new.loss_ug, new.pieces))
+        """,
+    ),
+    db_rules.on_update(
+      "study_keeps_its_terms",
+      "study",
+      """
+        (new.id, new.lab_id, new.technique_id) = (old.id, old.lab_id, old.technique_id)
+          and (new.forbids, new.min_ug) = (old.forbids, old.min_ug)
+          and (new.exposes, new.loss_ug, new.pieces) = (old.exposes, old.loss_ug, old.pieces)
+        """,
+    ),
+    db_rules.on_delete("study_is_kept", "study", "false"),
+    db_rules.on_update("technique_is_final", "technique", "false"),
+    db_rules.on_delete("technique_is_kept", "technique", "false"),
   ]
 }

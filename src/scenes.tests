@@ -52,13 +52,17 @@ pub fn exposures_of(fragment_id: Int) -> Text {
   curator().get("/fragments/{fragment_id}").json_at("exposures")
 }
 
-// Sends a statement past the routes, as another program might, and says whether `rule` stopped it.
-pub fn is_stopped_by(rule: Str, statement: Sql) -> Bool {
+// Sends a statement past the routes, as another program might, and returns why it was refused.
+pub fn refusal_of(statement: Sql) -> Text? {
   with db.Pool = db.new_pool(), Db = test_db.of_scene() {
-    _ = db.execute(db.unchecked(statement)) catch e { return "{e.detail()}".contains(rule) }
+    _ = db.execute(db.unchecked(statement)) catch e { return "{e.detail()}" }
   }
 
-  false
+  none
+}
+
+pub fn is_stopped_by(rule: Str, statement: Sql) -> Bool {
+  refusal_of(statement) is some(why) and why.contains(rule)
 }
 
 pub fn expose_in_vault(fragment_id: Int, exposures: Str) -> Reply {

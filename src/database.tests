@@ -1,0 +1,124 @@
+// Writes past the routes, as another program or a later route might. The rules about fragments and
+// treatments are tested beside those modules.
+import keys
+import sql
+import server/scenarios
+import ./scenes {
+  add_grain, add_lab, add_study, add_techniques, curator, deliver, expose_in_vault, is_stopped_by,
+  refusal_of, schedule_chain, weighing, with_server,
+}
+
+with scenarios
+with keys.Keys, KeyChecks = scenes.fake_keys()
+
+// ## Suitable material
+
+// Loan 1 takes a grain of 60 µg to a study that needs 50. It returns `returned_ug` of it, which
+// loan 2 then holds for a study that needs 50 too. Both forbid air and coating.
+fn hand_on_to_second_loan(returned_ug: Int) {
+  (lab, catalog, grain) = (add_lab("Sendai"), add_techniques(), add_grain("A0001", 60))
+  paths = schedule_chain(grain, List.filled_by(2, _ => add_study(lab, catalog.imaging, 50)))
+  deliver(lab, paths[0])
+  expect lab.post("{paths[0]}/return", weighing([returned_ug], 60 - returned_ug)).status() == 200
+}
+
+const ship_second: Sql = "update loan set status = 'shipped', shipped_at = now() where id = 2"
+const receive_second: Sql = "update loan set status = 'received', received_at = now() where id = 2"
+
+test "the database lets a study have material that's just heavy enough, with what it allows" {
+  with_server(() => {
+    hand_on_to_second_loan(50)
+    _ = expose_in_vault(1, `["heat"]`)
+    expect refusal_of(ship_second) is none
+    expect refusal_of(receive_second) is none
+  })
+}
+
+test "the database refuses to ship material that's too light" {
+  with_server(() => {
+    hand_on_to_second_loan(49)
+    expect is_stopped_by("study_gets_suitable_material", ship_second)
+  })
+}
+
+test "the database refuses to ship or to receive material with any forbidden exposure" {
+  (exposures, is_shipped) = (each(`["air"]`, `["coating","heat"]`), each(false, true))
+  with_server(() => {
+    hand_on_to_second_loan(60)
+    if is_shipped { expect refusal_of(ship_second) is none }
+    _ = expose_in_vault(1, exposures)
+    next_step = if is_shipped { receive_second } else { ship_second }
+    expect is_stopped_by("study_gets_suitable_material", next_step)
+  })
+}
+
+// Adds a copy of loan 1 in another status, and moves its study along as the routes would.
+fn lend_again_as(status: Str) -> Sql {
+  """
+    with scheduled as (update study set status = 'scheduled')
+    insert into loan (plan_id, chain_id, position, study_id, lab_id, status, fragment_id)
+    select plan_id, chain_id, 1, study_id, lab_id, {status}, fragment_id from loan where id = 1
+    """
+}
+
+test "the database refuses a loan that doesn't start as planned" {
+  with_server(() => {
+    (lab, catalog, grain) = (add_lab("Sendai"), add_techniques(), add_grain("A0001", 60))
+    path = schedule_chain(grain, [add_study(lab, catalog.imaging, 50)])[0]
+    _ = curator().post("{path}/cancel", "")
+
+    for status in ["shipped", "received", "returned", "canceled"] {
+      expect is_stopped_by("loan_starts_as_planned", lend_again_as(status))
+    }
+
+    expect refusal_of(lend_again_as("planned")) is none
+  })
+}
+
+// ## A study's terms
+
+test "the database refuses to change the terms of a study or a technique" {
+  with_server(() => {
+    _ = add_study(add_lab("Sendai"), add_techniques().probe, 50)
+    changes: List<Sql> = [
+      "update study set forbids = array[]::text[]",
+      "update study set min_ug = 49",
+      "update study set exposes = array['air']",
+      "update study set loss_ug = 4",
+      "update study set pieces = 2",
+      "update study set lab_id = 1",
+      "update study set technique_id = 1",
+      "update study set id = 2",
+    ]
+
+    for change in changes { expect is_stopped_by("study_keeps_its_terms", change) }
+    expect is_stopped_by("study_is_kept", "delete from study")
+    expect is_stopped_by("technique_is_final", "update technique set forbids = array[]::text[]")
+    expect is_stopped_by("technique_is_kept", "delete from technique where name = 'imaging'")
+  })
+}
+
+// The probe forbids coating, exposes to air and coating, loses 5 µg and returns one piece.
+fn probe_study(forbids: [Str], exposes: [Str], loss_ug: Int, pieces: Int) -> Sql {
+  """
+    insert into study (lab_id, title, technique_id, status, forbids, min_ug, exposes, loss_ug, pieces)
+    select 2, 'By hand', id, 'proposed', {forbids}::text[], 50, {exposes}::text[], {loss_ug}, {pieces}
+    from technique where name = 'probe'
+    """
+}
+
+test "the database refuses a study that asks less or does less than its technique" {
+  with_server(() => {
+    _ = (add_lab("Sendai"), add_techniques())
+    for study in [
+      probe_study(["heat"], ["air", "coating"], 5, 1),
+      probe_study(["coating"], ["air"], 5, 1),
+      probe_study(["coating"], ["air", "coating"], 4, 1),
+      probe_study(["coating"], ["air", "coating"], 5, 2),
+    ] {
+      expect is_stopped_by("study_follows_its_technique", study)
+    }
+
+    expect refusal_of(probe_study(["coating", "heat"], ["air", "coating"], 5, 1)) is none
+  })
+}
