@@ -216,5 +216,66 @@ pub Migrations is db.Schema {
     db_rules.on_delete("study_is_kept", "study", "false"),
     db_rules.on_update("technique_is_final", "technique", "false"),
     db_rules.on_delete("technique_is_kept", "technique", "false"),
+    // A loan is the record of who had what, so it only moves forward, and is given a fragment once.
+    db_rules.on_update(
+      "loan_moves_forward",
+      "loan",
+      """
+        new.status = old.status
+          or (old.status = 'planned' and new.status in ('shipped', 'canceled'))
+          or (old.status = 'shipped' and new.status in ('received', 'canceled'))
+          or (old.status = 'received' and new.status = 'returned')
+        """,
+    ),
+    db_rules.on_update(
+      "loan_keeps_its_terms",
+      "loan",
+      """
+        (new.id, new.plan_id, new.chain_id, new.position) = (old.id, old.plan_id, old.chain_id, old.position)
+          and (new.study_id, new.lab_id) = (old.study_id, old.lab_id)
+          and (new.fragment_id is not distinct from old.fragment_id
+            or (old.fragment_id is null and old.status = 'planned'))
+        """,
+    ),
+    db_rules.on_delete("loan_is_kept", "loan", "false"),
+    db_rules.on_insert(
+      "loan_goes_to_the_studys_lab",
+      "loan",
+      "exists (select 1 from study where study.id = new.study_id and study.lab_id = new.lab_id)",
+    ),
+    db_rules.on_update(
+      "loan_waits_its_turn",
+      "loan",
+      """
+        new.status <> 'shipped' or not exists (
+          select 1 from loan earlier
+          where earlier.plan_id = new.plan_id and earlier.chain_id = new.chain_id
+            and earlier.position < new.position and earlier.is_open)
+        """,
+    ),
+    // Without these two, material could come back from a lab looking just as it did when it left.
+    db_rules.on_update(
+      "returned_fragment_is_weighed",
+      "loan",
+      """
+        new.status <> 'returned' or exists (
+          select 1 from fragment where fragment.id = new.fragment_id and loss_ug is not null)
+        """,
+    ),
+    db_rules.on_update(
+      "completed_study_leaves_its_exposures",
+      "study",
+      """
+        new.status <> 'completed' or exists (
+          select 1 from loan, fragment
+          where loan.study_id = new.id and loan.status = 'returned'
+            and fragment.id = loan.fragment_id and fragment.exposures @> new.exposes)
+        """,
+    ),
+    db_rules.always(
+      "study_is_scheduled_while_lent",
+      "study",
+      "(status = 'scheduled') = exists (select 1 from loan where loan.study_id = study.id and loan.is_open)",
+    ),
   ]
 }

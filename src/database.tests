@@ -52,16 +52,18 @@ test "the database refuses to ship or to receive material with any forbidden exp
   })
 }
 
+// ## A loan's steps
+
 // Adds a copy of loan 1 in another status, and moves its study along as the routes would.
-fn lend_again_as(status: Str) -> Sql {
+fn lend_again_as(status: Str, lab_id: Int = 2) -> Sql {
   """
     with scheduled as (update study set status = 'scheduled')
     insert into loan (plan_id, chain_id, position, study_id, lab_id, status, fragment_id)
-    select plan_id, chain_id, 1, study_id, lab_id, {status}, fragment_id from loan where id = 1
+    select plan_id, chain_id, 1, study_id, {lab_id}, {status}, fragment_id from loan where id = 1
     """
 }
 
-test "the database refuses a loan that doesn't start as planned" {
+test "the database refuses a loan that doesn't start as planned, or goes to another lab" {
   with_server(() => {
     (lab, catalog, grain) = (add_lab("Sendai"), add_techniques(), add_grain("A0001", 60))
     path = schedule_chain(grain, [add_study(lab, catalog.imaging, 50)])[0]
@@ -71,7 +73,148 @@ test "the database refuses a loan that doesn't start as planned" {
       expect is_stopped_by("loan_starts_as_planned", lend_again_as(status))
     }
 
+    expect is_stopped_by("loan_goes_to_the_studys_lab", lend_again_as("planned", lab_id: 1))
     expect refusal_of(lend_again_as("planned")) is none
+  })
+}
+
+// Takes a probe's loan to `status` through the routes, with a grain of 60 µg. Its id is 1.
+fn lend_until(status: Status) {
+  (lab, catalog, grain) = (add_lab("Sendai"), add_techniques(), add_grain("A0001", 60))
+  path = schedule_chain(grain, [add_study(lab, catalog.probe, 50)])[0]
+  match status {
+    :planned => {}
+    :shipped => _ = curator().post("{path}/shipment", "")
+    :received | :returned => deliver(lab, path)
+    :canceled => _ = curator().post("{path}/cancel", "")
+  }
+
+  if status == :returned { _ = lab.post("{path}/return", weighing([], 60)) }
+  expect lab.get(path).text_at("status") == status.name
+}
+
+type Status = planned | shipped | received | returned | canceled
+
+table may_follow(from: Status, to: Status) -> Bool {
+  :planned  | :shipped or :canceled  => true
+  :shipped  | :received or :canceled => true
+  :received | :returned              => true
+  _         | _                      => false
+}
+
+// Moves the study and weighs the fragment too, so that the other rules are kept. But a returned
+// loan's fragment is already divided, so `lent_fragment_is_whole` is the first to stop it
+// reopening.
+fn move_loan_to(status: Status) -> Sql {
+  is_open = status != :returned and status != :canceled
+  """
+    with moved as (update study set status = case when {is_open} then 'scheduled' else 'approved' end),
+      weighed as (update fragment set loss_ug = mass_ug where {status == :returned})
+    update loan set status = {status.name}
+    """
+}
+
+test "the database lets a loan take its next step, and no other" {
+  from = each(Status.all)
+  with_server(() => {
+    lend_until(from)
+    for to in Status.all.filter(to => to != from and not may_follow(from, to)) {
+      refusal = refusal_of(move_loan_to(to)) else ""
+      is_reopened = from == :returned and to != :canceled
+      expect refusal.contains(
+        if is_reopened { "lent_fragment_is_whole" } else { "loan_moves_forward" }
+      )
+    }
+
+    if Status.all.last_where(to => may_follow(from, to)) is some(to) {
+      expect refusal_of(move_loan_to(to)) is none
+    }
+  })
+}
+
+test "the database refuses to change what a loan lent, or to whom" {
+  status = each(Status.all)
+  with_server(() => {
+    lend_until(status)
+    (spare, other_study) = (add_grain("A0002", 60), add_study(add_lab("Nancy"), 1, 50))
+    changes: List<Sql> = [
+      "update loan set chain_id = {spare}",
+      "update loan set position = 1",
+      "update loan set lab_id = 3",
+      "update loan set study_id = {other_study}",
+      "update loan set fragment_id = {spare}",
+    ]
+
+    for change in changes { expect is_stopped_by("loan_keeps_its_terms", change) }
+  })
+}
+
+test "the database refuses to delete a loan" {
+  with_server(() => {
+    hand_on_to_second_loan(60)
+    expect is_stopped_by("loan_is_kept", "delete from loan where status = 'returned'")
+    expect is_stopped_by("loan_is_kept", "delete from loan where status = 'planned'")
+  })
+}
+
+test "the database refuses to plan a returned loan again, on another fragment" {
+  with_server(() => {
+    lend_until(:returned)
+    spare = add_grain("A0002", 60)
+    expect is_stopped_by(
+      "loan_moves_forward",
+      """
+        with moved as (update study set status = 'scheduled')
+        update loan set status = 'planned', fragment_id = {spare}
+        """,
+    )
+  })
+}
+
+test "the database refuses a return that leaves the material as it was" {
+  with_server(() => {
+    lend_until(:received)
+    expect is_stopped_by(
+      "returned_fragment_is_weighed",
+      """
+        with moved as (update study set status = 'approved') update loan set status = 'returned'
+        """,
+    )
+
+    complete: Sql = """
+      with moved as (update study set status = 'completed'),
+        weighed as (update fragment set loss_ug = mass_ug)
+      update loan set status = 'returned'
+      """
+
+    _ = expose_in_vault(1, `["air"]`)
+    expect is_stopped_by("completed_study_leaves_its_exposures", complete)
+    _ = expose_in_vault(1, `["coating"]`)
+    expect refusal_of(complete) is none
+  })
+}
+
+test "the database refuses to ship a loan before its turn" {
+  with_server(() => {
+    (lab, catalog, grain) = (add_lab("Sendai"), add_techniques(), add_grain("A0001", 60))
+    _ = schedule_chain(grain, [catalog.imaging, catalog.probe].map(id => add_study(lab, id, 50)))
+    spare = add_grain("A0002", 60)
+    expect is_stopped_by(
+      "loan_waits_its_turn",
+      "update loan set status = 'shipped', fragment_id = {spare} where id = 2",
+    )
+  })
+}
+
+test "the database keeps a study scheduled for just as long as it has an open loan" {
+  with_server(() => {
+    lend_until(:planned)
+    rule = "study_is_scheduled_while_lent"
+    expect is_stopped_by(rule, "update study set status = 'withdrawn'")
+    expect is_stopped_by(rule, "update loan set status = 'canceled'")
+
+    _ = curator().post("/loans/1/cancel", "")
+    expect is_stopped_by(rule, "update study set status = 'scheduled'")
   })
 }
 
