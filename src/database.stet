@@ -277,5 +277,73 @@ pub Migrations is db.Schema {
       "study",
       "(status = 'scheduled') = exists (select 1 from loan where loan.study_id = study.id and loan.is_open)",
     ),
+    // One row that the program can't read would fail every list that has it, and a misspelled
+    // exposure would match nothing that a study forbids. A new Exposure needs a step that replaces
+    // this function.
+    db.step(
+      "create_are_exposures",
+      """
+        create function are_exposures(names text[]) returns boolean language sql immutable as $$
+          select coalesce(array_ndims(names), 1) = 1
+            and names <@ array['air', 'coating', 'resin', 'water', 'heat', 'radiation', 'split']
+        $$
+        """,
+    ),
+    db.step(
+      "check_fragment_values",
+      """
+        alter table fragment add constraint fragment_is_readable
+          check (are_exposures(exposures) and mass_ug <= 1000000000000)
+        """,
+    ),
+    db.step(
+      "check_treatment_values",
+      """
+        alter table treatment add constraint treatment_is_readable check (are_exposures(exposures))
+        """,
+    ),
+    db.step(
+      "check_technique_values",
+      """
+        alter table technique add constraint technique_is_readable check (
+          are_exposures(forbids) and are_exposures(exposes)
+            and loss_ug <= 1000000000000 and pieces <= 1000)
+        """,
+    ),
+    db.step(
+      "check_study_values",
+      """
+        alter table study add constraint study_is_readable check (
+          are_exposures(forbids) and are_exposures(exposes) and min_ug <= 1000000000000
+            and status in ('proposed', 'approved', 'declined', 'withdrawn', 'scheduled', 'completed'))
+        """,
+    ),
+    db.step(
+      "check_plan_values",
+      "alter table plan add constraint plan_is_readable check (status in ('draft', 'adopted'))",
+    ),
+    db.step(
+      "check_plan_step_values",
+      """
+        alter table plan_step add constraint plan_step_is_readable check (
+          are_exposures(exposures) and mass_ug between 1 and 1000000000000
+            and untouched_spent_ug between 0 and 1000000000000)
+        """,
+    ),
+    db.step(
+      "check_account_values",
+      "alter table account add constraint account_is_readable check (role in ('lab', 'curator'))",
+    ),
+    // A division gives its pieces `split` with no treatment, so `treatment_is_applied` misses that.
+    db_rules.on_insert("fragment_starts_whole", "fragment", "new.loss_ug is null"),
+    db_rules.on_update(
+      "several_pieces_are_split",
+      "fragment",
+      """
+        old.loss_ug is not null or (
+          select count(*) < 2 or bool_and('split' = any(piece.exposures))
+          from fragment piece where piece.parent_id = new.id)
+        """,
+    ),
   ]
 }

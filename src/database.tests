@@ -1,11 +1,14 @@
 // Writes past the routes, as another program or a later route might. The rules about fragments and
 // treatments are tested beside those modules.
+import json
 import keys
 import sql
 import server/scenarios
+import ./material { Exposure, max_mass_ug }
+import ./protocol { max_pieces }
 import ./scenes {
-  add_grain, add_lab, add_study, add_techniques, curator, deliver, expose_in_vault, is_stopped_by,
-  refusal_of, schedule_chain, weighing, with_server,
+  add_grain, add_lab, add_study, add_technique, add_techniques, draft, curator, deliver,
+  expose_in_vault, is_stopped_by, refusal_of, schedule_chain, weighing, with_server,
 }
 
 with scenarios
@@ -263,5 +266,73 @@ test "the database refuses a study that asks less or does less than its techniqu
     }
 
     expect refusal_of(probe_study(["coating", "heat"], ["air", "coating"], 5, 1)) is none
+  })
+}
+
+// ## Values that the program can read
+
+fn grain_with(exposures: Str, mass_ug: Int = 60) -> Sql {
+  "insert into fragment (grain, mass_ug, exposures) values ('By hand', {mass_ug}, {exposures}::text::text[])"
+}
+
+fn technique_with(forbids: [Str], exposes: [Str], loss_ug: Int = 0, pieces: Int = 1) -> Sql {
+  """
+    insert into technique (name, forbids, exposes, loss_ug, pieces)
+    values ('By hand', {forbids}::text[], {exposes}::text[], {loss_ug}, {pieces})
+    """
+}
+
+test "the database refuses a value that the program couldn't read" {
+  with_server(() => {
+    lend_until(:planned)
+    for exposures in [`{sunshine}`, `{air,Air}`, `{air,null}`, `{{air},{heat}}`] {
+      expect is_stopped_by("fragment_is_readable", grain_with(exposures))
+    }
+
+    writes: List<(Str, Sql)> = [
+      ("fragment", "update fragment set exposures = array['sunshine']"),
+      ("fragment", grain_with(`{}`, max_mass_ug + 1)),
+      (
+        "treatment",
+        """
+          insert into treatment (fragment_id, exposures, note, recorded_by)
+          values (1, array['sunshine'], '', 1)
+          """,
+      ),
+      ("technique", technique_with(["sunshine"], [])),
+      ("technique", technique_with([], ["sunshine"])),
+      ("technique", technique_with([], [], loss_ug: max_mass_ug + 1)),
+      ("technique", technique_with([], [], pieces: max_pieces + 1)),
+      ("study", probe_study(["coating", "sunshine"], ["air", "coating"], 5, 1)),
+      ("study", "update study set min_ug = {max_mass_ug + 1}"),
+      ("study", "update study set status = 'paused'"),
+      ("plan", "update plan set status = 'paused'"),
+      ("plan_step", "update plan_step set exposures = array['sunshine']"),
+      ("plan_step", "update plan_step set mass_ug = 0"),
+      ("plan_step", "update plan_step set untouched_spent_ug = -1"),
+      ("account", "update account set role = 'guest'"),
+    ]
+
+    for (name, write) in writes { expect is_stopped_by("{name}_is_readable", write) }
+    expect curator().get("/inventory").int_at("untouched_ug") == 60
+  })
+}
+
+test "the database takes every exposure that the program knows, and its largest numbers" {
+  with_server(() => {
+    (lab, names) = (add_lab("Sendai"), json.encode(Exposure.all))
+    _ = add_grain("A0001", max_mass_ug, names)
+    expect expose_in_vault(1, names).status() == 201
+
+    technique = json.object()
+      .text("name", "everything")
+      .put("forbids", Exposure.all)
+      .put("exposes", Exposure.all)
+      .int("loss_ug", max_mass_ug - 1)
+      .int("pieces", max_pieces)
+
+    study = add_study(lab, add_technique(technique.finish()), max_mass_ug)
+    plan = draft([(add_grain("A0002", max_mass_ug), [study])])
+    expect plan.int_at("untouched_spent_ug") == max_mass_ug
   })
 }

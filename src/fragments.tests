@@ -1,7 +1,9 @@
 import keys
 import tasks
 import server/scenarios
-import ./scenes { add_grain, add_lab, curator, chip, is_conflict, is_stopped_by, with_server }
+import ./scenes {
+  add_grain, add_lab, curator, chip, is_conflict, is_stopped_by, refusal_of, with_server,
+}
 
 with scenarios
 with Keys, keys.KeyChecks = scenes.fake_keys()
@@ -96,5 +98,26 @@ test "the database refuses a write that loses mass or an exposure" {
       "update fragment set mass_ug = 51 where id = {lone}",
     )
     expect is_stopped_by("fragment_is_kept", "delete from fragment where id = {lone}")
+  })
+}
+
+// Halves fragment 1, and gives the second half these exposures.
+fn halve_with(exposures: [Str]) -> Sql {
+  """
+    with weighed as (update fragment set loss_ug = 0)
+    insert into fragment (grain, parent_id, mass_ug, exposures)
+    values ('A0001', 1, 30, array['split']), ('A0001', 1, 30, {exposures}::text[])
+    """
+}
+
+test "the database refuses a division that doesn't mark its pieces as split" {
+  with_server(() => {
+    _ = add_grain("A0001", 60)
+    expect is_stopped_by("several_pieces_are_split", halve_with([]))
+    expect refusal_of(halve_with(["split"])) is none
+    expect is_stopped_by(
+      "fragment_starts_whole",
+      "insert into fragment (grain, mass_ug, exposures, loss_ug) values ('A0002', 5, array['air'], 5)",
+    )
   })
 }
