@@ -33,8 +33,39 @@ spec fn spending(start: Material, studies: [Protocol]) -> Int {
   min(studies.sum(study => study.loss_ug), start.mass_ug)
 }
 
+// What goes on from these studies if each loses all that it may, and splits the rest evenly.
+spec fn worst_mass(start_ug: Int, studies: [Protocol]) -> Int {
+  last = studies.last() else return start_ug
+  kept_ug = worst_mass(start_ug, studies[..studies.size - 1]) - last.loss_ug
+  if last.pieces == 0 or kept_ug <= 0 { 0 } else { (kept_ug + last.pieces - 1) / last.pieces }
+}
+
+spec fn leaves(study: Protocol, exposure: Exposure) -> Bool {
+  study.exposes.has(exposure) or (exposure == :split and study.pieces > 1)
+}
+
+spec fn is_worst_case(piece: Material, start: Material, done: [Protocol]) -> Bool {
+  piece.mass_ug == worst_mass(start.mass_ug, done) and every exposure: Exposure {
+    piece.exposures.has(exposure)
+      == (start.exposures.has(exposure) or any study in done { leaves(study, exposure) })
+  }
+}
+
+spec fn works_at(start: Material, studies: [Protocol], at: Int) -> Bool {
+  0 <= at < studies.size
+    and protocol.suits(studies[at], start)
+    and worst_mass(start.mass_ug, studies[..at]) >= studies[at].min_ug
+    and every earlier in 0..at { can_follow(studies[earlier], studies[at]) }
+}
+
 // Returns a visit for each study, or fails with the first thing that's wrong with the chain.
 pub fn forecast(start: Material, studies: [Protocol]) -> List<Visit> {
+  // A chain is accepted exactly when it works for every study.
+  claim succeeds == every at in 0..studies.size { works_at(start, studies, at) }
+  claim if succeeds {
+    every at, visit in result { is_worst_case(visit.arrives, start, studies[..at]) }
+  }
+
   claim if succeeds {
     result.size == studies.size
       and every at, visit in result { protocol.suits(studies[at], visit.arrives) }
@@ -67,6 +98,13 @@ pub fn forecast(start: Material, studies: [Protocol]) -> List<Visit> {
       piece.mass_ug <= start.mass_ug
         and (every exposure in start.exposures { piece.exposures.has(exposure) })
         and every done in studies[..position] { has_been_through(piece, done) }
+    }
+
+    invariant every at in 0..position { works_at(start, studies, at) }
+    invariant every at, visit in visits { is_worst_case(visit.arrives, start, studies[..at]) }
+    invariant match left {
+      some(piece) => is_worst_case(piece, start, studies[..position])
+      none => worst_mass(start.mass_ug, studies[..position]) == 0
     }
 
     invariant visits.sum(visit => visit.untouched_spent_ug) == spending(start, studies[..position])

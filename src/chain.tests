@@ -77,12 +77,18 @@ fn Turn.protocol(self) -> Protocol {
   }
 }
 
-// Plays a chain out, and returns the untouched mass that it spent, or none if a study was failed.
-fn play(start_ug: Int, turns: [Turn]) -> Int? {
-  var mass_ug = start_ug, marks = Set<Exposure>(), untouched_offcuts_ug = 0
+// What each lab received, and the untouched mass that the chain spent.
+data Played { received: List<Material>, spent_ug: Int }
+
+// Plays a chain out, and returns none if a study was failed.
+fn play(start: Material, turns: [Turn]) -> Played? {
+  var mass_ug: Int = start.mass_ug, marks = Set.of(start.exposures), received = List<Material>()
+  var untouched_offcuts_ug = 0
   for turn in turns {
     if mass_ug < turn.protocol().min_ug { return none }
     if turn.forbids is some(exposure) and marks.has(exposure) { return none }
+    received.push(Material { mass_ug, exposures: Exposure.all.filter(mark => marks.has(mark)) })
+
     if turn.exposes is some(exposure) { marks.add(exposure) }
     if turn.pieces > 1 { marks.add(:split) }
 
@@ -96,22 +102,28 @@ fn play(start_ug: Int, turns: [Turn]) -> Int? {
     if marks.all(mark => mark == :split) { untouched_offcuts_ug += back_ug - mass_ug }
   }
 
-  start_ug - untouched_offcuts_ug - if marks.all(mark => mark == :split) { mass_ug } else { 0 }
+  before_ug = if start.exposures.all(mark => mark == :split) { start.mass_ug } else { 0 }
+  after_ug = untouched_offcuts_ug + if marks.all(mark => mark == :split) { mass_ug } else { 0 }
+  Played { received, spent_ug: before_ug - after_ug }
 }
+
+type Past = List<Exposure> where it.size <= 2
 
 test "a sound chain works out and spends no more than it showed, and no other is refused" (
   mass_ug: Weight,
+  past: Past,
   turns: Turns,
 ) {
-  protocols = turns.map(turn => turn.protocol())
-  visits = forecast(Material { mass_ug, exposures: [] }, protocols) catch _ {
-    at_worst = turns.map(turn => Turn { ..turn, spared_ug: 0, lopsided_ug: 0 })
+  start = Material { mass_ug, exposures: Exposure.all.filter(exposure => past.has(exposure)) }
+  at_worst = play(start, turns.map(turn => Turn { ..turn, spared_ug: 0, lopsided_ug: 0 }))
+  visits = forecast(start, turns.map(turn => turn.protocol())) catch _ {
     is_altering =
       turns.map(turn => turn.exposes is not none or turn.loss_ug > 0 or turn.pieces != 1)
-    expect play(mass_ug, at_worst) is none or not is_altering.is_sorted()
+    expect at_worst is none or not is_altering.is_sorted()
     return
   }
 
-  expect play(mass_ug, turns) is some(spent_ug)
-    and spent_ug <= visits.sum(visit => Int(visit.untouched_spent_ug))
+  expect at_worst is some(worst) and worst.received == visits.map(visit => visit.arrives)
+  expect play(start, turns) is some(played)
+    and played.spent_ug <= visits.sum(visit => Int(visit.untouched_spent_ug))
 }
