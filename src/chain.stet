@@ -1,7 +1,9 @@
 // A chain is the studies that one fragment goes to, in order. After a split, the heaviest piece
 // goes on. Every chain is judged here, whether a curator wrote it or the planner did.
-import ./material { Exposure, Material, Micrograms }
+import ./material { Exposure, Material, Micrograms, Weighing }
 import ./protocol { Protocol, Refusal }
+
+part promise
 
 pub const max_studies = 50
 
