@@ -94,9 +94,41 @@ fn Queue.cost_of(self, study: Study) -> Cost {
 
 data Place { fragment: Size, position: Size, cost: Cost }
 
+spec fn can_take(queue: Queue, study: Study, max_per_fragment: Size) -> Bool {
+  queue.studies.size < max_per_fragment
+    and protocol.suits(study.terms, queue.start)
+    and queue.position_for(study) is not none
+}
+
 fn cheapest_place(queues: [Queue], study: Study, max_per_fragment: Size) -> Place? {
+  // A study gets a place if any queue can take it, and none that can would spend less on it.
+  claim (result is none) == every queue in queues { not can_take(queue, study, max_per_fragment) }
+  claim if result is some(place) {
+    place.fragment < queues.size
+      and can_take(queues[place.fragment], study, max_per_fragment)
+      and every queue in queues {
+        if can_take(queue, study, max_per_fragment) {
+          study.terms.spends(queues[place.fragment].untouched_ug)
+            <= study.terms.spends(queue.untouched_ug)
+        }
+      }
+  }
+
   var best: Place? = none
   for fragment, queue in queues {
+    invariant if best is some(place) {
+      place.fragment < fragment
+        and can_take(queues[place.fragment], study, max_per_fragment)
+        and place.cost.untouched_spent_ug == study.terms.spends(queues[place.fragment].untouched_ug)
+    }
+
+    invariant every seen in queues[..fragment] {
+      if can_take(seen, study, max_per_fragment) {
+        best is some(place)
+          and place.cost.untouched_spent_ug <= study.terms.spends(seen.untouched_ug)
+      }
+    }
+
     if queue.studies.size >= max_per_fragment { continue }
     if study.terms.refusal(queue.start) is not none { continue }
 

@@ -1,3 +1,4 @@
+import random
 import ./chain
 
 fn fresh(mass_ug: Mass) -> Material { Material { mass_ug, exposures: [] } }
@@ -17,6 +18,11 @@ test "altered material is used before untouched material" {
   plan = suggest([fresh(40), Material { mass_ug: 90, exposures: [:air] }], [probe, imaging], 50)
   expect plan.routes == [Route { fragment: 0, studies: [1] }, Route { fragment: 1, studies: [0] }]
   expect plan.untouched_spent_ug == 0
+}
+
+test "a gentle study gets altered material too, though it would spend nothing" {
+  plan = suggest([fresh(40), Material { mass_ug: 90, exposures: [:heat] }], [imaging], 50)
+  expect plan.routes == [Route { fragment: 1, studies: [0] }]
 }
 
 test "a study with one choice gets it, and a study with none is left out" {
@@ -50,6 +56,10 @@ fn exposures_in(marks: Marks) -> List<Exposure> {
   [Exposure.air, :coating, :split].filter(exposure => marks & (1 << min(Int(exposure), 2)) != 0)
 }
 
+fn Grain.material(self) -> Material {
+  Material { mass_ug: @mass_ug, exposures: exposures_in(@marks) }
+}
+
 fn Wish.protocol(self) -> Protocol {
   Protocol {
     forbids: exposures_in(@forbids),
@@ -70,8 +80,7 @@ test "a suggestion is sound, and leaves out no study that would fit" (
   wishes: Wishes,
   limit: Limit,
 ) {
-  fragments =
-    grains.map(grain => Material { mass_ug: grain.mass_ug, exposures: exposures_in(grain.marks) })
+  fragments = grains.map(grain => grain.material())
   protocols = wishes.map(wish => wish.protocol())
   plan = suggest(fragments, protocols, limit)
 
@@ -97,4 +106,134 @@ test "a suggestion is sound, and leaves out no study that would fit" (
   }
 
   expect plan.untouched_spent_ug == spent_ug
+}
+
+// ## Waste
+
+// Returns what a chain spends, or none if it's refused.
+fn spending(start: Material, studies: [Protocol]) -> Int? {
+  visits = chain.forecast(start, studies) catch _ { return none }
+  visits.sum(visit => Int(visit.untouched_spent_ug))
+}
+
+// Most of these grains are untouched and most studies fit them, so there's something to waste.
+data Lot { mass_ug: Weight, past: Small }
+data Need { forbids: Small, min_ug: Small, exposes: Small, loss_ug: Small, pieces: Small }
+type Lots = List<Lot> where 2 <= it.size <= 5
+type Needs = List<Need> where 1 <= it.size <= 6
+
+table one_or_none(choice: Small) -> List<Exposure> {
+  2    => [:air]
+  3    => [:split]
+  else => []
+}
+
+fn Lot.material(self) -> Material {
+  Material { mass_ug: @mass_ug, exposures: one_or_none(@past) }
+}
+
+fn Need.protocol(self) -> Protocol {
+  Protocol {
+    forbids: one_or_none(@forbids),
+    min_ug: 1 + 2 * @min_ug,
+    exposes: one_or_none(@exposes),
+    loss_ug: @loss_ug,
+    pieces: [1, 0, 1, 2][@pieces],
+  }
+}
+
+test "no chain, and no one study, would spend less on a fragment that was left unused" (
+  lots: Lots,
+  needs: Needs,
+  limit: Limit,
+) {
+  (fragments, protocols) = (lots.map(lot => lot.material()), needs.map(need => need.protocol()))
+  plan = suggest(fragments, protocols, limit)
+  for at, unused in fragments {
+    if plan.routes.any(route => route.fragment == at) { continue }
+
+    for route in plan.routes {
+      (start, studies) = (fragments[route.fragment], route.studies.map(study => protocols[study]))
+      spent_ug = spending(start, studies) else panic("a suggested chain is sound")
+      if spending(unused, studies) is some(moved_ug) { expect spent_ug <= moved_ug }
+
+      for position, study in studies {
+        alone_ug = spending(unused, [study]) else continue
+        rest_ug = spending(start, studies[..position] + studies[position + 1..])
+        expect rest_ug is some(left_ug) and spent_ug <= left_ug + alone_ug
+      }
+    }
+  }
+}
+
+// The earlier a field is, the more it counts.
+data Score { unplaced: Int, spent_ug: Int }
+Score is Ordered
+
+// Tries each study at every position of every chain, and in none.
+fn best_score(fragments: [Material], chains: [List<Protocol>], waiting: [Protocol]) -> Score {
+  study = waiting.first() else {
+    spent = List.filled_by(chains.size, at => spending(fragments[at], chains[at]))
+    return Score { unplaced: 0, spent_ug: spent.sum(each => each else panic("it's sound")) }
+  }
+
+  without = best_score(fragments, chains, waiting[1..])
+  var best = Score { ..without, unplaced: without.unplaced + 1 }
+  for at, start in fragments {
+    for position in 0..=chains[at].size {
+      var tried = copy chains
+      tried[at].insert(position, study)
+
+      // Adding more studies can't mend a chain.
+      if not is_sound(start, tried[at]) { continue }
+      score = best_score(fragments, tried, waiting[1..])
+      if score < best { best = score }
+    }
+  }
+
+  best
+}
+
+// Returns the planner's score, and the best that there is.
+fn scores(lots: [Lot], needs: [Need]) -> (Score, Score) {
+  (fragments, protocols) = (lots.map(lot => lot.material()), needs.map(need => need.protocol()))
+  plan = suggest(fragments, protocols, chain.max_studies)
+  (
+    Score { unplaced: plan.unplaced.size, spent_ug: plan.untouched_spent_ug },
+    best_score(fragments, fragments.map(_ => List<Protocol>()), protocols),
+  )
+}
+
+test "a single study gets the best plan that there is" (lots: Lots, need: Need) {
+  (suggested, best) = scores(lots, [need])
+  expect suggested == best
+}
+
+// A greedy search can miss the best plan, so these limits are what it scores today. Lower them if
+// it improves.
+test "over 500 small collections, suggestions stay close to the best that there are" {
+  var rng = random.new(1), served_fewer = 0, spent_more = 0, excess_ug = 0, least_ug = 0
+  for _ in 0..500 {
+    lots = List.filled_by(4, _ => Lot { mass_ug: 1 + rng.below(12), past: rng.below(4) })
+    needs = List.filled_by(5, _ => Need {
+      forbids: rng.below(4),
+      min_ug: rng.below(4),
+      exposes: rng.below(4),
+      loss_ug: rng.below(4),
+      pieces: rng.below(4),
+    })
+
+    (suggested, best) = scores(lots, needs)
+    expect best <= suggested
+    if suggested.unplaced > best.unplaced {
+      served_fewer += 1
+    } else {
+      if suggested.spent_ug > best.spent_ug { spent_more += 1 }
+      excess_ug += suggested.spent_ug - best.spent_ug
+      least_ug += best.spent_ug
+    }
+  }
+
+  expect served_fewer <= 4 and spent_more <= 68
+  expect excess_ug * 100 <= least_ug * 7
 }
