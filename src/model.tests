@@ -1,0 +1,176 @@
+// A model of the service, written from SPEC.md and NOTES.md. It uses none of the program's code,
+// and stores only what happened. Conditions, statuses and totals are worked out when they're asked
+// for. main.tests compares it with the server.
+import json { Json }
+
+const all_marks: List<Text> = ["air", "coating", "resin", "water", "heat", "radiation", "split"]
+
+pub data Terms { forbids: List<Text>, exposes: List<Text>, min_ug: Int }
+pub data Piece { id: Int, parent: Int?, mass_ug: Int, loss_ug: Int? = none }
+data Marking { piece: Int, mark: Text, by_loan: Int? }
+pub data Study { id: Int, lab_id: Int, terms: Terms, decision: Text }
+
+pub type Stage = planned | shipped | received | returned | canceled
+pub Stage is Json
+
+// A chain is known by its plan and by the piece that it starts from.
+pub data Loan {
+  id: Int,
+  chain: (Int, Int),
+  study_id: Int,
+  stage: Stage = :planned,
+  piece: Int? = none,
+  has_run: Bool = false,
+}
+
+// Each chain's loans are in the order of its studies.
+pub data Model {
+  pieces: Map<Int, Piece> = Map(),
+  markings: List<Marking> = [],
+  studies: Map<Int, Study> = Map(),
+  loans: Map<Int, Loan> = Map(),
+}
+
+// ## Material
+
+pub fn Model.mark(edit self, piece: Int, marks: [Text], by_loan: Int? = none) {
+  for mark in marks { @markings.push(Marking { piece, mark, by_loan }) }
+}
+
+fn Model.comes_from(self, id: Int, ancestor: Int) -> Bool {
+  id == ancestor or (@pieces[id].parent is some(parent) and @comes_from(parent, ancestor))
+}
+
+fn Model.marks(self, id: Int, apart_from_loan: Int? = none) -> List<Text> {
+  counted = @markings.filter(made => made.by_loan is none or made.by_loan != apart_from_loan)
+  all_marks.filter(mark => counted.any(made => made.mark == mark and @comes_from(id, made.piece)))
+}
+
+pub fn Model.is_free(self, id: Int) -> Bool {
+  @pieces[id].loss_ug is none and not @loans.any((_, loan) => loan.is_open() and loan.piece == id)
+}
+
+// `made` has the id and the mass of each new piece.
+pub fn Model.divide(edit self, id: Int, made: [(Int, Int)]) {
+  @pieces[id].loss_ug = @pieces[id].mass_ug - made.sum(((_, mass_ug)) => mass_ug)
+  for (piece_id, mass_ug) in made {
+    @pieces[piece_id] = Piece { id: piece_id, parent: id, mass_ug }
+    if made.size > 1 { @mark(piece_id, ["split"]) }
+  }
+}
+
+// ## Loans
+
+pub fn Loan.is_open(self) -> Bool { @stage != :returned and @stage != :canceled }
+
+pub fn Model.suits(self, id: Int, study_id: Int) -> Bool {
+  terms = @studies[study_id].terms
+  @pieces[id].mass_ug >= terms.min_ug and not @marks(id).any(mark => terms.forbids.has(mark))
+}
+
+pub fn Model.status_of(self, study_id: Int) -> Text {
+  loans = @loans.values().filter(loan => loan.study_id == study_id)
+  if loans.any(loan => loan.has_run) { return "completed" }
+  if loans.any(loan => loan.is_open()) { "scheduled" } else { @studies[study_id].decision }
+}
+
+pub fn Model.cancel(edit self, loan_id: Int) {
+  @loans[loan_id].stage = :canceled
+  if @loans[loan_id].piece is some(piece) { @hand_on(loan_id, piece) }
+}
+
+pub fn Model.take_back(edit self, loan_id: Int, made: [(Int, Int)], has_run: Bool) {
+  loan = @loans[loan_id]
+  piece = loan.piece else panic("a loan that was received has material")
+  if has_run { @mark(piece, @studies[loan.study_id].terms.exposes, loan_id) }
+  @divide(piece, made)
+  @loans[loan_id] = Loan { ..loan, stage: :returned, has_run }
+  @hand_on(loan_id, made.sorted_by(((_, mass_ug)) => -mass_ug).first().map(((id, _)) => id))
+}
+
+fn Model.hand_on(edit self, loan_id: Int, piece: Int?) {
+  chain = @loans[loan_id].chain
+  for _, edit loan in @loans {
+    if loan.chain != chain or not loan.is_open() { continue }
+    loan.piece = piece
+    if piece is not none { return }
+    loan.stage = :canceled
+  }
+}
+
+// ## What the server should show
+
+pub data ShownPiece is Json {
+  id: Int,
+  parent_id: Int?,
+  mass_ug: Int,
+  exposures: List<Text>,
+  loss_ug: Int?,
+}
+
+pub fn Model.shown_piece(self, id: Int) -> ShownPiece {
+  Piece { parent, mass_ug, loss_ug, .. } = @pieces[id]
+  ShownPiece { id, parent_id: parent, mass_ug, exposures: @marks(id), loss_ug }
+}
+
+pub data ShownStudy is Json { id: Int, lab_id: Int, status: Text }
+
+pub fn Model.shown_studies(self) -> List<ShownStudy> {
+  @studies.map((id, study) => ShownStudy { id, lab_id: study.lab_id, status: @status_of(id) })
+}
+
+pub data ShownLoan is Json {
+  id: Int,
+  study_id: Int,
+  lab_id: Int,
+  status: Stage,
+  fragment: ShownPiece?,
+  spoiled_by: List<Text>,
+}
+
+pub fn Model.shown_loans(self) -> List<ShownLoan> {
+  @loans.map((id, loan) => {
+    study = @studies[loan.study_id]
+    piece = if loan.stage == :canceled { none } else { loan.piece }
+    own_work: Int? = if loan.stage == :received or loan.stage == :returned { id } else { none }
+    marks = piece.map(lent => @marks(lent, apart_from_loan: own_work)) else []
+    ShownLoan {
+      id,
+      study_id: study.id,
+      lab_id: study.lab_id,
+      status: loan.stage,
+      fragment: piece.map(lent => @shown_piece(lent)),
+      spoiled_by: marks.filter(mark => study.terms.forbids.has(mark)),
+    }
+  })
+}
+
+pub data Inventory is Json {
+  grains: Int = 0,
+  registered_ug: Int = 0,
+  untouched_ug: Int = 0,
+  free_untouched_ug: Int = 0,
+  altered_ug: Int = 0,
+  lost_ug: Int = 0,
+}
+
+pub fn Model.inventory(self) -> Inventory {
+  var totals = Inventory {}
+  for id, piece in @pieces {
+    if piece.parent is none {
+      totals.grains += 1
+      totals.registered_ug += piece.mass_ug
+    }
+
+    if piece.loss_ug is some(loss_ug) {
+      totals.lost_ug += loss_ug
+    } else if @marks(id).any(mark => mark != "split") {
+      totals.altered_ug += piece.mass_ug
+    } else {
+      totals.untouched_ug += piece.mass_ug
+      if @is_free(id) { totals.free_untouched_ug += piece.mass_ug }
+    }
+  }
+
+  totals
+}
