@@ -3,17 +3,31 @@
 import json { Json }
 import keys
 import server/scenarios { Reply, TestClient }
-import ./model { Inventory, Loan, Model, Piece, ShownLoan, ShownPiece, ShownStudy, Study, Terms }
+import ./model {
+  Chain, Inventory, Loan, Model, Piece, ShownLoan, ShownPiece, ShownStudy, Step, Study, Terms,
+}
 import ./scenes {
-  add_grain, add_lab, add_study, add_techniques, adopt, chip, curator, expose_in_vault, suggest,
-  with_server,
+  add_grain, add_lab, add_study, add_technique, add_techniques, chip, curator, draft,
+  expose_in_vault, propose, suggest, with_server,
 }
 
 with scenarios
 with keys.Keys, KeyChecks = scenes.fake_keys()
 
-// `labs` is keyed by each one's account.
-data World { model: Model = Model {}, labs: Map<Int, TestClient> }
+data Plan is Json { id: Int, untouched_spent_ug: Int, steps: List<Step> }
+
+// What an adopted chain showed, and the untouched mass that its labs have really spent. It has
+// strayed once one of them has gone beyond its technique.
+data Promise { steps: List<Step>, spent_ug: Int = 0, has_strayed: Bool = false }
+
+fn Promise.shown_ug(self) -> Int { @steps.sum(step => step.untouched_spent_ug) }
+
+data World {
+  model: Model = Model {},
+  labs: Map<Int, TestClient>,  // By their accounts.
+  drafts: List<Plan> = [],
+  promises: Map<(Int, Int), Promise> = Map(),
+}
 
 // ## Comparing
 
@@ -30,6 +44,9 @@ fn World.expect_same(self) {
 
   held = @ready_loans().filter_map(loan => loan.piece)
   expect Set.of(held).size == held.size and held.all(id => @model.pieces[id].loss_ug is none)
+  expect @promises.all(
+    (_, promise) => promise.has_strayed or promise.spent_ug <= promise.shown_ug()
+  )
 }
 
 fn World.expect_each_lab_sees_its_own(self) {
@@ -51,10 +68,11 @@ fn World.ready_loans(self) -> List<Loan> {
 fn World.lab_of(self, study_id: Int) -> TestClient { @labs[@model.studies[study_id].lab_id] }
 
 // The study isn't run if its material is `unused` or `dropped`.
-type Outcome = whole | lighter | halved | gone | unused | dropped
+type Outcome = at_worst | whole | lighter | halved | gone | unused | dropped
 
-fn Outcome.masses(self, mass_ug: Int) -> List<Int> {
+fn Outcome.masses(self, mass_ug: Int, terms: Terms) -> List<Int> {
   masses: List<Int> = match self {
+    :at_worst => terms.worst_masses(mass_ug)
     :whole | :unused => [mass_ug]
     :lighter => [mass_ug - 7]
     :halved => [mass_ug / 3, mass_ug / 2]
@@ -68,22 +86,34 @@ fn pieces_made(reply: Reply, masses: [Int]) -> List<(Int, Int)> {
   List.filled_by(masses.size, at => (reply.int_at("pieces.{at}.id"), masses[at]))
 }
 
-fn World.give_back(edit self, loan: Loan, piece: Piece, outcome: Outcome) {
-  (masses, has_run) = (outcome.masses(piece.mass_ug), outcome != :unused and outcome != :dropped)
-  body = json.object()
-    .put("pieces_ug", masses)
-    .int("loss_ug", piece.mass_ug - masses.sum())
-    .put("study_ran", has_run)
+// Charges a loan's chain for what its lab has just done to the inventory.
+fn World.charge(edit self, loan: Loan, before: Inventory, is_within_technique: Bool) {
+  after = @model.inventory()
+  edit promise = @promises[loan.chain]
+  promise.spent_ug += before.untouched_ug - after.untouched_ug
+  if not is_within_technique { promise.has_strayed = true }
+}
 
+fn World.give_back(edit self, loan: Loan, piece: Piece, outcome: Outcome) {
+  (terms, before) = (@model.studies[loan.study_id].terms, @model.inventory())
+  masses = outcome.masses(piece.mass_ug, terms)
+  (loss_ug, has_run) = (piece.mass_ug - masses.sum(), outcome != :unused and outcome != :dropped)
+  body = json.object().put("pieces_ug", masses).int("loss_ug", loss_ug).put("study_ran", has_run)
   reply = @lab_of(loan.study_id).post("/loans/{loan.id}/return", body.finish())
   expect reply.status() == 200
   @model.take_back(loan.id, pieces_made(reply, masses), has_run)
+  @charge(loan, before, terms.allows_return(masses, loss_ug))
 }
 
 // Takes a loan one step further, and cancels it if its material no longer suits it.
 fn World.advance(edit self, loan: Loan, outcome: Outcome) {
   id = loan.piece else panic("it isn't this loan's turn")
   if loan.stage == :received { return @give_back(loan, @model.pieces[id], outcome) }
+
+  promise = @promises[loan.chain]
+  step =
+    promise.steps.first_where(step => step.study_id == loan.study_id) else panic("it has a step")
+  expect promise.has_strayed or @model.pieces[id].mass_ug >= step.arrives.mass_ug
 
   reply = if loan.stage == :planned {
     curator().post("/loans/{loan.id}/shipment", "")
@@ -108,25 +138,140 @@ fn World.report(edit self, loan: Loan, mark: Str) {
     @lab_of(loan.study_id).post("/loans/{loan.id}/treatments", "\{\"exposures\":[\"{mark}\"]}")
   is_allowed = loan.stage != :planned and loan.stage != :canceled
   expect reply.status() == if is_allowed { 201 } else { 409 }
-  if is_allowed and loan.piece is some(id) { @model.mark(id, [mark], loan.id) }
+  if not is_allowed { return }
+
+  before = @model.inventory()
+  @model.mark(loan.piece else panic("it has been shipped"), [mark], loan.id)
+  @charge(loan, before, @model.studies[loan.study_id].terms.exposes.has(mark))
+}
+
+// ## Studies
+
+type Mark = air | coating | resin | split
+type Small = Int where 0 <= it <= 3
+
+// A study, with a technique of its own.
+data Wish {
+  forbids: Mark? = none,
+  also_forbids: Mark? = none,
+  exposes: Mark? = none,
+  size: Small = 0,
+  loss_ug: Small = 0,
+  pieces: Small = 1,
+}
+
+fn names(mark: Mark?) -> List<Text> {
+  if mark is some(it) { [it.name] } else { [] }
+}
+
+fn World.propose(edit self, wish: Wish) -> Int {
+  (lab_id, min_ug) = (2 + @model.studies.size % 2, 4 + 12 * wish.size)
+  technique = json.object()
+    .text("name", "Technique {@model.studies.size}")
+    .put("forbids", names(wish.forbids))
+    .put("exposes", names(wish.exposes))
+    .int("loss_ug", wish.loss_ug)
+    .int("pieces", wish.pieces)
+
+  added = names(wish.also_forbids)
+  id = propose(
+    @labs[lab_id],
+    add_technique(technique.finish()),
+    min_ug,
+    added.map(name => name[..]),
+  ).int_at("id")
+  terms = Terms {
+    forbids: names(wish.forbids) + added,
+    exposes: names(wish.exposes),
+    min_ug,
+    loss_ug: wish.loss_ug,
+    pieces: wish.pieces,
+  }
+
+  @model.studies[id] = Study { id, lab_id, terms, decision: "proposed" }
+  id
+}
+
+table Decision | status: Str {
+  approve      | "approved"
+  decline      | "declined"
+  withdraw     | "withdrawn"
+}
+
+fn World.decide(edit self, id: Int, decision: Decision) {
+  status = @model.status_of(id)
+  is_allowed = status != decision.status and status is "proposed" | "approved" | "declined"
+  client = if decision == :withdraw { @lab_of(id) } else { curator() }
+  expect client.post("/studies/{id}/{decision}", "").status() == if is_allowed { 200 } else { 409 }
+  if is_allowed { @model.studies[id].decision = decision.status }
 }
 
 // ## Plans
 
-fn World.adopt_suggestion(edit self) {
-  plan = adopt(suggest())
-  plan_id = plan.int_at("id")
-  loans = listed<ShownLoan>(curator(), "/loans?plan_id={plan_id}")
-  for at in 0..plan.int_at("steps.size") {
-    (start, study_id) = (plan.int_at("steps.{at}.fragment_id"), plan.int_at("steps.{at}.study_id"))
-    piece: Int? = if plan.int_at("steps.{at}.position") == 0 { start } else { none }
-    @model.loans[loans[at].id] = Loan { id: loans[at].id, chain: (plan_id, start), study_id, piece }
+fn Plan.chains(self) -> List<Chain> {
+  @steps.chunks_by(step => step.fragment_id).map(steps => Chain {
+    fragment_id: steps[0].fragment_id,
+    study_ids: steps.map(step => step.study_id),
+  })
+}
+
+fn World.keep_draft(edit self, reply: Reply) {
+  plan = json.decode<Plan>(reply.body)
+  expect @model.steps_of(plan.chains()) == plan.steps
+  expect plan.untouched_spent_ug == plan.steps.sum(step => step.untouched_spent_ug)
+  @drafts.push(plan)
+}
+
+// Returns true if the plan was accepted.
+fn World.write(edit self, chains: [Chain]) -> Bool {
+  reply = draft(chains.map(chain => (chain.fragment_id, chain.study_ids)))
+  steps = @model.steps_of(chains)
+  expect reply.status() == if steps is none { 409 } else { 201 }
+  if steps is none { return false }
+
+  @keep_draft(reply)
+  expect @drafts.last()?.steps == steps
+  true
+}
+
+fn World.adopt(edit self, plan: Plan) {
+  is_allowed = @model.steps_of(plan.chains()) == plan.steps
+  expect curator().post("/plans/{plan.id}/adopt", "").status() == if is_allowed { 200 } else { 409 }
+  if not is_allowed { return }
+
+  @drafts.retain(other => other.id != plan.id)
+  loans = listed<ShownLoan>(curator(), "/loans?plan_id={plan.id}")
+  for at, step in plan.steps {
+    id = loans[at].id
+    chain = (plan.id, step.fragment_id)
+    piece: Int? = if step.position == 0 { step.fragment_id } else { none }
+    @model.loans[id] = Loan { id, chain, study_id: step.study_id, piece }
+    @promises.get_or_insert(chain, Promise { steps: [] }).steps.push(step)
   }
 }
 
-// ## Histories
+fn World.adopt_latest(edit self) { @adopt(@drafts.last() else return) }
 
-type Mark = air | coating | resin
+// A chain, as choices among the fragments and the studies.
+data Picks { fragment: u8, first: u8, second: u8? = none, third: u8? = none }
+
+fn Picks.chain(self, fragment_ids: [Int], study_ids: [Int]) -> Chain? {
+  choices = [some(@first), @second, @third].filter_map(choice => choice)
+  Chain {
+    fragment_id: try pick(fragment_ids, @fragment),
+    study_ids: choices.filter_map(choice => pick(study_ids, choice)),
+  }
+}
+
+// Unless `among_all`, this picks only what's available, so that more plans are accepted.
+fn World.write_picks(edit self, picks: [Picks?], among_all: Bool) -> Bool {
+  fragment_ids = @model.pieces.keys().filter(id => among_all or @model.is_free(id))
+  study_ids = @model.studies.keys().filter(id => among_all or @model.status_of(id) == "approved")
+  if study_ids.is_empty() { return false }
+  @write(picks.filter_map(each => (try each).chain(fragment_ids, study_ids)))
+}
+
+// ## Histories
 
 type Action =
   | advance_all(Outcome)
@@ -136,9 +281,15 @@ type Action =
   | report_on_any(u8, Mark)
   | leak(u8, Mark)
   | cut(u8, Outcome)
+  | propose(Wish)
+  | decide(u8, Decision)
   | replan
+  | plan_by_hand(Picks, Picks?)
+  | draft(Picks, Bool)
+  | adopt(u8)
 
 type Actions = List<Action> where it.size <= 12
+type Wishes = List<Wish> where it.size <= 4
 
 fn pick<T: Copy>(items: [T], choice: u8) -> T? {
   if items.is_empty() { none } else { items[choice % items.size] }
@@ -166,58 +317,83 @@ fn World.act(edit self, action: Action) {
     }
     :cut(choice, outcome) => {
       piece = pick(@model.pieces.values(), choice) else return
-      (masses, is_free) = (outcome.masses(piece.mass_ug), @model.is_free(piece.id))
+      masses = outcome.masses(piece.mass_ug, Terms { min_ug: 1, pieces: 3 })
+      is_free = @model.is_free(piece.id)
       reply = chip(piece.id, masses, piece.mass_ug - masses.sum())
       expect reply.status() == if is_free { 201 } else { 409 }
       if is_free { @model.divide(piece.id, pieces_made(reply, masses)) }
     }
-    :replan => @adopt_suggestion()
+    :propose(wish) => _ = @propose(wish)
+    :decide(choice, decision) => @decide(pick(@model.studies.keys(), choice) else return, decision)
+    :replan => {
+      @keep_draft(suggest())
+      @adopt_latest()
+    }
+    :plan_by_hand(first, second) => if @write_picks([first, second], false) { @adopt_latest() }
+    :draft(picks, among_all) => _ = @write_picks([picks], among_all)
+    :adopt(choice) => @adopt(pick(@drafts, choice) else return)
   }
 }
 
-fn set_up() -> World {
+fn World.add_grain(edit self, mass_ug: Int, marks: [Text] = []) {
+  id = add_grain("Grain {mass_ug}", mass_ug, json.encode(marks))
+  @model.pieces[id] = Piece { id, parent: none, mass_ug }
+  @model.mark(id, marks)
+}
+
+// Five studies are scheduled on three grains. The wishes are approved after that, and wait.
+fn set_up(wishes: [Wish]) -> World {
   var world = World { labs: Map.of_pairs([(2, add_lab("Sendai")), (3, add_lab("Nancy"))]) }
-  for mass_ug in [60, 100, 200] {
-    id = add_grain("Grain {mass_ug}", mass_ug)
-    world.model.pieces[id] = Piece { id, parent: none, mass_ug }
-  }
+  for mass_ug in [60, 100, 200] { world.add_grain(mass_ug) }
 
   catalog = add_techniques()
+  probe = Terms { forbids: ["coating"], exposes: ["air", "coating"], min_ug: 30, loss_ug: 5 }
   for at, (technique_id, terms) in [
-    (catalog.imaging, Terms { forbids: ["air", "coating"], exposes: [], min_ug: 55 }),
-    (catalog.cutting, Terms { forbids: [], exposes: [], min_ug: 40 }),
-    (catalog.probe, Terms { forbids: ["coating"], exposes: ["air", "coating"], min_ug: 30 }),
-    (catalog.probe, Terms { forbids: ["coating"], exposes: ["air", "coating"], min_ug: 50 }),
-    (catalog.digestion, Terms { forbids: ["resin"], exposes: ["water"], min_ug: 20 }),
+    (catalog.imaging, Terms { forbids: ["air", "coating"], min_ug: 55 }),
+    (catalog.cutting, Terms { min_ug: 40, loss_ug: 10, pieces: 2 }),
+    (catalog.probe, probe),
+    (catalog.probe, Terms { ..probe, min_ug: 50 }),
+    (catalog.digestion, Terms { forbids: ["resin"], exposes: ["water"], min_ug: 20, pieces: 0 }),
   ] {
     lab_id = 2 + at % 2
     id = add_study(world.labs[lab_id], technique_id, terms.min_ug)
     world.model.studies[id] = Study { id, lab_id, terms, decision: "approved" }
   }
 
-  world.adopt_suggestion()
+  world.act(:replan)
   expect world.model.loans.size == 5
+
+  world.add_grain(45, ["air"])
+  for wish in wishes { world.decide(world.propose(wish), :approve) }
   world
 }
 
-fn expect_agreement(actions: [Action]) {
+fn World.finish_all(edit self, outcome: Outcome) {
+  while not @ready_loans().is_empty() { @act(:advance_all(outcome)) }
+  @expect_same()
+}
+
+fn expect_agreement(actions: [Action], wishes: [Wish] = [], ending: Outcome = :lighter) {
   with_server(() => {
-    var world = set_up()
+    var world = set_up(wishes)
     for action in actions {
       world.act(action)
       world.expect_same()
     }
 
     // A short history seldom gets to the end of a chain by itself.
-    while not world.ready_loans().is_empty() { world.act(:advance_all(:lighter)) }
-    world.expect_same()
+    world.finish_all(ending)
     world.expect_each_lab_sees_its_own()
   })
 }
 
-test "the server agrees with a model of the spec" (actions: Actions) {
+test "the server agrees with a model of the spec" (
+  actions: Actions,
+  wishes: Wishes,
+  ending: Outcome,
+) {
   set_time_limit(10m)
-  expect_agreement(actions)
+  expect_agreement(actions, wishes, ending)
 }
 
 test "the server agrees with the model through leaks, losses and new plans" {
@@ -250,4 +426,55 @@ test "the server agrees with the model when studies don't run, and loans are can
     :leak(0, :air),
     :replan,
   ])
+}
+
+const varied: List<Wish> = [
+  Wish { also_forbids: :split },
+  Wish { loss_ug: 3, pieces: 3 },
+  Wish { forbids: :air, exposes: :air, loss_ug: 1 },
+  Wish { size: 3, pieces: 0 },
+]
+
+test "the server agrees with the model on plans by hand, old drafts and decisions" {
+  expect_agreement(
+    [
+      :draft(Picks { fragment: 0, first: 1, second: 0 }, false),
+      :draft(Picks { fragment: 0, first: 0, second: 0 }, false),
+      :draft(Picks { fragment: 0, first: 0 }, true),
+      :draft(Picks { fragment: 0, first: 3 }, false),
+      :draft(Picks { fragment: 1, first: 0 }, false),
+      :decide(8, :decline),
+      :adopt(0),
+      :decide(8, :approve),
+      :leak(3, :resin),
+      :adopt(1),
+      :plan_by_hand(
+        Picks { fragment: 0, first: 0, second: 1, third: 2 },
+        Picks { fragment: 1, first: 3 },
+      ),
+      :adopt(0),
+      :decide(5, :withdraw),
+      :propose(Wish {}),
+      :decide(9, :withdraw),
+      :decide(9, :approve),
+    ],
+    varied,
+    :at_worst,
+  )
+}
+
+test "labs that do their worst spend just what a plan showed" {
+  with_server(() => {
+    var world = set_up(varied)
+    for mass_ug in [70, 80] { world.add_grain(mass_ug) }
+    (first, second) =
+      (Chain { fragment_id: 5, study_ids: [6, 7] }, Chain { fragment_id: 6, study_ids: [8, 9] })
+    expect world.write([first, second])
+    world.adopt_latest()
+    world.finish_all(:at_worst)
+
+    expect world.promises.all((_, promise) => not promise.has_strayed)
+    written = [(2, 5), (2, 6)].map(chain => world.promises[chain])
+    expect written.map(promise => (promise.shown_ug(), promise.spent_ug)) == [(3, 3), (80, 80)]
+  })
 }

@@ -5,7 +5,14 @@ import json { Json }
 
 const all_marks: List<Text> = ["air", "coating", "resin", "water", "heat", "radiation", "split"]
 
-pub data Terms { forbids: List<Text>, exposes: List<Text>, min_ug: Int }
+pub data Terms {
+  forbids: List<Text> = [],
+  exposes: List<Text> = [],
+  min_ug: Int,
+  loss_ug: Int = 0,
+  pieces: Int = 1,
+}
+
 pub data Piece { id: Int, parent: Int?, mass_ug: Int, loss_ug: Int? = none }
 data Marking { piece: Int, mark: Text, by_loan: Int? }
 pub data Study { id: Int, lab_id: Int, terms: Terms, decision: Text }
@@ -96,6 +103,67 @@ fn Model.hand_on(edit self, loan_id: Int, piece: Int?) {
     if piece is not none { return }
     loan.stage = :canceled
   }
+}
+
+// ## Plans
+
+pub data Chain is Json { fragment_id: Int, study_ids: List<Int> }
+pub data Arrival is Json { mass_ug: Int, exposures: List<Text> }
+
+pub data Step is Json {
+  fragment_id: Int,
+  position: Int,
+  study_id: Int,
+  arrives: Arrival,
+  untouched_spent_ug: Int,
+}
+
+pub fn Terms.allows_return(self, masses: [Int], loss_ug: Int) -> Bool {
+  @pieces == 0 or (masses.size <= @pieces and loss_ug <= @loss_ug)
+}
+
+// The pieces of a lab that loses all that it may, and splits the rest evenly.
+pub fn Terms.worst_masses(self, mass_ug: Int) -> List<Int> {
+  List.filled_by(@pieces, at => (mass_ug - @loss_ug + at) / @pieces).filter(mass => mass > 0)
+}
+
+// Returns the steps that a plan of these chains should show, or none if it should be refused.
+pub fn Model.steps_of(self, chains: [Chain]) -> List<Step>? {
+  (starts, study_ids) =
+    (chains.map(each => each.fragment_id), chains.flat_map(each => each.study_ids))
+  if Set.of(starts).size < starts.size or Set.of(study_ids).size < study_ids.size { return none }
+  if not starts.all(id => @is_free(id)) { return none }
+  if not study_ids.all(id => @status_of(id) == "approved") { return none }
+
+  var steps = List<Step>()
+  for chain in chains.sorted_by(each => each.fragment_id) { steps.append(try @rehearse(chain)) }
+  steps
+}
+
+fn Model.rehearse(self, chain: Chain) -> List<Step>? {
+  fragment_id = chain.fragment_id
+  var mass_ug = @pieces[fragment_id].mass_ug, marks = @marks(fragment_id), is_past_gentle = false
+  var untouched_ug = if marks.any(mark => mark != "split") { 0 } else { mass_ug }
+  var steps = List<Step>()
+  for position, study_id in chain.study_ids {
+    terms = @studies[study_id].terms
+    is_gentle = terms.exposes.is_empty() and terms.loss_ug == 0 and terms.pieces == 1
+    if mass_ug < terms.min_ug or marks.any(mark => terms.forbids.has(mark)) { return none }
+    if is_gentle and is_past_gentle { return none }
+
+    is_ruined = terms.pieces == 0 or terms.exposes.any(mark => mark != "split")
+    untouched_spent_ug = if is_ruined { untouched_ug } else { min(terms.loss_ug, untouched_ug) }
+    arrives = Arrival { mass_ug, exposures: all_marks.filter(mark => marks.has(mark)) }
+    steps.push(Step { fragment_id, position, study_id, arrives, untouched_spent_ug })
+
+    is_past_gentle = is_past_gentle or not is_gentle
+    untouched_ug -= untouched_spent_ug
+    mass_ug = terms.worst_masses(mass_ug).max() else 0
+    marks.extend(terms.exposes)
+    if terms.pieces > 1 { marks.push("split") }
+  }
+
+  steps
 }
 
 // ## What the server should show
