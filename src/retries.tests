@@ -1,0 +1,141 @@
+// Sends a write while the server, the database or the network between them fails, and then again.
+// loans.tests does the same for a return.
+import json { Json }
+import keys
+import tasks
+import server/scenarios { Reply }
+import ./scenes {
+  add_grain, add_lab, add_study, add_technique, curator, draft, is_conflict, schedule_chain,
+  weighing, with_server,
+}
+
+with scenarios
+with keys.Keys, KeyChecks = scenes.fake_keys()
+
+fn post_with_key(path: Str, body: Str = "") -> Reply {
+  curator().with_header("idempotency-key", "only-once").post(path, body)
+}
+
+// `state` has to be `before` or `after` whatever fails, and `after` once the write is acknowledged.
+// Returns the reply to the second try.
+fn post_twice(
+  path: Str,
+  body: Str,
+  state: fn() -> Text fails json.Error,
+  before: Str,
+  after: Str,
+) -> Reply {
+  first = simulate(() => post_with_key(path, body))
+  is_acknowledged = first.end is :status(200) | :status(201)
+  between = state()
+  expect between == after or (between == before and not is_acknowledged)
+
+  second = post_with_key(path, body)
+  if is_acknowledged { expect second.body == first.body }
+  expect state() == after
+  second
+}
+
+data Listed is Json { status: Text, fragment: Held? = none }
+data Held is Json { id: Int }
+
+// As in "canceled, planned on 1".
+fn statuses(path: Str) -> Text {
+  json.decode<List<Listed>>(curator().get(path).json_at("items"))
+    .map(item => if item.fragment is some(held) {
+      "{item.status} on {held.id}"
+    } else {
+      item.status
+    })
+    .join(", ")
+}
+
+fn lending() -> Text {
+  ["/plans", "/studies", "/loans"].map(path => statuses(path)).join("; ")
+}
+
+// Returns the ids of two studies that leave a grain as it was.
+fn add_two_studies() -> List<Int> {
+  (lab, technique) =
+    (add_lab("Sendai"), add_technique(`{"name":"imaging","forbids":[],"exposes":[]}`))
+  List.filled_by(2, _ => add_study(lab, technique, 50))
+}
+
+test "an adoption that's sent again makes one set of loans, whatever failed the first time" {
+  set_time_limit(5m)
+  with_server(() => {
+    _ = draft([(add_grain("A0001", 60), add_two_studies())])
+    adopted = post_twice(
+      "/plans/1/adopt",
+      "",
+      lending,
+      before: "draft; approved, approved; ",
+      after: "adopted; scheduled, scheduled; planned on 1, planned",
+    )
+
+    expect adopted.status() == 200 and adopted.int_at("steps.size") == 2
+  })
+}
+
+test "a cancellation that's sent again hands the material on once, whatever failed the first time" {
+  set_time_limit(5m)
+  with_server(() => {
+    paths = schedule_chain(add_grain("A0001", 60), add_two_studies())
+    canceled = post_twice(
+      "{paths[0]}/cancel",
+      "",
+      lending,
+      before: "adopted; scheduled, scheduled; planned on 1, planned",
+      after: "adopted; approved, scheduled; canceled, planned on 1",
+    )
+
+    expect canceled.status() == 200 and canceled.text_at("status") == "canceled"
+  })
+}
+
+data Weighed is Json { mass_ug: Int }
+
+fn whole_masses() -> Text {
+  whole = json.decode<List<Weighed>>(curator().get("/fragments?divided=false").json_at("items"))
+  "{whole.map(piece => piece.mass_ug)}, lost {curator().get("/inventory").int_at("lost_ug")}"
+}
+
+test "a division that's sent again makes one set of pieces, whatever failed the first time" {
+  set_time_limit(5m)
+  with_server(() => {
+    divided = post_twice(
+      "/fragments/{add_grain("A0001", 60)}/division",
+      weighing([30, 25], 5),
+      whole_masses,
+      before: "[60], lost 0",
+      after: "[30, 25], lost 5",
+    )
+
+    expect divided.status() == 201
+    expect divided.json_at("pieces") == curator().get("/fragments?divided=false").json_at("items")
+  })
+}
+
+test "a cancellation that races the first try of itself is done once" {
+  with_server(() => {
+    path = "{schedule_chain(add_grain("A0001", 60), add_two_studies())[0]}/cancel"
+    replies = simulate(only: [], () => tasks.map_index(2, _ => post_with_key(path)))
+    expect replies.all(reply => reply.status() == 200 and reply.body == replies[0].body)
+    expect is_conflict(curator().post(path, ""), "wrong_status")  // This one has no key.
+    expect lending() == "adopted; approved, scheduled; canceled, planned on 1"
+  })
+}
+
+test "a cancellation and a receipt at once end in one or the other" {
+  with_server(() => {
+    path = schedule_chain(add_grain("A0001", 60), add_two_studies())[0]
+    _ = curator().post("{path}/shipment", "")
+    answers = simulate(only: [], () => {
+      tasks.map_index(2, i => curator().post("{path}/{["cancel", "receipt"][i]}", "").status())
+    })
+
+    expect answers.sorted() == [200, 409]
+    expect statuses("/loans")
+      == if answers[0] == 200 { "canceled, planned on 1" } else { "received on 1, planned" }
+  })
+}
