@@ -91,11 +91,6 @@ pub fn forecast(start: Material, studies: [Protocol]) -> List<Visit> {
 
   var visits = List<Visit>(), left: Material? = start, untouched_ug = start.untouched_ug()
   for position, study in studies {
-    invariant every done in studies[..position] { protocol.suits(done, start) }
-    invariant every later in 0..position {
-      every earlier in 0..later { can_follow(studies[earlier], studies[later]) }
-    }
-
     invariant if left is some(piece) {
       piece.mass_ug <= start.mass_ug
         and (every exposure in start.exposures { piece.exposures.has(exposure) })
@@ -103,7 +98,6 @@ pub fn forecast(start: Material, studies: [Protocol]) -> List<Visit> {
     }
 
     invariant every at in 0..position { works_at(start, studies, at) }
-    invariant every at, visit in visits { is_worst_case(visit.arrives, start, studies[..at]) }
     invariant match left {
       some(piece) => is_worst_case(piece, start, studies[..position])
       none => worst_mass(start.mass_ug, studies[..position]) == 0

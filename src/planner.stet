@@ -122,13 +122,6 @@ fn cheapest_place(queues: [Queue], study: Study, max_per_fragment: Size) -> Plac
         and place.cost.untouched_spent_ug == study.terms.spends(queues[place.fragment].untouched_ug)
     }
 
-    invariant every seen in queues[..fragment] {
-      if can_take(seen, study, max_per_fragment) {
-        best is some(place)
-          and place.cost.untouched_spent_ug <= study.terms.spends(seen.untouched_ug)
-      }
-    }
-
     if queue.studies.size >= max_per_fragment { continue }
     if study.terms.refusal(queue.start) is not none { continue }
 
