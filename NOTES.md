@@ -12,6 +12,8 @@
   from that material. A study may have received one by then, and all the service can do is say so.
 - **Can a grain gain mass, as under a coating?** No, since the balance has only a loss. Labs report
   the asteroid material alone, in whole micrograms.
+- **May a lab know how busy the others are?** Ids count up, so from its own it can tell how many
+  studies, loans, treatments and fragments there are. It can't tell whose they are or what they say.
 
 ## Rules that must always hold
 1. A fragment has every exposure that its parent had.
@@ -38,7 +40,8 @@
 - A loan that has been received can't be canceled, only returned. To write off material that's lost
   on the way, cancel its chain's loans and divide it into no pieces.
 - A loan's `spoiled_by` lists what its material is known to have that its study forbids, apart from
-  what that lab did to it. A curator's report on the lent fragment counts, since it has no date.
+  what that lab did to it. A curator's report on the lent fragment counts, since it has no date. So
+  does the lab's own, until it has received the material.
 - A lab can record a treatment from the shipment on, even after its return, but not on a canceled loan.
 - Grains, techniques, a study's terms, masses and treatments can't be edited, even to mend a mistake.
 - A study's `min_ug` has to be more than its technique's loss, unless the technique consumes.

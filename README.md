@@ -83,21 +83,47 @@ A list has `items`, and a `next` to pass as `after`. A request that a rule refus
   its parent's exposures and no others, but for `split` when there are several.
 - Adding exposures to a list of them drops none.
 - Material passes a study's check exactly when it's heavy enough and has nothing that it forbids.
-- In a chain that's accepted, no study forbids what the fragment has or what an earlier study is
-  expected to do, nothing follows a study that consumes, and gentle studies come first.
+- A chain is accepted exactly when no study forbids what the fragment has or what an earlier study
+  is expected to do, nothing follows a study that consumes, gentle studies come first, and each study
+  has enough even if those before it lose all that they may and split the rest evenly. That worst
+  case is what's shown as arriving.
 - The spending shown for a chain is nothing if the fragment is already altered, all of it if any
   study consumes it or exposes it to more than a split, and otherwise the losses, up to its mass.
+- If the labs keep to their techniques, the heaviest piece goes on, and nothing else happens to it,
+  then the material lasts to the end of the chain. Each lab gets at least the mass that was shown,
+  with no exposure that wasn't, and together they spend no more untouched material than was shown.
+- Of the chains in which the planner finds room for a study, it picks one where that study adds the
+  least to the spending so far. Finding room, and keeping that running total, are only tested.
 
-That the routes give these functions the right rows, and save their answers, is only tested.
+The proofs stop at those functions. That the routes give them the right rows, save their answers and
+hand on the heaviest piece is only tested. So is how a chain's spending is shared among its steps.
 
-**Checked by the database at every commit,** whichever program writes: masses balance, fragments have
-their parents' exposures, no exposure, treatment or fragment is erased, a loan is only shipped or
-received with material that suits its study, and no fragment or study is in two open loans.
+**Checked by the database at every commit,** whichever program writes:
+- Masses balance. Fragments have their parents' exposures, and `split` if they have siblings.
+- No exposure, treatment, fragment, technique, study or loan is erased.
+- A study forbids all that its technique does, and the terms of neither can change.
+- A loan is only shipped or received with material that suits its study, and only shipped once the
+  earlier loans of its chain have ended.
+- A loan starts as planned, takes its steps in order, and keeps its study, its lab and its fragment.
+- A returned loan's fragment has been divided, and a completed study has left its exposures on it.
+- No fragment or study is in two open loans, and a study is scheduled just while it's in one.
+- Exposures, statuses and roles are ones that the program knows, and masses are in its range.
 
-**Only tested:** who may see and do what; the order of a loan's steps; warnings about late reports;
-races, crashes and retries; that no workable chain is refused; and that labs which keep to their
-techniques get enough mass and spend no more than the plan showed. Generated histories are compared
-with a model, and test/collection.py takes 500 grains and 1,000 studies through the built program.
+The database doesn't check a plan's figures, that a loan's fragment came from its own chain, or who
+made a change.
 
-The planner is a greedy search. It's tested to leave out no study that would fit into one of its
-chains or onto an unused fragment, but a plan that serves more or spends less may exist.
+**Only tested:**
+- Who may see and do what. Scenes with and without another lab's study or note check that a lab gets
+  the same replies, apart from the ids of what it adds (see NOTES.md).
+- That the routes accept what they should. Generated histories for two labs are compared with a model
+  after each action: fragments, loans and their `spoiled_by`, the studies' statuses, the inventory,
+  which plans are accepted, what they show and what's then spent.
+- Races, and that a return, an adoption, a cancellation or a division is done once if it's sent again
+  after a crash or a lost reply. The gate tries most of the single faults in those, but not all.
+- Size: test/collection.py takes 500 grains and 1,000 studies through the built program.
+
+The planner is a greedy search, so a plan that serves more or spends less may exist. Each of its chains
+is checked on every call, as a curator's would be. It's tested to leave out no study that would fit
+into one of its chains or onto an unused fragment, and to have no chain or single study that would
+spend less on an unused fragment. Against an exhaustive search of 500 small collections, it serves
+fewer studies in 4 and spends more in 68 others, or about 7% more in all. The test fails if those rise.
