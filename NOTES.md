@@ -13,7 +13,8 @@
 - **Can a grain gain mass, as under a coating?** No, since the balance has only a loss. Labs report
   the asteroid material alone, in whole micrograms.
 - **May a lab know how busy the others are?** Ids count up, so from its own it can tell how many
-  studies, loans, treatments and fragments there are. It can't tell whose they are or what they say.
+  studies, loans, treatments and fragments there are. Of what they say, it only sees the mass and
+  the exposures of material that's promised or lent to it.
 
 ## Rules that must always hold
 1. A fragment has every exposure that its parent had.
