@@ -3,7 +3,7 @@ import tasks
 import server/scenarios
 import ./scenes {
   add_grain, add_lab, deliver, exposures_of, weighing, expose_in_vault, add_study, add_techniques,
-  chip, curator, is_conflict, is_stopped_by, schedule_chain, with_server,
+  chip, curator, draft, propose, is_conflict, is_stopped_by, schedule_chain, with_server,
 }
 
 with scenarios
@@ -105,6 +105,20 @@ test "one grain serves four labs, and its fragments show what each did" {
     expect curator().get("/studies?status=completed").int_at("items.size") == 4
     expect curator().get("/fragments?divided=false").int_at("items.size") == 1
     expect exposures_of(offcut) == `["split"]`
+  })
+}
+
+test "a grain that was cut is split, even if only one piece of it comes back" {
+  with_server(() => {
+    (lab, catalog, grain) = (add_lab("Sendai"), add_techniques(), add_grain("A0001", 200))
+    path = schedule_chain(grain, [add_study(lab, catalog.cutting, 50)])[0]
+    deliver(lab, path)
+    piece = lab.post("{path}/return", weighing([192], 8)).int_at("pieces.0.id")
+    expect exposures_of(piece) == `["split"]`
+
+    needs_whole = propose(lab, catalog.imaging, 50, ["split"]).int_at("id")
+    _ = curator().post("/studies/{needs_whole}/approve", "")
+    expect is_conflict(draft([(piece, [needs_whole])]), "forbidden_exposure")
   })
 }
 
