@@ -345,5 +345,17 @@ pub Migrations is db.Schema {
           from fragment piece where piece.parent_id = new.id)
         """,
     ),
+    // A technique that splits has done so even if only one piece comes back.
+    db_rules.on_update(
+      "completed_cut_leaves_split_pieces",
+      "study",
+      """
+        new.status <> 'completed' or new.pieces < 2 or exists (
+          select 1 from loan
+          where loan.study_id = new.id and loan.status = 'returned' and not exists (
+            select 1 from fragment piece
+            where piece.parent_id = loan.fragment_id and 'split' <> all(piece.exposures)))
+        """,
+    ),
   ]
 }

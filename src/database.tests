@@ -197,6 +197,26 @@ test "the database refuses a return that leaves the material as it was" {
   })
 }
 
+// Completes loan 1's study, with all of its 60 µg in one piece that has these exposures.
+fn complete_in_one_piece(exposures: [Str]) -> Sql {
+  """
+    with moved as (update study set status = 'completed'),
+      weighed as (update fragment set loss_ug = 0),
+      returned as (update loan set status = 'returned')
+    insert into fragment (grain, parent_id, mass_ug, exposures)
+    values ('A0001', 1, 60, {exposures}::text[])
+    """
+}
+
+test "the database refuses a completed cut whose one piece isn't marked as split" {
+  with_server(() => {
+    (lab, catalog, grain) = (add_lab("Sendai"), add_techniques(), add_grain("A0001", 60))
+    deliver(lab, schedule_chain(grain, [add_study(lab, catalog.cutting, 50)])[0])
+    expect is_stopped_by("completed_cut_leaves_split_pieces", complete_in_one_piece([]))
+    expect refusal_of(complete_in_one_piece(["split"])) is none
+  })
+}
+
 test "the database refuses to ship a loan before its turn" {
   with_server(() => {
     (lab, catalog, grain) = (add_lab("Sendai"), add_techniques(), add_grain("A0001", 60))

@@ -1,9 +1,11 @@
+import json
 import keys
 import tasks
 import server/scenarios
 import ./scenes {
-  add_grain, add_lab, deliver, exposures_of, weighing, expose_in_vault, add_study, add_techniques,
-  chip, curator, draft, propose, is_conflict, is_stopped_by, schedule_chain, with_server,
+  add_technique, add_grain, add_lab, deliver, exposures_of, weighing, expose_in_vault, add_study,
+  add_techniques, chip, curator, draft, propose, is_conflict, is_stopped_by, schedule_chain,
+  with_server,
 }
 
 with scenarios
@@ -119,6 +121,28 @@ test "a grain that was cut is split, even if only one piece of it comes back" {
     needs_whole = propose(lab, catalog.imaging, 50, ["split"]).int_at("id")
     _ = curator().post("/studies/{needs_whole}/approve", "")
     expect is_conflict(draft([(piece, [needs_whole])]), "forbidden_exposure")
+  })
+}
+
+test "what a plan shows a study doing is on all that it returns, however that's weighed" {
+  exposes = each(`[]`, `["air","coating"]`, `["split"]`)
+  (most_pieces, returned_pieces) = (each(1..=3), each(1..=3))
+  with_server(() => {
+    (lab, grain) = (add_lab("Sendai"), add_grain("A0001", 60))
+    technique_id = add_technique(
+      "\{\"name\":\"any\",\"forbids\":[],\"exposes\":{exposes},\"pieces\":{most_pieces}}"
+    )
+
+    path = schedule_chain(grain, List.filled_by(2, _ => add_study(lab, technique_id, 11)))[0]
+    shown = curator().get("/plans/1").json_at("steps.1.arrives.exposures")
+
+    deliver(lab, path)
+    returned =
+      lab.post("{path}/return", weighing(List.filled(returned_pieces, 60 / returned_pieces), 0))
+    for at in 0..returned_pieces {
+      recorded = json.decode<List<Text>>(returned.json_at("pieces.{at}.exposures"))
+      expect json.decode<List<Text>>(shown).all(exposure => recorded.has(exposure))
+    }
   })
 }
 

@@ -142,7 +142,7 @@ fn World.report(edit self, loan: Loan, mark: Str) {
 
   before = @model.inventory()
   @model.mark(loan.piece else panic("it has been shipped"), [mark], loan.id)
-  @charge(loan, before, @model.studies[loan.study_id].terms.exposes.has(mark))
+  @charge(loan, before, @model.studies[loan.study_id].terms.effects().has(mark))
 }
 
 // ## Studies

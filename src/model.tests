@@ -13,6 +13,11 @@ pub data Terms {
   pieces: Int = 1,
 }
 
+// What running the study does to its material, in a plan and on a return alike.
+pub fn Terms.effects(self) -> List<Text> {
+  if @pieces > 1 { @exposes + ["split"] } else { @exposes }
+}
+
 pub data Piece { id: Int, parent: Int?, mass_ug: Int, loss_ug: Int? = none }
 data Marking { piece: Int, mark: Text, by_loan: Int? }
 pub data Study { id: Int, lab_id: Int, terms: Terms, decision: Text }
@@ -89,7 +94,10 @@ pub fn Model.cancel(edit self, loan_id: Int) {
 pub fn Model.take_back(edit self, loan_id: Int, made: [(Int, Int)], has_run: Bool) {
   loan = @loans[loan_id]
   piece = loan.piece else panic("a loan that was received has material")
-  if has_run { @mark(piece, @studies[loan.study_id].terms.exposes, loan_id) }
+  if has_run {
+    @mark(piece, @studies[loan.study_id].terms.effects(), loan_id)
+  }
+
   @divide(piece, made)
   @loans[loan_id] = Loan { ..loan, stage: :returned, has_run }
   @hand_on(loan_id, made.sorted_by(((_, mass_ug)) => -mass_ug).first().map(((id, _)) => id))
@@ -159,8 +167,7 @@ fn Model.rehearse(self, chain: Chain) -> List<Step>? {
     is_past_gentle = is_past_gentle or not is_gentle
     untouched_ug -= untouched_spent_ug
     mass_ug = terms.worst_masses(mass_ug).max() else 0
-    marks.extend(terms.exposes)
-    if terms.pieces > 1 { marks.push("split") }
+    marks.extend(terms.effects())
   }
 
   steps
