@@ -6,7 +6,8 @@
 - **What is untouched?** Material with no exposure but `split`. A piece that was only broken off
   is as fresh as its grain was.
 - **What if a lab returns a grain and has recorded no treatment?** It's taken to have had all of its
-  technique's exposures, unless the lab says that it didn't run the study. Calling exposed material
+  technique's exposures, unless the lab says that it didn't run the study. Those include `split` if
+  the technique may return several pieces, even when only one comes back. Calling exposed material
   untouched is the worse mistake.
 - **What if an exposure comes to light late?** It's recorded, and reaches every fragment that came
   from that material. A study may have received one by then, and all the service can do is say so.

@@ -106,6 +106,7 @@ hand on the heaviest piece is only tested. So is how a chain's spending is share
   earlier loans of its chain have ended.
 - A loan starts as planned, takes its steps in order, and keeps its study, its lab and its fragment.
 - A returned loan's fragment has been divided, and a completed study has left its exposures on it.
+  If that study splits, each piece has `split`, even if there's only one.
 - No fragment or study is in two open loans, and a study is scheduled just while it's in one.
 - Exposures, statuses and roles are ones that the program knows, and masses are in its range.
 

@@ -224,7 +224,7 @@ fn record_return(user: User, edit tx: Tx, id: Id<Loans>, report: Return) -> Retu
   loan = find_in(edit tx, access.loans_of(user), id, [:received])
 
   // A treatment that the lab forgot to record mustn't leave the material looking untouched.
-  exposures = protocol_of(edit tx, loan).exposes
+  exposures = protocol_of(edit tx, loan).marks()
   if report.study_ran and not exposures.is_empty() {
     implied = NewTreatment { exposures, note: "Implied by the study's technique." }
     fragment_id = fragment_of(edit tx, loan).id

@@ -8,7 +8,7 @@ pub data Stay { received: Material, applied: List<Exposure>, weighing: Weighing 
 spec fn keeps_to(study: Protocol, stay: Stay) -> Bool {
   weighed = stay.weighing
   weighed.pieces_ug.sum() + weighed.loss_ug == stay.received.mass_ug
-    and (every exposure in stay.applied { study.exposes.has(exposure) })
+    and (every exposure in stay.applied { leaves(study, exposure) })
     and (study.pieces == 0
       or (weighed.pieces_ug.size <= study.pieces and weighed.loss_ug <= study.loss_ug))
 }
@@ -94,7 +94,7 @@ pub proof fn an_uneven_cut_is_a_history() {
     [
       Stay {
         received: start,
-        applied: [:air],
+        applied: [:air, :split],
         weighing: Weighing { pieces_ug: [25, 70], loss_ug: 5 },
       },
       Stay {
