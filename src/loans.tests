@@ -242,3 +242,15 @@ test "a leak that's reported late warns the studies that came after it" {
     expect lab.get(paths[0]).json_at("spoiled_by") == `["coating"]`
   })
 }
+
+test "a lab can report what befell a shipment, even after a curator has canceled it" {
+  with_server(() => {
+    (lab, catalog, grain) = (add_lab("Sendai"), add_techniques(), add_grain("A0001", 60))
+    paths = schedule_chain(grain, List.filled_by(2, _ => add_study(lab, catalog.imaging, 50)))
+    _ = curator().post("{paths[0]}/shipment", "")
+    _ = curator().post("{paths[0]}/cancel", "")
+
+    expect lab.post("{paths[0]}/treatments", `{"exposures":["air"]}`).status() == 201
+    expect is_conflict(curator().post("{paths[1]}/shipment", ""), "forbidden_exposure")
+  })
+}
