@@ -124,6 +124,7 @@ fn World.advance(edit self, loan: Loan, outcome: Outcome) {
   expect reply.status() == if @model.suits(id, loan.study_id) { 200 } else { 409 }
   if reply.status() == 409 { return @cancel(loan) }
   @model.loans[loan.id].stage = if loan.stage == :planned { :shipped } else { :received }
+  @model.loans[loan.id].was_shipped = true
 }
 
 fn World.cancel(edit self, loan: Loan) {
@@ -133,12 +134,12 @@ fn World.cancel(edit self, loan: Loan) {
   if is_allowed { @model.cancel(loan.id) }
 }
 
+// Whoever has been sent the material may know what happened to it, however the loan ended.
 fn World.report(edit self, loan: Loan, mark: Str) {
   reply =
     @lab_of(loan.study_id).post("/loans/{loan.id}/treatments", "\{\"exposures\":[\"{mark}\"]}")
-  is_allowed = loan.stage != :planned and loan.stage != :canceled
-  expect reply.status() == if is_allowed { 201 } else { 409 }
-  if not is_allowed { return }
+  expect reply.status() == if loan.was_shipped { 201 } else { 409 }
+  if not loan.was_shipped { return }
 
   before = @model.inventory()
   @model.mark(loan.piece else panic("it has been shipped"), [mark], loan.id)
@@ -304,8 +305,7 @@ fn World.act(edit self, action: Action) {
     }
     :cancel(choice) => @cancel(pick(@model.loans.values(), choice) else return)
     :report(choice, mark) => {
-      sent =
-        @model.loans.values().filter(loan => loan.stage != :planned and loan.stage != :canceled)
+      sent = @model.loans.values().filter(loan => loan.was_shipped)
       @report(pick(sent, choice) else return, mark.name)
     }
     :report_on_any(choice, mark) =>
@@ -426,6 +426,16 @@ test "the server agrees with the model when studies don't run, and loans are can
     :leak(0, :air),
     :replan,
   ])
+}
+
+test "the server agrees with the model on a report from any lab, at any stage of its loan" {
+  (steps, is_canceled) = (each(0..=3), each(false, true))
+  var actions = List.filled(steps, Action.advance_all(:whole))
+  if is_canceled {
+    actions.extend(List.filled_by(5, at => Action.cancel(u8(at))))
+  }
+
+  expect_agreement(actions + List.filled_by(5, at => Action.report_on_any(u8(at), :air)))
 }
 
 const varied: List<Wish> = [

@@ -32,6 +32,7 @@ pub data Loan {
   study_id: Int,
   stage: Stage = :planned,
   piece: Int? = none,
+  was_shipped: Bool = false,
   has_run: Bool = false,
 }
 
