@@ -44,7 +44,7 @@
 - A loan's `spoiled_by` lists what its material is known to have that its study forbids, apart from
   what that lab did to it. A curator's report on the lent fragment counts, since it has no date. So
   does the lab's own, until it has received the material.
-- A lab can record a treatment from the shipment on, even after its return, but not on a canceled loan.
+- A lab can record a treatment from the shipment on, even after its loan is returned or canceled.
 - Grains, techniques, a study's terms, masses and treatments can't be edited, even to mend a mistake.
 - A study's `min_ug` has to be more than its technique's loss, unless the technique consumes.
 - A chain has at most 50 studies, a division or a return 1,000 pieces, and a grain a tonne. Labs have

@@ -193,14 +193,18 @@ fn record_receipt(user: User, edit tx: Tx, id: Id<Loans>) -> View {
   view(edit tx, received)
 }
 
-// A lab can report a seal that broke on the way, and a leak that it finds after the return.
+// A lab can report a seal that broke on the way, and a leak that it finds after the loan has ended.
 fn record_treatment(
   user: User,
   edit tx: Tx,
   id: Id<Loans>,
   new: NewTreatment,
 ) -> Created<Treatment> {
-  loan = find_in(edit tx, access.loans_of(user), id, [:shipped, :received, :returned])
+  loan = error.found(tx.find<Loan>(access.loans_of(user), id))
+  if loan.shipped_at is none {
+    fail error.conflict("that loan hasn't been shipped", code: "wrong_status")
+  }
+
   fragment = fragment_of(edit tx, loan)
   Created(treatments.record(edit tx, user.caller, fragment.id, id, new))
 }
