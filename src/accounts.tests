@@ -1,6 +1,6 @@
 import keys
 import server/scenarios { anonymous }
-import ./scenes { add_lab, curator, with_server }
+import ./scenes { add_lab, curator, is_conflict, with_server }
 
 with scenarios
 with Keys, keys.KeyChecks = scenes.fake_keys()
@@ -19,5 +19,11 @@ test "a curator can look up which lab an id stands for" {
   with_server(() => {
     expect add_lab("Sendai").get("/accounts").status() == 403
     expect curator().get("/accounts").json_at("items.1") == `{"id":2,"name":"Sendai","role":"lab"}`
+  })
+}
+
+test "the admin's token can't be replaced here, since the old one would still work" {
+  with_server(() => {
+    expect is_conflict(curator().post("/accounts/1/token", ""), "token_is_a_setting")
   })
 }
