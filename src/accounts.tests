@@ -1,6 +1,6 @@
 import keys
 import server/scenarios { anonymous }
-import ./scenes { add_lab, curator, is_conflict, with_server }
+import ./scenes { add_lab, curator, is_conflict, is_stopped_by, with_server }
 
 with scenarios
 with Keys, keys.KeyChecks = scenes.fake_keys()
@@ -25,5 +25,11 @@ test "a curator can look up which lab an id stands for" {
 test "the admin's token can't be replaced here, since the old one would still work" {
   with_server(() => {
     expect is_conflict(curator().post("/accounts/1/token", ""), "token_is_a_setting")
+  })
+}
+
+test "the database refuses to give the admin a second token" {
+  with_server(() => {
+    expect is_stopped_by("admin_has_no_stored_token", "update account set token_hash = 'second'")
   })
 }

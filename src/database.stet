@@ -357,5 +357,14 @@ pub Migrations is db.Schema {
             where piece.parent_id = loan.fragment_id and 'split' <> all(piece.exposures)))
         """,
     ),
+    // The admin signs in by ADMIN_TOKEN alone, so changing that setting ends all of its access.
+    db.step(
+      "check_admin_has_no_stored_token",
+      """
+        update account set token_hash = null where id = 1;
+        alter table account add constraint admin_has_no_stored_token
+          check (id <> 1 or token_hash is null)
+        """,
+    ),
   ]
 }
