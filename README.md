@@ -46,7 +46,7 @@ a fragment with new ones. A field marked ? may be left out.
 |-|-|-|
 | `POST /accounts` | `name`, `role` | The role is `lab` or `curator` |
 | `GET /accounts` | | |
-| `POST /accounts/:id/token` | | Replaces the account's token |
+| `POST /accounts/:id/token` | | Replaces the account's token. For account 1, change `ADMIN_TOKEN` instead |
 | `POST /grains` | `name`, `mass_ug`, `exposures`? | |
 | `GET /fragments`, `/fragments/:id` | `grain`?, `divided`? | `loss_ug` is null until it's divided |
 | `POST /fragments/:id/division` | `pieces_ug`, `loss_ug` | Splits or writes off a fragment that no loan holds |
@@ -109,6 +109,7 @@ hand on the heaviest piece is only tested. So is how a chain's spending is share
   If that study splits, each piece has `split`, even if there's only one.
 - No fragment or study is in two open loans, and a study is scheduled just while it's in one.
 - Exposures, statuses and roles are ones that the program knows, and masses are in its range.
+- The admin has no stored token.
 
 The database doesn't check a plan's figures, that a loan's fragment came from its own chain, or who
 made a change.

@@ -1,4 +1,5 @@
 // Curators add an account for each laboratory and each other curator, and hand out their tokens.
+import error
 import json { Json }
 import sql { Row }
 import server/auth
@@ -37,6 +38,13 @@ fn list_accounts(curator: Curator, paging: owned.Wanted<200>) -> Page<Account> {
 
 // The account's last token stops working. `must_change` fails with 404 if no row matches.
 fn replace_token(curator: Curator, edit tx: Tx, id: Int) -> http.Response {
+  if id == access.admin_id {
+    fail error.conflict(
+      "change ADMIN_TOKEN to replace the admin's token",
+      code: "token_is_a_setting",
+    )
+  }
+
   token = auth.new_token()
   tx.must_change("update {access.accounts(curator)} set token_hash = {token.hash} where id = {id}")
   http.json_with_token(201, "token", token)
