@@ -1,6 +1,7 @@
 import keys
-import server/scenarios { anonymous }
-import ./scenes { add_lab, curator, is_conflict, is_stopped_by, with_server }
+import tasks
+import server/scenarios { Reply, anonymous }
+import ./scenes { with_new_token, add_lab, curator, is_conflict, is_stopped_by, with_server }
 
 with scenarios
 with Keys, keys.KeyChecks = scenes.fake_keys()
@@ -31,5 +32,25 @@ test "the admin's token can't be replaced here, since the old one would still wo
 test "the database refuses to give the admin a second token" {
   with_server(() => {
     expect is_stopped_by("admin_has_no_stored_token", "update account set token_hash = 'second'")
+  })
+}
+
+// Sends a request as the account, whose token is replaced while the body is on its way.
+fn send_as_token_is_replaced(account_id: Int, method: Str, path: Str) -> Reply {
+  thief = with_new_token("thief", account_id).with_slow_body(1s)
+  replies = tasks.map_index(2, i => {
+    if i == 0 { return thief.call(method, path, "\{      }") }
+    scenarios.wait(300ms)
+    curator().post("/accounts/{account_id}/token", "")
+  })
+
+  expect replies[1].status() == 201
+  replies[0]
+}
+
+test "a curator's token that has been replaced can't get itself a new one" {
+  with_server(() => {
+    id = scenes.add_account("Ada", "curator")
+    expect send_as_token_is_replaced(id, "POST", "/accounts/{id}/token").status() == 401
   })
 }

@@ -24,11 +24,15 @@ fn with_token(name: Str, token: Str) -> TestClient {
 
 pub fn curator() -> TestClient { with_token("curator", admin_token) }
 
-pub fn add_lab(name: Str) -> TestClient {
-  body = json.object().text("name", name).text("role", "lab").finish()
-  id = curator().post("/accounts", body).int_at("id")
-  with_token(name, curator().post("/accounts/{id}/token", "").text_at("token"))
+pub fn add_account(name: Str, role: Str) -> Int {
+  curator().post("/accounts", json.object().text("name", name).text("role", role).finish()).int_at("id")
 }
+
+pub fn with_new_token(name: Str, account_id: Int) -> TestClient {
+  with_token(name, curator().post("/accounts/{account_id}/token", "").text_at("token"))
+}
+
+pub fn add_lab(name: Str) -> TestClient { with_new_token(name, add_account(name, "lab")) }
 
 pub fn is_conflict(reply: Reply, code: Str) -> Bool {
   reply.status() == 409 and reply.text_at("code") == code
