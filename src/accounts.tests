@@ -54,3 +54,15 @@ test "a curator's token that has been replaced can't get itself a new one" {
     expect send_as_token_is_replaced(id, "POST", "/accounts/{id}/token").status() == 401
   })
 }
+
+// This finds each route by itself, so it covers any that's added later.
+test "no write is done for a token that was replaced before it began" {
+  with_server(() => {
+    id = scenes.add_account("Ada", "curator")
+    writes = scenarios.served_routes().filter(((method, _)) => method != "GET")
+    expect not writes.is_empty()
+    for (method, pattern) in writes {
+      expect send_as_token_is_replaced(id, method, pattern.replace(":id", "{id}")).status() == 401
+    }
+  })
+}
