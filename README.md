@@ -116,7 +116,8 @@ made a change.
 
 **Only tested:**
 - Who may see and do what. Scenes with and without another lab's study or note check that a lab gets
-  the same replies, apart from the ids of what it adds (see NOTES.md).
+  the same replies, apart from the ids of what it adds (see NOTES.md). Each write is tried with a
+  token that's replaced while its body is on the way.
 - That the routes accept what they should. Generated histories for two labs are compared with a model
   after each action: fragments, loans and their `spoiled_by`, the studies' statuses, the inventory,
   which plans are accepted, what they show and what's then spent.

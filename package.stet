@@ -9,3 +9,6 @@ limits src/main.stet
   only src/access may use server/tables
   only src/loans may use src/access.loans_in_chain, src/access.study_of_loan
   nobody may use db.unchecked
+
+  // A route's caller is one of access.stet's, which check that the token is still current.
+  nobody may use http.SignedIn.admit, http.Staff.admit, http.MaybeStaff.admit

@@ -1,18 +1,51 @@
 // Who is calling, and which rows they may reach. A statement takes each table from one of these
 // functions, so a handler can't forget whose rows they are.
 
+import error
 import json { Json }
 import keys
 import sql { Row }
 import server/auth
+import server/db { Tx }
 import server/http { MaybeStaff, SignedIn, Staff }
 import server/row_ids { Id }
 import server/tables
+import server/verbs
 
 // ## Callers
 
-pub type Curator = Staff<Text>
-pub type User = MaybeStaff<Text>  // A curator or a lab.
+// Whose token a request came with. The admin's isn't stored, so it has no hash.
+pub type Bearer { account_id: Int, token_hash: [u8; 32]? }
+pub type Router = http.Router<Bearer>
+
+// A handler takes one of these two. Its token may have been replaced since `sign_in` saw it, so
+// each is looked up again in the handler's own transaction.
+pub check Curator { pub account_id: Int, staff: Staff<Bearer> }
+pub check User { pub account_id: Int, pub is_curator: Bool }  // A curator or a lab.
+
+pub Curator is verbs.Caller<Bearer> {
+  checks = ["current token"]
+  fn admit(take by: Staff<Bearer>, _given: (), edit tx: Tx) -> Curator {
+    check_token(edit tx, http.caller_of_staff(by))
+    Curator { account_id: by.id.account_id, staff: by }
+  }
+}
+
+pub User is verbs.Caller<Bearer> {
+  checks = ["current token"]
+  fn admit(take by: MaybeStaff<Bearer>, _given: (), edit tx: Tx) -> User {
+    check_token(edit tx, by.caller)
+    User { account_id: by.caller.id.account_id, is_curator: by.staff is not none }
+  }
+}
+
+fn check_token(edit tx: Tx, caller: SignedIn<Bearer>) {
+  hash = caller.id.token_hash else return
+  own_row = Accounts.readable(caller.owner())
+  if tx.one<Int>("select id from {own_row} where token_hash = {hash}") is none {
+    fail error.new(401, code: "token_replaced")
+  }
+}
 
 // In order of rank, since the library knows a role by its number.
 pub type Role = lab | curator
@@ -25,23 +58,27 @@ pub const admin_id = 1
 data TokenOwner is Row { id: Int, role: Role }
 
 // The admin's token is a setting. Every other is stored, as its hash.
-pub fn sign_in(request: http.SignInRequest, admin_token: keys.Key) -> auth.SignIn<Text> {
+pub fn sign_in(request: http.SignInRequest, admin_token: keys.Key) -> auth.SignIn<Bearer> {
   proof = auth.verify_key("ADMIN_TOKEN", request.bearer(), admin_token) catch e {
     return auth.key_unavailable(e)
   }
 
   if proof is not none {
-    return auth.by_proof_lookup(proof, _ => :found("{admin_id}", Int(Role.curator)))
+    return auth.by_proof_lookup_with_id(
+      proof,
+      _ => :found(Bearer { account_id: admin_id, token_hash: none }, Int(Role.curator)),
+      bearer => "{bearer.account_id}",
+    )
   }
 
-  auth.by_hash(request.bearer(), hash => {
-    owner = Accounts.whole().find_by_token<TokenOwner>("token_hash", hash) else return :unknown
-    :found("{owner.id}", Int(owner.role))
-  })
-}
-
-pub fn account_id(caller: SignedIn<Text>) -> Int {
-  caller.id.to_int() else panic("sign_in only returns the ids of accounts")
+  auth.by_hash_with_id(
+    request.bearer(),
+    hash => {
+      owner = Accounts.whole().find_by_token<TokenOwner>("token_hash", hash) else return :unknown
+      :found(Bearer { account_id: owner.id, token_hash: hash }, Int(owner.role))
+    },
+    bearer => "{bearer.account_id}",
+  )
 }
 
 // ## Tables
@@ -54,7 +91,7 @@ Accounts is tables.OfMember {
 }
 
 pub fn accounts(curator: Curator) -> sql.Writable<Accounts, sql.Everyone> {
-  Accounts.whole().for_staff(curator)
+  Accounts.whole().for_staff(curator.staff)
 }
 
 pub type Fragments {}
@@ -107,8 +144,8 @@ pub fn studies(_: Curator) -> sql.Writable<Studies, sql.Everyone> { Studies.rows
 
 // A curator reaches every study, and a lab only its own.
 pub fn studies_of(user: User) -> sql.Writable<Studies, sql.Everyone> {
-  if user.staff is not none { return Studies.rows() }
-  Studies.rows().where("lab_id = {account_id(user.caller)}")
+  if user.is_curator { return Studies.rows() }
+  Studies.rows().where("lab_id = {user.account_id}")
 }
 
 pub type Plans {}
@@ -142,8 +179,8 @@ pub fn loans(_: Curator) -> sql.Writable<Loans, sql.Everyone> { Loans.rows() }
 
 // A curator reaches every loan, and a lab only its own.
 pub fn loans_of(user: User) -> sql.Writable<Loans, sql.Everyone> {
-  if user.staff is not none { return Loans.rows() }
-  Loans.rows().where("lab_id = {account_id(user.caller)}")
+  if user.is_curator { return Loans.rows() }
+  Loans.rows().where("lab_id = {user.account_id}")
 }
 
 // The end of one lab's loan moves other labs' along, so these two have no caller. package.stet lets

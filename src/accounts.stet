@@ -10,7 +10,7 @@ import server/row
 import server/verbs { Verbs }
 import ./access { Curator, Role }
 
-pub fn add_routes(edit router: http.Router<Text>) {
+pub fn add_routes(edit router: access.Router) {
   router.change("POST /accounts", add_account)
   router.read("GET /accounts", list_accounts)
 

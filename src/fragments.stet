@@ -11,7 +11,7 @@ import ./access { Curator, Fragments }
 import ./material { Exposure, Mass, Material, Micrograms, Weighing }
 import ./protocol { max_pieces }
 
-pub fn add_routes(edit router: http.Router<Text>) {
+pub fn add_routes(edit router: access.Router) {
   router.change("POST /grains", register_grain)
   router.read("GET /fragments", list_fragments)
   router.query("GET /fragments/:id", show_fragment)

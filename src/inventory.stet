@@ -2,13 +2,12 @@
 import json { Json }
 import sql { Row }
 import server/db { Tx }
-import server/http
 import server/row
 import server/verbs { Verbs }
 import ./access { Curator }
 import ./material { Exposure }
 
-pub fn add_routes(edit router: http.Router<Text>) { router.query("GET /inventory", show_inventory) }
+pub fn add_routes(edit router: access.Router) { router.query("GET /inventory", show_inventory) }
 
 // `registered_ug` is `untouched_ug + altered_ug + lost_ug`, and `free_untouched_ug` is the part of
 // `untouched_ug` that no loan holds.

@@ -16,7 +16,7 @@ import ./protocol { Protocol }
 import ./studies
 import ./treatments { NewTreatment, Treatment }
 
-pub fn add_routes(edit router: http.Router<Text>) {
+pub fn add_routes(edit router: access.Router) {
   router.query("GET /loans", list_loans)
   router.query("GET /loans/:id", show_loan)
   router.change("POST /loans/:id/shipment", record_shipment)
@@ -206,7 +206,7 @@ fn record_treatment(
   }
 
   fragment = fragment_of(edit tx, loan)
-  Created(treatments.record(edit tx, user.caller, fragment.id, id, new))
+  Created(treatments.record(edit tx, user.account_id, fragment.id, id, new))
 }
 
 fn list_treatments(
@@ -232,7 +232,7 @@ fn record_return(user: User, edit tx: Tx, id: Id<Loans>, report: Return) -> Retu
   if report.study_ran and not exposures.is_empty() {
     implied = NewTreatment { exposures, note: "Implied by the study's technique." }
     fragment_id = fragment_of(edit tx, loan).id
-    _ = treatments.record(edit tx, user.caller, fragment_id, id, implied)
+    _ = treatments.record(edit tx, user.account_id, fragment_id, id, implied)
   }
 
   parent = fragment_of(edit tx, loan)

@@ -20,7 +20,7 @@ import ./studies
 import ./techniques
 import ./treatments
 
-fn add_routes(edit router: http.Router<Text>) {
+fn add_routes(edit router: access.Router) {
   accounts.add_routes(edit router)
   fragments.add_routes(edit router)
   treatments.add_routes(edit router)

@@ -19,7 +19,7 @@ import ./planner
 import ./protocol { Protocol }
 import ./studies
 
-pub fn add_routes(edit router: http.Router<Text>) {
+pub fn add_routes(edit router: access.Router) {
   router.with(http.Options { cpu: 10s }, group => {
     group.change("POST /plans", write_plan)
     group.change_after("POST /plans/suggested", search, save_suggested)

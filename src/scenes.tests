@@ -25,7 +25,9 @@ fn with_token(name: Str, token: Str) -> TestClient {
 pub fn curator() -> TestClient { with_token("curator", admin_token) }
 
 pub fn add_account(name: Str, role: Str) -> Int {
-  curator().post("/accounts", json.object().text("name", name).text("role", role).finish()).int_at("id")
+  curator()
+    .post("/accounts", json.object().text("name", name).text("role", role).finish())
+    .int_at("id")
 }
 
 pub fn with_new_token(name: Str, account_id: Int) -> TestClient {

@@ -3,7 +3,7 @@ import error
 import json { Json }
 import sql { Row }
 import server/db { Page, Tx }
-import server/http { Created, SignedIn }
+import server/http { Created }
 import server/owned
 import server/row
 import server/row_ids { Id }
@@ -13,7 +13,7 @@ import ./material { Exposure, Mass }
 import ./protocol { Protocol, Refusal }
 import ./techniques
 
-pub fn add_routes(edit router: http.Router<Text>) {
+pub fn add_routes(edit router: access.Router) {
   router.change("POST /studies", propose_study)
   router.read("GET /studies", list_studies)
   router.query("GET /studies/:id", show_study)
@@ -61,7 +61,7 @@ data Proposal is Json {
 }
 
 fn propose_study(user: User, edit tx: Tx, proposal: Proposal) -> Created<Study> {
-  if user.staff is not none { fail error.forbidden("only a lab can propose a study") }
+  if user.is_curator { fail error.forbidden("only a lab can propose a study") }
   technique = error.check_field(
     "technique_id",
     techniques.find(edit tx, proposal.technique_id),
@@ -77,7 +77,7 @@ fn propose_study(user: User, edit tx: Tx, proposal: Proposal) -> Created<Study> 
     insert into {access.studies_of(user)}
       (lab_id, title, technique_id, status, forbids, min_ug, exposes, loss_ug, pieces)
     values (
-      {access.account_id(user.caller)}, {proposal.title}, {technique.id}, {Status.proposed},
+      {user.account_id}, {proposal.title}, {technique.id}, {Status.proposed},
       {forbids}::text[], {proposal.min_ug}, {technique.exposes}::text[], {technique.loss_ug},
       {technique.pieces})
     returning *

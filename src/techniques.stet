@@ -3,15 +3,15 @@ import error
 import json { Json }
 import sql { Row }
 import server/db { Page, Tx }
-import server/http { Created, SignedIn }
+import server/http { Created }
 import server/owned
 import server/row_ids { Id }
 import server/verbs { Verbs }
-import ./access { Curator, Techniques }
+import ./access { Curator, Techniques, User }
 import ./material { Exposure, Micrograms }
 import ./protocol { PieceCount }
 
-pub fn add_routes(edit router: http.Router<Text>) {
+pub fn add_routes(edit router: access.Router) {
   router.change("POST /techniques", register_technique)
   router.read("GET /techniques", list_techniques)
 }
@@ -52,6 +52,6 @@ fn register_technique(curator: Curator, edit tx: Tx, new: NewTechnique) -> Creat
   )
 }
 
-fn list_techniques(_: SignedIn<Text>, paging: owned.Wanted<200>) -> Page<Technique> {
+fn list_techniques(_: User, paging: owned.Wanted<200>) -> Page<Technique> {
   db.page<Technique>(access.techniques(), "id", paging.page())
 }

@@ -3,7 +3,7 @@ import error
 import json { Json }
 import sql { Row }
 import server/db { Page, Tx }
-import server/http { Created, SignedIn }
+import server/http { Created }
 import server/owned
 import server/row
 import server/row_ids { Id }
@@ -12,7 +12,7 @@ import ./access { Curator, Fragments, Loans, Treatments }
 import ./fragments { Fragment }
 import ./material { Exposure }
 
-pub fn add_routes(edit router: http.Router<Text>) {
+pub fn add_routes(edit router: access.Router) {
   router.change("POST /fragments/:id/treatments", treat_fragment)
   router.query("GET /fragments/:id/treatments", list_history)
 }
@@ -35,7 +35,7 @@ pub data NewTreatment is Json { exposures: List<Exposure>, note: Note = "" }
 // The fragment may have been divided since, as when a leak is found late.
 pub fn record(
   edit tx: Tx,
-  caller: SignedIn<Text>,
+  recorded_by: Int,
   fragment_id: Id<Fragments>,
   loan_id: Id<Loans>?,
   new: NewTreatment,
@@ -44,7 +44,7 @@ pub fn record(
   fragments.expose(edit tx, fragment_id, exposures)
   row.required(tx.execute_one<Treatment>("""
     insert into {access.treatments()} (fragment_id, loan_id, exposures, note, recorded_by)
-    values ({fragment_id}, {loan_id}, {exposures}::text[], {new.note}, {access.account_id(caller)})
+    values ({fragment_id}, {loan_id}, {exposures}::text[], {new.note}, {recorded_by})
     returning *
     """))
 }
@@ -66,7 +66,7 @@ fn treat_fragment(
   new: NewTreatment,
 ) -> Created<Treatment> {
   fragment = error.found(fragments.find(edit tx, id))
-  Created(record(edit tx, http.caller_of_staff(curator), fragment.id, none, new))
+  Created(record(edit tx, curator.account_id, fragment.id, none, new))
 }
 
 // Lists the treatments of a fragment and of those that it came from.
