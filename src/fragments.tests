@@ -1,6 +1,7 @@
 import keys
 import tasks
 import server/scenarios
+import server/test_db
 import ./scenes {
   add_grain, add_lab, curator, chip, is_conflict, is_stopped_by, refusal_of, with_server,
 }
@@ -119,5 +120,29 @@ test "the database refuses a division that doesn't mark its pieces as split" {
       "fragment_starts_whole",
       "insert into fragment (grain, mass_ug, exposures, loss_ug) values ('A0002', 5, array['air'], 5)",
     )
+  })
+}
+
+// A transaction that runs for long keeps losing to shorter ones, and in the end it's refused.
+test "dividing and exposing take as many statements for many fragments as for a few" {
+  with_server(() => {
+    counts = [2, 40].map(size => {
+      id = Id<Fragments>(add_grain("In {size}", size))
+      with db.Pool = db.new_pool(), db.Db = test_db.of_scene() {
+        before = db.Db.tx_queue.calls.size + db.Db.tx_execute.calls.size
+        db.transaction(tx => {
+          _ = divide(edit tx, error.found(find(edit tx, id)), Weighing {
+            pieces_ug: List.filled(size, 1),
+            loss_ug: 0,
+          })
+
+          expose(edit tx, id, [:air])
+        })
+
+        db.Db.tx_queue.calls.size + db.Db.tx_execute.calls.size - before
+      }
+    })
+
+    expect counts[0] > 0 and counts[1] == counts[0]
   })
 }
