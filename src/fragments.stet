@@ -70,20 +70,26 @@ fn show_fragment(_: Curator, edit tx: Tx, id: Id<Fragments>) -> Fragment {
   error.found(find(edit tx, id))
 }
 
-// Adds exposures to a fragment, and to every fragment that has come of it.
+data Alike is Row { exposures: List<Exposure>, ids: List<Id<Fragments>> }
+
+// Adds exposures to a fragment, and to every fragment that has come of it. There may be thousands,
+// so those in the same condition share a statement.
 pub fn expose(edit tx: Tx, id: Id<Fragments>, exposures: [Exposure]) {
   rows = access.fragments()
-  lacking = tx.all<Fragment>("""
+  lacking = tx.all<Alike>("""
     with recursive line as (
       select * from {rows} where id = {id}
       union all
       select fragment.* from {rows} join line on fragment.parent_id = line.id)
-    select * from line where not exposures @> {exposures}::text[]
+    select exposures, array_agg(id) as ids from line
+    where not exposures @> {exposures}::text[] group by exposures
     """)
 
-  for fragment in lacking {
-    all_exposures = material.merged(fragment.exposures, exposures)
-    tx.must_change("update {rows} set exposures = {all_exposures}::text[] where id = {fragment.id}")
+  for alike in lacking {
+    all_exposures = material.merged(alike.exposures, exposures)
+    tx.must_change(
+      "update {rows} set exposures = {all_exposures}::text[] where id = any({alike.ids})"
+    )
   }
 }
 
@@ -99,12 +105,7 @@ pub fn ancestry(edit tx: Tx, id: Id<Fragments>) -> List<Id<Fragments>> {
     """)
 }
 
-data NewPiece is Row {
-  grain: Text,
-  parent_id: Id<Fragments>,
-  mass_ug: Mass,
-  exposures: List<Exposure>,
-}
+data NewPiece is Row { grain: Text, parent_id: Id<Fragments>, material: Material }
 
 // Replaces a fragment with its pieces, and returns them in the order that they were weighed in.
 pub fn divide(edit tx: Tx, parent: Fragment, weighing: Weighing) -> List<Fragment> {
@@ -120,10 +121,11 @@ pub fn divide(edit tx: Tx, parent: Fragment, weighing: Weighing) -> List<Fragmen
 
   rows = access.fragments()
   tx.must_change("update {rows} set loss_ug = {weighing.loss_ug} where id = {parent.id}")
-  for piece in pieces {
-    Material { mass_ug, exposures } = piece
-    tx.insert(rows, NewPiece { grain: parent.grain, parent_id: parent.id, mass_ug, exposures })
-  }
+  _ = tx.insert_all(rows, pieces.map(piece => NewPiece {
+    grain: parent.grain,
+    parent_id: parent.id,
+    material: piece,
+  }))
 
   tx.all<Fragment>("select * from {rows} where parent_id = {parent.id} order by id")
 }
