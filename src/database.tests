@@ -289,6 +289,21 @@ test "the database refuses a study that asks less or does less than its techniqu
   })
 }
 
+test "the database refuses a study that doesn't start as proposed" {
+  with_server(() => {
+    _ = add_study(add_lab("Sendai"), add_techniques().probe, 50)
+    for status in ["completed", "approved", "declined", "withdrawn"] {
+      expect is_stopped_by(
+        "study_starts_as_proposed",
+        """
+          insert into study (lab_id, title, technique_id, status, forbids, min_ug, exposes, loss_ug, pieces)
+          select lab_id, title, technique_id, {status}, forbids, min_ug, exposes, loss_ug, pieces from study
+          """,
+      )
+    }
+  })
+}
+
 // ## Values that the program can read
 
 fn grain_with(exposures: Str, mass_ug: Int = 60) -> Sql {
