@@ -101,7 +101,7 @@ hand on the heaviest piece is only tested. So is how a chain's spending is share
 **Checked by the database at every commit,** whichever program writes:
 - Masses balance. Fragments have their parents' exposures, and `split` if they have siblings.
 - No exposure, treatment, fragment, technique, study or loan is erased.
-- A study forbids all that its technique does, and the terms of neither can change.
+- A study starts as proposed and forbids all that its technique does. Neither's terms can change.
 - A loan is only shipped or received with material that suits its study, and only shipped once the
   earlier loans of its chain have ended.
 - A loan starts as planned, takes its steps in order, and keeps its study, its lab and its fragment.

@@ -366,5 +366,7 @@ pub Migrations is db.Schema {
           check (id <> 1 or token_hash is null)
         """,
     ),
+    // The rules about a completed study are only checked on an update.
+    db_rules.on_insert("study_starts_as_proposed", "study", "new.status = 'proposed'"),
   ]
 }
