@@ -89,6 +89,7 @@ A list has `items`, and a `next` to pass as `after`. A request that a rule refus
   case is what's shown as arriving.
 - The spending shown for a chain is nothing if the fragment is already altered, all of it if any
   study consumes it or exposes it to more than a split, and otherwise the losses, up to its mass.
+  Each step is shown what it adds to the steps before it.
 - If the labs keep to their techniques, the heaviest piece goes on, and nothing else happens to it,
   then the material lasts to the end of the chain. Each lab gets at least the mass that was shown,
   with no exposure that wasn't, and together they spend no more untouched material than was shown.
@@ -96,7 +97,7 @@ A list has `items`, and a `next` to pass as `after`. A request that a rule refus
   least to the spending so far. Finding room, and keeping that running total, are only tested.
 
 The proofs stop at those functions. That the routes give them the right rows, save their answers and
-hand on the heaviest piece is only tested. So is how a chain's spending is shared among its steps.
+hand on the heaviest piece is only tested.
 
 **Checked by the database at every commit,** whichever program writes:
 - Masses balance. Fragments have their parents' exposures, and `split` if they have siblings.

@@ -89,6 +89,14 @@ pub fn forecast(start: Material, studies: [Protocol]) -> List<Visit> {
     result.sum(visit => visit.untouched_spent_ug) == spending(start, studies)
   }
 
+  // Each study is shown just what it adds to the spending of those before it.
+  claim if succeeds {
+    every at, visit in result {
+      visit.untouched_spent_ug
+        == spending(start, studies[..at + 1]) - spending(start, studies[..at])
+    }
+  }
+
   var visits = List<Visit>(), left: Material? = start, untouched_ug = start.untouched_ug()
   for position, study in studies {
     invariant if left is some(piece) {
@@ -104,6 +112,11 @@ pub fn forecast(start: Material, studies: [Protocol]) -> List<Visit> {
     }
 
     invariant visits.sum(visit => visit.untouched_spent_ug) == spending(start, studies[..position])
+    invariant every at, visit in visits {
+      visit.untouched_spent_ug
+        == spending(start, studies[..at + 1]) - spending(start, studies[..at])
+    }
+
     invariant untouched_ug == start.untouched_ug() - spending(start, studies[..position])
 
     arrives = left else fail Flaw { position, problem: :nothing_left }
