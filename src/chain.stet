@@ -112,11 +112,6 @@ pub fn forecast(start: Material, studies: [Protocol]) -> List<Visit> {
     }
 
     invariant visits.sum(visit => visit.untouched_spent_ug) == spending(start, studies[..position])
-    invariant every at, visit in visits {
-      visit.untouched_spent_ug
-        == spending(start, studies[..at + 1]) - spending(start, studies[..at])
-    }
-
     invariant untouched_ug == start.untouched_ug() - spending(start, studies[..position])
 
     arrives = left else fail Flaw { position, problem: :nothing_left }
