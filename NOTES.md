@@ -16,6 +16,21 @@
 - **May a lab know how busy the others are?** Ids count up, so from its own it can tell how many
   studies, loans, treatments and fragments there are. Of what they say, it only sees the mass and
   the exposures of material that's promised or lent to it.
+- **Is what's left after a consuming study untouched?** It only gets the exposures that the technique
+  lists or the lab records. So if a digestion lists none, its residue counts as untouched and can be
+  lent again. Curators can list them, or there could be an exposure for "left over".
+- **What if a lab has a shipment that it can't receive?** With a forbidden exposure on it, even the
+  lab's own treatment recorded too early, there's no receipt and so no return. A curator cancels the
+  loan, and to record new masses has to cancel the rest of its chain and divide the fragment. The
+  alternative is to allow a return without a receipt.
+- **May a lab's report stand unreviewed?** A lab that was ever sent a fragment can mark all that has
+  come of it, at any time and for good. The alternative is for a curator to confirm late reports.
+- **What should a suggestion give up to serve a study?** It serves the most studies first, so it will
+  consume a large untouched grain for a study that needs 1 µg, if there's no other. Being greedy, it
+  can also spend an untouched grain where a better plan spends none. Curators see the figure before
+  they adopt. The alternatives are a limit on spending, and a slower search.
+- **How many fragments may one grain have?** There's no limit. But at about 20,000, a late exposure on
+  the whole grain gets 503 for as long as others are writing, and has to be sent again when they stop.
 
 ## Rules that must always hold
 1. A fragment has every exposure that its parent had.
@@ -26,6 +41,7 @@
 6. A plan sends a grain to gentle studies first, and doesn't spend more untouched material than it
    showed, if the labs keep to their techniques.
 7. A lab sees and records only its own studies and loans, and only curators decide who gets what.
+8. No write begins for a token that has been replaced.
 
 ## Other rules
 - Material is only lent through an adopted plan, and comes back to the curators between labs.

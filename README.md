@@ -125,6 +125,7 @@ made a change.
 - Races, and that a return, an adoption, a cancellation or a division is done once if it's sent again
   after a crash or a lost reply. The gate tries most of the single faults in those, but not all.
 - Size: test/collection.py takes 500 grains and 1,000 studies through the built program.
+  slow/late_exposure.py, which the gate doesn't run, exposes 10,000 fragments while others are written.
 
 The planner is a greedy search, so a plan that serves more or spends less may exist. Each of its chains
 is checked on every call, as a curator's would be. It's tested to leave out no study that would fit
