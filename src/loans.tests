@@ -1,7 +1,7 @@
 import json
 import keys
 import tasks
-import server/scenarios
+import server/scenarios { TestClient }
 import ./scenes {
   add_technique, add_grain, add_lab, deliver, exposures_of, weighing, expose_in_vault, add_study,
   add_techniques, chip, curator, draft, propose, is_conflict, is_stopped_by, schedule_chain,
@@ -252,5 +252,43 @@ test "a lab can report what befell a shipment, even after a curator has canceled
 
     expect lab.post("{paths[0]}/treatments", `{"exposures":["air"]}`).status() == 201
     expect is_conflict(curator().post("{paths[1]}/shipment", ""), "forbidden_exposure")
+  })
+}
+
+// ## What's left of a consumed grain
+
+// Returns the path of a loan of 500 µg that has been received, for a digestion that lists nothing.
+fn lend_to_digestion(lab: TestClient) -> Text {
+  digestion = add_technique(`{"name":"digestion","forbids":[],"exposes":[],"pieces":0}`)
+  path = schedule_chain(add_grain("A0001", 500), [add_study(lab, digestion, 20)])[0]
+  deliver(lab, path)
+  path
+}
+
+// The untouched, the altered and the lost mass.
+fn inventory() -> [Int; 3] {
+  totals = curator().get("/inventory")
+  [totals.int_at("untouched_ug"), totals.int_at("altered_ug"), totals.int_at("lost_ug")]
+}
+
+fn without_study(pieces_ug: [Int], loss_ug: Int) -> Text {
+  json.object().put("pieces_ug", pieces_ug).int("loss_ug", loss_ug).put("study_ran", false).finish()
+}
+
+test "what's left after a study that consumes is residue, and isn't untouched" {
+  with_server(() => {
+    lab = add_lab("Sendai")
+    returned = lab.post("{lend_to_digestion(lab)}/return", weighing([200], 300))
+    expect inventory() == [0, 200, 300]
+    expect returned.json_at("pieces.0.exposures") == `["residue"]`
+  })
+}
+
+test "a study that consumes leaves no residue if it didn't run" {
+  with_server(() => {
+    lab = add_lab("Sendai")
+    returned = lab.post("{lend_to_digestion(lab)}/return", without_study([200], 300))
+    expect inventory() == [200, 0, 300]
+    expect returned.json_at("pieces.0.exposures") == "[]"
   })
 }
