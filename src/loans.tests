@@ -292,3 +292,23 @@ test "a study that consumes leaves no residue if it didn't run" {
     expect returned.json_at("pieces.0.exposures") == "[]"
   })
 }
+
+test "what a plan shows as all spent is never counted as untouched, however much comes back" {
+  exposes = each(`[]`, `["air"]`, `["split"]`)
+  (most_pieces, returned_pieces) = (each(0..=2), each(0..=2))
+  with_server(() => {
+    (lab, grain) = (add_lab("Sendai"), add_grain("A0001", 60))
+    technique_id = add_technique(
+      "\{\"name\":\"any\",\"forbids\":[],\"exposes\":{exposes},\"pieces\":{most_pieces}}"
+    )
+
+    path = schedule_chain(grain, [add_study(lab, technique_id, 20)])[0]
+    is_all_spent = curator().get("/plans/1").int_at("untouched_spent_ug") == 60
+
+    deliver(lab, path)
+    (masses, loss_ug) = (List.filled(returned_pieces, 30), 60 - 30 * returned_pieces)
+    expect lab.post("{path}/return", weighing(masses, loss_ug)).status() == 200
+    expect inventory()
+      == if is_all_spent { [0, masses.sum(), loss_ug] } else { [masses.sum(), 0, loss_ug] }
+  })
+}

@@ -47,6 +47,10 @@ pub fn Protocol.spends(self, untouched_ug: Micrograms) -> Micrograms {
 
 // Returns the exposures that the study is expected to leave on what it returns.
 pub fn Protocol.marks(self) -> List<Exposure> {
+  // Material only comes back untouched from a study that neither consumes it nor alters it.
+  claim material.is_untouched(result)
+    == (@pieces > 0 and every exposure in @exposes { exposure == :split })
+
   material.merged(@exposes, if @pieces > 1 { [:split] } else { [] })
 }
 
