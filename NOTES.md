@@ -16,9 +16,6 @@
 - **May a lab know how busy the others are?** Ids count up, so from its own it can tell how many
   studies, loans, treatments and fragments there are. Of what they say, it only sees the mass and
   the exposures of material that's promised or lent to it.
-- **Is what's left after a consuming study untouched?** It only gets the exposures that the technique
-  lists or the lab records. So if a digestion lists none, its residue counts as untouched and can be
-  lent again. Curators can list them, or there could be an exposure for "left over".
 - **What if a lab has a shipment that it can't receive?** With a forbidden exposure on it, even the
   lab's own treatment recorded too early, there's no receipt and so no return. A curator cancels the
   loan, and to record new masses has to cancel the rest of its chain and divide the fragment. The
@@ -42,6 +39,8 @@
    showed, if the labs keep to their techniques.
 7. A lab sees and records only its own studies and loans, and only curators decide who gets what.
 8. No write begins for a token that has been replaced.
+9. Nothing that comes back from a consuming study that ran is counted as untouched. Pieces that were
+   returned before there was a `residue` exposure stay as they are.
 
 ## Other rules
 - Material is only lent through an adopted plan, and comes back to the curators between labs.

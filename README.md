@@ -39,8 +39,9 @@ Once it's listening, this takes a grain to its first lab and back:
 
 ## The API
 Masses are whole micrograms. The exposures are `air`, `coating`, `resin`, `water`, `heat`,
-`radiation` and `split`. A grain is a *fragment* with no parent, and each return or division replaces
-a fragment with new ones. A field marked ? may be left out.
+`radiation`, `split` and `residue`, which is on whatever comes back once a study that consumes has
+run. A grain is a *fragment* with no parent, and each return or division replaces a fragment with new
+ones. A field marked ? may be left out.
 
 | Curators only | Body or query | |
 |-|-|-|
@@ -82,6 +83,8 @@ A list has `items`, and a `next` to pass as `after`. A request that a rule refus
 - A division is accepted exactly when the pieces and the loss add up to the parent. Each piece has
   its parent's exposures and no others, but for `split` when there are several.
 - Adding exposures to a list of them drops none.
+- The return of a study that ran implies just the exposures that a plan counts on. Those leave the
+  material untouched only if the study doesn't consume it, and exposes it to no more than a split.
 - Material passes a study's check exactly when it's heavy enough and has nothing that it forbids.
 - A chain is accepted exactly when no study forbids what the fragment has or what an earlier study
   is expected to do, nothing follows a study that consumes, gentle studies come first, and each study
@@ -107,7 +110,8 @@ hand on the heaviest piece is only tested.
   earlier loans of its chain have ended.
 - A loan starts as planned, takes its steps in order, and keeps its study, its lab and its fragment.
 - A returned loan's fragment has been divided, and a completed study has left its exposures on it.
-  If that study splits, each piece has `split`, even if there's only one.
+  If that study splits, each piece has `split`, even if there's only one. If it consumes, each has
+  `residue`, unless it was returned before that exposure was added.
 - No fragment or study is in two open loans, and a study is scheduled just while it's in one.
 - Exposures, statuses and roles are ones that the program knows, and masses are in its range.
 - The admin has no stored token.

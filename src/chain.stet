@@ -43,7 +43,9 @@ spec fn worst_mass(start_ug: Int, studies: [Protocol]) -> Int {
 }
 
 spec fn leaves(study: Protocol, exposure: Exposure) -> Bool {
-  study.exposes.has(exposure) or (exposure == :split and study.pieces > 1)
+  study.exposes.has(exposure)
+    or (exposure == :split and study.pieces > 1)
+    or (exposure == :residue and study.pieces == 0)
 }
 
 spec fn is_worst_case(piece: Material, start: Material, done: [Protocol]) -> Bool {

@@ -368,5 +368,27 @@ pub Migrations is db.Schema {
     ),
     // The rules about a completed study are only checked on an update.
     db_rules.on_insert("study_starts_as_proposed", "study", "new.status = 'proposed'"),
+    // An older build can't read a row that has `residue`.
+    db.step(
+      "add_residue",
+      """
+        create or replace function are_exposures(names text[]) returns boolean language sql immutable as $$
+          select coalesce(array_ndims(names), 1) = 1
+            and names <@ array['air', 'coating', 'resin', 'water', 'heat', 'radiation', 'split', 'residue']
+        $$
+        """,
+    ).block_rollback(),
+    // The pieces inherit it. Those that were returned before this rule stay as they are.
+    db_rules.on_update(
+      "consumed_fragment_leaves_residue",
+      "loan",
+      """
+        new.status <> 'returned' or old.status = 'returned' or not exists (
+          select 1 from fragment, study
+          where fragment.id = new.fragment_id and study.id = new.study_id
+            and study.status = 'completed' and study.pieces = 0
+            and 'residue' <> all(fragment.exposures))
+        """,
+    ),
   ]
 }

@@ -217,6 +217,18 @@ test "the database refuses a completed cut whose one piece isn't marked as split
   })
 }
 
+test "the database refuses a completed study that consumes, unless what's left is residue" {
+  with_server(() => {
+    (lab, catalog, grain) = (add_lab("Sendai"), add_techniques(), add_grain("A0001", 60))
+    deliver(lab, schedule_chain(grain, [add_study(lab, catalog.digestion, 50)])[0])
+    _ = expose_in_vault(grain, `["water"]`)
+    expect is_stopped_by("consumed_fragment_leaves_residue", complete_in_one_piece(["water"]))
+    _ = expose_in_vault(grain, `["residue"]`)
+    expect is_stopped_by("exposures_are_inherited", complete_in_one_piece(["water"]))
+    expect refusal_of(complete_in_one_piece(["water", "residue"])) is none
+  })
+}
+
 test "the database refuses to ship a loan before its turn" {
   with_server(() => {
     (lab, catalog, grain) = (add_lab("Sendai"), add_techniques(), add_grain("A0001", 60))

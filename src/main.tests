@@ -148,7 +148,7 @@ fn World.report(edit self, loan: Loan, mark: Str) {
 
 // ## Studies
 
-type Mark = air | coating | resin | split
+type Mark = air | coating | resin | split | residue
 type Small = Int where 0 <= it <= 3
 
 // A study, with a technique of its own.

@@ -8,8 +8,8 @@ pub const max_mass_ug = 1_000_000_000_000
 pub type Micrograms = Int where 0 <= it <= max_mass_ug
 pub type Mass = Int where 1 <= it <= max_mass_ug
 
-// A way of altering material that can't be undone.
-pub type Exposure = air | coating | resin | water | heat | radiation | split
+// A way of altering material that can't be undone. `residue` is what a study that consumes leaves.
+pub type Exposure = air | coating | resin | water | heat | radiation | split | residue
 pub Exposure is Json
 pub Exposure is Row
 

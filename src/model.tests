@@ -3,7 +3,9 @@
 // for. main.tests compares it with the server.
 import json { Json }
 
-const all_marks: List<Text> = ["air", "coating", "resin", "water", "heat", "radiation", "split"]
+const all_marks: List<Text> = [
+  "air", "coating", "resin", "water", "heat", "radiation", "split", "residue",
+]
 
 pub data Terms {
   forbids: List<Text> = [],
@@ -15,6 +17,7 @@ pub data Terms {
 
 // What running the study does to its material, in a plan and on a return alike.
 pub fn Terms.effects(self) -> List<Text> {
+  if @pieces == 0 { return @exposes + ["residue"] }
   if @pieces > 1 { @exposes + ["split"] } else { @exposes }
 }
 

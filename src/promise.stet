@@ -106,6 +106,11 @@ pub proof fn an_uneven_cut_is_a_history() {
   )
 }
 
+// Nor would they cover a real return, if it implied more than `keeps_to` allows.
+pub proof fn a_return_implies_what_was_planned(study: Protocol, exposure: Exposure) {
+  claim study.marks().has(exposure) == leaves(study, exposure)
+}
+
 // ## Lemmas
 
 // The heaviest piece is at least an even share.

@@ -51,7 +51,11 @@ pub fn Protocol.marks(self) -> List<Exposure> {
   claim material.is_untouched(result)
     == (@pieces > 0 and every exposure in @exposes { exposure == :split })
 
-  material.merged(@exposes, if @pieces > 1 { [:split] } else { [] })
+  material.merged(@exposes, match @pieces {
+    0 => [:residue]
+    1 => []
+    else => [:split]
+  })
 }
 
 // Returns the least that the heaviest returned piece can weigh, or none if nothing may be left.
