@@ -50,6 +50,8 @@
   share for that piece, but counts the whole fragment as spent if a later study spoils any of it.
 - A draft reserves nothing. It can't be adopted once its figures no longer hold, or once another plan
   has one of its fragments or studies.
+- A suggestion gets 409 `fragment_unavailable` if a fragment that it picked by itself is recorded as
+  `residue` during its search. A curator's own plan may use residue.
 - A return is recorded even if it lost more, or came back in more pieces, than its technique allows.
   If that leaves the next study unsuited, shipping is refused until a curator cancels that loan. If
   nothing comes back, the rest of the chain is canceled.

@@ -56,7 +56,7 @@ ones. A field marked ? may be left out.
 | `GET /inventory` | | The untouched, altered and lost mass |
 | `POST /techniques` | `name`, `forbids`, `exposes`, `loss_ug`?, `pieces`? | The most that it loses (0 by default) and returns (1). With 0 pieces it consumes |
 | `POST /studies/:id/approve`, `/decline` | | |
-| `POST /plans/suggested` | `name`, `fragment_ids`?, `study_ids`?, `max_studies_per_fragment`? | Drafts a plan, by default from all that's free and approved |
+| `POST /plans/suggested` | `name`, `fragment_ids`?, `study_ids`?, `max_studies_per_fragment`? | Drafts a plan, by default from all that's free and approved. It leaves out `residue` that `fragment_ids` doesn't name |
 | `POST /plans` | `name`, `chains` of `fragment_id` and `study_ids` | Drafts a plan of your own |
 | `GET /plans`, `/plans/:id` | | Each has its `untouched_spent_ug`, and so has each step |
 | `POST /plans/:id/adopt` | | Makes a loan of each step |

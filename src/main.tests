@@ -327,6 +327,10 @@ fn World.act(edit self, action: Action) {
     :decide(choice, decision) => @decide(pick(@model.studies.keys(), choice) else return, decision)
     :replan => {
       @keep_draft(suggest())
+      expect @drafts.last() is some(plan) and plan.steps.all(step => {
+        not @model.shown_piece(step.fragment_id).exposures.has("residue")
+      })
+
       @adopt_latest()
     }
     :plan_by_hand(first, second) => if @write_picks([first, second], false) { @adopt_latest() }

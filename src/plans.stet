@@ -159,7 +159,12 @@ data Wishes is Json {
   max_studies_per_fragment: ChainSize = chain.max_studies,
 }
 
-data Suggested { name: Text, chains: List<Chain>, unplaced: List<Id<Studies>> }
+// Residue is only suggested if a curator has named it.
+fn Wishes.allows(self, start: Material) -> Bool {
+  @fragment_ids is not none or not start.exposures.has(:residue)
+}
+
+data Suggested { wishes: Wishes, chains: List<Chain>, unplaced: List<Id<Studies>> }
 
 // The search runs outside any transaction, so a long one holds nobody up.
 fn search(
@@ -168,7 +173,8 @@ fn search(
   request: http.Request,
   wishes: Wishes,
 ) -> Suggested {
-  stock = db.snapshot(tx => load_stock(edit tx, curator, wishes.fragment_ids, wishes.study_ids))
+  var stock = db.snapshot(tx => load_stock(edit tx, curator, wishes.fragment_ids, wishes.study_ids))
+  stock.fragments.retain((_, start) => wishes.allows(start))
   for id in wishes.fragment_ids else [] {
     if not stock.fragments.has(id) { fail fragment_unavailable(id) }
   }
@@ -187,7 +193,7 @@ fn search(
 
   (fragment_ids, study_ids) = (stock.fragments.keys(), stock.studies.keys())
   Suggested {
-    name: wishes.name,
+    wishes,
     chains: suggestion.routes.map(route => Chain {
       fragment_id: fragment_ids[route.fragment],
       study_ids: route.studies.map(study => study_ids[study]),
@@ -196,10 +202,20 @@ fn search(
   }
 }
 
-// The stock may have changed during the search, and then this fails as a written plan would.
+// The stock may have changed during the search. This then fails as a written plan would, or because
+// a fragment has become residue.
 fn save_suggested(curator: Curator, edit tx: Tx, found: Suggested) -> Created<Plan> {
   steps = judge(edit tx, curator, found.chains)
-  Created(save_draft(edit tx, curator, found.name, steps, found.unplaced))
+  for step in steps {
+    if step.position == 0 and not found.wishes.allows(step.arrives) {
+      fail error.conflict(
+        "fragment {step.fragment_id.value} has just been recorded as residue",
+        code: "fragment_unavailable",
+      )
+    }
+  }
+
+  Created(save_draft(edit tx, curator, found.wishes.name, steps, found.unplaced))
 }
 
 data StepRow is Row { plan_id: Id<Plans>, step: Step }
