@@ -312,3 +312,80 @@ test "what a plan shows as all spent is never counted as untouched, however much
       == if is_all_spent { [0, masses.sum(), loss_ug] } else { [masses.sum(), 0, loss_ug] }
   })
 }
+
+// ## A shipment that isn't received
+
+// Plans a grain of 100 µg for imaging, which forbids air, and then for digestion. Returns the paths
+// of the two loans.
+fn plan_imaging_and_digestion(lab: TestClient) -> List<Text> {
+  study_ids = [
+    `{"name":"imaging","forbids":["air"],"exposes":[]}`,
+    `{"name":"digestion","forbids":[],"exposes":[],"pieces":0}`,
+  ].map(technique => add_study(lab, add_technique(technique), 20))
+
+  schedule_chain(add_grain("A0001", 100), study_ids)
+}
+
+fn ship_with_broken_seal(lab: TestClient, loan_path: Str) {
+  expect curator().post("{loan_path}/shipment", "").status() == 200
+  expect lab.post("{loan_path}/treatments", `{"exposures":["air"]}`).status() == 201
+  expect is_conflict(lab.post("{loan_path}/receipt", ""), "forbidden_exposure")
+}
+
+test "a shipment that can't be received is weighed and returned, and its heaviest piece goes on" {
+  with_server(() => {
+    lab = add_lab("Sendai")
+    paths = plan_imaging_and_digestion(lab)
+    ship_with_broken_seal(lab, paths[0])
+
+    returned = lab.post("{paths[0]}/return", without_study([60, 35], 5))
+    expect returned.status() == 200 and returned.text_at("loan.status") == "returned"
+    expect returned.json_at("loan.received_at") == "null"
+    expect returned.json_at("loan.spoiled_by") == `["air"]`
+    expect lab.get("/studies/1").text_at("status") == "approved"
+
+    next = lab.get(paths[1])
+    expect next.int_at("fragment.mass_ug") == 60
+    expect next.json_at("fragment.exposures") == `["air","split"]`
+    expect inventory() == [0, 95, 5]
+  })
+}
+
+fn all_records() -> List<Text> {
+  ["/fragments", "/fragments/1/treatments", "/studies", "/loans"].map(
+    path => curator().get(path).body
+  )
+}
+
+test "a shipment's return changes nothing if it's early, unbalanced, another lab's or says it ran" {
+  with_server(() => {
+    lab = add_lab("Sendai")
+    path = plan_imaging_and_digestion(lab)[0]
+    planned = all_records()
+    expect is_conflict(lab.post("{path}/return", without_study([60, 35], 5)), "wrong_status")
+    expect all_records() == planned
+
+    ship_with_broken_seal(lab, path)
+    shipped = all_records()
+    for client in [lab, curator()] {
+      for body in [weighing([60, 35], 5), `{"pieces_ug":[60,35],"loss_ug":5,"study_ran":true}`] {
+        expect is_conflict(client.post("{path}/return", body), "wrong_status")
+      }
+    }
+
+    expect is_conflict(lab.post("{path}/return", without_study([60, 35], 4)), "unbalanced")
+    expect add_lab("Nancy").post("{path}/return", without_study([60, 35], 5)).status() == 404
+    expect all_records() == shipped
+  })
+}
+
+test "a curator writes off a parcel that's lost, which cancels the rest of its chain" {
+  with_server(() => {
+    paths = plan_imaging_and_digestion(add_lab("Sendai"))
+    _ = curator().post("{paths[0]}/shipment", "")
+    expect curator().post("{paths[0]}/return", without_study([], 100)).status() == 200
+    expect paths.map(path => curator().get(path).text_at("status")) == ["returned", "canceled"]
+    expect curator().get("/studies?status=approved").int_at("items.size") == 2
+    expect inventory() == [0, 0, 100]
+  })
+}
