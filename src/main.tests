@@ -94,13 +94,16 @@ fn World.charge(edit self, loan: Loan, before: Inventory, is_within_technique: B
   if not is_within_technique { promise.has_strayed = true }
 }
 
-fn World.give_back(edit self, loan: Loan, piece: Piece, outcome: Outcome) {
+fn World.give_back(edit self, loan: Loan, outcome: Outcome, has_run: Bool) {
   (terms, before) = (@model.studies[loan.study_id].terms, @model.inventory())
-  masses = outcome.masses(piece.mass_ug, terms)
-  (loss_ug, has_run) = (piece.mass_ug - masses.sum(), outcome != :unused and outcome != :dropped)
+  mass_ug = @model.pieces[loan.piece else panic("it isn't this loan's turn")].mass_ug
+  masses = outcome.masses(mass_ug, terms)
+  loss_ug = mass_ug - masses.sum()
   body = json.object().put("pieces_ug", masses).int("loss_ug", loss_ug).put("study_ran", has_run)
   reply = @lab_of(loan.study_id).post("/loans/{loan.id}/return", body.finish())
-  expect reply.status() == 200
+  expect reply.status() == if loan.may_return(has_run) { 200 } else { 409 }
+  if reply.status() == 409 { return }
+
   @model.take_back(loan.id, pieces_made(reply, masses), has_run)
   @charge(loan, before, terms.allows_return(masses, loss_ug))
 }
@@ -108,7 +111,9 @@ fn World.give_back(edit self, loan: Loan, piece: Piece, outcome: Outcome) {
 // Takes a loan one step further, and cancels it if its material no longer suits it.
 fn World.advance(edit self, loan: Loan, outcome: Outcome) {
   id = loan.piece else panic("it isn't this loan's turn")
-  if loan.stage == :received { return @give_back(loan, @model.pieces[id], outcome) }
+  if loan.stage == :received {
+    return @give_back(loan, outcome, outcome != :unused and outcome != :dropped)
+  }
 
   promise = @promises[loan.chain]
   step =
@@ -125,6 +130,7 @@ fn World.advance(edit self, loan: Loan, outcome: Outcome) {
   if reply.status() == 409 { return @cancel(loan) }
   @model.loans[loan.id].stage = if loan.stage == :planned { :shipped } else { :received }
   @model.loans[loan.id].was_shipped = true
+  @model.loans[loan.id].was_received = loan.stage == :shipped
 }
 
 fn World.cancel(edit self, loan: Loan) {
@@ -277,6 +283,7 @@ fn World.write_picks(edit self, picks: [Picks?], among_all: Bool) -> Bool {
 type Action =
   | advance_all(Outcome)
   | finish(u8, Outcome)
+  | give_back(u8, Outcome, has_run: Bool)
   | cancel(u8)
   | report(u8, Mark)
   | report_on_any(u8, Mark)
@@ -302,6 +309,10 @@ fn World.act(edit self, action: Action) {
     :finish(choice, outcome) => {
       id = pick(@ready_loans(), choice)?.id else return
       while @model.loans[id].is_open() { @advance(@model.loans[id], outcome) }
+    }
+    :give_back(choice, outcome, has_run) => {
+      lent = @model.loans.values().filter(loan => loan.piece is not none)
+      @give_back(pick(lent, choice) else return, outcome, has_run)
     }
     :cancel(choice) => @cancel(pick(@model.loans.values(), choice) else return)
     :report(choice, mark) => {
@@ -440,6 +451,14 @@ test "the server agrees with the model on a report from any lab, at any stage of
   }
 
   expect_agreement(actions + List.filled_by(5, at => Action.report_on_any(u8(at), :air)))
+}
+
+test "the server agrees with the model on a return at any stage, of material that suits or not" {
+  (steps, has_run) = (each(0..=3), each(false, true))
+  (outcome, is_spoiled) = (each(Outcome.halved, :gone), each(false, true))
+  var actions = List.filled(steps, Action.advance_all(:whole))
+  if is_spoiled { actions.push(:report_on_any(0, :coating)) }
+  expect_agreement(actions + [Action.give_back(0, outcome, has_run)])
 }
 
 const varied: List<Wish> = [

@@ -36,6 +36,7 @@ pub data Loan {
   stage: Stage = :planned,
   piece: Int? = none,
   was_shipped: Bool = false,
+  was_received: Bool = false,
   has_run: Bool = false,
 }
 
@@ -79,6 +80,11 @@ pub fn Model.divide(edit self, id: Int, made: [(Int, Int)]) {
 
 pub fn Loan.is_open(self) -> Bool { @stage != :returned and @stage != :canceled }
 
+// Material that's out can always be weighed, but a study only runs on what it has received.
+pub fn Loan.may_return(self, has_run: Bool) -> Bool {
+  @was_shipped and @is_open() and (@was_received or not has_run)
+}
+
 pub fn Model.suits(self, id: Int, study_id: Int) -> Bool {
   terms = @studies[study_id].terms
   @pieces[id].mass_ug >= terms.min_ug and not @marks(id).any(mark => terms.forbids.has(mark))
@@ -97,7 +103,7 @@ pub fn Model.cancel(edit self, loan_id: Int) {
 
 pub fn Model.take_back(edit self, loan_id: Int, made: [(Int, Int)], has_run: Bool) {
   loan = @loans[loan_id]
-  piece = loan.piece else panic("a loan that was received has material")
+  piece = loan.piece else panic("a loan that was shipped has material")
   if has_run {
     @mark(piece, @studies[loan.study_id].terms.effects(), loan_id)
   }
@@ -211,7 +217,7 @@ pub fn Model.shown_loans(self) -> List<ShownLoan> {
   @loans.map((id, loan) => {
     study = @studies[loan.study_id]
     piece = if loan.stage == :canceled { none } else { loan.piece }
-    own_work: Int? = if loan.stage == :received or loan.stage == :returned { id } else { none }
+    own_work: Int? = if loan.was_received { id } else { none }
     marks = piece.map(lent => @marks(lent, apart_from_loan: own_work)) else []
     ShownLoan {
       id,
