@@ -16,10 +16,6 @@
 - **May a lab know how busy the others are?** Ids count up, so from its own it can tell how many
   studies, loans, treatments and fragments there are. Of what they say, it only sees the mass and
   the exposures of material that's promised or lent to it.
-- **What if a lab has a shipment that it can't receive?** With a forbidden exposure on it, even the
-  lab's own treatment recorded too early, there's no receipt and so no return. A curator cancels the
-  loan, and to record new masses has to cancel the rest of its chain and divide the fragment. The
-  alternative is to allow a return without a receipt.
 - **May a lab's report stand unreviewed?** A lab that was ever sent a fragment can mark all that has
   come of it, at any time and for good. The alternative is for a curator to confirm late reports.
 - **What should a suggestion give up to serve a study?** It serves the most studies first, so it will
@@ -41,6 +37,7 @@
 8. No write begins for a token that has been replaced.
 9. Nothing that comes back from a consuming study that ran is counted as untouched. Pieces that were
    returned before there was a `residue` exposure stay as they are.
+10. However a loan ends, the masses balance and no exposure is erased.
 
 ## Other rules
 - Material is only lent through an adopted plan, and comes back to the curators between labs.
@@ -56,8 +53,10 @@
   If that leaves the next study unsuited, shipping is refused until a curator cancels that loan. If
   nothing comes back, the rest of the chain is canceled.
 - A study whose loan is canceled, or is returned with `study_ran` false, is approved and waiting again.
-- A loan that has been received can't be canceled, only returned. To write off material that's lost
-  on the way, cancel its chain's loans and divide it into no pieces.
+- A loan that has been received can't be canceled, only returned. Canceling a shipment hands its
+  fragment on unweighed. To record new masses, or a parcel that's lost, return it instead.
+- A shipment that's returned without a receipt keeps a null `received_at`, whether or not its material
+  suited the study.
 - A loan's `spoiled_by` lists what its material is known to have that its study forbids, apart from
   what that lab did to it. A curator's report on the lent fragment counts, since it has no date. So
   does the lab's own, until it has received the material.

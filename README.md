@@ -72,7 +72,7 @@ ones. A field marked ? may be left out.
 | `GET /loans`, `/loans/:id` | `status`?, `plan_id`?, `study_id`?, `fragment_id`? | `planned`, `shipped`, `received`, `returned` or `canceled` |
 | `POST /loans/:id/receipt` | | |
 | `POST /loans/:id/treatments` | `exposures`, `note`? | `GET` lists them |
-| `POST /loans/:id/return` | `pieces_ug`, `loss_ug`, `study_ran`? | No pieces means that it was consumed |
+| `POST /loans/:id/return` | `pieces_ug`, `loss_ug`, `study_ran`? | No pieces means that it was consumed or lost. It needs a receipt first, unless `study_ran` is false |
 
 A list has `items`, and a `next` to pass as `after`. A request that a rule refuses gets 409, with a
 `code` such as `forbidden_exposure` or `unbalanced`. A write that's sent again with the same
@@ -109,6 +109,7 @@ hand on the heaviest piece is only tested.
 - A loan is only shipped or received with material that suits its study, and only shipped once the
   earlier loans of its chain have ended.
 - A loan starts as planned, takes its steps in order, and keeps its study, its lab and its fragment.
+- A loan is only returned without a receipt if its study goes back to waiting.
 - A returned loan's fragment has been divided, and a completed study has left its exposures on it.
   If that study splits, each piece has `split`, even if there's only one. If it consumes, each has
   `residue`, unless it was returned before that exposure was added.

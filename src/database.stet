@@ -390,5 +390,20 @@ pub Migrations is db.Schema {
             and 'residue' <> all(fragment.exposures))
         """,
     ),
+    // This replaces `loan_moves_forward`. A shipment may now come back unreceived, but no study is
+    // completed that way, since that would skip the check of its material.
+    db_rules.on_update(
+      "loan_only_moves_forward",
+      "loan",
+      """
+        new.status = old.status
+          or (old.status = 'planned' and new.status in ('shipped', 'canceled'))
+          or (old.status = 'shipped' and new.status in ('received', 'canceled'))
+          or (old.status = 'received' and new.status = 'returned')
+          or (old.status = 'shipped' and new.status = 'returned' and exists (
+            select 1 from study where study.id = new.study_id and study.status = 'approved'))
+        """,
+    ),
+    db_rules.drop("loan_moves_forward"),
   ]
 }

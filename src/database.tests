@@ -99,10 +99,10 @@ fn lend_until(status: Status) {
 type Status = planned | shipped | received | returned | canceled
 
 table may_follow(from: Status, to: Status) -> Bool {
-  :planned  | :shipped or :canceled  => true
-  :shipped  | :received or :canceled => true
-  :received | :returned              => true
-  _         | _                      => false
+  :planned  | :shipped or :canceled               => true
+  :shipped  | :received or :returned or :canceled => true
+  :received | :returned                           => true
+  _         | _                                   => false
 }
 
 // Moves the study and weighs the fragment too, so that the other rules are kept. But a returned
@@ -125,13 +125,28 @@ test "the database lets a loan take its next step, and no other" {
       refusal = refusal_of(move_loan_to(to)) else ""
       is_reopened = from == :returned and to != :canceled
       expect refusal.contains(
-        if is_reopened { "lent_fragment_is_whole" } else { "loan_moves_forward" }
+        if is_reopened { "lent_fragment_is_whole" } else { "loan_only_moves_forward" }
       )
     }
 
     if Status.all.last_where(to => may_follow(from, to)) is some(to) {
       expect refusal_of(move_loan_to(to)) is none
     }
+  })
+}
+
+test "the database takes back a shipment that wasn't received, unless that completes its study" {
+  with_server(() => {
+    (lab, catalog, grain) = (add_lab("Sendai"), add_techniques(), add_grain("A0001", 60))
+    path = schedule_chain(grain, [add_study(lab, catalog.imaging, 50)])[0]
+    _ = curator().post("{path}/shipment", "")
+    expect is_stopped_by("loan_only_moves_forward", complete_in_one_piece([]))
+    expect is_stopped_by(
+      "returned_fragment_is_weighed",
+      "with moved as (update study set status = 'approved') update loan set status = 'returned'",
+    )
+
+    expect refusal_of(move_loan_to(:returned)) is none
   })
 }
 
@@ -165,7 +180,7 @@ test "the database refuses to plan a returned loan again, on another fragment" {
     lend_until(:returned)
     spare = add_grain("A0002", 60)
     expect is_stopped_by(
-      "loan_moves_forward",
+      "loan_keeps_its_terms",
       """
         with moved as (update study set status = 'scheduled')
         update loan set status = 'planned', fragment_id = {spare}

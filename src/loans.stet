@@ -225,7 +225,9 @@ data Returned is Json { loan: View, pieces: List<Fragment> }
 
 // This records what happened, even if it isn't what the technique led curators to expect.
 fn record_return(user: User, edit tx: Tx, id: Id<Loans>, report: Return) -> Returned {
-  loan = find_in(edit tx, access.loans_of(user), id, [:received])
+  // A study only runs on what it has received, but any shipment can come back unused.
+  allowed: List<Status> = if report.study_ran { [:received] } else { [:shipped, :received] }
+  loan = find_in(edit tx, access.loans_of(user), id, allowed)
 
   // A treatment that the lab forgot to record mustn't leave the material looking untouched.
   exposures = protocol_of(edit tx, loan).marks()
@@ -246,8 +248,7 @@ fn record_return(user: User, edit tx: Tx, id: Id<Loans>, report: Return) -> Retu
   Returned { loan: view(edit tx, returned), pieces }
 }
 
-// A loan that has been shipped is canceled once its material is back, or has been given up for
-// lost.
+// The fragment goes on with the mass that it had. A shipment that has to be weighed is returned.
 fn cancel_loan(curator: Curator, edit tx: Tx, id: Id<Loans>) -> View {
   loan = find_in(edit tx, access.loans(curator), id, [:planned, :shipped])
   canceled = end(edit tx, loan, :canceled, :approved)

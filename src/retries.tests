@@ -139,3 +139,24 @@ test "a cancellation and a receipt at once end in one or the other" {
       == if answers[0] == 200 { "canceled, planned on 1" } else { "received on 1, planned" }
   })
 }
+
+test "a shipment's return and its cancellation at once hand on one fragment or the other" {
+  with_server(() => {
+    path = schedule_chain(add_grain("A0001", 60), add_two_studies())[0]
+    _ = curator().post("{path}/shipment", "")
+    answers = simulate(only: [], () => {
+      tasks.map_index(2, i => {
+        if i == 0 { return curator().post("{path}/cancel", "").status() }
+        curator().post("{path}/return", `{"pieces_ug":[55],"loss_ug":5,"study_ran":false}`).status()
+      })
+    })
+
+    expect answers.sorted() == [200, 409]
+    expect (statuses("/loans"), whole_masses())
+      == if answers[0] == 200 {
+        ("canceled, planned on 1", "[60], lost 0")
+      } else {
+        ("returned on 1, planned on 2", "[55], lost 5")
+      }
+  })
+}
