@@ -389,3 +389,59 @@ test "a curator writes off a parcel that's lost, which cancels the rest of its c
     expect inventory() == [0, 0, 100]
   })
 }
+
+// ## A receipt that was forgotten
+
+const before_treatments: Str = `{"before_treatments":true}`
+
+const sem: Str = `{"name":"SEM","forbids":["coating"],"exposes":["coating"]}`
+
+fn ship_and_coat(lab: TestClient, loan_path: Str) {
+  expect curator().post("{loan_path}/shipment", "").status() == 200
+  expect lab.post("{loan_path}/treatments", `{"exposures":["coating"]}`).status() == 201
+}
+
+test "a curator can say that material arrived before its treatments, and its study is finished" {
+  with_server(() => {
+    lab = add_lab("Sendai")
+    path = schedule_chain(add_grain("A0001", 100), [add_study(lab, add_technique(sem), 20)])[0]
+    ship_and_coat(lab, path)
+    for client in [lab, curator()] {
+      for body in ["", `{}`, `{"before_treatments":false}`] {
+        expect is_conflict(client.post("{path}/receipt", body), "forbidden_exposure")
+      }
+    }
+
+    received = curator().post("{path}/receipt", before_treatments)
+    expect received.status() == 200 and received.text_at("status") == "received"
+    expect received.json_at("spoiled_by") == "[]"
+    expect received.json_at("fragment.exposures") == `["coating"]`
+    expect lab.get("{path}/treatments").int_at("items.size") == 1
+
+    expect lab.post("{path}/return", weighing([95], 5)).json_at("pieces.0.exposures")
+      == `["coating"]`
+    expect lab.get("/studies/1").text_at("status") == "completed"
+  })
+}
+
+test "a lab can't say that its material arrived before its treatments" {
+  with_server(() => {
+    lab = add_lab("Sendai")
+    path = schedule_chain(add_grain("A0001", 100), [add_study(lab, add_technique(sem), 20)])[0]
+    ship_and_coat(lab, path)
+    expect lab.post("{path}/receipt", before_treatments).status() == 403
+    expect add_lab("Nancy").post("{path}/receipt", before_treatments).status() == 404
+    expect lab.get(path).text_at("status") == "shipped"
+  })
+}
+
+test "an exposure that was also recorded outside the loan refuses even a curator's receipt" {
+  with_server(() => {
+    (lab, grain) = (add_lab("Sendai"), add_grain("A0001", 100))
+    path = schedule_chain(grain, [add_study(lab, add_technique(sem), 20)])[0]
+    ship_and_coat(lab, path)
+    _ = expose_in_vault(grain, `["coating"]`)
+    expect is_conflict(curator().post("{path}/receipt", before_treatments), "forbidden_exposure")
+    expect lab.get(path).text_at("status") == "shipped"
+  })
+}
