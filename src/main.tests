@@ -133,6 +133,19 @@ fn World.advance(edit self, loan: Loan, outcome: Outcome) {
   @model.loans[loan.id].was_received = loan.stage == :shipped
 }
 
+// Only a curator can say that the material arrived before this loan's treatments.
+fn World.vouch(edit self, loan: Loan) {
+  (path, body) = ("/loans/{loan.id}/receipt", `{"before_treatments":true}`)
+  is_allowed = loan.stage == :shipped
+    and loan.piece is some(id)
+    and @model.suits(id, loan.study_id, apart_from_loan: loan.id)
+  expect @lab_of(loan.study_id).post(path, body).status() == 403
+  expect curator().post(path, body).status() == if is_allowed { 200 } else { 409 }
+  if is_allowed {
+    @model.loans[loan.id] = Loan { ..loan, stage: :received, was_received: true }
+  }
+}
+
 fn World.cancel(edit self, loan: Loan) {
   is_allowed = loan.stage == :planned or loan.stage == :shipped
   expect curator().post("/loans/{loan.id}/cancel", "").status()
@@ -284,6 +297,7 @@ type Action =
   | advance_all(Outcome)
   | finish(u8, Outcome)
   | give_back(u8, Outcome, has_run: Bool)
+  | vouch(u8)
   | cancel(u8)
   | report(u8, Mark)
   | report_on_any(u8, Mark)
@@ -314,6 +328,7 @@ fn World.act(edit self, action: Action) {
       lent = @model.loans.values().filter(loan => loan.piece is not none)
       @give_back(pick(lent, choice) else return, outcome, has_run)
     }
+    :vouch(choice) => @vouch(pick(@model.loans.values(), choice) else return)
     :cancel(choice) => @cancel(pick(@model.loans.values(), choice) else return)
     :report(choice, mark) => {
       sent = @model.loans.values().filter(loan => loan.was_shipped)
@@ -459,6 +474,38 @@ test "the server agrees with the model on a return at any stage, of material tha
   var actions = List.filled(steps, Action.advance_all(:whole))
   if is_spoiled { actions.push(:report_on_any(0, :coating)) }
   expect_agreement(actions + [Action.give_back(0, outcome, has_run)])
+}
+
+test "the server agrees with the model on a curator's word for a receipt, at any stage" {
+  actions = List.filled(each(0..=3), Action.advance_all(:whole))
+  expect_agreement(actions + [Action.report_on_any(0, :coating), :vouch(0), :vouch(0)])
+}
+
+test "a curator's word for a receipt excuses that loan's treatments, and no others" {
+  // Loan 6 takes grain 5 and returns it as fragment 6. Loan 7 is shipped with that and canceled,
+  // and then loan 8 is shipped with it. Each is picked by its position, which is one less.
+  others: List<Action> = [
+    :leak(4, :coating),
+    :leak(5, :coating),
+    :report_on_any(5, :coating),
+    :report_on_any(6, :coating),
+  ]
+  (other, is_treated) = (others.get(each(0..=4)), each(false, true))
+  with_server(() => {
+    var world = set_up(List.filled(3, Wish { forbids: :coating }))
+    world.add_grain(70)
+    expect world.write([Chain { fragment_id: 5, study_ids: [6, 7, 8] }])
+    world.adopt_latest()
+    for id in [6, 6, 6, 7] { world.advance(world.model.loans[id], :whole) }
+    world.cancel(world.model.loans[7])
+    world.advance(world.model.loans[8], :whole)
+
+    if is_treated { world.report(world.model.loans[8], "coating") }
+    if other is some(action) { world.act(action) }
+    world.vouch(world.model.loans[8])
+    expect world.model.loans[8].was_received == (other is none)
+    world.finish_all(:whole)
+  })
 }
 
 const varied: List<Wish> = [

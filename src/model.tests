@@ -85,9 +85,9 @@ pub fn Loan.may_return(self, has_run: Bool) -> Bool {
   @was_shipped and @is_open() and (@was_received or not has_run)
 }
 
-pub fn Model.suits(self, id: Int, study_id: Int) -> Bool {
-  terms = @studies[study_id].terms
-  @pieces[id].mass_ug >= terms.min_ug and not @marks(id).any(mark => terms.forbids.has(mark))
+pub fn Model.suits(self, id: Int, study_id: Int, apart_from_loan: Int? = none) -> Bool {
+  (terms, marks) = (@studies[study_id].terms, @marks(id, apart_from_loan))
+  @pieces[id].mass_ug >= terms.min_ug and not marks.any(mark => terms.forbids.has(mark))
 }
 
 pub fn Model.status_of(self, study_id: Int) -> Text {
