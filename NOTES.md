@@ -28,7 +28,8 @@
 ## Rules that must always hold
 1. A fragment has every exposure that its parent had.
 2. No exposure is ever erased.
-3. A study never receives material that's known to be altered in a way that it forbids.
+3. A study never receives material that's known to have been altered, before it arrived, in a way
+   that it forbids.
 4. A parent's micrograms equal those of its fragments plus the recorded loss.
 5. A fragment is never promised or lent to two studies at once.
 6. A plan sends a grain to gentle studies first, and doesn't spend more untouched material than it
@@ -60,6 +61,10 @@
 - A loan's `spoiled_by` lists what its material is known to have that its study forbids, apart from
   what that lab did to it. A curator's report on the lent fragment counts, since it has no date. So
   does the lab's own, until it has received the material.
+- A curator's receipt with `before_treatments` leaves out the treatments on that loan, whoever recorded
+  them, and they stay on the fragment. An exposure that's inherited, or that's also recorded outside
+  that loan, still refuses it. The loan's own lab gets 403 for it, whatever the loan's status.
+- A receipt ignores fields that it doesn't know. A body that isn't empty has to be a JSON object.
 - A lab can record a treatment from the shipment on, even after its loan is returned or canceled.
 - Grains, techniques, a study's terms, masses and treatments can't be edited, even to mend a mistake.
 - A study's `min_ug` has to be more than its technique's loss, unless the technique consumes.

@@ -70,7 +70,7 @@ ones. A field marked ? may be left out.
 | `GET /studies`, `/studies/:id` | `status`? | `proposed`, `approved`, `declined`, `withdrawn`, `scheduled` or `completed` |
 | `POST /studies/:id/withdraw` | | |
 | `GET /loans`, `/loans/:id` | `status`?, `plan_id`?, `study_id`?, `fragment_id`? | `planned`, `shipped`, `received`, `returned` or `canceled` |
-| `POST /loans/:id/receipt` | | |
+| `POST /loans/:id/receipt` | `before_treatments`? | With true, a curator says that it arrived before anything recorded on this loan was done to it. A lab gets 403 |
 | `POST /loans/:id/treatments` | `exposures`, `note`? | `GET` lists them |
 | `POST /loans/:id/return` | `pieces_ug`, `loss_ug`, `study_ran`? | No pieces means that it was consumed or lost. It needs a receipt first, unless `study_ran` is false |
 
@@ -107,7 +107,8 @@ hand on the heaviest piece is only tested.
 - No exposure, treatment, fragment, technique, study or loan is erased.
 - A study starts as proposed and forbids all that its technique does. Neither's terms can change.
 - A loan is only shipped or received with material that suits its study, and only shipped once the
-  earlier loans of its chain have ended.
+  earlier loans of its chain have ended. A receipt with `before_treatments` leaves out that loan's own
+  treatments, but not what's inherited or recorded outside it.
 - A loan starts as planned, takes its steps in order, and keeps its study, its lab and its fragment.
 - A loan is only returned without a receipt if its study goes back to waiting.
 - A returned loan's fragment has been divided, and a completed study has left its exposures on it.

@@ -23,7 +23,8 @@ fn set_up_lab(name: Str) -> Customer {
   })
 
   _ = curator().post("{paths[1]}/shipment", "")
-  deliver(lab, paths[2])
+  _ = curator().post("{paths[2]}/shipment", "")
+  _ = lab.post("{paths[2]}/receipt", `{"before_treatments":false}`)
   deliver(lab, paths[3])
   _ = lab.post("{paths[3]}/treatments", "\{\"exposures\":[\"heat\"],\"note\":\"By {name}\"}")
   _ = lab.post("{paths[3]}/return", weighing([30, 25], 5))

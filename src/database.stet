@@ -405,5 +405,34 @@ pub Migrations is db.Schema {
         """,
     ),
     db_rules.drop("loan_moves_forward"),
+    db.step(
+      "add_loan_received_before_treatments",
+      "alter table loan add column received_before_treatments boolean not null default false",
+    ),
+    // This replaces `study_gets_suitable_material`. A receipt may now leave out the treatments on
+    // its own loan, but not what the parent has or what was recorded outside that loan.
+    db_rules.on_update(
+      "material_suits_study_on_arrival",
+      "loan",
+      """
+        new.status not in ('shipped', 'received')
+          or (new.status, new.fragment_id, new.study_id) = (old.status, old.fragment_id, old.study_id)
+          or exists (
+            select 1 from fragment, study
+            where fragment.id = new.fragment_id and study.id = new.study_id
+              and fragment.mass_ug >= study.min_ug
+              and (not fragment.exposures && study.forbids or (
+                new.status = 'received' and new.received_before_treatments
+                  and not exists (
+                    select 1 from fragment parent
+                    where parent.id = fragment.parent_id and parent.exposures && study.forbids)
+                  and not exists (
+                    select 1 from treatment
+                    where treatment.fragment_id = new.fragment_id
+                      and treatment.loan_id is distinct from new.id
+                      and treatment.exposures && study.forbids))))
+        """,
+    ),
+    db_rules.drop("study_gets_suitable_material"),
   ]
 }

@@ -40,7 +40,7 @@ test "the database lets a study have material that's just heavy enough, with wha
 test "the database refuses to ship material that's too light" {
   with_server(() => {
     hand_on_to_second_loan(49)
-    expect is_stopped_by("study_gets_suitable_material", ship_second)
+    expect is_stopped_by("material_suits_study_on_arrival", ship_second)
   })
 }
 
@@ -51,7 +51,29 @@ test "the database refuses to ship or to receive material with any forbidden exp
     if is_shipped { expect refusal_of(ship_second) is none }
     _ = expose_in_vault(1, exposures)
     next_step = if is_shipped { receive_second } else { ship_second }
-    expect is_stopped_by("study_gets_suitable_material", next_step)
+    expect is_stopped_by("material_suits_study_on_arrival", next_step)
+  })
+}
+
+const vouch_for_second: Sql = """
+  update loan set status = 'received', received_at = now(), received_before_treatments = true
+  where id = 2
+  """
+
+test "the database lets a receipt leave out its own loan's treatments, if it says so, and no more" {
+  also_on = each(none, some("/fragments/1"), some("/fragments/2"), some("/loans/1"))
+  with_server(() => {
+    hand_on_to_second_loan(60)
+    expect refusal_of(ship_second) is none
+    _ = curator().post("/loans/2/treatments", `{"exposures":["air"]}`)
+    expect is_stopped_by("material_suits_study_on_arrival", receive_second)
+
+    if also_on is some(path) {
+      _ = curator().post("{path}/treatments", `{"exposures":["air"]}`)
+      expect is_stopped_by("material_suits_study_on_arrival", vouch_for_second)
+    } else {
+      expect refusal_of(vouch_for_second) is none
+    }
   })
 }
 

@@ -20,7 +20,12 @@ pub fn add_routes(edit router: access.Router) {
   router.query("GET /loans", list_loans)
   router.query("GET /loans/:id", show_loan)
   router.change("POST /loans/:id/shipment", record_shipment)
-  router.change("POST /loans/:id/receipt", record_receipt)
+
+  // A receipt needs no body, and a lab may send fields of its own with one.
+  router.with(http.Options { ignores_unknown_names: true }, group => {
+    group.change("POST /loans/:id/receipt", record_receipt)
+  })
+
   router.change("POST /loans/:id/treatments", record_treatment)
   router.query("GET /loans/:id/treatments", list_treatments)
   router.change("POST /loans/:id/return", record_return)
@@ -153,15 +158,23 @@ fn find_in(
   allowed: [Status],
 ) -> Loan {
   loan = error.found(tx.find<Loan>(rows, id))
-  if not allowed.has(loan.status) {
-    fail error.conflict("that loan is {loan.status}", code: "wrong_status")
-  }
-
+  check_status(loan, allowed)
   loan
 }
 
-fn check_material(edit tx: Tx, loan: Loan) {
-  offered = fragment_of(edit tx, loan).material()
+fn check_status(loan: Loan, allowed: [Status]) {
+  if not allowed.has(loan.status) {
+    fail error.conflict("that loan is {loan.status}", code: "wrong_status")
+  }
+}
+
+fn check_material(edit tx: Tx, loan: Loan, before_treatments: Bool = false) {
+  lent = fragment_of(edit tx, loan)
+  var offered = lent.material()
+  if before_treatments {
+    offered.exposures = treatments.exposures_apart_from(edit tx, lent, loan.id)
+  }
+
   if protocol_of(edit tx, loan).refusal(offered) is some(refusal) {
     fail studies.unsuited(loan.study_id, refusal)
   }
@@ -180,15 +193,32 @@ fn record_shipment(curator: Curator, edit tx: Tx, id: Id<Loans>) -> View {
   view(edit tx, shipped)
 }
 
+// `before_treatments` says that the material arrived before anything recorded on this loan was done
+// to it. Only a person can tell that from damage on the way, so it takes a curator.
+data Receipt is Json { before_treatments: Bool = false }
+
 // An exposure may have been recorded since it was shipped, so this looks again.
-fn record_receipt(user: User, edit tx: Tx, id: Id<Loans>) -> View {
+fn record_receipt(
+  user: User,
+  edit tx: Tx,
+  id: Id<Loans>,
+  body: http.Body,
+  sent: http.Later<Receipt>,
+) -> View {
+  receipt = if body.bytes.is_empty() { Receipt {} } else { sent.read() }
   rows = access.loans_of(user)
-  check_material(edit tx, find_in(edit tx, rows, id, [:shipped]))
-  received = row.required(
-    tx.execute_one<Loan>(
-      "update {rows} set status = {Status.received}, received_at = now() where id = {id} returning *"
-    )
-  )
+  loan = error.found(tx.find<Loan>(rows, id))
+  if receipt.before_treatments and not user.is_curator {
+    fail error.forbidden("only a curator can say that material arrived before its treatments")
+  }
+
+  check_status(loan, [:shipped])
+  check_material(edit tx, loan, receipt.before_treatments)
+  received = row.required(tx.execute_one<Loan>("""
+    update {rows} set status = {Status.received}, received_at = now(),
+      received_before_treatments = {receipt.before_treatments}
+    where id = {id} returning *
+    """))
 
   view(edit tx, received)
 }

@@ -68,7 +68,7 @@ test "material that's exposed after planning is neither shipped nor received" {
     _ = expose_in_vault(grain, `["air"]`)
     expect is_conflict(lab.post("{paths[0]}/receipt", ""), "forbidden_exposure")
     expect is_stopped_by(
-      "study_gets_suitable_material",
+      "material_suits_study_on_arrival",
       "update loan set status = 'received' where status = 'shipped'",
     )
 
@@ -443,5 +443,32 @@ test "an exposure that was also recorded outside the loan refuses even a curator
     _ = expose_in_vault(grain, `["coating"]`)
     expect is_conflict(curator().post("{path}/receipt", before_treatments), "forbidden_exposure")
     expect lab.get(path).text_at("status") == "shipped"
+  })
+}
+
+test "a receipt ignores fields that it doesn't know, and refuses a body that it can't read" {
+  with_server(() => {
+    lab = add_lab("Sendai")
+    path = plan_imaging_and_digestion(lab)[0]
+    _ = curator().post("{path}/shipment", "")
+    expect curator().post("{path}/receipt", `{"before_treatments":"yes"}`).status() == 400
+    expect lab.post("{path}/receipt", `{"note":"In good order"}`).status() == 200
+  })
+}
+
+test "a curator's word for a receipt and a leak at once never hide the leak" {
+  with_server(() => {
+    (lab, grain) = (add_lab("Sendai"), add_grain("A0001", 100))
+    path = schedule_chain(grain, [add_study(lab, add_technique(sem), 20)])[0]
+    ship_and_coat(lab, path)
+    replies = simulate(only: [], () => tasks.map_index(2, i => {
+      if i == 0 { return curator().post("{path}/receipt", before_treatments) }
+      expose_in_vault(grain, `["coating"]`)
+    }))
+
+    is_received = replies[0].status() == 200
+    expect is_received or is_conflict(replies[0], "forbidden_exposure")
+    expect lab.get(path).text_at("status") == if is_received { "received" } else { "shipped" }
+    expect replies[1].status() == 201 and lab.get(path).json_at("spoiled_by") == `["coating"]`
   })
 }

@@ -49,7 +49,9 @@ pub fn record(
     """))
 }
 
-// Returns the exposures that a fragment inherited, or was given by anyone outside this loan.
+// Returns the exposures that a fragment inherited, or was given by anyone outside this loan. That
+// leaves out what it was registered with, and a `split` that it was made with. The loan's shipment
+// has already checked those.
 pub fn exposures_apart_from(edit tx: Tx, fragment: Fragment, loan_id: Id<Loans>) -> List<Exposure> {
   tx.all<Exposure>("""
     select unnest(exposures) from {access.fragments()} where id = {fragment.parent_id}
