@@ -79,6 +79,7 @@ test "a lab can't read the notes of one that had its fragment before it" {
     _ = curator().post("{paths[0]}/cancel", "")
     deliver(nancy, paths[1])
     expect try_return(nancy, paths[1]) == 200
+    expect nancy.post("/studies/{study_ids[0]}/withdraw", "").status() == 404
     worlds.also_get(filtered_lists)
   })
 }
