@@ -122,13 +122,40 @@ def check_largest_division():
     assert [piece["exposures"] for piece in pieces] == [["air", "split"]] * 1000
 
 
+def check_largest_return(lab):
+    """Ships the head of the longest chain, and takes it back in the most pieces, in each way."""
+    technique = {"name": "leaching", "forbids": ["water"], "exposes": [], "pieces": 0}
+    leaching = call("POST", "/techniques", technique)["id"]
+    for techniques, study_ran in [([1] * 49 + [leaching], False), ([leaching], True)]:
+        grain = call("POST", "/grains", {"name": f"Ran: {study_ran}", "mass_ug": 10**12})["id"]
+        proposals = [{"title": "Large", "technique_id": id, "min_ug": 1} for id in techniques]
+        studies = [call("POST", "/studies", proposal, lab)["id"] for proposal in proposals]
+        for study in studies:
+            call("POST", f"/studies/{study}/approve")
+        chain = {"fragment_id": grain, "study_ids": studies}
+        plan = call("POST", "/plans", {"name": "Large", "chains": [chain]})["id"]
+        call("POST", f"/plans/{plan}/adopt")
+
+        path = f"/loans/{call('GET', f'/loans?plan_id={plan}')['items'][0]['id']}"
+        call("POST", f"{path}/shipment")
+        call("POST", f"{path}/treatments", {"exposures": ["water"]}, lab)
+        if study_ran:
+            timed("POST", f"{path}/receipt", {"before_treatments": True})
+        report = {"pieces_ug": [10**9] * 1000, "loss_ug": 0, "study_ran": study_ran}
+        pieces = timed("POST", f"{path}/return", report)["pieces"]
+        exposures = ["water", "split", "residue"] if study_ran else ["water", "split"]
+        assert [piece["exposures"] for piece in pieces] == [exposures] * 1000
+
+
 environment = {**os.environ, "ADMIN_TOKEN": CURATOR}
 with open("server.log", "w") as log:
     server = subprocess.Popen([os.environ["PROGRAM"]], env=environment, stdout=log, stderr=log)
     try:
         wait_until_up()
-        check_plan(*set_up(random.Random(1)))
+        tokens, protocols = set_up(random.Random(1))
+        check_plan(tokens, protocols)
         check_largest_division()
+        check_largest_return(next(iter(tokens.values())))
     finally:
         server.terminate()
         server.wait()
