@@ -1,30 +1,5 @@
 # Notes
 
-## Open questions
-- **Which alterations matter?** The spec names air, coating and splitting. The service also knows
-  resin, water, heat and radiation. A study can forbid any of them.
-- **What is untouched?** Material with no exposure but `split`. A piece that was only broken off
-  is as fresh as its grain was.
-- **What if a lab returns a grain and has recorded no treatment?** It's taken to have had all of its
-  technique's exposures, unless the lab says that it didn't run the study. Those include `split` if
-  the technique may return several pieces, even when only one comes back. Calling exposed material
-  untouched is the worse mistake.
-- **What if an exposure comes to light late?** It's recorded, and reaches every fragment that came
-  from that material. A study may have received one by then, and all the service can do is say so.
-- **Can a grain gain mass, as under a coating?** No, since the balance has only a loss. Labs report
-  the asteroid material alone, in whole micrograms.
-- **May a lab know how busy the others are?** Ids count up, so from its own it can tell how many
-  studies, loans, treatments and fragments there are. Of what they say, it only sees the mass and
-  the exposures of material that's promised or lent to it.
-- **May a lab's report stand unreviewed?** A lab that was ever sent a fragment can mark all that has
-  come of it, at any time and for good. The alternative is for a curator to confirm late reports.
-- **What should a suggestion give up to serve a study?** It serves the most studies first, so it will
-  consume a large untouched grain for a study that needs 1 µg, if there's no other. Being greedy, it
-  can also spend an untouched grain where a better plan spends none. Curators see the figure before
-  they adopt. The alternatives are a limit on spending, and a slower search.
-- **How many fragments may one grain have?** There's no limit. But at about 20,000, a late exposure on
-  the whole grain gets 503 for as long as others are writing, and has to be sent again when they stop.
-
 ## Rules that must always hold
 1. A fragment has every exposure that its parent had.
 2. No exposure is ever erased.
@@ -41,11 +16,23 @@
 10. However a loan ends, the masses balance and no exposure is erased.
 
 ## Other rules
+- A study can forbid any exposure, and not just the three that the spec names.
+- Material is untouched if it has no exposure but `split`. A piece that was only broken off is as
+  fresh as its grain was.
+- A return implies all of its technique's exposures, unless it says that the study didn't run. Those
+  include `split` if the technique may return several pieces, even when only one comes back, and
+  `residue` if it consumes.
+- An exposure that comes to light late is recorded, and reaches every fragment that came from that
+  material. A study may have received one by then, and all the service can do is say so.
+- A grain can't gain mass, even under a coating. Labs report the asteroid material alone.
 - Material is only lent through an adopted plan, and comes back to the curators between labs.
 - A study is gentle if its technique exposes nothing, loses nothing and returns one piece. A plan
   that has a gentle study after any other is refused, even if a curator wrote it.
 - After a split, the heaviest piece goes on and the others are free. A plan only counts on an even
   share for that piece, but counts the whole fragment as spent if a later study spoils any of it.
+- A suggestion serves the most studies first, so it will consume a large untouched grain for a study
+  that needs 1 µg, if there's no other. Being greedy, it can also spend an untouched grain where a
+  better plan spends none. Curators see the figure before they adopt.
 - A draft reserves nothing. It can't be adopted once its figures no longer hold, or once another plan
   has one of its fragments or studies.
 - A suggestion gets 409 `fragment_unavailable` if a fragment that it picked by itself is recorded as
@@ -66,7 +53,13 @@
   that loan, still refuses it. The loan's own lab gets 403 for it, whatever the loan's status.
 - A receipt ignores fields that it doesn't know. A body that isn't empty has to be a JSON object.
 - A lab can record a treatment from the shipment on, even after its loan is returned or canceled.
+  Nobody reviews it, and it marks all that has come of that fragment for good.
+- Ids count up, so from its own a lab can tell how many studies, loans, treatments and fragments there
+  are. Of what they say, it only sees the mass and the exposures of material that's promised or lent
+  to it.
 - Grains, techniques, a study's terms, masses and treatments can't be edited, even to mend a mistake.
 - A study's `min_ug` has to be more than its technique's loss, unless the technique consumes.
 - A chain has at most 50 studies, a division or a return 1,000 pieces, and a grain a tonne. Labs have
   no quotas, since curators choose who gets an account.
+- A grain may have any number of fragments.
+- No other program writes to the database.

@@ -78,6 +78,9 @@ A list has `items`, and a `next` to pass as `after`. A request that a rule refus
 `code` such as `forbidden_exposure` or `unbalanced`. A write that's sent again with the same
 `idempotency-key` header is only done once, apart from replacing a token.
 
+**A known limit:** once a grain has about 20,000 fragments, a late exposure on the whole grain gets 503
+for as long as others are writing. Send it again when they stop.
+
 ## What's proved, checked and tested
 **Proved,** of the functions that decide, for every input:
 - A division is accepted exactly when the pieces and the loss add up to the parent. Each piece has
@@ -102,7 +105,7 @@ A list has `items`, and a `next` to pass as `after`. A request that a rule refus
 The proofs stop at those functions. That the routes give them the right rows, save their answers and
 hand on the heaviest piece is only tested.
 
-**Checked by the database at every commit,** whichever program writes:
+**Checked by the database at every commit,** whichever route writes:
 - Masses balance. Fragments have their parents' exposures, and `split` if they have siblings.
 - No exposure, treatment, fragment, technique, study or loan is erased.
 - A study starts as proposed and forbids all that its technique does. Neither's terms can change.
@@ -119,7 +122,7 @@ hand on the heaviest piece is only tested.
 - The admin has no stored token.
 
 The database doesn't check a plan's figures, that a loan's fragment came from its own chain, or who
-made a change.
+made a change, so no other program should write to it.
 
 **Only tested:**
 - Who may see and do what. Scenes with and without another lab's study or note check that a lab gets
@@ -128,6 +131,7 @@ made a change.
 - That the routes accept what they should. Generated histories for two labs are compared with a model
   after each action: fragments, loans and their `spoiled_by`, the studies' statuses, the inventory,
   which plans are accepted, what they show and what's then spent.
+- That a suggestion leaves out `residue` unless it's named.
 - Races, and that a return, an adoption, a cancellation or a division is done once if it's sent again
   after a crash or a lost reply. The gate tries most of the single faults in those, but not all.
 - Size: test/collection.py takes 500 grains and 1,000 studies through the built program.
