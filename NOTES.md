@@ -6,14 +6,18 @@
 3. A study never receives material that's known to have been altered, before it arrived, in a way
    that it forbids.
 4. A parent's micrograms equal those of its fragments plus the recorded loss.
-5. A fragment is never promised or lent to two studies at once.
-6. A plan sends a grain to gentle studies first, and doesn't spend more untouched material than it
-   showed, if the labs keep to their techniques.
+5. A fragment is never promised or lent to two studies at once. One that awaits its cut is held by one
+   plan, and lent to nobody.
+6. A plan sends a fragment or a chip to gentle studies first, and doesn't spend more untouched material
+   than it showed, if cuts and labs keep to what was planned.
 7. A lab sees and records only its own studies and loans, and only curators decide who gets what.
 8. No write begins for a token that has been replaced.
 9. Nothing that comes back from a consuming study that ran is counted as untouched. Pieces that were
    returned before there was a `residue` exposure stay as they are.
 10. However a loan ends, the masses balance and no exposure is erased.
+11. A chain that's planned on a chip starts with a piece of its own, within the range shown, and never
+    gets the rest of the fragment.
+12. A cut balances, and its pieces have every exposure of their parent.
 
 ## Other rules
 - A study can forbid any exposure, and not just the three that the spec names.
@@ -30,9 +34,28 @@
   that has a gentle study after any other is refused, even if a curator wrote it.
 - After a split, the heaviest piece goes on and the others are free. A plan only counts on an even
   share for that piece, but counts the whole fragment as spent if a later study spoils any of it.
-- A suggestion serves the most studies first, so it will consume a large untouched grain for a study
-  that needs 1 µg, if there's no other. Being greedy, it can also spend an untouched grain where a
-  better plan spends none. Curators see the figure before they adopt.
+- A suggestion serves the most studies first. So without `chips`, or for a study that forbids `split`,
+  it will consume a large untouched grain for a study that needs 1 µg, if there's no other. Being
+  greedy, it can also spend an untouched grain where a better plan spends none. Curators see the
+  figure before they adopt.
+- A suggestion with `chips` aims at the most studies, then the least spending, then the fewest
+  fragments cut. It uses no chips unless it then serves more studies than it would without, or as many
+  for less. Each chip is the lightest on which its chain is accepted. No chain takes a fragment whole
+  where a chip off it would spend less. No study is left out that would fit on one more chip, off a
+  fragment that isn't used whole.
+- A plan may take several chips off a fragment or use it whole, but not both. A chip's chain is judged
+  as arriving at `chip_ug` with its fragment's exposures and `split`, and spends as if the chip were at
+  its heaviest. If the fragment is untouched, its first step also spends `chip_loss_ug`. The rest of the
+  fragment isn't spent.
+- Adopting cuts nothing. The plan holds a fragment until it's cut, or until all the loans of its chips
+  are canceled. Until then it can't be divided or planned, and those loans have no fragment.
+- A cut has an entry for every planned chip, even one whose loans are all canceled. Each chip goes to
+  the first loan of its chain that's still planned, or else is free. A null cancels that chain's loans.
+- A cut is recorded even if it lost more than its plan allowed, or if the fragment has been exposed
+  since the adoption. Shipping then judges the chip as it really is.
+- A cut is a division. So its chips count toward the 1,000 pieces, a mass of 0 gets 400, and if it
+  leaves just one piece, that piece isn't marked `split`. Its chips are checked before its balance.
+- A plan that was saved before there were chips shows the default margin and loss.
 - A draft reserves nothing. It can't be adopted once its figures no longer hold, or once another plan
   has one of its fragments or studies.
 - A suggestion gets 409 `fragment_unavailable` if a fragment that it picked by itself is recorded as
@@ -59,7 +82,7 @@
   to it.
 - Grains, techniques, a study's terms, masses and treatments can't be edited, even to mend a mistake.
 - A study's `min_ug` has to be more than its technique's loss, unless the technique consumes.
-- A chain has at most 50 studies, a division or a return 1,000 pieces, and a grain a tonne. Labs have
-  no quotas, since curators choose who gets an account.
+- A chain has at most 50 studies, a fragment 100 planned chips, a division or a return 1,000 pieces, and
+  a grain a tonne. Labs have no quotas, since curators choose who gets an account.
 - A grain may have any number of fragments.
 - No other program writes to the database.
