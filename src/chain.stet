@@ -1,6 +1,7 @@
-// A chain is the studies that one fragment goes to, in order. After a split, the heaviest piece
-// goes on. Every chain is judged here, whether a curator wrote it or the planner did.
-import ./material { Exposure, Material, Micrograms, Weighing }
+// A chain is the studies that one fragment or chip goes to, in order. After a split, the heaviest
+// piece goes on. Every chain is judged here, whether a curator wrote it or the planner did.
+import ./chipping { Tolerance }
+import ./material { Exposure, Mass, Material, Micrograms, Weighing }
 import ./protocol { Protocol, Refusal }
 
 part promise
@@ -132,6 +133,25 @@ pub fn forecast(start: Material, studies: [Protocol]) -> List<Visit> {
   }
 
   visits
+}
+
+// Like `forecast`, for a chain that starts from a chip. The studies can only count on the lightest
+// that the chip may be, but they may spend the heaviest.
+pub fn forecast_chip(
+  fragment: Material,
+  chip_ug: Mass,
+  tolerance: Tolerance,
+  studies: [Protocol],
+) -> List<Visit> {
+  require tolerance.takes_ug(chip_ug) <= fragment.mass_ug
+
+  lightest = forecast(chipping.chip_off(fragment, chip_ug), studies)
+  heaviest = forecast(chipping.chip_off(fragment, tolerance.heaviest_ug(chip_ug)), studies)
+  lost_ug = if material.is_untouched(fragment.exposures) { tolerance.chip_loss_ug } else { 0 }
+  List.filled_by(studies.size, at => Visit {
+    arrives: lightest[at].arrives,
+    untouched_spent_ug: heaviest[at].untouched_spent_ug + if at == 0 { lost_ug } else { 0 },
+  })
 }
 
 fn after(study: Protocol, arrives: Material) -> Material? {

@@ -48,6 +48,27 @@ test "a chain is refused at its first flaw" {
   expect forecast(fresh, [probe, weighing]) fails Flaw { position: 1, problem: :gentle_too_late }
 }
 
+test "a chip arrives at its lightest, and is spent at its heaviest with what its cut loses" {
+  (grain, tolerance) = (Material { mass_ug: 1000, exposures: [] }, Tolerance { chip_loss_ug: 5 })
+  visits = forecast_chip(grain, 100, tolerance, [cutting, probe, digestion])
+  expect visits.map(visit => visit.arrives.mass_ug) == [100, 46, 41]
+  expect visits.map(visit => visit.untouched_spent_ug) == [14, 111, 0]
+  expect visits[0].arrives.exposures == [:split]
+
+  heated = forecast_chip(Material { ..grain, exposures: [:heat] }, 100, tolerance, [digestion])
+  expect heated[0].untouched_spent_ug == 0 and heated[0].arrives.exposures == [:heat, :split]
+
+  expect forecast_chip(grain, 40, tolerance, [digestion]) fails Flaw {
+    position: 0,
+    problem: :unsuited(:too_light),
+  }
+
+  expect forecast_chip(grain, 100, tolerance, [imaging]) fails Flaw {
+    position: 0,
+    problem: :unsuited(:altered(:split)),
+  }
+}
+
 // ## Against labs that keep to their techniques
 
 type Small = Int where 0 <= it <= 3
