@@ -188,18 +188,31 @@ pub fn loans_of(user: User) -> sql.Writable<Loans, sql.Everyone> {
 pub fn loans_in_chain(
   plan_id: Id<Plans>,
   chain_id: Id<Fragments>,
+  chip: Int?,
 ) -> sql.Writable<Loans, sql.Everyone> {
-  Loans.rows().where("plan_id = {plan_id} and chain_id = {chain_id}")
+  Loans.rows()
+    .where("plan_id = {plan_id} and chain_id = {chain_id} and coalesce(chip, -1) = {chip else -1}")
 }
 
 pub fn study_of_loan(study_id: Id<Studies>) -> sql.Writable<Studies, sql.Everyone> {
   Studies.rows().where("id = {study_id}")
 }
 
-// The fragments that are in one piece, and that no loan holds.
+// The open loans whose chips haven't been cut. Their plan holds the fragment that `chain_id` names.
+pub fn loans_awaiting_cut(_: Curator) -> sql.Rows<Loans> {
+  Loans.rows().read_only().where("""
+    is_open and chip is not null
+      and exists (select 1 from {Fragments.rows()} where fragment.id = loan.chain_id and fragment.loss_ug is null)
+    """)
+}
+
+// The fragments that are in one piece, and that no loan holds or is to have a chip of.
 pub fn free_fragments() -> sql.Rows<Fragments> {
   Fragments.rows().read_only().where("""
     loss_ug is null
       and not exists (select 1 from {Loans.rows()} where loan.fragment_id = fragment.id and loan.is_open)
+      and not exists (
+        select 1 from {Loans.rows()}
+        where loan.chain_id = fragment.id and loan.is_open and loan.chip is not null)
     """)
 }

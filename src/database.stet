@@ -434,5 +434,42 @@ pub Migrations is db.Schema {
         """,
     ),
     db_rules.drop("study_gets_suitable_material"),
+    db.step(
+      "add_plan_tolerance",
+      """
+        alter table plan
+          add column chip_margin_percent bigint not null default 20,
+          add column chip_loss_ug bigint not null default 0,
+          add constraint plan_tolerance_is_readable check (
+            chip_margin_percent between 0 and 100 and chip_loss_ug between 0 and 1000000000000)
+        """,
+    ),
+    // A step's or a loan's `chip` is null if its chain takes the fragment whole.
+    db.step(
+      "add_plan_step_chip",
+      """
+        alter table plan_step
+          add column chip bigint,
+          add column chip_ug bigint,
+          add constraint plan_step_chip_is_readable check (
+            (chip is null) = (chip_ug is null)
+              and chip between 0 and 99 and chip_ug between 1 and 1000000000000),
+          drop constraint plan_step_pkey;
+        create unique index step_placed_once
+          on plan_step (plan_id, fragment_id, coalesce(chip, -1), position)
+        """,
+    ),
+    // An older build would take a fragment that awaits its cut for a free one.
+    db.step(
+      "add_loan_chip",
+      """
+        alter table loan
+          add column chip bigint,
+          add constraint loan_chip_is_readable check (chip between 0 and 99),
+          drop constraint loan_plan_id_chain_id_position_key;
+        create unique index loan_placed_once on loan (plan_id, chain_id, coalesce(chip, -1), position);
+        create index open_chip_loan_by_chain on loan (chain_id) where is_open and chip is not null
+        """,
+    ).block_rollback(),
   ]
 }

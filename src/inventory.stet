@@ -10,7 +10,7 @@ import ./material { Exposure }
 pub fn add_routes(edit router: access.Router) { router.query("GET /inventory", show_inventory) }
 
 // `registered_ug` is `untouched_ug + altered_ug + lost_ug`, and `free_untouched_ug` is the part of
-// `untouched_ug` that no loan holds.
+// `untouched_ug` that no plan holds.
 data Inventory is Json {
   grains: Int,
   registered_ug: Int,

@@ -40,6 +40,7 @@ data Loan is Row {
   id: Id<Loans>,
   plan_id: Id<Plans>,
   chain_id: Id<Fragments>,  // The fragment that its chain starts from.
+  chip: Int?,               // It's none if its chain takes that fragment whole.
   position: Int,
   study_id: Id<Studies>,
   lab_id: Int,
@@ -55,11 +56,11 @@ pub fn schedule(edit tx: Tx, curator: Curator, plan_id: Id<Plans>) {
   (steps, every_study) = (access.plan_steps(curator), access.studies(curator))
   tx.execute("""
     insert into {access.loans(curator)}
-      (plan_id, chain_id, position, study_id, lab_id, status, fragment_id)
-    select plan_id, fragment_id, position, study_id, study.lab_id, {Status.planned},
-      case when position = 0 then fragment_id end
+      (plan_id, chain_id, chip, position, study_id, lab_id, status, fragment_id)
+    select plan_id, fragment_id, chip, position, study_id, study.lab_id, {Status.planned},
+      case when position = 0 and chip is null then fragment_id end
     from {steps} join {every_study} on study.id = plan_step.study_id
-    where plan_id = {plan_id} order by fragment_id, position
+    where plan_id = {plan_id} order by fragment_id, chip, position
     """)
 
   tx.execute("""
@@ -183,7 +184,12 @@ fn check_material(edit tx: Tx, loan: Loan, before_treatments: Bool = false) {
 // The plan only had a forecast, so this looks at the material as it really is.
 fn record_shipment(curator: Curator, edit tx: Tx, id: Id<Loans>) -> View {
   rows = access.loans(curator)
-  check_material(edit tx, find_in(edit tx, rows, id, [:planned]))
+  loan = find_in(edit tx, rows, id, [:planned])
+  if loan.chip is not none and tx.find<Loan>(access.loans_awaiting_cut(curator), id) is not none {
+    fail error.conflict("its chip hasn't been cut yet", code: "not_cut")
+  }
+
+  check_material(edit tx, loan)
   shipped = row.required(
     tx.execute_one<Loan>(
       "update {rows} set status = {Status.shipped}, shipped_at = now() where id = {id} returning *"
@@ -288,16 +294,18 @@ fn cancel_loan(curator: Curator, edit tx: Tx, id: Id<Loans>) -> View {
 
 fn end(edit tx: Tx, loan: Loan, status: Status, study_status: studies.Status) -> Loan {
   tx.must_change("update {access.study_of_loan(loan.study_id)} set status = {study_status}")
-  row.required(tx.execute_one<Loan>("""
-    update {access.loans_in_chain(loan.plan_id, loan.chain_id)} set status = {status}, ended_at = now()
-    where id = {loan.id} returning *
-    """))
+  chain = access.loans_in_chain(loan.plan_id, loan.chain_id, loan.chip)
+  row.required(
+    tx.execute_one<Loan>(
+      "update {chain} set status = {status}, ended_at = now() where id = {loan.id} returning *"
+    )
+  )
 }
 
 // Gives the chain's material to its next loan, if it has one. If no material is left, the rest of
 // the chain is canceled.
 fn hand_on(edit tx: Tx, ended: Loan, left: Id<Fragments>?) {
-  chain = access.loans_in_chain(ended.plan_id, ended.chain_id)
+  chain = access.loans_in_chain(ended.plan_id, ended.chain_id, ended.chip)
   waiting = tx.all<Loan>("select * from {chain} where status = {Status.planned} order by position")
   if left is none {
     for loan in waiting { _ = end(edit tx, loan, :canceled, :approved) }

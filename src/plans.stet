@@ -12,9 +12,10 @@ import server/row_ids { Id }
 import server/verbs { Verbs }
 import ./access { Curator, Fragments, Plans, Studies }
 import ./chain { Flaw }
+import ./chipping { Tolerance }
 import ./fragments
 import ./loans
-import ./material { Material, Micrograms }
+import ./material { Mass, Material, Micrograms }
 import ./planner
 import ./protocol { Protocol }
 import ./studies
@@ -43,10 +44,23 @@ data Summary is Json, Row {
   fragments_used: Int,
   untouched_spent_ug: Int,
   unplaced_study_ids: List<Id<Studies>>,
+  tolerance: Flat<Tolerance>,
+  uncut_fragment_ids: List<Id<Fragments>>,
+}
+
+fn summaries(curator: Curator) -> sql.Rows<Summary> {
+  """
+    select *, array(
+      select distinct chain_id from {access.loans_awaiting_cut(curator)}
+      where loan.plan_id = plan.id order by chain_id) as uncut_fragment_ids
+    from {access.plans(curator)}
+    """
 }
 
 data Step is Json, Row {
   fragment_id: Id<Fragments>,  // The fragment that its chain starts from.
+  chip: Int?,                  // These two are none if its chain takes that fragment whole.
+  chip_ug: Mass?,
   position: Int,
   study_id: Id<Studies>,
   arrives: Material,
@@ -58,7 +72,7 @@ data Plan is Json { summary: Flat<Summary>, steps: List<Step> }
 // ## Judging chains
 
 type StudyIds = List<Id<Studies>> where 1 <= it.size <= chain.max_studies
-data Chain is Json { fragment_id: Id<Fragments>, study_ids: StudyIds }
+data Chain is Json { fragment_id: Id<Fragments>, chip_ug: Mass? = none, study_ids: StudyIds }
 
 // The fragments and the studies that a plan may use.
 data Stock { fragments: Map<Id<Fragments>, Material>, studies: Map<Id<Studies>, Protocol> }
@@ -86,6 +100,13 @@ fn fragment_unavailable(id: Id<Fragments>) -> error.Error {
   error.conflict("fragment {id.value} isn't free, or is named twice", code: "fragment_unavailable")
 }
 
+fn too_many_chips(id: Id<Fragments>) -> error.Error {
+  error.conflict(
+    "fragment {id.value} may have at most {chipping.max_chips} chips, and they have to fit in it",
+    code: "too_many_chips",
+  )
+}
+
 fn study_unavailable(id: Id<Studies>) -> error.Error {
   error.conflict(
     "study {id.value} isn't approved and waiting, or is named twice",
@@ -94,29 +115,45 @@ fn study_unavailable(id: Id<Studies>) -> error.Error {
 }
 
 // Returns the steps of these chains as things stand now, or fails if any couldn't be carried out.
-fn judge(edit tx: Tx, curator: Curator, chains: [Chain]) -> List<Step> {
-  // Each fragment and study is taken out of the stock as it's used, so none is used twice.
+fn judge(edit tx: Tx, curator: Curator, chains: [Chain], tolerance: Tolerance) -> List<Step> {
+  // Each study and whole fragment is taken out of the stock as it's used, so none is used twice.
   var left = load_stock(
     edit tx,
     curator,
     chains.map(each => each.fragment_id),
     chains.flat_map(each => each.study_ids),
   )
-  var steps = List<Step>()
-  for Chain { fragment_id, study_ids } in chains {
-    start = left.fragments.swap_remove(fragment_id) else fail fragment_unavailable(fragment_id)
+  var steps = List<Step>(), chips_off = Map<Id<Fragments>, List<Mass>>()
+  for Chain { fragment_id, chip_ug, study_ids } in chains {
+    start = left.fragments.get(fragment_id) else fail fragment_unavailable(fragment_id)
+    edit chips_ug = chips_off.get_or_insert(fragment_id, [])
+    var chip: Int? = none
+    if chip_ug is some(mass_ug) {
+      chip = chips_ug.size
+      chips_ug.push(mass_ug)
+      if not tolerance.fits(chips_ug, start.mass_ug) { fail too_many_chips(fragment_id) }
+    } else {
+      if not chips_ug.is_empty() { fail fragment_unavailable(fragment_id) }
+      _ = left.fragments.swap_remove(fragment_id)
+    }
+
     var protocols = List<Protocol>()
     for id in study_ids {
       protocols.push(left.studies.swap_remove(id) else fail study_unavailable(id))
     }
 
-    visits = chain.forecast(start, protocols) catch flaw {
+    visits = match chip_ug {
+      some(mass_ug) => chain.forecast_chip(start, mass_ug, tolerance, protocols)
+      none => chain.forecast(start, protocols)
+    } catch flaw {
       fail explain(flaw, study_ids[flaw.position])
     }
 
     for position, visit in visits {
       steps.push(Step {
         fragment_id,
+        chip,
+        chip_ug,
         position,
         study_id: study_ids[position],
         arrives: visit.arrives,
@@ -143,11 +180,11 @@ fn explain(flaw: Flaw, study_id: Id<Studies>) -> error.Error {
 // ## Drafts
 
 type Name = Text where 1 <= it.char_count() <= 100
-data NewPlan is Json { name: Name, chains: List<Chain> }
+data NewPlan is Json { name: Name, chains: List<Chain>, tolerance: Flat<Tolerance> }
 
 fn write_plan(curator: Curator, edit tx: Tx, new: NewPlan) -> Created<Plan> {
-  steps = judge(edit tx, curator, new.chains)
-  Created(save_draft(edit tx, curator, new.name, steps, []))
+  steps = judge(edit tx, curator, new.chains, new.tolerance.value)
+  Created(save_draft(edit tx, curator, new.name, new.tolerance.value, steps, []))
 }
 
 type ChainSize = Int where 1 <= it <= chain.max_studies
@@ -157,6 +194,7 @@ data Wishes is Json {
   fragment_ids: List<Id<Fragments>>? = none,
   study_ids: List<Id<Studies>>? = none,
   max_studies_per_fragment: ChainSize = chain.max_studies,
+  tolerance: Flat<Tolerance>,
 }
 
 // Residue is only suggested if a curator has named it.
@@ -205,7 +243,8 @@ fn search(
 // The stock may have changed during the search. This then fails as a written plan would, or because
 // a fragment has become residue.
 fn save_suggested(curator: Curator, edit tx: Tx, found: Suggested) -> Created<Plan> {
-  steps = judge(edit tx, curator, found.chains)
+  tolerance = found.wishes.tolerance.value
+  steps = judge(edit tx, curator, found.chains, tolerance)
   for step in steps {
     if step.position == 0 and not found.wishes.allows(step.arrives) {
       fail error.conflict(
@@ -215,7 +254,7 @@ fn save_suggested(curator: Curator, edit tx: Tx, found: Suggested) -> Created<Pl
     }
   }
 
-  Created(save_draft(edit tx, curator, found.wishes.name, steps, found.unplaced))
+  Created(save_draft(edit tx, curator, found.wishes.name, tolerance, steps, found.unplaced))
 }
 
 data StepRow is Row { plan_id: Id<Plans>, step: Step }
@@ -224,36 +263,37 @@ fn save_draft(
   edit tx: Tx,
   curator: Curator,
   name: Str,
+  tolerance: Tolerance,
   steps: [Step],
   unplaced: [Id<Studies>],
 ) -> Plan {
-  fragments_used = steps.count(step => step.position == 0)
+  fragments_used = Set.of(steps.map(step => step.fragment_id)).size
   spent_ug = steps.sum(step => Int(step.untouched_spent_ug))
-  summary = row.required(tx.execute_one<Summary>("""
-    insert into {access.plans(curator)}
-      (name, status, studies_served, fragments_used, untouched_spent_ug, unplaced_study_ids)
-    values ({name}, {Status.draft}, {steps.size}, {fragments_used}, {spent_ug}, {unplaced}::bigint[])
-    returning *
+  plan_id = row.required(tx.execute_one<Id<Plans>>("""
+    insert into {access.plans(curator)} (
+      name, status, studies_served, fragments_used, untouched_spent_ug, unplaced_study_ids,
+      chip_margin_percent, chip_loss_ug)
+    values (
+      {name}, {Status.draft}, {steps.size}, {fragments_used}, {spent_ug}, {unplaced}::bigint[],
+      {tolerance.chip_margin_percent}, {tolerance.chip_loss_ug})
+    returning id
     """))
 
-  _ = tx.insert_all(
-    access.plan_steps(curator),
-    steps.map(step => StepRow { plan_id: summary.id, step }),
-  )
-  load_plan(edit tx, curator, summary.id)
+  _ = tx.insert_all(access.plan_steps(curator), steps.map(step => StepRow { plan_id, step }))
+  load_plan(edit tx, curator, plan_id)
 }
 
 fn load_plan(edit tx: Tx, curator: Curator, id: Id<Plans>) -> Plan {
-  summary = error.found(tx.find<Summary>(access.plans(curator), id))
+  summary = error.found(tx.find<Summary>(summaries(curator), id))
   steps = tx.all<Step>(
-    "select * from {access.plan_steps(curator)} where plan_id = {id} order by fragment_id, position"
+    "select * from {access.plan_steps(curator)} where plan_id = {id} order by fragment_id, chip, position"
   )
 
   Plan { summary: Flat(summary), steps }
 }
 
 fn list_plans(curator: Curator, paging: owned.Wanted<200>) -> Page<Summary> {
-  db.page<Summary>(access.plans(curator), "id", paging.page())
+  db.page<Summary>(summaries(curator), "id", paging.page())
 }
 
 fn show_plan(curator: Curator, edit tx: Tx, id: Id<Plans>) -> Plan {
@@ -261,7 +301,7 @@ fn show_plan(curator: Curator, edit tx: Tx, id: Id<Plans>) -> Plan {
 }
 
 fn find_draft(edit tx: Tx, curator: Curator, id: Id<Plans>) -> Summary {
-  summary = error.found(tx.find<Summary>(access.plans(curator), id))
+  summary = error.found(tx.find<Summary>(summaries(curator), id))
   if summary.status != :draft {
     fail error.conflict("that plan has been adopted", code: "wrong_status")
   }
@@ -270,24 +310,25 @@ fn find_draft(edit tx: Tx, curator: Curator, id: Id<Plans>) -> Summary {
 }
 
 fn discard_plan(curator: Curator, edit tx: Tx, id: Id<Plans>) {
-  tx.delete(access.plans(curator), find_draft(edit tx, curator, id))
+  draft = find_draft(edit tx, curator, id)
+  tx.must_change("delete from {access.plans(curator)} where id = {draft.id}")
 }
 
 // The chains are judged again, so curators only ever adopt the figures that they were shown.
 fn adopt_plan(curator: Curator, edit tx: Tx, id: Id<Plans>) -> Plan {
   summary = find_draft(edit tx, curator, id)
   shown = load_plan(edit tx, curator, id).steps
-  chains = shown.chunks_by(step => step.fragment_id).map(steps => Chain {
+  chains = shown.chunks_by(step => (step.fragment_id, step.chip)).map(steps => Chain {
     fragment_id: steps[0].fragment_id,
+    chip_ug: steps[0].chip_ug,
     study_ids: steps.map(step => step.study_id),
   })
 
-  if judge(edit tx, curator, chains) != shown {
+  if judge(edit tx, curator, chains, summary.tolerance.value) != shown {
     fail error.conflict("its material has changed since it was drafted", code: "stale_plan")
   }
 
-  adopted = Summary { ..copy summary, status: :adopted }
-  tx.save(access.plans(curator), summary, adopted)
+  tx.must_change("update {access.plans(curator)} set status = {Status.adopted} where id = {id}")
   loans.schedule(edit tx, curator, id)
-  Plan { summary: Flat(adopted), steps: shown }
+  load_plan(edit tx, curator, id)
 }

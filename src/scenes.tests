@@ -1,6 +1,6 @@
 // Steps that the scenes share. A scene runs the real server beside an empty database, on a
 // simulated network and clock.
-import json
+import json { Json }
 import keys { FakeKeys }
 import sql
 import server/db { Db, Schema }
@@ -115,6 +115,15 @@ pub fn draft(chains: [(Int, List<Int>)]) -> Reply {
   })
 
   curator().post("/plans", "\{\"name\":\"By hand\",\"chains\":[{written.join(",")}]}")
+}
+
+// A chain of a written plan, which takes its fragment whole if it has no `chip_ug`.
+pub data Written is Json { fragment_id: Int, chip_ug: Int? = none, study_ids: List<Int> }
+
+// Each chip may be 20% heavier than planned, and lose 5 µg.
+pub fn draft_chips(chains: [Written]) -> Reply {
+  body = json.object().text("name", "Chips").int("chip_loss_ug", 5).put("chains", chains)
+  curator().post("/plans", body.finish())
 }
 
 pub fn suggest(wishes: Str = `{"name":"Suggested"}`) -> Reply {

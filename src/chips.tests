@@ -1,0 +1,213 @@
+// Takes chips from a draft to their labs.
+import keys
+import tasks
+import server/scenarios { Reply, TestClient }
+import ./scenes {
+  Written, add_grain, add_lab, add_study, add_technique, adopt, chip, curator, draft, draft_chips,
+  expose_in_vault, exposures_of, is_conflict, propose, suggest, with_server,
+}
+
+with scenarios
+with keys.Keys, KeyChecks = scenes.fake_keys()
+
+// The techniques' ids, once `open_lab` has added them.
+const imaging = 1
+const digestion = 2
+const sectioning = 3
+
+fn open_lab() -> TestClient {
+  _ = add_technique(`{"name":"imaging","forbids":["air"],"exposes":[]}`)
+  _ = add_technique(`{"name":"digestion","forbids":["air"],"exposes":[],"pieces":0}`)
+  _ = add_technique(
+    `{"name":"sectioning","forbids":[],"exposes":["resin"],"loss_ug":20,"pieces":2}`
+  )
+  add_lab("Sendai")
+}
+
+// Adds grain 1, of 1,000 µg. Study 1 is an imaging that asks 80, and 2 and 3 are digestions that
+// ask 50.
+fn set_up() -> TestClient {
+  lab = open_lab()
+  _ = add_grain("A0001", 1000)
+  _ = (add_study(lab, imaging, 80), add_study(lab, digestion, 50), add_study(lab, digestion, 50))
+  lab
+}
+
+fn two_chips(fragment_id: Int = 1, first_ug: Int = 100) -> List<Written> {
+  [
+    Written { fragment_id, chip_ug: first_ug, study_ids: [1, 2] },
+    Written { fragment_id, chip_ug: 52, study_ids: [3] },
+  ]
+}
+
+fn add_digestion_of_whole(lab: TestClient, min_ug: Int) -> Int {
+  id = propose(lab, digestion, min_ug, ["split"]).int_at("id")
+  curator().post("/studies/{id}/approve", "").int_at("id")
+}
+
+// Returns a field of each item of a list, as in "100 52".
+fn column(reply: Reply, list: Str, field: Str) -> Text {
+  List.filled_by(reply.int_at("{list}.size"), at => reply.json_at("{list}.{at}.{field}")).join(" ")
+}
+
+// ## Drafting
+
+test "a written plan takes two chips off a grain, and only spends those" {
+  with_server(() => {
+    _ = set_up()
+    plan = draft_chips(two_chips())
+    expect column(plan, "steps", "chip") == "0 0 1"
+    expect column(plan, "steps", "chip_ug") == "100 100 52"
+    expect column(plan, "steps", "arrives.mass_ug") == "100 100 52"
+    expect column(plan, "steps", "arrives.exposures") == `["split"] ["split"] ["split"]`
+    expect column(plan, "steps", "untouched_spent_ug") == "5 120 67"
+    expect plan.int_at("studies_served") == 3 and plan.int_at("fragments_used") == 1
+    expect plan.int_at("untouched_spent_ug") == 192 and plan.json_at("uncut_fragment_ids") == "[]"
+    expect plan.int_at("chip_margin_percent") == 20 and plan.int_at("chip_loss_ug") == 5
+    expect curator().get("/plans/1").body == plan.body
+
+    heated = add_grain("A0002", 1000, `["heat"]`)
+    expect draft_chips(two_chips(heated)).int_at("untouched_spent_ug") == 0
+  })
+}
+
+test "chips are refused if they don't fit, don't suit, or come off a grain that's used whole" {
+  with_server(() => {
+    lab = set_up()
+    expect draft_chips(two_chips(add_grain("A0002", 192))).status() == 201
+    expect is_conflict(draft_chips(two_chips(add_grain("A0003", 191))), "too_many_chips")
+    expect is_conflict(draft_chips(two_chips(first_ug: 79)), "too_light")
+
+    fussy = add_digestion_of_whole(lab, 50)
+    on_chip = Written { fragment_id: 1, chip_ug: 52, study_ids: [fussy] }
+    expect is_conflict(draft_chips([on_chip]), "forbidden_exposure")
+
+    whole = Written { fragment_id: 1, study_ids: [fussy] }
+    expect is_conflict(draft_chips(two_chips() + [whole]), "fragment_unavailable")
+    expect is_conflict(draft_chips([whole] + two_chips()), "fragment_unavailable")
+  })
+}
+
+test "a chip has to last through a sectioning" {
+  with_server(() => {
+    (lab, fragment_id) = (open_lab(), add_grain("A0001", 1000))
+    study_ids: List<Int> = [add_study(lab, sectioning, 100), add_study(lab, digestion, 60)]
+    expect is_conflict(draft_chips([Written { fragment_id, chip_ug: 138, study_ids }]), "too_light")
+
+    plan = draft_chips([Written { fragment_id, chip_ug: 139, study_ids }])
+    expect column(plan, "steps", "arrives.mass_ug") == "139 60"
+    expect plan.int_at("untouched_spent_ug") == 171
+  })
+}
+
+test "each fragment's chips are numbered in the order written, and adopted in that order" {
+  with_server(() => {
+    (_, second) = (set_up(), add_grain("A0002", 1000))
+    plan = draft_chips([
+      Written { fragment_id: second, chip_ug: 90, study_ids: [3] },
+      Written { fragment_id: 1, chip_ug: 70, study_ids: [2] },
+      Written { fragment_id: second, chip_ug: 80, study_ids: [1] },
+    ])
+
+    expect column(plan, "steps", "chip") == "0 0 1"
+    expect column(plan, "steps", "study_id") == "2 3 1" and plan.int_at("fragments_used") == 2
+    expect adopt(plan).json_at("uncut_fragment_ids") == "[1,{second}]"
+    expect column(curator().get("/loans"), "items", "study_id") == "2 3 1"
+  })
+}
+
+test "any plan takes a margin and a loss, and one without chips shows none in its steps" {
+  with_server(() => {
+    _ = set_up()
+    plan = draft([(1, [1, 2])])
+    expect plan.int_at("chip_margin_percent") == 20 and plan.int_at("chip_loss_ug") == 0
+    expect not plan.json_at("steps").contains("chip")
+    expect adopt(plan).json_at("uncut_fragment_ids") == "[]"
+
+    for (path, start) in [
+      ("/plans", `{"name":"A","chains":[]`),
+      ("/plans/suggested", `{"name":"A"`),
+    ] {
+      given = curator().post(path, start + `,"chip_margin_percent":100,"chip_loss_ug":7}`)
+      expect given.int_at("chip_margin_percent") == 100 and given.int_at("chip_loss_ug") == 7
+      for bad in [
+        `"chip_margin_percent":101`,
+        `"chip_margin_percent":-1`,
+        `"chip_loss_ug":-1`,
+        `"chip":1`,
+      ] {
+        expect curator().post(path, "{start},{bad}}").status() == 400
+      }
+    }
+
+    expect draft_chips(two_chips(first_ug: 0)).status() == 400
+  })
+}
+
+// ## Adopting
+
+test "an adopted plan holds its grain until it's cut" {
+  with_server(() => {
+    lab = set_up()
+    expect adopt(draft_chips(two_chips())).json_at("uncut_fragment_ids") == "[1]"
+    expect curator().get("/plans").json_at("items.0.uncut_fragment_ids") == "[1]"
+    expect column(lab.get("/loans"), "items", "fragment") == "null null null"
+    for id in 1..=3 {
+      expect is_conflict(curator().post("/loans/{id}/shipment", ""), "not_cut")
+    }
+
+    expect is_conflict(chip(1, [500, 500], 0), "fragment_unavailable")
+    expect curator().get("/inventory").int_at("free_untouched_ug") == 0
+
+    study_ids: List<Int> = [add_study(lab, imaging, 10)]
+    for chip_ug in [none, some(10)] {
+      written = Written { fragment_id: 1, chip_ug, study_ids }
+      expect is_conflict(draft_chips([written]), "fragment_unavailable")
+    }
+
+    expect suggest().int_at("studies_served") == 0
+  })
+}
+
+test "a grain is free and whole again once all the loans of its chips are canceled" {
+  with_server(() => {
+    _ = set_up()
+    _ = adopt(draft_chips(two_chips()))
+    for id in [1, 3, 2] {
+      expect curator().get("/plans/1").json_at("uncut_fragment_ids") == "[1]"
+      expect curator().post("/loans/{id}/cancel", "").status() == 200
+    }
+
+    expect curator().get("/plans/1").json_at("uncut_fragment_ids") == "[]"
+    expect curator().get("/inventory").int_at("free_untouched_ug") == 1000
+    expect exposures_of(1) == "[]"
+
+    _ = adopt(draft_chips(two_chips()))
+    expect column(curator().get("/plans"), "items", "uncut_fragment_ids") == "[] [1]"
+  })
+}
+
+test "a draft with chips can't be adopted once its grain has been heated" {
+  with_server(() => {
+    _ = set_up()
+    plan = draft_chips(two_chips())
+    _ = expose_in_vault(1, `["heat"]`)
+    expect is_conflict(adopt(plan), "stale_plan")
+  })
+}
+
+test "when plans with and without chips and a division want a grain at once, only one gets it" {
+  with_server(() => {
+    _ = set_up()
+    drafts = [(1, some(80)), (2, some(50)), (3, none)].map(((study_id, chip_ug)) => {
+      draft_chips([Written { fragment_id: 1, chip_ug, study_ids: [study_id] }])
+    })
+
+    replies = simulate(only: [], () => {
+      tasks.map_index(4, i => if i < 3 { adopt(drafts[i]) } else { chip(1, [1000], 0) })
+    })
+
+    expect replies.count(reply => is_conflict(reply, "fragment_unavailable")) == 3
+    expect replies.count(reply => reply.status() < 300) == 1
+  })
+}
