@@ -3,14 +3,15 @@ import keys
 import server/access_test { Customer }
 import server/scenarios
 import ./scenes {
-  add_grain, add_lab, add_study, curator, deliver, propose, schedule_chain, suggest, weighing,
-  with_server,
+  Written, add_grain, add_lab, add_study, curator, deliver, propose, schedule_chain, suggest,
+  weighing, with_server,
 }
 
 with scenarios
 with keys.Keys, KeyChecks = scenes.fake_keys()
 
-// The lab has a loan in each state, a study that's undecided and one that's in a draft.
+// The lab has a loan in each state, one on a chip, a study that's undecided and one that's in a
+// draft.
 fn set_up_lab(name: Str) -> Customer {
   lab = add_lab(name)
   technique = scenes.add_technique("\{\"name\":\"of {name}\",\"forbids\":[\"air\"],\"exposes\":[]}")
@@ -29,6 +30,11 @@ fn set_up_lab(name: Str) -> Customer {
   _ = lab.post("{paths[3]}/treatments", "\{\"exposures\":[\"heat\"],\"note\":\"By {name}\"}")
   _ = lab.post("{paths[3]}/return", weighing([30, 25], 5))
   _ = propose(lab, technique, 10)
+
+  fragment_id = add_grain("{name} chipped", 60)
+  on_chip = Written { fragment_id, chip_ug: 10, study_ids: [add_study(lab, technique, 10)] }
+  _ = scenes.adopt(scenes.draft_chips([on_chip]))
+  _ = scenes.cut(fragment_id, [10], [50], 0)
 
   Customer {
     people: [lab],

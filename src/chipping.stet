@@ -1,7 +1,7 @@
 // A chip is broken off a fragment in the vault, so that a chain takes only what it needs.
 import json { Json }
 import sql { Row }
-import ./material { Mass, Material, Micrograms }
+import ./material { Mass, Material, Micrograms, Weighing }
 
 pub const max_chips = 100
 
@@ -27,4 +27,31 @@ pub fn Tolerance.fits(self, chips_ug: [Mass], fragment_ug: Mass) -> Bool {
 
 pub fn chip_off(fragment: Material, mass_ug: Mass) -> Material {
   Material { mass_ug, exposures: material.merged(fragment.exposures, [:split]) }
+}
+
+// What the balance said. `chips_ug` has an entry for each planned chip, which is none if that chip
+// couldn't be made.
+pub data Cut is Json { chips_ug: List<Mass?>, rest_ug: List<Mass>, loss_ug: Micrograms }
+
+// Returns true if the cut has an entry for each planned chip, and each that it made is in range.
+pub fn Cut.makes(self, planned_ug: [Mass], tolerance: Tolerance) -> Bool {
+  if @chips_ug.size != planned_ug.size { return false }
+  for chip, chip_ug in planned_ug {
+    mass_ug = @chips_ug[chip] else continue
+    if mass_ug < chip_ug or mass_ug > tolerance.heaviest_ug(chip_ug) { return false }
+  }
+
+  true
+}
+
+pub fn Cut.weighing(self) -> Weighing {
+  Weighing { pieces_ug: @chips_ug.filter_map(mass_ug => mass_ug) + @rest_ug, loss_ug: @loss_ug }
+}
+
+// Returns where a chip is among the weighing's pieces, or none if it couldn't be made.
+pub fn Cut.piece_for(self, chip: Size) -> Size? {
+  require chip < @chips_ug.size
+
+  if @chips_ug[chip] is none { return none }
+  @chips_ug[..chip].count(mass_ug => mass_ug is not none)
 }

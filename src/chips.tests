@@ -1,10 +1,12 @@
 // Takes chips from a draft to their labs.
+import json { Json }
 import keys
 import tasks
 import server/scenarios { Reply, TestClient }
 import ./scenes {
-  Written, add_grain, add_lab, add_study, add_technique, adopt, chip, curator, draft, draft_chips,
-  expose_in_vault, exposures_of, is_conflict, propose, suggest, with_server,
+  Written, cut, cut_report, deliver, weighing, add_grain, add_lab, add_study, add_technique, adopt,
+  chip, curator, draft, draft_chips, expose_in_vault, exposures_of, is_conflict, propose, suggest,
+  with_server,
 }
 
 with scenarios
@@ -181,6 +183,7 @@ test "a grain is free and whole again once all the loans of its chips are cancel
     expect curator().get("/plans/1").json_at("uncut_fragment_ids") == "[]"
     expect curator().get("/inventory").int_at("free_untouched_ug") == 1000
     expect exposures_of(1) == "[]"
+    expect is_conflict(cut_as_planned(), "wrong_status")
 
     _ = adopt(draft_chips(two_chips()))
     expect column(curator().get("/plans"), "items", "uncut_fragment_ids") == "[] [1]"
@@ -209,5 +212,161 @@ test "when plans with and without chips and a division want a grain at once, onl
 
     expect replies.count(reply => is_conflict(reply, "fragment_unavailable")) == 3
     expect replies.count(reply => reply.status() < 300) == 1
+  })
+}
+
+// ## Cutting
+
+fn cut_as_planned() -> Reply { cut(1, [120, 55], [800, 17], 8) }
+
+data Loan is Json { status: Text, fragment: Held? }
+data Held is Json { mass_ug: Int }
+
+// As in "canceled, planned on 120".
+fn lending() -> Text {
+  json.decode<List<Loan>>(curator().get("/loans").json_at("items"))
+    .map(loan => if loan.fragment is some(held) {
+      "{loan.status} on {held.mass_ug}"
+    } else {
+      loan.status
+    })
+    .join(", ")
+}
+
+test "a cut gives each chain its chip, and frees the rest" {
+  with_server(() => {
+    _ = set_up()
+    _ = adopt(draft_chips(two_chips()))
+    made = cut_as_planned()
+    expect made.status() == 201 and column(made, "pieces", "mass_ug") == "120 55 800 17"
+    expect column(made, "pieces", "exposures") == `["split"] ["split"] ["split"] ["split"]`
+    expect lending() == "planned on 120, planned, planned on 55"
+
+    inventory = curator().get("/inventory")
+    expect ["untouched_ug", "free_untouched_ug", "lost_ug"].map(field => inventory.int_at(field))
+      == [992, 817, 8]
+    expect curator().get("/plans/1").json_at("uncut_fragment_ids") == "[]"
+    expect is_conflict(cut_as_planned(), "wrong_status")
+    expect is_conflict(curator().post("/loans/2/shipment", ""), "not_its_turn")
+  })
+}
+
+test "a cut that's refused changes nothing" {
+  with_server(() => {
+    lab = set_up()
+    plan = draft_chips(two_chips())
+    expect is_conflict(cut_as_planned(), "wrong_status")
+    _ = adopt(plan)
+
+    expect is_conflict(cut(1, [121, 55], [816], 8), "wrong_chips")
+    expect is_conflict(cut(1, [120, 51], [821], 8), "wrong_chips")
+    expect is_conflict(cut(1, [120], [872], 8), "wrong_chips")
+    expect is_conflict(cut(1, [120, 55, none], [817], 8), "wrong_chips")
+    expect is_conflict(cut(1, [120, 55], [800, 17], 7), "unbalanced")
+    expect lab.post("/fragments/1/cut", cut_report([120, 55], [800, 17], 8)).status() == 403
+    expect cut(1, [120, 0], [872], 8).status() == 400
+    expect cut(1, [120, 55], List.filled(999, 1), 8).status() == 400
+    expect cut(2, [120, 55], [800, 17], 8).status() == 404
+
+    expect curator().get("/fragments").int_at("items.size") == 1
+    expect lending() == "planned, planned, planned"
+    expect cut_as_planned().status() == 201
+  })
+}
+
+test "a grain that's lent whole awaits no cut" {
+  with_server(() => {
+    _ = set_up()
+    _ = adopt(draft([(1, [1, 2])]))
+    expect is_conflict(cut(1, [], [1000], 0), "wrong_status")
+  })
+}
+
+test "a chip that couldn't be made cancels its chain, and no other" {
+  with_server(() => {
+    _ = set_up()
+    _ = adopt(draft_chips(two_chips()))
+    made = cut(1, [none, 62], [900], 38)
+    expect made.status() == 201 and column(made, "pieces", "mass_ug") == "62 900"
+    expect lending() == "canceled, canceled, planned on 62"
+    expect column(curator().get("/studies"), "items", "status")
+      == `"approved" "approved" "scheduled"`
+    expect curator().get("/inventory").int_at("free_untouched_ug") == 900
+  })
+}
+
+test "a chip goes to the first loan of its chain that's still planned, or else is free" {
+  (canceled, expected, free_ug) = each(
+    ([1, 1], "canceled, planned on 120, planned on 55", 817),
+    ([1, 2], "canceled, canceled, planned on 55", 937),
+  )
+  with_server(() => {
+    _ = set_up()
+    _ = adopt(draft_chips(two_chips()))
+    for id in canceled[0]..=canceled[1] { _ = curator().post("/loans/{id}/cancel", "") }
+    expect cut_as_planned().status() == 201
+    expect lending() == expected
+    expect curator().get("/inventory").int_at("free_untouched_ug") == free_ug
+  })
+}
+
+test "a cut goes by the plan that holds the grain now" {
+  with_server(() => {
+    _ = set_up()
+    _ = adopt(draft_chips(two_chips()))
+    for id in 1..=3 { _ = curator().post("/loans/{id}/cancel", "") }
+    _ = adopt(draft_chips([Written { fragment_id: 1, chip_ug: 300, study_ids: [3] }]))
+    expect is_conflict(cut_as_planned(), "wrong_chips")
+    expect cut(1, [300], [700], 0).status() == 201
+    expect lending() == "canceled, canceled, canceled, planned on 300"
+  })
+}
+
+test "a grain that's exposed after the adoption is still cut, but its chip isn't shipped" {
+  with_server(() => {
+    _ = set_up()
+    _ = adopt(draft_chips(two_chips()))
+    _ = expose_in_vault(1, `["air"]`)
+    expect column(cut_as_planned(), "pieces", "exposures")
+      == List.filled(4, `["air","split"]`).join(" ")
+    expect is_conflict(curator().post("/loans/1/shipment", ""), "forbidden_exposure")
+  })
+}
+
+test "the chips of one grain go their own ways, and spend no more than was shown" {
+  with_server(() => {
+    lab = set_up()
+    _ = adopt(draft_chips(two_chips()))
+    _ = cut(1, [120, 62], [808], 10)
+
+    // Loan 2 is second in its chain, and doesn't wait for loan 3, which is first in another.
+    deliver(lab, "/loans/1")
+    _ = lab.post("/loans/1/return", weighing([120], 0))
+    deliver(lab, "/loans/2")
+    _ = lab.post("/loans/2/return", weighing([], 120))
+    expect lending() == "returned on 120, returned on 120, planned on 62"
+
+    deliver(lab, "/loans/3")
+    _ = lab.post("/loans/3/return", weighing([], 62))
+    expect curator().get("/inventory").int_at("untouched_ug") == 1000 - 192
+  })
+}
+
+test "of two cuts and a cancellation at once, one cut is made and no loan is left without its chip" {
+  with_server(() => {
+    _ = set_up()
+    _ = adopt(draft_chips(two_chips()))
+    answers = simulate(only: [], () => {
+      tasks.map_index(3, i => {
+        if i < 2 {
+          cut_as_planned().status()
+        } else {
+          curator().post("/loans/1/cancel", "").status()
+        }
+      })
+    })
+
+    expect answers.sorted() == [200, 201, 409]
+    expect lending() == "canceled, planned on 120, planned on 55"
   })
 }

@@ -471,5 +471,18 @@ pub Migrations is db.Schema {
         create index open_chip_loan_by_chain on loan (chain_id) where is_open and chip is not null
         """,
     ).block_rollback(),
+    // This replaces `loan_waits_its_turn`. The chips of one fragment don't wait for each other.
+    db_rules.on_update(
+      "loan_waits_its_turn_in_its_chain",
+      "loan",
+      """
+        new.status <> 'shipped' or not exists (
+          select 1 from loan earlier
+          where earlier.plan_id = new.plan_id and earlier.chain_id = new.chain_id
+            and coalesce(earlier.chip, -1) = coalesce(new.chip, -1)
+            and earlier.position < new.position and earlier.is_open)
+        """,
+    ),
+    db_rules.drop("loan_waits_its_turn"),
   ]
 }

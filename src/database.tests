@@ -272,7 +272,7 @@ test "the database refuses to ship a loan before its turn" {
     _ = schedule_chain(grain, [catalog.imaging, catalog.probe].map(id => add_study(lab, id, 50)))
     spare = add_grain("A0002", 60)
     expect is_stopped_by(
-      "loan_waits_its_turn",
+      "loan_waits_its_turn_in_its_chain",
       "update loan set status = 'shipped', fragment_id = {spare} where id = 2",
     )
   })

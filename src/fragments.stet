@@ -130,7 +130,7 @@ pub fn divide(edit tx: Tx, parent: Fragment, weighing: Weighing) -> List<Fragmen
   tx.all<Fragment>("select * from {rows} where parent_id = {parent.id} order by id")
 }
 
-data Division is Json { pieces: List<Fragment> }
+pub data Division is Json { pieces: List<Fragment> }
 
 // A curator chips a piece off, or writes off material that has been lost.
 fn divide_in_vault(

@@ -1,5 +1,5 @@
 // A loan is one step of an adopted plan. The first open loan of a chain holds the chain's material,
-// and hands it on to the next when it ends.
+// and hands it on to the next when it ends. A chain that starts from a chip has none until its cut.
 import error
 import json { Json }
 import sql { Row }
@@ -280,7 +280,7 @@ fn record_return(user: User, edit tx: Tx, id: Id<Loans>, report: Return) -> Retu
   })
 
   returned = end(edit tx, loan, :returned, if report.study_ran { :completed } else { :approved })
-  hand_on(edit tx, loan, pieces.max_by(piece => piece.mass_ug)?.id)
+  hand_on(edit tx, loan.chain(), pieces.max_by(piece => piece.mass_ug)?.id)
   Returned { loan: view(edit tx, returned), pieces }
 }
 
@@ -288,24 +288,37 @@ fn record_return(user: User, edit tx: Tx, id: Id<Loans>, report: Return) -> Retu
 fn cancel_loan(curator: Curator, edit tx: Tx, id: Id<Loans>) -> View {
   loan = find_in(edit tx, access.loans(curator), id, [:planned, :shipped])
   canceled = end(edit tx, loan, :canceled, :approved)
-  if loan.fragment_id is some(fragment_id) { hand_on(edit tx, loan, fragment_id) }
+  if loan.fragment_id is some(fragment_id) { hand_on(edit tx, loan.chain(), fragment_id) }
   view(edit tx, canceled)
 }
 
 fn end(edit tx: Tx, loan: Loan, status: Status, study_status: studies.Status) -> Loan {
   tx.must_change("update {access.study_of_loan(loan.study_id)} set status = {study_status}")
-  chain = access.loans_in_chain(loan.plan_id, loan.chain_id, loan.chip)
   row.required(
     tx.execute_one<Loan>(
-      "update {chain} set status = {status}, ended_at = now() where id = {loan.id} returning *"
+      "update {loan.chain()} set status = {status}, ended_at = now() where id = {loan.id} returning *"
     )
   )
 }
 
+fn Loan.chain(self) -> sql.Writable<Loans, sql.Everyone> {
+  access.loans_in_chain(@plan_id, @chain_id, @chip)
+}
+
+// Gives a chain the chip that has just been cut for it, which is none if it couldn't be made.
+pub fn start_chain(
+  edit tx: Tx,
+  plan_id: Id<Plans>,
+  chain_id: Id<Fragments>,
+  chip: Int,
+  piece: Id<Fragments>?,
+) {
+  hand_on(edit tx, access.loans_in_chain(plan_id, chain_id, chip), piece)
+}
+
 // Gives the chain's material to its next loan, if it has one. If no material is left, the rest of
 // the chain is canceled.
-fn hand_on(edit tx: Tx, ended: Loan, left: Id<Fragments>?) {
-  chain = access.loans_in_chain(ended.plan_id, ended.chain_id, ended.chip)
+fn hand_on(edit tx: Tx, chain: sql.Writable<Loans, sql.Everyone>, left: Id<Fragments>?) {
   waiting = tx.all<Loan>("select * from {chain} where status = {Status.planned} order by position")
   if left is none {
     for loan in waiting { _ = end(edit tx, loan, :canceled, :approved) }

@@ -11,6 +11,7 @@ import server/db { Db, Tx }
 import server/http
 import ./access { Role }
 import ./accounts
+import ./cuts
 import ./database
 import ./fragments
 import ./inventory
@@ -27,6 +28,7 @@ fn add_routes(edit router: access.Router) {
   techniques.add_routes(edit router)
   studies.add_routes(edit router)
   plans.add_routes(edit router)
+  cuts.add_routes(edit router)
   loans.add_routes(edit router)
   inventory.add_routes(edit router)
   router.health("/healthz", () => true)

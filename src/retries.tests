@@ -5,8 +5,8 @@ import keys
 import tasks
 import server/scenarios { Reply }
 import ./scenes {
-  add_grain, add_lab, add_study, add_technique, curator, draft, is_conflict, schedule_chain,
-  weighing, with_server,
+  Written, adopt, cut_report, draft_chips, add_grain, add_lab, add_study, add_technique, curator,
+  draft, is_conflict, schedule_chain, weighing, with_server,
 }
 
 with scenarios
@@ -113,6 +113,33 @@ test "a division that's sent again makes one set of pieces, whatever failed the 
 
     expect divided.status() == 201
     expect divided.json_at("pieces") == curator().get("/fragments?divided=false").json_at("items")
+  })
+}
+
+data Holding is Json { fragment: Weighed? }
+
+// A try that's rolled back uses up ids, so this gives the mass that each loan holds.
+fn chips_held() -> Text {
+  loans = json.decode<List<Holding>>(curator().get("/loans").json_at("items"))
+  "{loans.map(loan => loan.fragment?.mass_ug else 0)}"
+}
+
+test "a cut that's sent again makes one set of chips, whatever failed the first time" {
+  set_time_limit(5m)
+  with_server(() => {
+    fragment_id = add_grain("A0001", 200)
+    chains = add_two_studies().map(id => Written { fragment_id, chip_ug: 50, study_ids: [id] })
+    _ = adopt(draft_chips(chains))
+    made = post_twice(
+      "/fragments/{fragment_id}/cut",
+      cut_report([none, 55], [140], 5),
+      () => "{statuses("/studies")}; {whole_masses()}; {chips_held()}",
+      before: "scheduled, scheduled; [200], lost 0; [0, 0]",
+      after: "approved, scheduled; [55, 140], lost 5; [0, 55]",
+    )
+
+    expect made.status() == 201 and made.int_at("pieces.size") == 2
+    expect statuses("/loans") == "canceled, planned on {made.int_at("pieces.0.id")}"
   })
 }
 

@@ -54,6 +54,14 @@ pub fn chip(fragment_id: Int, pieces_ug: [Int], loss_ug: Int) -> Reply {
   curator().post("/fragments/{fragment_id}/division", weighing(pieces_ug, loss_ug))
 }
 
+pub fn cut_report(chips_ug: [Int?], rest_ug: [Int], loss_ug: Int) -> Text {
+  json.object().put("chips_ug", chips_ug).put("rest_ug", rest_ug).int("loss_ug", loss_ug).finish()
+}
+
+pub fn cut(fragment_id: Int, chips_ug: [Int?], rest_ug: [Int], loss_ug: Int) -> Reply {
+  curator().post("/fragments/{fragment_id}/cut", cut_report(chips_ug, rest_ug, loss_ug))
+}
+
 pub fn exposures_of(fragment_id: Int) -> Text {
   curator().get("/fragments/{fragment_id}").json_at("exposures")
 }
