@@ -484,5 +484,55 @@ pub Migrations is db.Schema {
         """,
     ),
     db_rules.drop("loan_waits_its_turn"),
+    // `fragment_lent_once` doesn't cover a fragment that awaits its cut, since no loan has it.
+    db_rules.on_insert(
+      "uncut_fragment_is_planned_once",
+      "loan",
+      """
+        new.position > 0 or (
+          not exists (
+            select 1 from loan other
+            where other.chain_id = new.chain_id and other.is_open and other.chip is not null
+              and other.plan_id <> new.plan_id)
+          and (new.chip is null or not exists (
+            select 1 from loan other where other.fragment_id = new.chain_id and other.is_open)))
+        """,
+    ),
+    db_rules.on_insert(
+      "chip_loan_starts_empty",
+      "loan",
+      "new.chip is null or new.fragment_id is null",
+    ),
+    db_rules.on_update("loan_keeps_its_chip", "loan", "new.chip is not distinct from old.chip"),
+    // The first piece that a chip's chain is given. `fragment_lent_once` makes it the chain's own.
+    db_rules.on_update(
+      "chain_starts_on_its_chip",
+      "loan",
+      """
+        new.chip is null or new.fragment_id is not distinct from old.fragment_id
+          or exists (
+            select 1 from loan earlier
+            where earlier.plan_id = new.plan_id and earlier.chain_id = new.chain_id
+              and coalesce(earlier.chip, -1) = new.chip
+              and earlier.position < new.position and earlier.fragment_id is not null)
+          or exists (
+            select 1 from fragment piece, plan_step step, plan
+            where piece.id = new.fragment_id and piece.parent_id = new.chain_id
+              and step.plan_id = new.plan_id and step.study_id = new.study_id and plan.id = new.plan_id
+              and piece.mass_ug between step.chip_ug
+                and step.chip_ug + step.chip_ug * plan.chip_margin_percent / 100)
+        """,
+    ),
+    // So a fragment that awaits its cut can't be divided in any other way.
+    db_rules.on_update(
+      "cut_leaves_no_chain_without_a_chip",
+      "fragment",
+      """
+        new.loss_ug is null or old.loss_ug is not null or not exists (
+          select 1 from loan
+          where loan.chain_id = new.id and loan.is_open and loan.chip is not null
+          group by loan.chip having count(loan.fragment_id) = 0)
+        """,
+    ),
   ]
 }

@@ -7,8 +7,9 @@ import server/scenarios
 import ./material { Exposure, max_mass_ug }
 import ./protocol { max_pieces }
 import ./scenes {
-  add_grain, add_lab, add_study, add_technique, add_techniques, draft, curator, deliver,
-  expose_in_vault, is_stopped_by, refusal_of, schedule_chain, weighing, with_server,
+  Written, adopt, draft_chips, add_grain, add_lab, add_study, add_technique, add_techniques, draft,
+  curator, deliver, expose_in_vault, is_stopped_by, refusal_of, schedule_chain, weighing,
+  with_server,
 }
 
 with scenarios
@@ -290,6 +291,82 @@ test "the database keeps a study scheduled for just as long as it has an open lo
   })
 }
 
+// ## Chips
+
+// Loan 1 awaits a chip of 50 to 60 µg off grain 1, which has 200.
+fn plan_a_chip() {
+  (lab, catalog, fragment_id) = (add_lab("Sendai"), add_techniques(), add_grain("A0001", 200))
+  study_id = add_study(lab, catalog.imaging, 10)
+  _ = adopt(draft_chips([Written { fragment_id, chip_ug: 50, study_ids: [study_id] }]))
+}
+
+// Leaves one piece of grain 1, and gives that to loan 1.
+fn cut_by_hand(mass_ug: Int) -> Sql {
+  """
+    with weighed as (update fragment set loss_ug = mass_ug - {mass_ug} where id = 1),
+      piece as (
+        insert into fragment (grain, parent_id, mass_ug, exposures)
+        values ('A0001', 1, {mass_ug}, array['split']) returning id)
+    update loan set fragment_id = (select id from piece)
+    """
+}
+
+test "the database only starts a chip's chain on a piece of its fragment that's in range" {
+  in_range_ug = each(50, 60)
+  with_server(() => {
+    plan_a_chip()
+    stranger = add_grain("A0002", 55)
+    for write in [cut_by_hand(49), cut_by_hand(61), "update loan set fragment_id = {stranger}"] {
+      expect is_stopped_by("chain_starts_on_its_chip", write)
+    }
+
+    expect is_stopped_by("loan_keeps_its_chip", "update loan set chip = null")
+    expect is_stopped_by(
+      "cut_leaves_no_chain_without_a_chip",
+      "update fragment set loss_ug = mass_ug where id = 1",
+    )
+
+    expect refusal_of(cut_by_hand(in_range_ug)) is none
+  })
+}
+
+// Starts a chain of plan 2 from grain 1, for study 2.
+fn start_second_chain(chip: Int?, fragment_id: Int?) -> Sql {
+  """
+    with scheduled as (update study set status = 'scheduled' where id = 2 returning *)
+    insert into loan (plan_id, chain_id, chip, position, study_id, lab_id, status, fragment_id)
+    select 2, 1, {chip}, 0, id, lab_id, 'planned', {fragment_id} from scheduled
+    """
+}
+
+test "the database keeps other plans off an uncut fragment, and chips off one that's lent" {
+  is_lent = each(false, true)
+  with_server(() => {
+    if is_lent { lend_until(:planned) } else { plan_a_chip() }
+    spare = add_grain("A0002", 60)
+    _ = draft([(spare, [add_study(add_lab("Nancy"), 1, 10)])])
+
+    rule = "uncut_fragment_is_planned_once"
+    expect is_stopped_by(rule, start_second_chain(0, none))
+    if not is_lent { expect is_stopped_by(rule, start_second_chain(none, 1)) }
+
+    _ = curator().post("/loans/1/cancel", "")
+    expect is_stopped_by("chip_loan_starts_empty", start_second_chain(0, spare))
+    expect refusal_of(start_second_chain(0, none)) is none
+  })
+}
+
+test "the database refuses two steps or two loans at one place in a chain" {
+  chip_ug = each(none, some(50))
+  with_server(() => {
+    (lab, catalog, fragment_id) = (add_lab("Sendai"), add_techniques(), add_grain("A0001", 200))
+    study_ids = List.filled_by(2, _ => add_study(lab, catalog.imaging, 10))
+    _ = adopt(draft_chips([Written { fragment_id, chip_ug, study_ids }]))
+    expect is_stopped_by("step_placed_once", "update plan_step set position = 0")
+    expect is_stopped_by("loan_placed_once", "update loan set position = 0")
+  })
+}
+
 // ## A study's terms
 
 test "the database refuses to change the terms of a study or a technique" {
@@ -394,6 +471,12 @@ test "the database refuses a value that the program couldn't read" {
       ("plan_step", "update plan_step set exposures = array['sunshine']"),
       ("plan_step", "update plan_step set mass_ug = 0"),
       ("plan_step", "update plan_step set untouched_spent_ug = -1"),
+      ("plan_tolerance", "update plan set chip_margin_percent = 101"),
+      ("plan_tolerance", "update plan set chip_loss_ug = -1"),
+      ("plan_step_chip", "update plan_step set chip = 0"),
+      ("plan_step_chip", "update plan_step set chip = 0, chip_ug = 0"),
+      ("plan_step_chip", "update plan_step set chip = 100, chip_ug = 1"),
+      ("loan_chip", "update loan set chip = -1"),
       ("account", "update account set role = 'guest'"),
     ]
 
