@@ -1,31 +1,40 @@
 // Chooses a fragment for each study, so as to serve the most studies and then to spend the least
 // untouched material. It's a greedy search, so a better plan may exist. Nothing trusts its answer:
 // each chain that it suggests goes through `chain.forecast`.
+import ./chipping { Tolerance }
 import ./material { Exposure, Mass, Material, Micrograms }
 import ./protocol { Protocol }
 
+part chip_planner
+
 // Fragments and studies go by their positions in the lists that were passed to `suggest`.
-pub data Route { fragment: Size, studies: List<Size> }
+pub data Route { fragment: Size, chip_ug: Mass? = none, studies: List<Size> }
 pub data Suggestion { routes: List<Route>, unplaced: List<Size>, untouched_spent_ug: Int }
 
 pub fn suggest(fragments: [Material], protocols: [Protocol], max_per_fragment: Size) -> Suggestion {
+  usual_orders(describe(fragments, protocols))
+      .map(order => place_all(fragments, order, max_per_fragment))
+      .min_by(tried => (tried.unplaced.size, tried.untouched_spent_ug, tried.routes.size))
+    else panic("there's always an order to try")
+}
+
+fn describe(fragments: [Material], protocols: [Protocol]) -> List<Study> {
   var studies = List<Study>()
   for index, terms in protocols {
     choices = fragments.count(fragment => terms.refusal(fragment) is none)
     studies.push(Study { index, terms, marks: terms.marks(), choices })
   }
 
-  // Whichever studies go first get the pick of the fragments, and no one order is always best.
-  orders = [
+  studies
+}
+
+// Whichever studies go first get the pick of the fragments, and no one order is always best.
+fn usual_orders(studies: [Study]) -> List<List<Study>> {
+  [
     studies.sorted_by(study => (-study.terms.min_ug, study.choices)),
     studies.sorted_by(study => (study.choices, -study.terms.min_ug)),
     studies.sorted_by(study => (-study.harshness(), -study.terms.min_ug)),
   ]
-
-  orders
-      .map(order => place_all(fragments, order, max_per_fragment))
-      .min_by(tried => (tried.unplaced.size, tried.untouched_spent_ug, tried.routes.size))
-    else panic("there's always an order to try")
 }
 
 // `choices` is the number of fragments that suit it.
@@ -133,16 +142,21 @@ fn cheapest_place(queues: [Queue], study: Study, max_per_fragment: Size) -> Plac
   best
 }
 
-// Returns where the study can go without harming another or being harmed, as near as possible to
-// its place in order of harshness.
-fn Queue.position_for(self, study: Study) -> Size? {
-  last = @studies.find_where(earlier => not earlier.may_precede(study)) else @studies.size
-  first = if @studies.find_last_where(later => not study.may_precede(later)) is some(at) {
+// Returns the first and the last position where the study harms no other and isn't harmed.
+fn openings(studies: [Study], study: Study) -> (Size, Size) {
+  last = studies.find_where(earlier => not earlier.may_precede(study)) else studies.size
+  first = if studies.find_last_where(later => not study.may_precede(later)) is some(at) {
     at + 1
   } else {
     0
   }
 
+  (first, last)
+}
+
+// Returns where the study can go, as near as possible to its place in order of harshness.
+fn Queue.position_for(self, study: Study) -> Size? {
+  (first, last) = openings(@studies, study)
   ideal = @studies.count(other => other.harshness() <= study.harshness())
   var best: Size? = none
   for position in first..=last {
@@ -156,18 +170,16 @@ fn Queue.position_for(self, study: Study) -> Size? {
 fn Queue.has_mass_for(self, added: Study, position: Size) -> Bool {
   var left: Mass? = @start.mass_ug
   for at in 0..=@studies.size {
-    study = if at < position {
-      @studies[at]
-    } else if at == position {
-      added
-    } else {
-      @studies[at - 1]
-    }
-
+    study = study_at(@studies, added, position, at)
     mass_ug = left else return false
     if mass_ug < study.terms.min_ug { return false }
     left = study.terms.mass_after(mass_ug)
   }
 
   true
+}
+
+// Returns the study that would be at `at`, if `added` were inserted at `position`.
+fn study_at(studies: [Study], added: Study, position: Size, at: Size) -> read Study {
+  if at < position { studies[at] } else if at == position { added } else { studies[at - 1] }
 }

@@ -214,15 +214,7 @@ test "a single study gets the best plan that there is" (lots: Lots, need: Need) 
 test "over 500 small collections, suggestions stay close to the best that there are" {
   var rng = random.new(1), served_fewer = 0, spent_more = 0, excess_ug = 0, least_ug = 0
   for _ in 0..500 {
-    lots = List.filled_by(4, _ => Lot { mass_ug: 1 + rng.below(12), past: rng.below(4) })
-    needs = List.filled_by(5, _ => Need {
-      forbids: rng.below(4),
-      min_ug: rng.below(4),
-      exposes: rng.below(4),
-      loss_ug: rng.below(4),
-      pieces: rng.below(4),
-    })
-
+    (lots, needs) = (random_lots(edit rng, 4), random_needs(edit rng, 5))
     (suggested, best) = scores(lots, needs)
     expect best <= suggested
     if suggested.unplaced > best.unplaced {
@@ -236,4 +228,151 @@ test "over 500 small collections, suggestions stay close to the best that there 
 
   expect served_fewer <= 4 and spent_more <= 68
   expect excess_ug * 100 <= least_ug * 7
+}
+
+// ## Chips
+
+const usual = Tolerance { chip_loss_ug: 5 }
+
+fn digestions(masses_ug: [Mass]) -> List<Protocol> {
+  masses_ug.map(min_ug => Protocol { ..digestion, min_ug })
+}
+
+test "chips come off as few fragments as they can" {
+  plan = suggest_chips([fresh(150), fresh(900), fresh(400)], digestions([50, 60, 70]), 50, usual)
+  expect plan.routes.map(route => route.fragment) == [1, 1, 1]
+  expect plan.untouched_spent_ug == 65 + 77 + 89
+}
+
+test "where mass is short, several light studies are served before a heavy one" {
+  expect suggest_chips([fresh(200)], digestions([150, 50, 50, 50]), 50, usual).unplaced == [0]
+}
+
+test "a study that needs the only grain whole gives way to several that don't" {
+  fussy = Protocol { ..digestion, forbids: [:split], min_ug: 900 }
+  expect suggest_chips([fresh(1000)], [fussy] + digestions([50, 50]), 50, usual).unplaced == [0]
+}
+
+test "a fragment gives at most 100 chips" {
+  plan = suggest_chips([fresh(10_000)], digestions(List.filled(101, Mass(1))), 50, usual)
+  expect plan.routes.size == 100 and plan.unplaced.size == 1
+}
+
+test "a chain that no grain could start isn't suggested" {
+  tonne = material.max_mass_ug
+  shatter = Protocol { ..probe, min_ug: tonne / 2, loss_ug: 0, pieces: 1000 }
+  plan =
+    suggest_chips([fresh(tonne)], List.filled(9, shatter), 50, Tolerance { chip_margin_percent: 0 })
+  expect plan.routes.map(route => route.chip_ug) == [some(tonne / 2), some(tonne / 2)]
+}
+
+// Returns what a chain on a chip spends, or none if it's refused.
+fn chip_spending(start: Material, chip_ug: Int, tolerance: Tolerance, studies: [Protocol]) -> Int? {
+  if chip_ug == 0 or not tolerance.fits([Mass(chip_ug)], start.mass_ug) { return none }
+  visits = chain.forecast_chip(start, chip_ug, tolerance, studies) catch _ { return none }
+  visits.sum(visit => Int(visit.untouched_spent_ug))
+}
+
+// Returns the lightest chip on which the chain is accepted, by trying each.
+fn lightest_chip(start: Material, tolerance: Tolerance, studies: [Protocol]) -> Mass? {
+  for chip_ug in 1..=start.mass_ug {
+    if chip_spending(start, chip_ug, tolerance, studies) is not none { return chip_ug }
+  }
+
+  none
+}
+
+// Checks each rule that a suggestion with chips has to keep, by the functions that judge a plan.
+fn expect_rules_kept(
+  fragments: [Material],
+  protocols: [Protocol],
+  limit: Size,
+  tolerance: Tolerance,
+) {
+  plan = suggest_chips(fragments, protocols, limit, tolerance)
+  placed = plan.routes.flat_map(route => route.studies)
+  expect (placed + plan.unplaced).sorted() == List.filled_by(protocols.size, i => i)
+
+  without = suggest(fragments, protocols, limit)
+  expect plan == without
+    or (plan.unplaced.size, plan.untouched_spent_ug)
+      < (without.unplaced.size, without.untouched_spent_ug)
+
+  var spent_ug = 0
+  for at, start in fragments {
+    routes = plan.routes.filter(route => route.fragment == at)
+    chips_ug = routes.filter_map(route => route.chip_ug)
+    is_whole = chips_ug.size < routes.size
+    expect if is_whole { routes.size == 1 } else { tolerance.fits(chips_ug, start.mass_ug) }
+
+    for route in routes {
+      studies = route.studies.map(study => protocols[study])
+      expect 1 <= studies.size <= limit
+      lightest = lightest_chip(start, tolerance, studies)
+      on_chip = lightest.map(
+        chip_ug => chip_spending(start, chip_ug, tolerance, studies) else panic("it's sound")
+      )
+      if is_whole {
+        whole_ug = spending(start, studies) else panic("a suggested chain is sound")
+        if on_chip is some(chipped_ug) { expect whole_ug <= chipped_ug }
+        spent_ug += whole_ug
+      } else {
+        expect route.chip_ug == lightest
+        spent_ug += on_chip else panic("a suggested chain is sound")
+      }
+    }
+
+    for study in plan.unplaced {
+      if routes.is_empty() { expect not is_sound(start, [protocols[study]]) }
+      if not is_whole and lightest_chip(start, tolerance, [protocols[study]]) is some(chip_ug) {
+        expect not tolerance.fits(chips_ug + [chip_ug], start.mass_ug)
+      }
+    }
+  }
+
+  expect plan.untouched_spent_ug == spent_ug
+}
+
+// These grains are heavy enough for a few chips.
+fn Lot.larger(self) -> Material { Material { ..@material(), mass_ug: 3 * @mass_ug } }
+
+test "a suggestion with chips keeps its rules" (
+  lots: Lots,
+  wishes: Wishes,
+  limit: Limit,
+  chip_margin_percent: chipping.Percent,
+  chip_loss_ug: Small,
+) {
+  expect_rules_kept(
+    lots.map(lot => lot.larger()),
+    wishes.map(wish => wish.protocol()),
+    limit,
+    Tolerance { chip_margin_percent, chip_loss_ug },
+  )
+}
+
+fn random_lots(edit rng: random.Rng, count: Size) -> List<Lot> {
+  List.filled_by(count, _ => Lot { mass_ug: 1 + rng.below(12), past: rng.below(4) })
+}
+
+fn random_needs(edit rng: random.Rng, count: Size) -> List<Need> {
+  List.filled_by(count, _ => Need {
+    forbids: rng.below(4),
+    min_ug: rng.below(4),
+    exposes: rng.below(4),
+    loss_ug: rng.below(4),
+    pieces: rng.below(4),
+  })
+}
+
+test "suggestions with chips keep their rules over 3,000 collections, many of them crowded" {
+  var rng = random.new(2)
+  for _ in 0..3000 {
+    expect_rules_kept(
+      random_lots(edit rng, rng.below(5)).map(lot => lot.larger()),
+      random_needs(edit rng, rng.below(14)).map(need => need.protocol()),
+      1 + rng.below(5),
+      Tolerance { chip_margin_percent: rng.below(3) * 25, chip_loss_ug: rng.below(3) },
+    )
+  }
 }

@@ -68,3 +68,10 @@ pub fn Protocol.mass_after(self, mass_ug: Mass) -> Mass? {
   if @pieces == 0 or @loss_ug >= mass_ug { return none }
   (mass_ug - @loss_ug).ceil_div(@pieces)
 }
+
+// Returns the least that the study has to be given, for `next_ug` to be sure to go on from it. It's
+// none if no mass would do.
+pub fn Protocol.mass_before(self, next_ug: Mass) -> Mass? {
+  if @pieces == 0 { return none }
+  Mass.of(max(@min_ug, (next_ug - 1) * @pieces + 1 + @loss_ug))
+}
