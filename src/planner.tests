@@ -376,3 +376,102 @@ test "suggestions with chips keep their rules over 3,000 collections, many of th
     )
   }
 }
+
+// The earlier a field is, the more it counts.
+data ChipScore { unplaced: Int = 0, spent_ug: Int = 0, cuts: Int = 0 }
+ChipScore is Ordered
+
+// Returns the best that one fragment can do with these chains, or none if it can't serve them.
+fn score_of(start: Material, chains: [List<Protocol>], tolerance: Tolerance) -> ChipScore? {
+  if chains.is_empty() { return ChipScore {} }
+
+  var ways = List<ChipScore>()
+  if chains.size == 1 and spending(start, chains[0]) is some(spent_ug) {
+    ways.push(ChipScore { spent_ug })
+  }
+
+  chips_ug = chains.filter_map(studies => lightest_chip(start, tolerance, studies))
+  if chips_ug.size == chains.size and tolerance.fits(chips_ug, start.mass_ug) {
+    spent =
+      List.filled_by(chains.size, at => chip_spending(start, chips_ug[at], tolerance, chains[at]))
+    ways.push(ChipScore { spent_ug: spent.sum(each => each else panic("it's sound")), cuts: 1 })
+  }
+
+  ways.min_by(way => way)
+}
+
+// Tries each study at every position of every chain, in a new chain on each fragment, and in none.
+fn best_chip_score(
+  fragments: [Material],
+  chains: [List<List<Protocol>>],
+  scores: [ChipScore],
+  waiting: [Protocol],
+  tolerance: Tolerance,
+) -> ChipScore {
+  study = waiting.first() else return ChipScore {
+    spent_ug: scores.sum(each => each.spent_ug),
+    cuts: scores.sum(each => each.cuts),
+  }
+
+  without = best_chip_score(fragments, chains, scores, waiting[1..], tolerance)
+  var best = ChipScore { ..without, unplaced: without.unplaced + 1 }
+  for at, start in fragments {
+    for joined in 0..=chains[at].size {
+      for position in 0..=(chains[at].get(joined)?.size else 0) {
+        var tried = copy chains, tried_scores = copy scores
+        if joined == chains[at].size { tried[at].push([]) }
+        tried[at][joined].insert(position, study)
+        tried_scores[at] = score_of(start, tried[at], tolerance) else continue
+        score = best_chip_score(fragments, tried, tried_scores, waiting[1..], tolerance)
+        if score < best { best = score }
+      }
+    }
+  }
+
+  best
+}
+
+// These limits are what it scores today too.
+test "over 300 small collections, suggestions with chips stay close to the best that there are" {
+  set_time_limit(120s)
+  var rng = random.new(3)
+  var served_fewer = 0
+  var spent_more = 0
+  var cut_more = 0
+  var excess_ug = 0
+  var least_ug = 0
+  for _ in 0..300 {
+    fragments = random_lots(edit rng, 3).map(lot => lot.larger())
+    protocols = random_needs(edit rng, 5).map(need => need.protocol())
+    tolerance = Tolerance { chip_loss_ug: rng.below(3) }
+    plan = suggest_chips(fragments, protocols, chain.max_studies, tolerance)
+    best = best_chip_score(
+      fragments,
+      List.filled(3, []),
+      List.filled(3, ChipScore {}),
+      protocols,
+      tolerance,
+    )
+    expect best <= ChipScore {
+      unplaced: plan.unplaced.size,
+      spent_ug: plan.untouched_spent_ug,
+      cuts: plan.fragments_cut(),
+    }
+
+    if plan.unplaced.size > best.unplaced {
+      served_fewer += 1
+      continue
+    }
+
+    excess_ug += plan.untouched_spent_ug - best.spent_ug
+    least_ug += best.spent_ug
+    if plan.untouched_spent_ug > best.spent_ug {
+      spent_more += 1
+    } else if plan.fragments_cut() > best.cuts {
+      cut_more += 1
+    }
+  }
+
+  expect served_fewer == 0 and spent_more <= 10 and cut_more <= 1
+  expect excess_ug * 1000 <= least_ug * 14
+}
