@@ -17,7 +17,7 @@ fn set_up_lab(name: Str) -> Customer {
   technique = scenes.add_technique("\{\"name\":\"of {name}\",\"forbids\":[\"air\"],\"exposes\":[]}")
   waiting = add_study(lab, technique, 10)
   _ = scenes.draft([(add_grain("{name} spare", 60), [waiting, add_study(lab, technique, 10)])])
-  _ = suggest("\{\"name\":\"For {name}\",\"study_ids\":[{waiting}]}")
+  _ = suggest("\{\"name\":\"For {name}\",\"study_ids\":[{waiting}],\"chips\":true}")
 
   paths = List.filled_by(4, at => {
     schedule_chain(add_grain("{name} {at}", 60), [add_study(lab, technique, 50)])[0]

@@ -370,3 +370,62 @@ test "of two cuts and a cancellation at once, one cut is made and no loan is lef
     expect lending() == "canceled, planned on 120, planned on 55"
   })
 }
+
+// ## Suggesting
+
+fn suggest_chips() -> Reply { suggest(`{"name":"Chips","chips":true,"chip_loss_ug":5}`) }
+
+test "a suggestion only takes chips if it's asked to, and then serves more for less" {
+  with_server(() => {
+    (lab, _) = (open_lab(), add_grain("A0001", 10_000))
+    _ = (add_study(lab, imaging, 20), add_study(lab, digestion, 50), add_study(lab, digestion, 100))
+    whole = suggest(`{"name":"Whole","chip_loss_ug":5}`)
+    expect whole.int_at("studies_served") == 2 and whole.int_at("untouched_spent_ug") == 10_000
+
+    plan = suggest_chips()
+    expect plan.int_at("studies_served") == 3 and plan.int_at("untouched_spent_ug") == 190
+    expect column(plan, "steps", "study_id") == "1 3 2"
+    expect column(plan, "steps", "chip_ug") == "100 100 50"
+    expect adopt(plan).json_at("uncut_fragment_ids") == "[1]"
+  })
+}
+
+test "a suggestion takes a grain whole if that spends less, or if the study forbids a split" {
+  (min_ug, forbids_split, fragment_id, chip_ug, spent_ug) = each<(Int, Bool, Int, Int?, Int)>(
+    (50, false, 2, none, 55),
+    (60, false, 1, some(60), 77),
+    (60, true, 1, none, 10_000),
+  )
+  with_server(() => {
+    (lab, _, _) = (open_lab(), add_grain("A0001", 10_000), add_grain("A0002", 55))
+    _ = if forbids_split {
+      add_digestion_of_whole(lab, min_ug)
+    } else {
+      add_study(lab, digestion, min_ug)
+    }
+
+    plan = suggest_chips()
+    expect json.decode<Start>(plan.json_at("steps.0")) == Start { fragment_id, chip_ug }
+    expect plan.int_at("untouched_spent_ug") == spent_ug
+  })
+}
+
+data Start is Json { fragment_id: Int, chip_ug: Int? }
+
+test "the most studies for a fragment is the most for each of its chips" {
+  with_server(() => {
+    _ = set_up()
+    plan = suggest(`{"name":"Quick","chips":true,"max_studies_per_fragment":1}`)
+    expect column(plan, "steps", "chip") == "0 1 2"
+  })
+}
+
+test "a suggestion only takes chips off residue that a curator names" {
+  with_server(() => {
+    _ = set_up()
+    _ = expose_in_vault(1, `["residue"]`)
+    expect suggest_chips().int_at("studies_served") == 0
+    expect suggest(`{"name":"Leftovers","chips":true,"fragment_ids":[1]}`).int_at("studies_served")
+      == 3
+  })
+}

@@ -194,6 +194,7 @@ data Wishes is Json {
   fragment_ids: List<Id<Fragments>>? = none,
   study_ids: List<Id<Studies>>? = none,
   max_studies_per_fragment: ChainSize = chain.max_studies,
+  chips: Bool = false,
   tolerance: Flat<Tolerance>,
 }
 
@@ -222,10 +223,13 @@ fn search(
   }
 
   suggestion = request.compute(() => {
-    planner.suggest(
-      stock.fragments.values(),
-      stock.studies.values(),
-      wishes.max_studies_per_fragment,
+    (starts, protocols) = (stock.fragments.values(), stock.studies.values())
+    if not wishes.chips {
+      return planner.suggest(starts, protocols, wishes.max_studies_per_fragment)
+    }
+
+    planner.suggest_chips(
+      starts, protocols, wishes.max_studies_per_fragment, wishes.tolerance.value,
     )
   })
 
@@ -234,6 +238,7 @@ fn search(
     wishes,
     chains: suggestion.routes.map(route => Chain {
       fragment_id: fragment_ids[route.fragment],
+      chip_ug: route.chip_ug,
       study_ids: route.studies.map(study => study_ids[study]),
     }),
     unplaced: suggestion.unplaced.map(study => study_ids[study]),
