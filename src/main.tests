@@ -1,20 +1,23 @@
 // Runs generated histories on the server and on the model in model.tests, and compares them after
 // each action.
+import format { Flat }
 import json { Json }
 import keys
 import server/scenarios { Reply, TestClient }
 import ./model {
-  Chain, Inventory, Loan, Model, Piece, ShownLoan, ShownPiece, ShownStudy, Step, Study, Terms,
+  Chain, ChainKey, Leeway, Inventory, Loan, Model, Piece, ShownLoan, ShownPiece, ShownStudy, Step,
+  Study, Terms,
 }
 import ./scenes {
-  add_grain, add_lab, add_study, add_technique, add_techniques, chip, curator, draft,
-  expose_in_vault, propose, suggest, with_server,
+  add_grain, add_lab, add_study, add_technique, add_techniques, chip, curator, cut, expose_in_vault,
+  propose, suggest, with_server,
 }
 
 with scenarios
 with keys.Keys, KeyChecks = scenes.fake_keys()
 
-data Plan is Json { id: Int, untouched_spent_ug: Int, steps: List<Step> }
+data Plan is Json { id: Int, untouched_spent_ug: Int, leeway: Flat<Leeway>, steps: List<Step> }
+data Holding is Json { id: Int, uncut_fragment_ids: List<Int> }
 
 // What an adopted chain showed, and the untouched mass that its labs have really spent. It has
 // strayed once one of them has gone beyond its technique.
@@ -26,7 +29,8 @@ data World {
   model: Model = Model {},
   labs: Map<Int, TestClient>,  // By their accounts.
   drafts: List<Plan> = [],
-  promises: Map<(Int, Int), Promise> = Map(),
+  adopted: Map<Int, Plan> = Map(),
+  promises: Map<ChainKey, Promise> = Map(),
 }
 
 // ## Comparing
@@ -41,6 +45,10 @@ fn World.expect_same(self) {
   expect listed<ShownStudy>(curator(), "/studies") == @model.shown_studies()
   expect listed<ShownLoan>(curator(), "/loans") == @model.shown_loans()
   expect json.decode<Inventory>(curator().get("/inventory").body) == @model.inventory()
+
+  for plan in listed<Holding>(curator(), "/plans") {
+    expect plan.uncut_fragment_ids == @uncut().filter(id => @model.plan_to_cut(id) == plan.id)
+  }
 
   held = @ready_loans().filter_map(loan => loan.piece)
   expect Set.of(held).size == held.size and held.all(id => @model.pieces[id].loss_ug is none)
@@ -165,6 +173,61 @@ fn World.report(edit self, loan: Loan, mark: Str) {
   @charge(loan, before, @model.studies[loan.study_id].terms.effects().has(mark))
 }
 
+// ## Cuts
+
+fn World.uncut(self) -> List<Int> {
+  @model.pieces.keys().filter(id => @model.plan_to_cut(id) is not none)
+}
+
+// How the chips come out. A `wasteful` cut also loses all the rest, and an `oversize` one is
+// refused.
+type Luck = lightest | heaviest | first_crumbles | wasteful | oversize
+
+fn Luck.mass_of(self, step: Step, leeway: Leeway) -> Int? {
+  chip_ug = step.chip_ug else panic("it's a chip's step")
+  match self {
+    :lightest | :wasteful => chip_ug
+    :heaviest => leeway.heaviest(chip_ug)
+    :first_crumbles => if step.chip == 0 { none } else { chip_ug }
+    :oversize => leeway.heaviest(chip_ug) + 1
+  }
+}
+
+fn World.cut_chips(edit self, id: Int, luck: Luck) {
+  mass_ug = @model.pieces[id].mass_ug
+  plan_id = @model.plan_to_cut(id) else {
+    expect scenes.is_conflict(cut(id, [], [mass_ug], 0), "wrong_status")
+    return
+  }
+
+  (leeway, before) = (@adopted[plan_id].leeway.value, @model.inventory())
+  firsts = @adopted[plan_id].steps.filter(step => step.fragment_id == id and step.position == 0)
+  chips_ug = firsts.map(step => luck.mass_of(step, leeway))
+  if luck == :oversize {
+    expect scenes.is_conflict(cut(id, chips_ug, [], 0), "wrong_chips")
+    return
+  }
+
+  made_ug = chips_ug.filter_map(chip_ug => chip_ug)
+  loss_ug = if luck == :wasteful {
+    mass_ug - made_ug.sum()
+  } else {
+    firsts.size * leeway.chip_loss_ug
+  }
+
+  rest_ug = [mass_ug - made_ug.sum() - loss_ug].filter(mass => mass > 0)
+  var made = pieces_made(cut(id, chips_ug, rest_ug, loss_ug), made_ug + rest_ug)
+  @model.divide(id, made)
+
+  spent_ug = before.untouched_ug - @model.inventory().untouched_ug
+  for at, chip_ug in chips_ug {
+    chain: ChainKey = (plan_id, id, at)
+    @model.hand_on(chain, if chip_ug is none { none } else { some(made.remove(0).0) })
+    @promises[chain].spent_ug += spent_ug / firsts.size
+    if luck == :wasteful { @promises[chain].has_strayed = true }
+  }
+}
+
 // ## Studies
 
 type Mark = air | coating | resin | split | residue
@@ -229,23 +292,25 @@ fn World.decide(edit self, id: Int, decision: Decision) {
 // ## Plans
 
 fn Plan.chains(self) -> List<Chain> {
-  @steps.chunks_by(step => step.fragment_id).map(steps => Chain {
+  @steps.chunks_by(step => (step.fragment_id, step.chip)).map(steps => Chain {
     fragment_id: steps[0].fragment_id,
+    chip_ug: steps[0].chip_ug,
     study_ids: steps.map(step => step.study_id),
   })
 }
 
 fn World.keep_draft(edit self, reply: Reply) {
   plan = json.decode<Plan>(reply.body)
-  expect @model.steps_of(plan.chains()) == plan.steps
+  expect @model.steps_of(plan.chains(), plan.leeway.value) == plan.steps
   expect plan.untouched_spent_ug == plan.steps.sum(step => step.untouched_spent_ug)
   @drafts.push(plan)
 }
 
 // Returns true if the plan was accepted.
 fn World.write(edit self, chains: [Chain]) -> Bool {
-  reply = draft(chains.map(chain => (chain.fragment_id, chain.study_ids)))
-  steps = @model.steps_of(chains)
+  body = json.object().text("name", "By hand").int("chip_loss_ug", 2).put("chains", chains)
+  reply = curator().post("/plans", body.finish())
+  steps = @model.steps_of(chains, Leeway { chip_loss_ug: 2 })
   expect reply.status() == if steps is none { 409 } else { 201 }
   if steps is none { return false }
 
@@ -255,16 +320,17 @@ fn World.write(edit self, chains: [Chain]) -> Bool {
 }
 
 fn World.adopt(edit self, plan: Plan) {
-  is_allowed = @model.steps_of(plan.chains()) == plan.steps
+  is_allowed = @model.steps_of(plan.chains(), plan.leeway.value) == plan.steps
   expect curator().post("/plans/{plan.id}/adopt", "").status() == if is_allowed { 200 } else { 409 }
   if not is_allowed { return }
 
   @drafts.retain(other => other.id != plan.id)
+  @adopted[plan.id] = plan
   loans = listed<ShownLoan>(curator(), "/loans?plan_id={plan.id}")
   for at, step in plan.steps {
     id = loans[at].id
-    chain = (plan.id, step.fragment_id)
-    piece: Int? = if step.position == 0 { step.fragment_id } else { none }
+    chain = (plan.id, step.fragment_id, step.chip)
+    piece: Int? = if step.position == 0 and step.chip is none { step.fragment_id } else { none }
     @model.loans[id] = Loan { id, chain, study_id: step.study_id, piece }
     @promises.get_or_insert(chain, Promise { steps: [] }).steps.push(step)
   }
@@ -272,13 +338,23 @@ fn World.adopt(edit self, plan: Plan) {
 
 fn World.adopt_latest(edit self) { @adopt(@drafts.last() else return) }
 
+fn World.adopt_suggestion(edit self, reply: Reply) {
+  @keep_draft(reply)
+  expect @drafts.last() is some(plan) and plan.steps.all(step => {
+    not @model.shown_piece(step.fragment_id).exposures.has("residue")
+  })
+
+  @adopt_latest()
+}
+
 // A chain, as choices among the fragments and the studies.
-data Picks { fragment: u8, first: u8, second: u8? = none, third: u8? = none }
+data Picks { fragment: u8, first: u8, second: u8? = none, third: u8? = none, chip: Small? = none }
 
 fn Picks.chain(self, fragment_ids: [Int], study_ids: [Int]) -> Chain? {
   choices = [some(@first), @second, @third].filter_map(choice => choice)
   Chain {
     fragment_id: try pick(fragment_ids, @fragment),
+    chip_ug: @chip.map(size => 6 + 12 * size),
     study_ids: choices.filter_map(choice => pick(study_ids, choice)),
   }
 }
@@ -306,6 +382,9 @@ type Action =
   | propose(Wish)
   | decide(u8, Decision)
   | replan
+  | replan_with_chips(margin: Small, loss_ug: Small)
+  | cut_chips(u8, Luck)
+  | cut_any(u8, Luck)
   | plan_by_hand(Picks, Picks?)
   | draft(Picks, Bool)
   | adopt(u8)
@@ -351,14 +430,17 @@ fn World.act(edit self, action: Action) {
     }
     :propose(wish) => _ = @propose(wish)
     :decide(choice, decision) => @decide(pick(@model.studies.keys(), choice) else return, decision)
-    :replan => {
-      @keep_draft(suggest())
-      expect @drafts.last() is some(plan) and plan.steps.all(step => {
-        not @model.shown_piece(step.fragment_id).exposures.has("residue")
-      })
-
-      @adopt_latest()
+    :replan => @adopt_suggestion(suggest())
+    :replan_with_chips(margin, loss_ug) => {
+      wishes = json.object()
+        .text("name", "Chips")
+        .put("chips", true)
+        .int("chip_margin_percent", 15 * margin)
+        .int("chip_loss_ug", loss_ug)
+      @adopt_suggestion(suggest(wishes.finish()))
     }
+    :cut_chips(choice, luck) => @cut_chips(pick(@uncut(), choice) else return, luck)
+    :cut_any(choice, luck) => @cut_chips(pick(@model.pieces.keys(), choice) else return, luck)
     :plan_by_hand(first, second) => if @write_picks([first, second], false) { @adopt_latest() }
     :draft(picks, among_all) => _ = @write_picks([picks], among_all)
     :adopt(choice) => @adopt(pick(@drafts, choice) else return)
@@ -399,22 +481,24 @@ fn set_up(wishes: [Wish]) -> World {
 }
 
 fn World.finish_all(edit self, outcome: Outcome) {
+  for id in @uncut() { @cut_chips(id, :heaviest) }
   while not @ready_loans().is_empty() { @act(:advance_all(outcome)) }
   @expect_same()
 }
 
-fn expect_agreement(actions: [Action], wishes: [Wish] = [], ending: Outcome = :lighter) {
-  with_server(() => {
-    var world = set_up(wishes)
-    for action in actions {
-      world.act(action)
-      world.expect_same()
-    }
+fn World.play(take self, actions: [Action], ending: Outcome) {
+  for action in actions {
+    @act(action)
+    @expect_same()
+  }
 
-    // A short history seldom gets to the end of a chain by itself.
-    world.finish_all(ending)
-    world.expect_each_lab_sees_its_own()
-  })
+  // A short history seldom gets to the end of a chain by itself.
+  @finish_all(ending)
+  @expect_each_lab_sees_its_own()
+}
+
+fn expect_agreement(actions: [Action], wishes: [Wish] = [], ending: Outcome = :lighter) {
+  with_server(() => set_up(wishes).play(actions, ending))
 }
 
 test "the server agrees with a model of the spec" (
@@ -554,7 +638,53 @@ test "labs that do their worst spend just what a plan showed" {
     world.finish_all(:at_worst)
 
     expect world.promises.all((_, promise) => not promise.has_strayed)
-    written = [(2, 5), (2, 6)].map(chain => world.promises[chain])
+    written = [5, 6].map(fragment_id => world.promises[(2, fragment_id, none)])
     expect written.map(promise => (promise.shown_ug(), promise.spent_ug)) == [(3, 3), (80, 80)]
+  })
+}
+
+// Plans chips off grain 5, for the wishes and for two more studies that consume.
+fn set_up_chips(wishes: [Wish]) -> World {
+  var world = set_up(
+    copy wishes + [Wish { pieces: 0, forbids: :air }, Wish { pieces: 0, forbids: :air, size: 1 }]
+  )
+  world.add_grain(500)
+  world.act(:replan_with_chips(margin: 2, loss_ug: 3))
+  expect world.uncut().has(5)
+  world
+}
+
+// Few of the histories above get as far as a cut, so these begin with one that's due.
+test "the server agrees with the model once chips are planned" (
+  actions: Actions,
+  wishes: Wishes,
+  ending: Outcome,
+) {
+  set_time_limit(10m)
+  with_server(() => set_up_chips(wishes).play(actions, ending))
+}
+
+test "the server agrees with the model however a cut turns out, and whichever loan was canceled" {
+  (luck, canceled) = (each(Luck.all), each(5..9))
+  with_server(() => {
+    set_up_chips(varied[1..])
+      .play([:cancel(u8(canceled)), :cut_any(4, luck), :cut_any(4, luck), :replan], :lighter)
+  })
+}
+
+test "cuts and labs that do their worst spend just what a plan of chips showed" {
+  with_server(() => {
+    var world = set_up(varied[1..])
+    world.add_grain(500)
+    expect world.write([
+      Chain { fragment_id: 5, chip_ug: 10, study_ids: [6] },
+      Chain { fragment_id: 5, chip_ug: 41, study_ids: [7, 8] },
+    ])
+
+    world.adopt_latest()
+    world.finish_all(:at_worst)
+    expect world.promises.all((_, promise) => not promise.has_strayed)
+    written = [0, 1].map(number => world.promises[(2, 5, number)])
+    expect written.map(promise => (promise.shown_ug(), promise.spent_ug)) == [(5, 5), (51, 51)]
   })
 }

@@ -28,10 +28,12 @@ pub data Study { id: Int, lab_id: Int, terms: Terms, decision: Text }
 pub type Stage = planned | shipped | received | returned | canceled
 pub Stage is Json
 
-// A chain is known by its plan and by the piece that it starts from.
+// A chain is known by its plan, the piece that it starts from, and its chip's number if it has one.
+pub type ChainKey = (Int, Int, Int?)
+
 pub data Loan {
   id: Int,
-  chain: (Int, Int),
+  chain: ChainKey,
   study_id: Int,
   stage: Stage = :planned,
   piece: Int? = none,
@@ -64,7 +66,16 @@ fn Model.marks(self, id: Int, apart_from_loan: Int? = none) -> List<Text> {
 }
 
 pub fn Model.is_free(self, id: Int) -> Bool {
-  @pieces[id].loss_ug is none and not @loans.any((_, loan) => loan.is_open() and loan.piece == id)
+  @pieces[id].loss_ug is none
+    and not @loans.any((_, loan) => loan.is_open() and loan.piece == id)
+    and @plan_to_cut(id) is none
+}
+
+// Returns the plan that holds a piece until it's cut.
+pub fn Model.plan_to_cut(self, id: Int) -> Int? {
+  if @pieces[id].loss_ug is not none { return none }
+  waiting = @loans.values().filter(loan => loan.is_open() and loan.chain.2 is not none)
+  waiting.first_where(loan => loan.chain.1 == id).map(loan => loan.chain.0)
 }
 
 // `made` has the id and the mass of each new piece.
@@ -98,7 +109,7 @@ pub fn Model.status_of(self, study_id: Int) -> Text {
 
 pub fn Model.cancel(edit self, loan_id: Int) {
   @loans[loan_id].stage = :canceled
-  if @loans[loan_id].piece is some(piece) { @hand_on(loan_id, piece) }
+  if @loans[loan_id].piece is some(piece) { @hand_on(@loans[loan_id].chain, piece) }
 }
 
 pub fn Model.take_back(edit self, loan_id: Int, made: [(Int, Int)], has_run: Bool) {
@@ -110,11 +121,10 @@ pub fn Model.take_back(edit self, loan_id: Int, made: [(Int, Int)], has_run: Boo
 
   @divide(piece, made)
   @loans[loan_id] = Loan { ..loan, stage: :returned, has_run }
-  @hand_on(loan_id, made.sorted_by(((_, mass_ug)) => -mass_ug).first().map(((id, _)) => id))
+  @hand_on(loan.chain, made.sorted_by(((_, mass_ug)) => -mass_ug).first().map(((id, _)) => id))
 }
 
-fn Model.hand_on(edit self, loan_id: Int, piece: Int?) {
-  chain = @loans[loan_id].chain
+pub fn Model.hand_on(edit self, chain: ChainKey, piece: Int?) {
   for _, edit loan in @loans {
     if loan.chain != chain or not loan.is_open() { continue }
     loan.piece = piece
@@ -125,16 +135,21 @@ fn Model.hand_on(edit self, loan_id: Int, piece: Int?) {
 
 // ## Plans
 
-pub data Chain is Json { fragment_id: Int, study_ids: List<Int> }
+pub data Chain is Json { fragment_id: Int, chip_ug: Int? = none, study_ids: List<Int> }
+pub data Leeway is Json { chip_margin_percent: Int = 20, chip_loss_ug: Int = 0 }
 pub data Arrival is Json { mass_ug: Int, exposures: List<Text> }
 
 pub data Step is Json {
   fragment_id: Int,
+  chip: Int?,
+  chip_ug: Int?,
   position: Int,
   study_id: Int,
   arrives: Arrival,
   untouched_spent_ug: Int,
 }
+
+pub fn Leeway.heaviest(self, chip_ug: Int) -> Int { chip_ug * (100 + @chip_margin_percent) / 100 }
 
 pub fn Terms.allows_return(self, masses: [Int], loss_ug: Int) -> Bool {
   @pieces == 0 or (masses.size <= @pieces and loss_ug <= @loss_ug)
@@ -146,22 +161,42 @@ pub fn Terms.worst_masses(self, mass_ug: Int) -> List<Int> {
 }
 
 // Returns the steps that a plan of these chains should show, or none if it should be refused.
-pub fn Model.steps_of(self, chains: [Chain]) -> List<Step>? {
-  (starts, study_ids) =
-    (chains.map(each => each.fragment_id), chains.flat_map(each => each.study_ids))
-  if Set.of(starts).size < starts.size or Set.of(study_ids).size < study_ids.size { return none }
-  if not starts.all(id => @is_free(id)) { return none }
+pub fn Model.steps_of(self, chains: [Chain], leeway: Leeway) -> List<Step>? {
+  study_ids = chains.flat_map(each => each.study_ids)
+  if Set.of(study_ids).size < study_ids.size { return none }
   if not study_ids.all(id => @status_of(id) == "approved") { return none }
 
   var steps = List<Step>()
-  for chain in chains.sorted_by(each => each.fragment_id) { steps.append(try @rehearse(chain)) }
+  for id in Set.of(chains.map(each => each.fragment_id)).keys().sorted() {
+    sharing = chains.filter(each => each.fragment_id == id)
+    chips_ug = sharing.filter_map(each => each.chip_ug)
+    if not @is_free(id) or (sharing.size > 1 and chips_ug.size < sharing.size) { return none }
+
+    taken_ug = chips_ug.sum(chip_ug => leeway.heaviest(chip_ug) + leeway.chip_loss_ug)
+    if chips_ug.size > 100 or taken_ug > @pieces[id].mass_ug { return none }
+    for at, chain in sharing { steps.append(try @rehearse(chain, at, leeway)) }
+  }
+
   steps
 }
 
-fn Model.rehearse(self, chain: Chain) -> List<Step>? {
-  fragment_id = chain.fragment_id
+fn Model.rehearse(self, chain: Chain, number: Int, leeway: Leeway) -> List<Step>? {
+  Chain { fragment_id, chip_ug, .. } = chain
+  chip = chip_ug.map(_ => number)
   var mass_ug = @pieces[fragment_id].mass_ug, marks = @marks(fragment_id), is_past_gentle = false
-  var untouched_ug = if marks.any(mark => mark != "split") { 0 } else { mass_ug }
+  var untouched_ug = mass_ug, cut_away_ug = 0
+  if chip_ug is some(lightest_ug) {
+    mass_ug = lightest_ug
+    marks.push("split")
+    untouched_ug = leeway.heaviest(lightest_ug)
+    cut_away_ug = leeway.chip_loss_ug
+  }
+
+  if marks.any(mark => mark != "split") {
+    untouched_ug = 0
+    cut_away_ug = 0
+  }
+
   var steps = List<Step>()
   for position, study_id in chain.study_ids {
     terms = @studies[study_id].terms
@@ -170,12 +205,13 @@ fn Model.rehearse(self, chain: Chain) -> List<Step>? {
     if is_gentle and is_past_gentle { return none }
 
     is_ruined = terms.pieces == 0 or terms.exposes.any(mark => mark != "split")
-    untouched_spent_ug = if is_ruined { untouched_ug } else { min(terms.loss_ug, untouched_ug) }
+    used_ug = if is_ruined { untouched_ug } else { min(terms.loss_ug, untouched_ug) }
     arrives = Arrival { mass_ug, exposures: all_marks.filter(mark => marks.has(mark)) }
-    steps.push(Step { fragment_id, position, study_id, arrives, untouched_spent_ug })
+    untouched_spent_ug = used_ug + if position == 0 { cut_away_ug } else { 0 }
+    steps.push(Step { fragment_id, chip, chip_ug, position, study_id, arrives, untouched_spent_ug })
 
     is_past_gentle = is_past_gentle or not is_gentle
-    untouched_ug -= untouched_spent_ug
+    untouched_ug -= used_ug
     mass_ug = terms.worst_masses(mass_ug).max() else 0
     marks.extend(terms.effects())
   }
