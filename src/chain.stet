@@ -144,14 +144,42 @@ pub fn forecast_chip(
   studies: [Protocol],
 ) -> List<Visit> {
   require tolerance.takes_ug(chip_ug) <= fragment.mass_ug
+  spec light = chipping.chip_off(fragment, chip_ug)
+  spec heavy = chipping.chip_off(fragment, tolerance.heaviest_ug(chip_ug))
 
+  claim succeeds == every at in 0..studies.size { works_at(light, studies, at) }
+  claim if succeeds {
+    result.size == studies.size
+      and every at, visit in result { is_worst_case(visit.arrives, light, studies[..at]) }
+  }
+
+  claim if succeeds {
+    every at, visit in result {
+      visit.untouched_spent_ug
+        == spending(heavy, studies[..at + 1])
+          - spending(heavy, studies[..at])
+          + if at == 0 { spent_in_cut(fragment, tolerance.chip_loss_ug) } else { 0 }
+    }
+  }
+
+  claim if succeeds and studies.size > 0 {
+    result.sum(visit => visit.untouched_spent_ug)
+      == spending(heavy, studies) + spent_in_cut(fragment, tolerance.chip_loss_ug)
+  }
+
+  proof heavier_works_too(light, heavy, studies)
   lightest = forecast(chipping.chip_off(fragment, chip_ug), studies)
-  heaviest = forecast(chipping.chip_off(fragment, tolerance.heaviest_ug(chip_ug)), studies)
-  lost_ug = if material.is_untouched(fragment.exposures) { tolerance.chip_loss_ug } else { 0 }
-  List.filled_by(studies.size, at => Visit {
-    arrives: lightest[at].arrives,
-    untouched_spent_ug: heaviest[at].untouched_spent_ug + if at == 0 { lost_ug } else { 0 },
-  })
+  var visits = forecast(chipping.chip_off(fragment, tolerance.heaviest_ug(chip_ug)), studies)
+  for at, edit visit in visits { visit.arrives = lightest[at].arrives }
+  if not visits.is_empty() and material.is_untouched(fragment.exposures) {
+    visits[0].untouched_spent_ug += tolerance.chip_loss_ug
+  }
+
+  visits
+}
+
+spec fn spent_in_cut(fragment: Material, loss_ug: Int) -> Int {
+  if is_altering(fragment.exposures) { 0 } else { loss_ug }
 }
 
 fn after(study: Protocol, arrives: Material) -> Material? {

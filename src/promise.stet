@@ -111,7 +111,68 @@ pub proof fn a_return_implies_what_was_planned(study: Protocol, exposure: Exposu
   claim study.marks().has(exposure) == leaves(study, exposure)
 }
 
+// ## Chips
+
+// A piece that a cut could make for a planned chip. It lacks `split` if it's the cut's only piece.
+spec fn is_chip(piece: Material, fragment: Material, chip_ug: Int, tolerance: Tolerance) -> Bool {
+  chipping.is_in_range(piece.mass_ug, chip_ug, tolerance) and every exposure: Exposure {
+    exposure == :split or piece.exposures.has(exposure) == fragment.exposures.has(exposure)
+  }
+}
+
+// Whatever the chip weighs within its range, the labs get what was shown. They and the cut together
+// spend no more than was shown.
+pub proof fn any_chip_keeps_the_promise(
+  fragment: Material,
+  chip_ug: Mass,
+  tolerance: Tolerance,
+  studies: [Protocol],
+  piece: Material,
+  lost_ug: Micrograms,
+  stays: [Stay],
+) {
+  require tolerance.takes_ug(chip_ug) <= fragment.mass_ug, studies.size > 0
+  require is_chip(piece, fragment, chip_ug, tolerance), lost_ug <= tolerance.chip_loss_ug
+  require is_history(piece, studies, stays)
+  claim if forecast_chip(fragment, chip_ug, tolerance, studies) returns visits {
+    every at, stay in stays {
+      is_no_worse(stay.received, visits[at].arrives) and protocol.suits(studies[at], stay.received)
+    }
+  }
+
+  claim if forecast_chip(fragment, chip_ug, tolerance, studies) returns visits {
+    spent_in_cut(fragment, lost_ug) + stays.sum(stay => spent_in(stay))
+      <= visits.sum(visit => visit.untouched_spent_ug)
+  }
+
+  heavier_works_too(chipping.chip_off(fragment, chip_ug), piece, studies)
+  every_arrival(piece, studies, stays)
+  spent_so_far(piece, studies, stays, stays.size)
+}
+
 // ## Lemmas
+
+proof fn heavier_leaves_more(light_ug: Int, heavy_ug: Int, studies: [Protocol]) {
+  require light_ug <= heavy_ug
+  claim worst_mass(light_ug, studies) <= worst_mass(heavy_ug, studies)
+
+  if studies.size > 0 {
+    heavier_leaves_more(light_ug, heavy_ug, studies[..studies.size - 1])
+  }
+}
+
+proof fn heavier_works_too(light: Material, heavy: Material, studies: [Protocol]) {
+  require is_no_worse(heavy, light)
+  claim every at in 0..studies.size {
+    worst_mass(light.mass_ug, studies[..at]) <= worst_mass(heavy.mass_ug, studies[..at])
+  } by {
+    heavier_leaves_more(light.mass_ug, heavy.mass_ug, studies[..at])
+  }
+
+  claim every at in 0..studies.size {
+    if works_at(light, studies, at) { works_at(heavy, studies, at) }
+  }
+}
 
 // The heaviest piece is at least an even share.
 proof fn heaviest_is_enough(study: Protocol, stay: Stay, piece: Material) {

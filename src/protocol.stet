@@ -72,6 +72,11 @@ pub fn Protocol.mass_after(self, mass_ug: Mass) -> Mass? {
 // Returns the least that the study has to be given, for `next_ug` to be sure to go on from it. It's
 // none if no mass would do.
 pub fn Protocol.mass_before(self, next_ug: Mass) -> Mass? {
+  claim every mass_ug: Mass {
+    (result is some(least_ug) and mass_ug >= least_ug)
+      == (mass_ug >= @min_ug and @mass_after(mass_ug) is some(left_ug) and left_ug >= next_ug)
+  }
+
   if @pieces == 0 { return none }
   Mass.of(max(@min_ug, (next_ug - 1) * @pieces + 1 + @loss_ug))
 }
