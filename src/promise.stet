@@ -152,21 +152,10 @@ pub proof fn any_chip_keeps_the_promise(
 
 // ## Lemmas
 
-proof fn heavier_leaves_more(light_ug: Int, heavy_ug: Int, studies: [Protocol]) {
-  require light_ug <= heavy_ug
-  claim worst_mass(light_ug, studies) <= worst_mass(heavy_ug, studies)
-
-  if studies.size > 0 {
-    heavier_leaves_more(light_ug, heavy_ug, studies[..studies.size - 1])
-  }
-}
-
 proof fn heavier_works_too(light: Material, heavy: Material, studies: [Protocol]) {
   require is_no_worse(heavy, light)
   claim every at in 0..studies.size {
     worst_mass(light.mass_ug, studies[..at]) <= worst_mass(heavy.mass_ug, studies[..at])
-  } by {
-    heavier_leaves_more(light.mass_ug, heavy.mass_ug, studies[..at])
   }
 
   claim every at in 0..studies.size {
