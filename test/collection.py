@@ -1,6 +1,10 @@
 #!/usr/bin/env python3
-"""Takes a whole collection through the built program: 500 grains, 20 labs and 1,000 studies."""
+"""Takes a whole collection through the built program: 500 grains, 20 labs and 1,000 studies.
+
+Those are served from whole grains, and then 150 more from chips. slow/chips.py goes further.
+"""
 import concurrent.futures
+import contextlib
 import json
 import os
 import random
@@ -61,16 +65,21 @@ def wait_until_up():
 
 
 def set_up(rng):
-    """Returns each lab's token, and each study's protocol."""
-    tokens, protocols = {}, {}
+    """Returns each lab's token, and the techniques' ids."""
+    tokens = {}
     for n in range(LABS):
         lab = call("POST", "/accounts", {"name": f"Lab {n}", "role": "lab"})["id"]
         tokens[lab] = call("POST", f"/accounts/{lab}/token")["token"]
     for n in range(GRAINS):
         call("POST", "/grains", {"name": f"A{n:04}", "mass_ug": rng.randint(50, 5000)})
 
-    techniques = [call("POST", "/techniques", each)["id"] for each in TECHNIQUES]
-    for n in range(STUDIES):
+    return tokens, [call("POST", "/techniques", each)["id"] for each in TECHNIQUES]
+
+
+def add_studies(rng, tokens, techniques, count):
+    """Returns each study's protocol."""
+    protocols = {}
+    for n in range(count):
         proposal = {
             "title": f"Study {n}",
             "technique_id": rng.choice(techniques),
@@ -78,7 +87,7 @@ def set_up(rng):
         }
         study = call("POST", "/studies", proposal, rng.choice(list(tokens.values())))
         protocols[study["id"]] = call("POST", f"/studies/{study['id']}/approve")["protocol"]
-    return tokens, protocols
+    return protocols
 
 
 def serve(loans, tokens, protocols):
@@ -93,23 +102,37 @@ def serve(loans, tokens, protocols):
         call("POST", f"{path}/return", {"pieces_ug": pieces, "loss_ug": mass - sum(pieces)}, token)
 
 
-def check_plan(tokens, protocols):
+def cut_at_worst(plan, fragment_id):
+    """Makes each chip as heavy as the plan allows, and loses all that it allows."""
+    firsts = [step for step in plan["steps"] if (step["fragment_id"], step["position"]) == (fragment_id, 0)]
+    chips = [step["chip_ug"] * (100 + plan["chip_margin_percent"]) // 100 for step in firsts]
+    loss = plan["chip_loss_ug"] * len(chips)
+    rest = call("GET", f"/fragments/{fragment_id}")["mass_ug"] - sum(chips) - loss
+    report = {"chips_ug": chips, "rest_ug": [rest] if rest else [], "loss_ug": loss}
+    call("POST", f"/fragments/{fragment_id}/cut", report)
+
+
+def check_plan(tokens, protocols, **wishes):
     before = timed("GET", "/inventory")
-    plan = timed("POST", "/plans/suggested", {"name": "Everything"})
+    plan = timed("POST", "/plans/suggested", {"name": "Everything", **wishes})
     print({name: plan[name] for name in ["studies_served", "fragments_used", "untouched_spent_ug"]})
-    assert plan["studies_served"] == STUDIES
-    timed("POST", f"/plans/{plan['id']}/adopt")
+    assert plan["studies_served"] == len(protocols)
+    uncut = timed("POST", f"/plans/{plan['id']}/adopt")["uncut_fragment_ids"]
+    assert bool(uncut) == ("chips" in wishes)
+    for fragment_id in uncut:
+        cut_at_worst(plan, fragment_id)
     timed("GET", "/loans")
 
     loans = {loan["study_id"]: loan for loan in list_all(f"/loans?plan_id={plan['id']}")}
     chains = {}
     for step in plan["steps"]:
-        chains.setdefault(step["fragment_id"], []).append(loans[step["study_id"]])
+        chains.setdefault((step["fragment_id"], step.get("chip")), []).append(loans[step["study_id"]])
     with concurrent.futures.ThreadPoolExecutor(4) as pool:
         list(pool.map(lambda chain: serve(chain, tokens, protocols), chains.values()))
 
     after = timed("GET", "/inventory")
-    assert len(list_all("/studies?status=completed")) == STUDIES
+    completed = [study["id"] for study in list_all("/studies?status=completed")]
+    assert [id for id in completed if id >= min(protocols)] == list(protocols)
     assert 0 < before["untouched_ug"] - after["untouched_ug"] <= plan["untouched_spent_ug"]
     assert after["untouched_ug"] + after["altered_ug"] + after["lost_ug"] == before["registered_ug"]
 
@@ -120,6 +143,30 @@ def check_largest_division():
     timed("POST", f"/fragments/{grain}/treatments", {"exposures": ["air"], "note": "x" * 2000})
     pieces = list_all("/fragments?grain=Boulder&divided=false")
     assert [piece["exposures"] for piece in pieces] == [["air", "split"]] * 1000
+
+
+def check_largest_cut(lab, chain_size):
+    """Cuts the most chips off the heaviest grain, with the most pieces."""
+
+    def add_study(_):
+        study = call("POST", "/studies", {"title": "Chip", "technique_id": 1, "min_ug": 1}, lab)
+        return call("POST", f"/studies/{study['id']}/approve")["id"]
+
+    grain = call("POST", "/grains", {"name": "Quarry", "mass_ug": 10**12})["id"]
+    chains = [
+        {"fragment_id": grain, "chip_ug": 10**9, "study_ids": list(map(add_study, range(chain_size)))}
+        for _ in range(100)
+    ]
+    timed("POST", "/plans/suggested", {"name": "Quarry", "chips": True})
+    plan = timed("POST", "/plans", {"name": "Quarry", "chains": chains})["id"]
+    timed("POST", f"/plans/{plan}/adopt")
+    timed("GET", "/plans")
+
+    report = {"chips_ug": [None, 10**9] * 50, "rest_ug": [10**9] * 950, "loss_ug": 0}
+    pieces = timed("POST", f"/fragments/{grain}/cut", report)["pieces"]
+    planned = list_all(f"/loans?plan_id={plan}&status=planned")
+    assert len(pieces) == 1000 and len(planned) == 50 * chain_size
+    assert [loan["fragment"] for loan in planned if loan["fragment"]] == pieces[:50]
 
 
 def check_largest_return(lab):
@@ -147,15 +194,29 @@ def check_largest_return(lab):
         assert [piece["exposures"] for piece in pieces] == [exposures] * 1000
 
 
-environment = {**os.environ, "ADMIN_TOKEN": CURATOR}
-with open("server.log", "w") as log:
-    server = subprocess.Popen([os.environ["PROGRAM"]], env=environment, stdout=log, stderr=log)
-    try:
-        wait_until_up()
-        tokens, protocols = set_up(random.Random(1))
-        check_plan(tokens, protocols)
-        check_largest_division()
-        check_largest_return(next(iter(tokens.values())))
-    finally:
-        server.terminate()
-        server.wait()
+@contextlib.contextmanager
+def running_server():
+    environment = {**os.environ, "ADMIN_TOKEN": CURATOR}
+    with open("server.log", "w") as log:
+        server = subprocess.Popen([os.environ["PROGRAM"]], env=environment, stdout=log, stderr=log)
+        try:
+            wait_until_up()
+            yield
+        finally:
+            server.terminate()
+            server.wait()
+
+
+def main():
+    rng = random.Random(1)
+    tokens, techniques = set_up(rng)
+    check_plan(tokens, add_studies(rng, tokens, techniques, STUDIES))
+    check_plan(tokens, add_studies(rng, tokens, techniques, 150), chips=True, chip_loss_ug=5)
+    check_largest_division()
+    check_largest_return(next(iter(tokens.values())))
+    check_largest_cut(next(iter(tokens.values())), chain_size=1)
+
+
+if __name__ == "__main__":
+    with running_server():
+        main()
