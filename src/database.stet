@@ -523,15 +523,26 @@ pub Migrations is db.Schema {
                 and step.chip_ug + step.chip_ug * plan.chip_margin_percent / 100)
         """,
     ),
-    // So a fragment that awaits its cut can't be divided in any other way.
-    db_rules.on_update(
+    // So a fragment that awaits its cut can't be divided in any other way. A step from db_rules
+    // would also run for each of the thousands of fragments that a late exposure updates.
+    db.step(
       "cut_leaves_no_chain_without_a_chip",
-      "fragment",
       """
-        new.loss_ug is null or old.loss_ug is not null or not exists (
-          select 1 from loan
-          where loan.chain_id = new.id and loan.is_open and loan.chip is not null
-          group by loan.chip having count(loan.fragment_id) = 0)
+        create function check_chains_have_chips() returns trigger language plpgsql as $$
+        begin
+          if exists (
+            select 1 from loan
+            where loan.chain_id = new.id and loan.is_open and loan.chip is not null
+            group by loan.chip having count(loan.fragment_id) = 0)
+          then
+            raise check_violation using constraint = tg_name, message = tg_name || ' is broken';
+          end if;
+          return null;
+        end $$;
+        create constraint trigger cut_leaves_no_chain_without_a_chip after update of loss_ug on fragment
+          deferrable initially deferred for each row
+          when (old.loss_ug is null and new.loss_ug is not null)
+          execute function check_chains_have_chips()
         """,
     ),
   ]
