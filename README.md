@@ -2,7 +2,8 @@
 
 An HTTP service on Postgres for the curators of an asteroid sample. It tracks how each loan changes
 a grain's condition, and chains approved studies so that one grain serves several, gentlest first.
-Each plan shows how much untouched material it would spend.
+Each plan shows how much untouched material it would spend, and may take chips off a grain so that
+a study gets only what it needs.
 
 ## Running it
 It needs Postgres 14 or later, and makes its own tables. Build it with `stet release`, and set
@@ -37,6 +38,16 @@ Once it's listening, this takes a grain to its first lab and back:
     api $curator /loans/2                                 # holds the 60 µg piece, with air and split
     api $curator /inventory
 
+This goes on to serve another digestion from a chip, and leaves the rest of A0001 untouched:
+
+    api $lab /studies '{"title": "Isotopes", "technique_id": 1, "min_ug": 100}'
+    api $curator /studies/3/approve '{}'
+    api $curator /plans/suggested '{"name": "Summer", "chips": true, "chip_loss_ug": 5}'
+                                                          # a chip of 100 to 120 µg, which spends 125
+    api $curator /plans/2/adopt '{}'                      # uncut_fragment_ids is [1]
+    api $curator /fragments/1/cut '{"chips_ug": [112], "rest_ug": [785], "loss_ug": 3}'
+    api $curator /loans/3/shipment '{}'                   # ships the 112 µg chip
+
 ## The API
 Masses are whole micrograms. The exposures are `air`, `coating`, `resin`, `water`, `heat`,
 `radiation`, `split` and `residue`, which is on whatever comes back once a study that consumes has
@@ -50,15 +61,16 @@ ones. A field marked ? may be left out.
 | `POST /accounts/:id/token` | | Replaces the account's token. For account 1, change `ADMIN_TOKEN` instead |
 | `POST /grains` | `name`, `mass_ug`, `exposures`? | |
 | `GET /fragments`, `/fragments/:id` | `grain`?, `divided`? | `loss_ug` is null until it's divided |
-| `POST /fragments/:id/division` | `pieces_ug`, `loss_ug` | Splits or writes off a fragment that no loan holds |
+| `POST /fragments/:id/division` | `pieces_ug`, `loss_ug` | Splits or writes off a fragment that no loan or plan holds |
+| `POST /fragments/:id/cut` | `chips_ug`, `rest_ug`, `loss_ug` | Divides a fragment that awaits its cut. `chips_ug` has each planned chip's mass, in order, or null if it couldn't be made |
 | `POST /fragments/:id/treatments` | `exposures`, `note`? | |
 | `GET /fragments/:id/treatments` | | Includes those of its ancestors |
 | `GET /inventory` | | The untouched, altered and lost mass |
 | `POST /techniques` | `name`, `forbids`, `exposes`, `loss_ug`?, `pieces`? | The most that it loses (0 by default) and returns (1). With 0 pieces it consumes |
 | `POST /studies/:id/approve`, `/decline` | | |
-| `POST /plans/suggested` | `name`, `fragment_ids`?, `study_ids`?, `max_studies_per_fragment`? | Drafts a plan, by default from all that's free and approved. It leaves out `residue` that `fragment_ids` doesn't name |
-| `POST /plans` | `name`, `chains` of `fragment_id` and `study_ids` | Drafts a plan of your own |
-| `GET /plans`, `/plans/:id` | | Each has its `untouched_spent_ug`, and so has each step |
+| `POST /plans/suggested` | `name`, `fragment_ids`?, `study_ids`?, `max_studies_per_fragment`?, `chips`? | Drafts a plan, by default from all that's free and approved, and with no chips. It leaves out `residue` that `fragment_ids` doesn't name |
+| `POST /plans` | `name`, `chains` of `fragment_id`, `chip_ug`? and `study_ids` | Drafts a plan of your own |
+| `GET /plans`, `/plans/:id` | | Each has its `untouched_spent_ug`, and so has each step. `uncut_fragment_ids` lists what it holds that awaits a cut |
 | `POST /plans/:id/adopt` | | Makes a loan of each step |
 | `DELETE /plans/:id` | | Discards a draft |
 | `POST /loans/:id/shipment`, `/cancel` | | |
@@ -73,6 +85,14 @@ ones. A field marked ? may be left out.
 | `POST /loans/:id/receipt` | `before_treatments`? | With true, a curator says that it arrived before anything recorded on this loan was done to it. A lab gets 403 |
 | `POST /loans/:id/treatments` | `exposures`, `note`? | `GET` lists them |
 | `POST /loans/:id/return` | `pieces_ug`, `loss_ug`, `study_ran`? | No pieces means that it was consumed or lost. It needs a receipt first, unless `study_ran` is false |
+
+Either way of drafting also takes `chip_margin_percent` (0 to 100, and 20 by default) and `chip_loss_ug`
+(the most that's lost for each chip, 0 by default), and every plan shows them. A chip may weigh from its
+`chip_ug` up to that plus the margin, rounded down. A fragment has at most 100 chips, which have to fit in
+it at their heaviest and with their losses, or the plan gets 409 `too_many_chips`. A chip's steps show
+`chip_ug`, and `chip`, its number on that fragment. `max_studies_per_fragment` applies to each chain.
+Shipping gets 409 `not_cut` until the cut, and a cut gets 409 `wrong_chips` if it has the wrong number
+of entries or a chip that's out of range.
 
 A list has `items`, and a `next` to pass as `after`. A request that a rule refuses gets 409, with a
 `code` such as `forbidden_exposure` or `unbalanced`. A write that's sent again with the same
@@ -99,8 +119,17 @@ for as long as others are writing. Send it again when they stop.
 - If the labs keep to their techniques, the heaviest piece goes on, and nothing else happens to it,
   then the material lasts to the end of the chain. Each lab gets at least the mass that was shown,
   with no exposure that wasn't, and together they spend no more untouched material than was shown.
-- Of the chains in which the planner finds room for a study, it picks one where that study adds the
-  least to the spending so far. Finding room, and keeping that running total, are only tested.
+- A chip's chain is accepted, and shown arriving, by those same rules, as a piece of `chip_ug` with its
+  fragment's exposures and `split`. Its spending is that of the heaviest chip in range, and its first
+  step adds `chip_loss_ug` if the fragment is untouched. Whether the chips fit is only tested.
+- Whatever a chip weighs within its range, labs that keep to their techniques get at least what was
+  shown. If its cut lost no more than `chip_loss_ug` for it, they and the cut together spend no more
+  than was shown for that chain. Adding up a plan's chains is only tested.
+- A cut passes the check of its chips exactly when it has an entry for each, and each mass is in its
+  range. The piece that's picked for a chip has the mass that was entered for it, and is neither another
+  chip's nor part of the rest.
+- Without chips, of the chains in which the planner finds room for a study, it picks one where that study
+  adds the least to the spending so far. Finding room, and keeping that running total, are only tested.
 
 The proofs stop at those functions. That the routes give them the right rows, save their answers and
 hand on the heaviest piece is only tested.
@@ -112,17 +141,21 @@ hand on the heaviest piece is only tested.
 - A loan is only shipped or received with material that suits its study, and only shipped once the
   earlier loans of its chain have ended. A receipt with `before_treatments` leaves out that loan's own
   treatments, but not what's inherited or recorded outside it.
-- A loan starts as planned, takes its steps in order, and keeps its study, its lab and its fragment.
+- A loan starts as planned, takes its steps in order, and keeps its study, its lab, its chip and its
+  fragment.
 - A loan is only returned without a receipt if its study goes back to waiting.
 - A returned loan's fragment has been divided, and a completed study has left its exposures on it.
   If that study splits, each piece has `split`, even if there's only one. If it consumes, each has
   `residue`, unless it was returned before that exposure was added.
 - No fragment or study is in two open loans, and a study is scheduled just while it's in one.
+- A chip's chain starts with no fragment, and is first given a piece of the fragment that it was planned
+  on, within its range. That fragment isn't divided while such a chain is left without a piece.
+- No other plan starts a chain on a fragment that awaits its cut, or plans a chip off one that's lent.
 - Exposures, statuses and roles are ones that the program knows, and masses are in its range.
 - The admin has no stored token.
 
-The database doesn't check a plan's figures, that a loan's fragment came from its own chain, or who
-made a change, so no other program should write to it.
+The database doesn't check a plan's figures, that a loan's fragment came from its own chain (apart from
+a chip), or who made a change, so no other program should write to it.
 
 **Only tested:**
 - Who may see and do what. Scenes with and without another lab's study or note check that a lab gets
@@ -130,15 +163,21 @@ made a change, so no other program should write to it.
   token that's replaced while its body is on the way.
 - That the routes accept what they should. Generated histories for two labs are compared with a model
   after each action: fragments, loans and their `spoiled_by`, the studies' statuses, the inventory,
-  which plans are accepted, what they show and what's then spent.
+  which plans and cuts are accepted, what plans show and what's then spent.
 - That a suggestion leaves out `residue` unless it's named.
-- Races, and that a return, an adoption, a cancellation or a division is done once if it's sent again
-  after a crash or a lost reply. The gate tries most of the single faults in those, but not all.
-- Size: test/collection.py takes 500 grains and 1,000 studies through the built program.
-  slow/late_exposure.py, which the gate doesn't run, exposes 10,000 fragments while others are written.
+- Races, and that a return, an adoption, a cancellation, a division or a cut is done once if it's sent
+  again after a crash or a lost reply. The gate tries most of the single faults in those, but not all.
+- Size: test/collection.py takes 500 grains and 1,000 studies through the built program, and cuts 100
+  chips off one grain. The gate doesn't run slow/. There, late_exposure.py exposes 10,000 fragments while
+  others are written, and chips.py serves 1,000 studies from chips and cuts a grain that 5,000 loans await.
 
 The planner is a greedy search, so a plan that serves more or spends less may exist. Each of its chains
-is checked on every call, as a curator's would be. It's tested to leave out no study that would fit
-into one of its chains or onto an unused fragment, and to have no chain or single study that would
-spend less on an unused fragment. Against an exhaustive search of 500 small collections, it serves
-fewer studies in 4 and spends more in 68 others, or about 7% more in all. The test fails if those rise.
+is checked on every call, as a curator's would be. Without chips, it's tested to leave out no study
+that would fit into one of its chains or onto an unused fragment, and to have no chain or single study
+that would spend less on an unused fragment. Against an exhaustive search of 500 small collections, it
+serves fewer studies in 4 and spends more in 68 others, or about 7% more in all. The test fails if
+those rise.
+
+With chips, it's tested on thousands of small collections to keep the four rules that NOTES.md gives.
+Against an exhaustive search of 300, it serves as many studies in all of them, spends more in 10 (1.3%
+more in all), and cuts more fragments in 1 other. That test also fails if those rise.
