@@ -643,13 +643,22 @@ test "labs that do their worst spend just what a plan showed" {
   })
 }
 
-// Plans chips off grain 5, for the wishes and for two more studies that consume.
+// Plans chips off grain 5, for the wishes and for two more studies that consume. A wish that
+// forbids `split` could rightly be given that grain whole, so it waits for a later plan.
 fn set_up_chips(wishes: [Wish]) -> World {
   var world = set_up(
     copy wishes + [Wish { pieces: 0, forbids: :air }, Wish { pieces: 0, forbids: :air, size: 1 }]
   )
   world.add_grain(500)
-  world.act(:replan_with_chips(margin: 2, loss_ug: 3))
+  study_ids = world.model.studies.keys().filter(id => {
+    world.model.status_of(id) == "approved"
+      and not world.model.studies[id].terms.forbids.has("split")
+  })
+
+  asked = json.object().text("name", "Chips").put("chips", true).int("chip_loss_ug", 3)
+  world.adopt_suggestion(
+    suggest(asked.put("fragment_ids", [5]).put("study_ids", study_ids).finish())
+  )
   expect world.uncut().has(5)
   world
 }
@@ -686,5 +695,15 @@ test "cuts and labs that do their worst spend just what a plan of chips showed" 
     expect world.promises.all((_, promise) => not promise.has_strayed)
     written = [0, 1].map(number => world.promises[(2, 5, number)])
     expect written.map(promise => (promise.shown_ug(), promise.spent_ug)) == [(5, 5), (51, 51)]
+  })
+}
+
+test "the server agrees with the model when some studies need whole grains and others take chips" {
+  fussy: List<Wish> = [
+    Wish { also_forbids: :split, pieces: 0 },
+    Wish { also_forbids: :split, pieces: 2 },
+  ]
+  with_server(() => {
+    set_up_chips(fussy).play([:cut_chips(0, :first_crumbles), :replan_with_chips(2, 3)], :lighter)
   })
 }
