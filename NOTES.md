@@ -1,5 +1,13 @@
 # Notes
 
+## Open question
+**How should a piece's mistyped mass be corrected?** The ticket asks that any free fragment's mass can be
+set. But a piece of a division, a cut or a return has been balanced against its parent, so changing it
+alone would break rule 4. Some other figure was wrong too (a sibling, the loss or the parent's mass), and
+the request doesn't say which. So for now only an undivided grain can be corrected, and a new mass for a
+piece gets 409 `unbalanced`. To allow it, the owner has to say which figure gives way. Until then, a piece
+that's lighter than recorded can be divided into one piece and a loss. One that's heavier can't be mended.
+
 ## Rules that must always hold
 1. A fragment has every exposure that its parent had.
 2. No exposure is ever erased.
@@ -18,6 +26,8 @@
 11. A chain that's planned on a chip starts with a piece of its own, within the range shown, and never
     gets the rest of the fragment.
 12. A cut balances, and its pieces have every exposure of their parent.
+13. Only a curator can correct a mass, and never that of material that's promised or lent.
+14. Every correction stays on record, with the mass before and after it.
 
 ## Other rules
 - A study can forbid any exposure, and not just the three that the spec names.
@@ -28,7 +38,7 @@
   `residue` if it consumes.
 - An exposure that comes to light late is recorded, and reaches every fragment that came from that
   material. A study may have received one by then, and all the service can do is say so.
-- A grain can't gain mass, even under a coating. Labs report the asteroid material alone.
+- A grain can't gain mass on a loan, even under a coating. Labs report the asteroid material alone.
 - Material is only lent through an adopted plan, and comes back to the curators between labs.
 - A study is gentle if its technique exposes nothing, loses nothing and returns one piece. A plan
   that has a gentle study after any other is refused, even if a curator wrote it.
@@ -80,7 +90,14 @@
 - Ids count up, so from its own a lab can tell how many studies, loans, treatments and fragments there
   are. Of what they say, it only sees the mass and the exposures of material that's promised or lent
   to it.
-- Grains, techniques, a study's terms, masses and treatments can't be edited, even to mend a mistake.
+- Names, techniques, a study's terms, recorded losses and treatments can't be edited, even to mend a
+  mistake. Nor can a mass, apart from that of a free grain.
+- A correction is refused for a mass that's out of range (400), then for an unknown fragment, then as
+  `divided` or `fragment_unavailable`. After those, the mass that it already has gets 200, even for a piece.
+- A correction isn't a loss or a gain. It changes the registered mass, and leaves a grain as untouched as
+  it was.
+- Only its note marks a treatment as a correction. One that's written by hand with the same words looks
+  alike, and changes no mass.
 - A study's `min_ug` has to be more than its technique's loss, unless the technique consumes.
 - A chain has at most 50 studies, a fragment 100 planned chips, a division or a return 1,000 pieces, and
   a grain a tonne. Labs have no quotas, since curators choose who gets an account.
