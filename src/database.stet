@@ -545,5 +545,44 @@ pub Migrations is db.Schema {
           execute function check_chains_have_chips()
         """,
     ),
+    // A mass only changes if nothing holds the fragment, and its latest treatment records the
+    // change. Like the rule above, it's a plain trigger so that a late exposure doesn't run it.
+    db.step(
+      "correction_is_free_and_recorded",
+      """
+        create function check_correction() returns trigger language plpgsql as $$
+        begin
+          if exists (select 1 from loan where loan.fragment_id = new.id and loan.is_open)
+            or exists (
+              select 1 from loan where loan.chain_id = new.id and loan.is_open and loan.chip is not null)
+          then
+            raise check_violation using constraint = 'held_mass_is_final', message = 'held_mass_is_final is broken';
+          end if;
+          if (select note from treatment where fragment_id = new.id order by id desc limit 1)
+            is distinct from format('Mass corrected from %s to %s micrograms.', old.mass_ug, new.mass_ug)
+          then
+            raise check_violation using constraint = 'correction_is_noted', message = 'correction_is_noted is broken';
+          end if;
+          return null;
+        end $$;
+        create constraint trigger correction_is_free_and_recorded after update of mass_ug on fragment
+          deferrable initially deferred for each row when (new.mass_ug <> old.mass_ug)
+          execute function check_correction()
+        """,
+    ),
+    // This replaces `history_is_only_added_to`. A grain's mass may now change until it's divided. A
+    // piece's never does, since it has been balanced against its parent.
+    db_rules.on_update(
+      "fragment_keeps_its_history",
+      "fragment",
+      """
+        new.exposures @> old.exposures
+          and (new.id, new.grain) = (old.id, old.grain)
+          and (new.mass_ug = old.mass_ug or (new.parent_id is null and new.loss_ug is null))
+          and new.parent_id is not distinct from old.parent_id
+          and (old.loss_ug is null or new.loss_ug = old.loss_ug)
+        """,
+    ),
+    db_rules.drop("history_is_only_added_to"),
   ]
 }

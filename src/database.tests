@@ -367,6 +367,74 @@ test "the database refuses two steps or two loans at one place in a chain" {
   })
 }
 
+// ## Corrections
+
+// Sets the mass of fragment 1, and adds a treatment to `noted_on`.
+fn correct_by_hand(mass_ug: Int, note: Str, noted_on: Int = 1) -> Sql {
+  """
+    with corrected as (update fragment set mass_ug = {mass_ug} where id = 1)
+    insert into treatment (fragment_id, exposures, note, recorded_by)
+    values ({noted_on}, array[]::text[], {note}, 1)
+    """
+}
+
+fn noting(before_ug: Int, after_ug: Int) -> Text {
+  "Mass corrected from {before_ug} to {after_ug} micrograms."
+}
+
+test "the database only changes a mass with a record of what it was and what it is" {
+  with_server(() => {
+    (_, other) = (add_grain("A0001", 60), add_grain("A0002", 60))
+    for write in [
+      correct_by_hand(70, ""),
+      correct_by_hand(70, noting(61, 70)),
+      correct_by_hand(70, noting(60, 71)),
+      correct_by_hand(70, noting(60, 70), noted_on: other),
+    ] {
+      expect is_stopped_by("correction_is_noted", write)
+    }
+
+    expect refusal_of(correct_by_hand(70, noting(60, 70))) is none
+    expect refusal_of(correct_by_hand(60, noting(70, 60))) is none
+
+    // The first record doesn't cover the same change again.
+    expect is_stopped_by("correction_is_noted", "update fragment set mass_ug = 70 where id = 1")
+  })
+}
+
+test "the database refuses to correct a grain that's promised, lent or awaiting its cut" {
+  status = each(none, some(Status.planned), some(Status.shipped), some(Status.received))
+  with_server(() => {
+    if status is some(reached) { lend_until(reached) } else { plan_a_chip() }
+    write = correct_by_hand(70, noting(curator().get("/fragments/1").int_at("mass_ug"), 70))
+    expect is_stopped_by("held_mass_is_final", write)
+    if status != Status.received {
+      _ = curator().post("/loans/1/cancel", "")
+      expect refusal_of(write) is none
+    }
+  })
+}
+
+test "the database refuses to rewrite a division, even on record and in balance" {
+  // Each adds to the masses of the grain and of its two pieces, and to the loss.
+  (added_ug, more_lost_ug) = each(([0, 1, -1], 0), ([1, 1, 0], 0), ([1, 0, 0], 1), ([0, -1, 0], 1))
+  with_server(() => {
+    _ = scenes.chip(add_grain("A0001", 60), [30, 25], 5)
+    expect is_stopped_by(
+      "fragment_keeps_its_history",
+      """
+        with rewritten as (
+          update fragment
+          set mass_ug = mass_ug + ({added_ug[..]}::bigint[])[id], loss_ug = loss_ug + {more_lost_ug}
+          returning id, mass_ug - ({added_ug[..]}::bigint[])[id] as before_ug, mass_ug)
+        insert into treatment (fragment_id, exposures, note, recorded_by)
+        select id, array[]::text[], format('Mass corrected from %s to %s micrograms.', before_ug, mass_ug), 1
+        from rewritten
+        """,
+    )
+  })
+}
+
 // ## A study's terms
 
 test "the database refuses to change the terms of a study or a technique" {

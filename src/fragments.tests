@@ -91,11 +91,11 @@ test "the database refuses a write that loses mass or an exposure" {
       "update fragment set exposures = array['air', 'heat'] where id = 1",
     )
     expect is_stopped_by(
-      "history_is_only_added_to",
+      "fragment_keeps_its_history",
       "update fragment set exposures = array['heat'] where id = {lone}",
     )
     expect is_stopped_by(
-      "history_is_only_added_to",
+      "correction_is_noted",
       "update fragment set mass_ug = 51 where id = {lone}",
     )
     expect is_stopped_by("fragment_is_kept", "delete from fragment where id = {lone}")
