@@ -31,8 +31,9 @@ fn set_up_lab(name: Str) -> Customer {
   _ = lab.post("{paths[3]}/return", weighing([30, 25], 5))
   _ = propose(lab, technique, 10)
 
-  fragment_id = add_grain("{name} chipped", 60)
+  fragment_id = add_grain("{name} chipped", 600)
   on_chip = Written { fragment_id, chip_ug: 10, study_ids: [add_study(lab, technique, 10)] }
+  _ = scenes.correct(fragment_id, 60)
   _ = scenes.adopt(scenes.draft_chips([on_chip]))
   _ = scenes.cut(fragment_id, [10], [50], 0)
 

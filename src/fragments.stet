@@ -42,6 +42,19 @@ pub fn available(edit tx: Tx, among: List<Id<Fragments>>?) -> List<Fragment> {
   tx.all<Fragment>("select * from {rows} order by id")
 }
 
+pub fn Fragment.check_undivided(self) {
+  if @loss_ug is not none {
+    fail error.conflict("that fragment has already been divided or used up", code: "divided")
+  }
+}
+
+// Fails if a loan holds the fragment, or if it awaits its cut.
+pub fn check_not_held(edit tx: Tx, fragment: Fragment) {
+  if fragment.loss_ug is none and available(edit tx, [fragment.id]).is_empty() {
+    fail error.conflict("a loan holds that fragment", code: "fragment_unavailable")
+  }
+}
+
 type GrainName = Text where 1 <= it.char_count() <= 100
 data NewGrain is Json { name: GrainName, mass_ug: Mass, exposures: List<Exposure> = [] }
 
@@ -110,9 +123,7 @@ data NewPiece is Row { grain: Text, parent_id: Id<Fragments>, material: Material
 // Replaces a fragment with its pieces, and returns them in the order that they were weighed in.
 pub fn divide(edit tx: Tx, parent: Fragment, weighing: Weighing) -> List<Fragment> {
   error.check(weighing.pieces_ug.size <= max_pieces, "there may be at most {max_pieces} pieces")
-  if parent.loss_ug is not none {
-    fail error.conflict("that fragment has already been divided or used up", code: "divided")
-  }
+  parent.check_undivided()
 
   pieces = material.divide(parent.material(), weighing) else fail error.conflict(
     "the pieces and the loss have to add up to {parent.mass_ug} micrograms",
@@ -140,9 +151,6 @@ fn divide_in_vault(
   weighing: Weighing,
 ) -> Created<Division> {
   fragment = error.found(find(edit tx, id))
-  if fragment.loss_ug is none and available(edit tx, [id]).is_empty() {
-    fail error.conflict("a loan holds that fragment", code: "fragment_unavailable")
-  }
-
+  check_not_held(edit tx, fragment)
   Created(Division { pieces: divide(edit tx, fragment, weighing) })
 }

@@ -11,6 +11,7 @@ import server/db { Db, Tx }
 import server/http
 import ./access { Role }
 import ./accounts
+import ./corrections
 import ./cuts
 import ./database
 import ./fragments
@@ -25,6 +26,7 @@ fn add_routes(edit router: access.Router) {
   accounts.add_routes(edit router)
   fragments.add_routes(edit router)
   treatments.add_routes(edit router)
+  corrections.add_routes(edit router)
   techniques.add_routes(edit router)
   studies.add_routes(edit router)
   plans.add_routes(edit router)

@@ -62,6 +62,10 @@ pub fn cut(fragment_id: Int, chips_ug: [Int?], rest_ug: [Int], loss_ug: Int) -> 
   curator().post("/fragments/{fragment_id}/cut", cut_report(chips_ug, rest_ug, loss_ug))
 }
 
+pub fn correct(fragment_id: Int, mass_ug: Int, by: TestClient = curator()) -> Reply {
+  by.post("/fragments/{fragment_id}/correction", json.object().int("mass_ug", mass_ug).finish())
+}
+
 pub fn exposures_of(fragment_id: Int) -> Text {
   curator().get("/fragments/{fragment_id}").json_at("exposures")
 }

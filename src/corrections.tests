@@ -1,0 +1,178 @@
+import keys
+import server/scenarios
+import ./scenes {
+  Written, add_account, add_grain, add_lab, add_study, add_techniques, adopt, chip, correct,
+  curator, deliver, draft, is_conflict, schedule_chain, suggest, weighing, with_new_token,
+  with_server,
+}
+
+with scenarios
+with keys.Keys, KeyChecks = scenes.fake_keys()
+
+// Returns the id of an approved study that consumes, and asks 50 µg.
+fn add_digestion() -> Int { add_study(add_lab("Sendai"), add_techniques().digestion, 50) }
+
+fn mass_of(fragment_id: Int) -> Int { curator().get("/fragments/{fragment_id}").int_at("mass_ug") }
+
+fn notes_on(fragment_id: Int) -> List<Text> {
+  listed = curator().get("/fragments/{fragment_id}/treatments")
+  List.filled_by(listed.int_at("items.size"), at => listed.text_at("items.{at}.note"))
+}
+
+fn inventory(fields: [Str]) -> List<Int> {
+  totals = curator().get("/inventory")
+  fields.map(field => totals.int_at(field))
+}
+
+// All that a refused correction has to leave as it was.
+fn records_of(fragment_id: Int) -> List<Text> {
+  ["/fragments", "/fragments/{fragment_id}/treatments", "/inventory"].map(
+    path => curator().get(path).body
+  )
+}
+
+test "a correction changes a grain's mass and nothing else, and says who made it and when" {
+  with_server(() => {
+    grain = add_grain("A0001", 9000, `["heat"]`)
+    ada = add_account("Ada", "curator")
+    scenarios.wait(2h)
+    corrected = correct(grain, 900, by: with_new_token("Ada", ada))
+    expect corrected.status() == 200
+    expect corrected.body
+      == `{"id":1,"grain":"A0001","parent_id":null,"mass_ug":900,"exposures":["heat"],"loss_ug":null}`
+    expect inventory(["registered_ug", "altered_ug", "lost_ug"]) == [900, 900, 0]
+
+    expect notes_on(grain) == ["Mass corrected from 9000 to 900 micrograms."]
+    listed = curator().get("/fragments/{grain}/treatments")
+    expect listed.json_at("items.0.exposures") == "[]"
+      and listed.json_at("items.0.loan_id") == "null"
+    expect listed.int_at("items.0.recorded_by") == ada
+    expect listed.text_at("items.0.recorded_at").starts_with("2027-03-01T11:00")
+  })
+}
+
+test "each change of mass is recorded, and a division goes by the last" {
+  with_server(() => {
+    grain = add_grain("A0001", 90)
+    for mass_ug in [900, 950, 950] { expect correct(grain, mass_ug).status() == 200 }
+    notes: List<Text> = [
+      "Mass corrected from 90 to 900 micrograms.",
+      "Mass corrected from 900 to 950 micrograms.",
+    ]
+    expect notes_on(grain) == notes
+    expect inventory(["untouched_ug", "free_untouched_ug"]) == [950, 950]
+
+    expect is_conflict(chip(grain, [90], 0), "unbalanced")
+    pieces = chip(grain, [900, 50], 0)
+    expect pieces.status() == 201 and notes_on(pieces.int_at("pieces.1.id")) == notes
+    for mass_ug in [950, 951] { expect is_conflict(correct(grain, mass_ug), "divided") }
+  })
+}
+
+test "a suggestion goes by the corrected mass" {
+  with_server(() => {
+    (grain, study) = (add_grain("A0001", 40), add_digestion())
+    expect suggest().json_at("unplaced_study_ids") == "[{study}]"
+    expect correct(grain, 60).status() == 200
+    plan = suggest()
+    expect plan.int_at("studies_served") == 1 and plan.int_at("untouched_spent_ug") == 60
+  })
+}
+
+test "a draft is judged by the corrected mass, which can't change while its loan is open" {
+  with_server(() => {
+    grain = add_grain("A0001", 100)
+    plan = draft([(grain, [add_digestion()])])
+    expect correct(grain, 80).status() == 200 and is_conflict(adopt(plan), "stale_plan")
+    expect correct(grain, 40).status() == 200 and is_conflict(adopt(plan), "too_light")
+    expect correct(grain, 100).status() == 200 and adopt(plan).status() == 200
+
+    for step in ["shipment", "cancel"] {
+      for mass_ug in [110, 100] {
+        expect is_conflict(correct(grain, mass_ug), "fragment_unavailable")
+      }
+
+      expect mass_of(grain) == 100 and notes_on(grain).size == 3
+      expect curator().post("/loans/1/{step}", "").status() == 200
+    }
+
+    expect correct(grain, 110).status() == 200
+  })
+}
+
+test "a draft's chip has to fit in the corrected mass, which can't change before the cut" {
+  with_server(() => {
+    fragment_id = add_grain("A0001", 1000)
+    chains: List<Written> = [Written { fragment_id, chip_ug: 100, study_ids: [add_digestion()] }]
+    plan =
+      curator().post("/plans", json.object().text("name", "Chip").put("chains", chains).finish())
+    expect correct(fragment_id, 119).status() == 200 and is_conflict(adopt(plan), "too_many_chips")
+    expect correct(fragment_id, 120).status() == 200
+    expect adopt(plan).int_at("untouched_spent_ug") == 120
+    for mass_ug in [130, 120] {
+      expect is_conflict(correct(fragment_id, mass_ug), "fragment_unavailable")
+    }
+  })
+}
+
+test "a correction needs a curator, a mass and a fragment" {
+  with_server(() => {
+    grain = add_grain("A0001", 900)
+    before = records_of(grain)
+    expect correct(grain, 90, by: add_lab("Sendai")).status() == 403
+    for body in [`{"mass_ug":0}`, `{"mass_ug":1.5}`, `{"mass_ug":1000000000001}`, `{}`, ""] {
+      expect curator().post("/fragments/{grain}/correction", body).status() == 400
+    }
+
+    expect correct(999, 90).status() == 404
+    expect records_of(grain) == before
+  })
+}
+
+test "a correction takes the least and the greatest mass, and notes them in plain digits" {
+  with_server(() => {
+    grain = add_grain("A0001", 900)
+    for mass_ug in [1_000_000_000_000, 1] { expect correct(grain, mass_ug).status() == 200 }
+    expect notes_on(grain)[1] == "Mass corrected from 1000000000000 to 1 micrograms."
+  })
+}
+
+test "a grain that has been used up can't be corrected" {
+  with_server(() => {
+    grain = add_grain("A0001", 900)
+    _ = chip(grain, [], 900)
+    for mass_ug in [90, 900] { expect is_conflict(correct(grain, mass_ug), "divided") }
+  })
+}
+
+test "a piece keeps the mass that balances its parent, whether or not the loss could cover a change" {
+  masses: List<Int> = each([600, 290], [600])
+  with_server(() => {
+    piece = chip(add_grain("A0001", 900), masses, 900 - masses.sum()).int_at("pieces.0.id")
+    before = records_of(piece)
+    for mass_ug in [60, 599, 601, 6000] {
+      expect is_conflict(correct(piece, mass_ug), "unbalanced")
+    }
+
+    expect correct(piece, 600).body == curator().get("/fragments/{piece}").body
+    expect records_of(piece) == before
+  })
+}
+
+test "a returned piece is unavailable while the next loan holds it" {
+  with_server(() => {
+    (lab, catalog, grain) = (add_lab("Sendai"), add_techniques(), add_grain("A0001", 100))
+    paths = schedule_chain(grain, List.filled_by(2, _ => add_study(lab, catalog.imaging, 50)))
+    deliver(lab, paths[0])
+    expect is_conflict(correct(grain, 110), "fragment_unavailable")
+
+    returned = lab.post("{paths[0]}/return", weighing([60, 40], 0))
+    (held, free) = (returned.int_at("pieces.0.id"), returned.int_at("pieces.1.id"))
+    for mass_ug in [60, 61] {
+      expect is_conflict(correct(held, mass_ug), "fragment_unavailable")
+    }
+
+    expect is_conflict(correct(free, 41), "unbalanced")
+    expect is_conflict(correct(grain, 110), "divided")
+  })
+}
