@@ -228,6 +228,37 @@ fn World.cut_chips(edit self, id: Int, luck: Luck) {
   }
 }
 
+// ## Corrections
+
+type Reweighing = same | tenth | one_less | one_more | tenfold
+
+fn Reweighing.of(self, mass_ug: Int) -> Int {
+  match self {
+    :same => mass_ug
+    :tenth => mass_ug.ceil_div(10)
+    :one_less => max(mass_ug - 1, 1)
+    :one_more => mass_ug + 1
+    :tenfold => min(mass_ug * 10, 1_000_000_000_000)
+  }
+}
+
+data Noted is Json { exposures: List<Text>, note: Text }
+
+fn World.correct(edit self, id: Int, reweighing: Reweighing) {
+  mass_ug = reweighing.of(@model.pieces[id].mass_ug)
+  reply = scenes.correct(id, mass_ug)
+  if @model.correct(id, mass_ug) is some(code) {
+    expect scenes.is_conflict(reply, code)
+  } else {
+    expect json.decode<ShownPiece>(reply.body) == @model.shown_piece(id)
+  }
+
+  // Every other treatment in these histories has an exposure.
+  history = listed<Noted>(curator(), "/fragments/{id}/treatments")
+  expect history.filter(each => each.exposures.is_empty()).map(each => each.note)
+    == @model.shown_corrections(id)
+}
+
 // ## Studies
 
 type Mark = air | coating | resin | split | residue
@@ -379,6 +410,8 @@ type Action =
   | report_on_any(u8, Mark)
   | leak(u8, Mark)
   | cut(u8, Outcome)
+  | correct_free(u8, Reweighing)
+  | correct_any(u8, Reweighing)
   | propose(Wish)
   | decide(u8, Decision)
   | replan
@@ -428,6 +461,12 @@ fn World.act(edit self, action: Action) {
       expect reply.status() == if is_free { 201 } else { 409 }
       if is_free { @model.divide(piece.id, pieces_made(reply, masses)) }
     }
+    :correct_free(choice, reweighing) => {
+      free = @model.pieces.keys().filter(id => @model.is_free(id))
+      @correct(pick(free, choice) else return, reweighing)
+    }
+    :correct_any(choice, reweighing) =>
+      @correct(pick(@model.pieces.keys(), choice) else return, reweighing)
     :propose(wish) => _ = @propose(wish)
     :decide(choice, decision) => @decide(pick(@model.studies.keys(), choice) else return, decision)
     :replan => @adopt_suggestion(suggest())
@@ -705,5 +744,19 @@ test "the server agrees with the model when some studies need whole grains and o
   ]
   with_server(() => {
     set_up_chips(fussy).play([:cut_chips(0, :first_crumbles), :replan_with_chips(2, 3)], :lighter)
+  })
+}
+
+test "the server agrees with the model on a correction of each fragment, whatever holds it" {
+  reweighing = each(Reweighing.all)
+  with_server(() => {
+    var world = set_up_chips(varied[1..])
+    for action in [Action.advance_all(:whole), :finish(0, :halved), :cut_chips(0, :lightest)] {
+      world.act(action)
+      for id in world.model.pieces.keys() { world.correct(id, reweighing) }
+      world.expect_same()
+    }
+
+    world.play([:replan], :lighter)
   })
 }

@@ -23,6 +23,7 @@ pub fn Terms.effects(self) -> List<Text> {
 
 pub data Piece { id: Int, parent: Int?, mass_ug: Int, loss_ug: Int? = none }
 data Marking { piece: Int, mark: Text, by_loan: Int? }
+data Correction { piece: Int, before_ug: Int, after_ug: Int }
 pub data Study { id: Int, lab_id: Int, terms: Terms, decision: Text }
 
 pub type Stage = planned | shipped | received | returned | canceled
@@ -46,6 +47,7 @@ pub data Loan {
 pub data Model {
   pieces: Map<Int, Piece> = Map(),
   markings: List<Marking> = [],
+  corrections: List<Correction> = [],
   studies: Map<Int, Study> = Map(),
   loans: Map<Int, Loan> = Map(),
 }
@@ -85,6 +87,34 @@ pub fn Model.divide(edit self, id: Int, made: [(Int, Int)]) {
     @pieces[piece_id] = Piece { id: piece_id, parent: id, mass_ug }
     if made.size > 1 { @mark(piece_id, ["split"]) }
   }
+}
+
+// A piece's micrograms equal those of its pieces plus its loss.
+fn Model.is_balanced(self) -> Bool {
+  @pieces.all((id, piece) => {
+    loss_ug = piece.loss_ug else return true
+    made = @pieces.values().filter(other => other.parent == id)
+    made.sum(other => other.mass_ug) + loss_ug == piece.mass_ug
+  })
+}
+
+// Returns the code that it's refused with, if it is.
+pub fn Model.correct(edit self, id: Int, after_ug: Int) -> Text? {
+  if @pieces[id].loss_ug is not none { return "divided" }
+  if not @is_free(id) { return "fragment_unavailable" }
+
+  before_ug = @pieces[id].mass_ug
+  @pieces[id].mass_ug = after_ug
+  if not @is_balanced() {
+    @pieces[id].mass_ug = before_ug
+    return "unbalanced"
+  }
+
+  if after_ug != before_ug {
+    @corrections.push(Correction { piece: id, before_ug, after_ug })
+  }
+
+  none
 }
 
 // ## Loans
@@ -232,6 +262,12 @@ pub data ShownPiece is Json {
 pub fn Model.shown_piece(self, id: Int) -> ShownPiece {
   Piece { parent, mass_ug, loss_ug, .. } = @pieces[id]
   ShownPiece { id, parent_id: parent, mass_ug, exposures: @marks(id), loss_ug }
+}
+
+pub fn Model.shown_corrections(self, id: Int) -> List<Text> {
+  @corrections
+    .filter(made => @comes_from(id, made.piece))
+    .map(made => "Mass corrected from {made.before_ug} to {made.after_ug} micrograms.")
 }
 
 pub data ShownStudy is Json { id: Int, lab_id: Int, status: Text }
