@@ -1,9 +1,10 @@
 import keys
+import tasks
 import server/scenarios
 import ./scenes {
   Written, add_account, add_grain, add_lab, add_study, add_techniques, adopt, chip, correct,
-  curator, deliver, draft, is_conflict, schedule_chain, suggest, weighing, with_new_token,
-  with_server,
+  curator, deliver, draft, draft_chips, is_conflict, schedule_chain, suggest, weighing,
+  with_new_token, with_server,
 }
 
 with scenarios
@@ -174,5 +175,76 @@ test "a returned piece is unavailable while the next loan holds it" {
 
     expect is_conflict(correct(free, 41), "unbalanced")
     expect is_conflict(correct(grain, 110), "divided")
+  })
+}
+
+// ## Races
+
+test "corrections at once are each recorded from the mass that the one before left" {
+  with_server(() => {
+    grain = add_grain("A0001", 100)
+    replies = simulate(only: [], () => tasks.map_index(2, i => correct(grain, 80 + i)))
+    expect replies.all(reply => reply.status() == 200)
+
+    (first_ug, last_ug) = if mass_of(grain) == 81 { (80, 81) } else { (81, 80) }
+    expect mass_of(grain) == last_ug
+    expect notes_on(grain) == [
+      "Mass corrected from 100 to {first_ug} micrograms.",
+      "Mass corrected from {first_ug} to {last_ug} micrograms.",
+    ]
+  })
+}
+
+test "of a correction and an adoption at once, only one is done" {
+  chip_ug = each(none, some(50))
+  with_server(() => {
+    fragment_id = add_grain("A0001", 100)
+    plan = draft_chips([Written { fragment_id, chip_ug, study_ids: [add_digestion()] }])
+    replies = simulate(only: [], () => {
+      tasks.map_index(2, i => if i == 0 { correct(fragment_id, 60) } else { adopt(plan) })
+    })
+
+    if replies[0].status() == 200 {
+      expect is_conflict(replies[1], if chip_ug is none { "stale_plan" } else { "too_many_chips" })
+      expect mass_of(fragment_id) == 60 and notes_on(fragment_id).size == 1
+    } else {
+      expect is_conflict(replies[0], "fragment_unavailable") and replies[1].status() == 200
+      expect mass_of(fragment_id) == 100 and notes_on(fragment_id).is_empty()
+    }
+  })
+}
+
+test "of a correction and a division at once, only one is done" {
+  with_server(() => {
+    grain = add_grain("A0001", 100)
+    replies = simulate(only: [], () => {
+      tasks.map_index(2, i => if i == 0 { correct(grain, 60) } else { chip(grain, [70, 30], 0) })
+    })
+
+    is_corrected = replies[0].status() == 200
+    if is_corrected {
+      expect is_conflict(replies[1], "unbalanced")
+    } else {
+      expect is_conflict(replies[0], "divided") and replies[1].status() == 201
+    }
+
+    expect inventory(["registered_ug", "untouched_ug"])
+      == if is_corrected { [60, 60] } else { [100, 100] }
+  })
+}
+
+test "a suggestion that a correction overtakes can't be adopted" {
+  with_server(() => {
+    (grain, _) = (add_grain("A0001", 100), add_digestion())
+    replies = simulate(only: [], () => {
+      tasks.map_index(2, i => if i == 0 { suggest() } else { correct(grain, 40) })
+    })
+
+    expect replies[1].status() == 200
+    if replies[0].status() != 201 {
+      expect is_conflict(replies[0], "too_light")
+    } else if replies[0].int_at("studies_served") > 0 {
+      expect is_conflict(adopt(replies[0]), "too_light")
+    }
   })
 }

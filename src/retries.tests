@@ -116,6 +116,27 @@ test "a division that's sent again makes one set of pieces, whatever failed the 
   })
 }
 
+test "a correction that's sent again is recorded once, whatever failed the first time" {
+  set_time_limit(5m)
+  with_server(() => {
+    path = "/fragments/{add_grain("A0001", 600)}"
+    corrected = post_twice(
+      "{path}/correction",
+      `{"mass_ug":60}`,
+      () => "{whole_masses()}; {curator().get("{path}/treatments").int_at("items.size")} noted",
+      before: "[600], lost 0; 0 noted",
+      after: "[60], lost 0; 1 noted",
+    )
+
+    expect corrected.status() == 200 and corrected.int_at("mass_ug") == 60
+
+    // A repeat that arrives late doesn't undo a later correction.
+    _ = scenes.correct(1, 65)
+    expect post_with_key("{path}/correction", `{"mass_ug":60}`).body == corrected.body
+    expect whole_masses() == "[65], lost 0"
+  })
+}
+
 data Holding is Json { fragment: Weighed? }
 
 // A try that's rolled back uses up ids, so this gives the mass that each loan holds.
