@@ -145,6 +145,20 @@ def check_largest_division():
     assert [piece["exposures"] for piece in pieces] == [["air", "split"]] * 1000
 
 
+def check_largest_correction():
+    """Corrects a grain to the greatest mass, and then more times than a page of treatments holds."""
+    grain = call("POST", "/grains", {"name": "Mistyped", "mass_ug": 1})["id"]
+    before = call("GET", "/inventory")["registered_ug"]
+    masses = [1] + [10**12 - n for n in range(250)]
+    timed("POST", f"/fragments/{grain}/correction", {"mass_ug": masses[1]})
+    for mass in masses[2:]:
+        call("POST", f"/fragments/{grain}/correction", {"mass_ug": mass})
+
+    notes = [each["note"] for each in list_all(f"/fragments/{grain}/treatments?limit=200")]
+    assert notes == [f"Mass corrected from {old} to {new} micrograms." for old, new in zip(masses, masses[1:])]
+    assert call("GET", "/inventory")["registered_ug"] == before + masses[-1] - 1
+
+
 def check_largest_cut(lab, chain_size):
     """Cuts the most chips off the heaviest grain, with the most pieces."""
 
@@ -215,6 +229,7 @@ def main():
     check_largest_division()
     check_largest_return(next(iter(tokens.values())))
     check_largest_cut(next(iter(tokens.values())), chain_size=1)
+    check_largest_correction()
 
 
 if __name__ == "__main__":
