@@ -96,6 +96,8 @@ that's lighter than recorded can be divided into one piece and a loss. One that'
   `divided` or `fragment_unavailable`. After those, the mass that it already has gets 200, even for a piece.
 - A correction isn't a loss or a gain. It changes the registered mass, and leaves a grain as untouched as
   it was.
+- A suggestion goes by a mass that's corrected during its search, and is refused as a written plan would
+  be if its chains no longer fit.
 - Only its note marks a treatment as a correction. One that's written by hand with the same words looks
   alike, and changes no mass.
 - A study's `min_ug` has to be more than its technique's loss, unless the technique consumes.

@@ -63,6 +63,7 @@ ones. A field marked ? may be left out.
 | `GET /fragments`, `/fragments/:id` | `grain`?, `divided`? | `loss_ug` is null until it's divided |
 | `POST /fragments/:id/division` | `pieces_ug`, `loss_ug` | Splits or writes off a fragment that no loan or plan holds |
 | `POST /fragments/:id/cut` | `chips_ug`, `rest_ug`, `loss_ug` | Divides a fragment that awaits its cut. `chips_ug` has each planned chip's mass, in order, or null if it couldn't be made |
+| `POST /fragments/:id/correction` | `mass_ug` | Puts right the mistyped mass of an undivided grain that no loan or plan holds |
 | `POST /fragments/:id/treatments` | `exposures`, `note`? | |
 | `GET /fragments/:id/treatments` | | Includes those of its ancestors |
 | `GET /inventory` | | The untouched, altered and lost mass |
@@ -93,6 +94,11 @@ it at their heaviest and with their losses, or the plan gets 409 `too_many_chips
 `chip_ug`, and `chip`, its number on that fragment. `max_studies_per_fragment` applies to each chain.
 Shipping gets 409 `not_cut` until the cut, and a cut gets 409 `wrong_chips` if it has the wrong number
 of entries or a chip that's out of range.
+
+A correction is listed among the grain's treatments, with a note such as `Mass corrected from 9000 to 900
+micrograms.` Sending the mass that it already has records nothing. A fragment that's divided or used up
+gets 409 `divided`, and one that's held gets 409 `fragment_unavailable`. A new mass for a piece gets 409
+`unbalanced`, since its parent would no longer add up (see the open question in NOTES.md).
 
 A list has `items`, and a `next` to pass as `after`. A request that a rule refuses gets 409, with a
 `code` such as `forbidden_exposure` or `unbalanced`. A write that's sent again with the same
@@ -137,6 +143,8 @@ hand on the heaviest piece is only tested.
 **Checked by the database at every commit,** whichever route writes:
 - Masses balance. Fragments have their parents' exposures, and `split` if they have siblings.
 - No exposure, treatment, fragment, technique, study or loan is erased.
+- A mass only changes on an undivided grain that no loan or plan holds, and only if that grain's latest
+  treatment notes the mass before and after.
 - A study starts as proposed and forbids all that its technique does. Neither's terms can change.
 - A loan is only shipped or received with material that suits its study, and only shipped once the
   earlier loans of its chain have ended. A receipt with `before_treatments` leaves out that loan's own
@@ -158,15 +166,16 @@ The database doesn't check a plan's figures, that a loan's fragment came from it
 a chip), or who made a change, so no other program should write to it.
 
 **Only tested:**
-- Who may see and do what. Scenes with and without another lab's study or note check that a lab gets
-  the same replies, apart from the ids of what it adds (see NOTES.md). Each write is tried with a
-  token that's replaced while its body is on the way.
+- Who may see and do what, including that only a curator corrects a mass. Scenes with and without
+  another lab's study or note check that a lab gets the same replies, apart from the ids of what it adds
+  (see NOTES.md). Each write is tried with a token that's replaced while its body is on the way.
 - That the routes accept what they should. Generated histories for two labs are compared with a model
   after each action: fragments, loans and their `spoiled_by`, the studies' statuses, the inventory,
-  which plans and cuts are accepted, what plans show and what's then spent.
+  which plans, cuts and corrections are accepted, what plans show and what's then spent.
 - That a suggestion leaves out `residue` unless it's named.
-- Races, and that a return, an adoption, a cancellation, a division or a cut is done once if it's sent
-  again after a crash or a lost reply. The gate tries most of the single faults in those, but not all.
+- Races, and that a return, an adoption, a cancellation, a division, a cut or a correction is done once
+  if it's sent again after a crash or a lost reply. The gate tries most of the single faults in those,
+  but not all.
 - Size: test/collection.py takes 500 grains and 1,000 studies through the built program, and cuts 100
   chips off one grain. The gate doesn't run slow/. There, late_exposure.py exposes 10,000 fragments while
   others are written, and chips.py serves 1,000 studies from chips and cuts a grain that 5,000 loans await.
