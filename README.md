@@ -109,36 +109,45 @@ for as long as others are writing. Send it again when they stop.
 
 ## What's proved, checked and tested
 **Proved,** of the functions that decide, for every input:
+
+*Masses and exposures*
 - A division is accepted exactly when the pieces and the loss add up to the parent. Each piece has
   its parent's exposures and no others, but for `split` when there are several.
-- Adding exposures to a list of them drops none.
-- The return of a study that ran implies just the exposures that a plan counts on. Those leave the
-  material untouched only if the study doesn't consume it, and exposes it to no more than a split.
-- Material passes a study's check exactly when it's heavy enough and has nothing that it forbids.
-- A chain is accepted exactly when no study forbids what the fragment has or what an earlier study
-  is expected to do, nothing follows a study that consumes, gentle studies come first, and each study
-  has enough even if those before it lose all that they may and split the rest evenly. That worst
-  case is what's shown as arriving.
-- The spending shown for a chain is nothing if the fragment is already altered, all of it if any
-  study consumes it or exposes it to more than a split, and otherwise the losses, up to its mass.
-  Each step is shown what it adds to the steps before it.
-- If the labs keep to their techniques, the heaviest piece goes on, and nothing else happens to it,
-  then the material lasts to the end of the chain. Each lab gets at least the mass that was shown,
-  with no exposure that wasn't, and together they spend no more untouched material than was shown.
-- A chip's chain is accepted, and shown arriving, by those same rules, as a piece of `chip_ug` with its
-  fragment's exposures and `split`. Its spending is that of the heaviest chip in range, and its first
-  step adds `chip_loss_ug` if the fragment is untouched. Whether the chips fit is only tested.
-- Whatever a chip weighs within its range, labs that keep to their techniques get at least what was
-  shown. If its cut lost no more than `chip_loss_ug` for it, they and the cut together spend no more
-  than was shown for that chain. Adding up a plan's chains is only tested.
-- A cut passes the check of its chips exactly when it has an entry for each, and each mass is in its
-  range. The piece that's picked for a chip has the mass that was entered for it, and is neither another
-  chip's nor part of the rest.
-- Without chips, of the chains in which the planner finds room for a study, it picks one where that study
-  adds the least to the spending so far. Finding room, and keeping that running total, are only tested.
+- Adding new exposures keeps all the old ones.
+- When a study has run, its return adds just the exposures that plans expect of it. Those leave the
+  material untouched only if the study doesn't consume it, and does no more than split it.
+- Material passes a study's check exactly when it's heavy enough and has nothing that the study forbids.
 
-The proofs stop at those functions. That the routes give them the right rows, save their answers and
-hand on the heaviest piece is only tested.
+*What a plan accepts and shows*
+- Each study is shown the worst that may arrive: the studies before it do all that's expected of them,
+  lose all that they may and split the rest evenly.
+- A chain is accepted exactly when that worst case suits every study, nothing follows a study that
+  consumes, and gentle studies come first.
+- A chain is shown to spend nothing if its fragment is already altered. Otherwise it spends all of the
+  fragment if a study consumes it or does more than split it, or else just the losses, up to its mass.
+  Each step shows what it adds to the steps before it.
+- A chip's chain goes by the same rules. The chip has its fragment's exposures and `split`, arrives at
+  its lightest and is spent at its heaviest. If the fragment is untouched, the first step also spends
+  `chip_loss_ug`.
+
+*What then happens.* These two assume that each lab keeps to its technique, that the heaviest piece goes
+on, and that nothing else happens to the material, such as a leak:
+- The material lasts to the end of the chain. Each lab gets at least the mass that was shown, and no
+  exposure that wasn't. Together they spend no more untouched material than was shown.
+- The labs also get what was shown from a chip of any mass in its range. If the cut lost no more than
+  `chip_loss_ug` for that chip, they and the cut together spend no more than was shown for its chain.
+
+*Cuts and suggestions*
+- A cut's chips are accepted exactly when there's an entry for each, and each mass is in its range. The
+  piece that's picked for a chip has the mass that was entered for it, and is neither another chip's nor
+  part of the rest.
+- Without chips, the planner places one study at a time. Of the places that it finds for a study, it
+  picks one that adds the least spending. That doesn't make the whole plan the cheapest (see below).
+
+The proofs stop at those functions, and at one chain. These jobs are only tested: giving them the right
+rows and saving their answers, handing on the heaviest piece, checking that a fragment's chips fit in
+it, adding up a plan's chains or the inventory, and the rest of the planner, with or without chips.
+Nothing is proved about corrections.
 
 **Checked by the database at every commit,** whichever route writes:
 - Masses balance. Fragments have their parents' exposures, and `split` if they have siblings.
