@@ -54,3 +54,47 @@ README.md or NOTES.md names each of these, so they aren't counted as bugs. I tri
    was the only miss in 400 small collections of that kind.
 7. **A late exposure can be held off.** On a grain of 25,000 fragments it got 503 after 23 s while a
    curator kept writing, and took 3 s once that stopped.
+
+## 2027-01-09, at 1a1898d
+No new bug. I looked where the review above didn't. The code hasn't changed, so its bug and gaps stand.
+
+**Tried,** on the built program:
+- Upgrades. Random histories were begun on the builds at 2b4e605 and 9f6e8e5, and carried on by later
+  builds, with drafts and loans open. Nothing was changed or stuck. Restoring from `pg_dump`, changing
+  the database's time zone and changing `ADMIN_TOKEN` were fine too.
+- Several copies. Three started at once on an empty database. Two shared a link to it that was cut 1,153
+  times, often at a commit. Each of 979 writes that went to both with one `idempotency-key` was done
+  once, and no write that was answered 201 was lost.
+- Pairs of actions on one grain, raced across two copies from the draft to the return. All 2,184 races
+  ended as taking turns would have. Two competing adoptions weren't among them.
+- 3,000 suggestions with `chips`, of up to 300 studies, against a checker of my own. All kept NOTES.md's
+  four rules and showed the right spending. Of the 2,000 small ones, an exhaustive search beat one (gap 12).
+- Misspelled, null and repeated fields, odd Unicode, bad cursors, a key that's repeated with a replaced
+  token, and 100 requests whose bodies never finish.
+- Size: a suggestion with chips for 5,000 studies, and a late exposure 3,000 divisions deep, each take
+  under 1 s. A cut that cancels 5,000 loans takes 4 s. Adopting 3,000 loans while a lab works takes under 1 s.
+
+### For the owner to decide
+README.md or NOTES.md names these too, and I tried them all. The numbers go on from the list above.
+
+8. **An exposure that's reported with a receipt is dropped without a word.** A receipt with
+   `{"exposures": ["air"], "note": "The seal was broken."}` gets 200 and records neither. The grain still
+   counted as untouched, and was shipped to the next study, which forbids air. A return with `exposures`
+   gets 400.
+9. **A mistyped technique can't be mended or retired.** A digestion that's registered without
+   `"pieces": 0` counts as gentle. A suggestion chained three of them on one grain and showed 0 spent, and
+   the 200 µg that came back from the first counted as untouched. Labs can still choose that technique,
+   and registering it properly under its name gets 409 `name_taken`.
+10. **Canceling a shipment hands on a grain that may be at the lab.** That lab's receipt and return then
+    get 409, and the next loan can be shipped at once, at the old mass. Masses that are sent with the
+    cancellation get 200, and are ignored.
+11. **`spoiled_by` can be empty for material that's known to be unfit.** After `air` is recorded on a
+    grain that awaits its cut, neither the plan nor the loan shows it. The cut gets 201, and only the
+    shipment is refused, once the grain has been broken. It's also empty if a lab records its receipt
+    first, and then reports that the parcel came with air in it.
+12. **With `chips`, a suggestion can still consume a large grain whole,** though it shows the figure. On
+    one grain of 1,000,000 µg, a digestion of 50 spends 60. Add a *gentle* study that forbids `split`, and
+    it spends 1,000,000, where two plans in turn would spend 60. And take untouched grains of 1,000,000
+    and 1,000, and four studies: A asks 200, loses 3 and returns 2 pieces, B asks 100 and irradiates, and
+    C and D ask 150 and 180 and consume. All but A forbid `split`. It serves three and spends 1,000,003,
+    where A on the large grain and B, C on the small one serve three for 1,003.
