@@ -68,3 +68,30 @@ test "a write that needs no body takes none or an empty object, and does nothing
     expect test_db.read_rows() != before
   })
 }
+
+// This finds each route by itself, so it covers any that's added later.
+test "every POST refuses a field that it doesn't take, and a body that isn't a JSON object" {
+  with_server(() => {
+    set_up()
+    paths = scenarios.served_routes()
+      .filter(((method, _)) => method == "POST")
+      .map(((_, pattern)) => pattern.replace(":id", "2"))
+    expect not paths.is_empty()
+
+    for body in [`{"unheard_of":"x"}`, `{"unheard_of":null}`] {
+      expect paths.filter(path => not is_unknown_name(curator().post(path, body))) == []
+    }
+
+    for body in [`[]`, `[{}]`, "null", "0", `"x"`, " ", "note=x", `{`, `{}{}`] {
+      expect paths.filter(path => curator().post(path, body).status() != 400) == []
+    }
+  })
+}
+
+test "a plan's chain refuses a field that it doesn't take" {
+  with_server(() => {
+    set_up()
+    plan = `{"name":"A","chains":[{"fragment_id":3,"study_ids":[3],"chip":50}]}`
+    expect is_unknown_name(curator().post("/plans", plan))
+  })
+}
