@@ -28,6 +28,7 @@ that's lighter than recorded can be divided into one piece and a loss. One that'
 12. A cut balances, and its pieces have every exposure of their parent.
 13. Only a curator can correct a mass, and never that of material that's promised or lent.
 14. Every correction stays on record, with the mass before and after it.
+15. No POST is accepted with a field of its body ignored.
 
 ## Other rules
 - A study can forbid any exposure, and not just the three that the spec names.
@@ -84,7 +85,6 @@ that's lighter than recorded can be divided into one piece and a loss. One that'
 - A curator's receipt with `before_treatments` leaves out the treatments on that loan, whoever recorded
   them, and they stay on the fragment. An exposure that's inherited, or that's also recorded outside
   that loan, still refuses it. The loan's own lab gets 403 for it, whatever the loan's status.
-- A receipt ignores fields that it doesn't know. A body that isn't empty has to be a JSON object.
 - A lab can record a treatment from the shipment on, even after its loan is returned or canceled.
   Nobody reviews it, and it marks all that has come of that fragment for good.
 - Ids count up, so from its own a lab can tell how many studies, loans, treatments and fragments there

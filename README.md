@@ -100,6 +100,9 @@ micrograms.` Sending the mass that it already has records nothing. A fragment th
 gets 409 `divided`, and one that's held gets 409 `fragment_unavailable`. A new mass for a piece gets 409
 `unbalanced`, since its parent would no longer add up (see the open question in NOTES.md).
 
+A POST that's sent a field it doesn't take gets 400 `unknown_name`, and changes nothing. One that needs no
+field takes no body or `{}`, and any other body that isn't a JSON object gets 400.
+
 A list has `items`, and a `next` to pass as `after`. A request that a rule refuses gets 409, with a
 `code` such as `forbidden_exposure` or `unbalanced`. A write that's sent again with the same
 `idempotency-key` header is only done once, apart from replacing a token.
@@ -181,6 +184,7 @@ a chip), or who made a change, so no other program should write to it.
 - That the routes accept what they should. Generated histories for two labs are compared with a model
   after each action: fragments, loans and their `spoiled_by`, the studies' statuses, the inventory,
   which plans, cuts and corrections are accepted, what plans show and what's then spent.
+- That every POST refuses a field that it doesn't take. The test finds the routes by itself.
 - That a suggestion leaves out `residue` unless it's named.
 - Races, and that a return, an adoption, a cancellation, a division, a cut or a correction is done once
   if it's sent again after a crash or a lost reply. The gate tries most of the single faults in those,

@@ -10,5 +10,8 @@ limits src/main.stet
   only src/loans may use src/access.loans_in_chain, src/access.study_of_loan
   nobody may use db.unchecked
 
+  // Handlers take typed inputs, which refuse a field that they don't know.
+  only src/bodies may use http.Request.any_sent
+
   // A route's caller is one of access.stet's, which check that the token is still current.
   nobody may use http.SignedIn.admit, http.Staff.admit, http.MaybeStaff.admit

@@ -9,6 +9,7 @@ import server/owned
 import server/row
 import server/verbs { Verbs }
 import ./access { Curator, Role }
+import ./bodies
 
 pub fn add_routes(edit router: access.Router) {
   router.change("POST /accounts", add_account)
@@ -37,7 +38,7 @@ fn list_accounts(curator: Curator, paging: owned.Wanted<200>) -> Page<Account> {
 }
 
 // The account's last token stops working. `must_change` fails with 404 if no row matches.
-fn replace_token(curator: Curator, edit tx: Tx, id: Int) -> http.Response {
+fn replace_token(curator: Curator, edit tx: Tx, id: Int, _: bodies.Empty) -> http.Response {
   if id == access.admin_id {
     fail error.conflict(
       "change ADMIN_TOKEN to replace the admin's token",

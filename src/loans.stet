@@ -10,6 +10,7 @@ import server/row
 import server/row_ids { Id }
 import server/verbs { Verbs }
 import ./access { Curator, Fragments, Loans, Plans, Studies, User }
+import ./bodies
 import ./fragments { Fragment }
 import ./material { Exposure, Mass, Micrograms, Weighing }
 import ./protocol { Protocol }
@@ -20,12 +21,7 @@ pub fn add_routes(edit router: access.Router) {
   router.query("GET /loans", list_loans)
   router.query("GET /loans/:id", show_loan)
   router.change("POST /loans/:id/shipment", record_shipment)
-
-  // A receipt needs no body, and a lab may send fields of its own with one.
-  router.with(http.Options { ignores_unknown_names: true }, group => {
-    group.change("POST /loans/:id/receipt", record_receipt)
-  })
-
+  router.change("POST /loans/:id/receipt", record_receipt)
   router.change("POST /loans/:id/treatments", record_treatment)
   router.query("GET /loans/:id/treatments", list_treatments)
   router.change("POST /loans/:id/return", record_return)
@@ -182,7 +178,7 @@ fn check_material(edit tx: Tx, loan: Loan, before_treatments: Bool = false) {
 }
 
 // The plan only had a forecast, so this looks at the material as it really is.
-fn record_shipment(curator: Curator, edit tx: Tx, id: Id<Loans>) -> View {
+fn record_shipment(curator: Curator, edit tx: Tx, id: Id<Loans>, _: bodies.Empty) -> View {
   rows = access.loans(curator)
   loan = find_in(edit tx, rows, id, [:planned])
   if loan.chip is not none and tx.find<Loan>(access.loans_awaiting_cut(curator), id) is not none {
@@ -204,14 +200,8 @@ fn record_shipment(curator: Curator, edit tx: Tx, id: Id<Loans>) -> View {
 data Receipt is Json { before_treatments: Bool = false }
 
 // An exposure may have been recorded since it was shipped, so this looks again.
-fn record_receipt(
-  user: User,
-  edit tx: Tx,
-  id: Id<Loans>,
-  body: http.Body,
-  sent: http.Later<Receipt>,
-) -> View {
-  receipt = if body.bytes.is_empty() { Receipt {} } else { sent.read() }
+fn record_receipt(user: User, edit tx: Tx, id: Id<Loans>, sent: bodies.Optional<Receipt>) -> View {
+  receipt = sent.value else Receipt {}
   rows = access.loans_of(user)
   loan = error.found(tx.find<Loan>(rows, id))
   if receipt.before_treatments and not user.is_curator {
@@ -285,7 +275,7 @@ fn record_return(user: User, edit tx: Tx, id: Id<Loans>, report: Return) -> Retu
 }
 
 // The fragment goes on with the mass that it had. A shipment that has to be weighed is returned.
-fn cancel_loan(curator: Curator, edit tx: Tx, id: Id<Loans>) -> View {
+fn cancel_loan(curator: Curator, edit tx: Tx, id: Id<Loans>, _: bodies.Empty) -> View {
   loan = find_in(edit tx, access.loans(curator), id, [:planned, :shipped])
   canceled = end(edit tx, loan, :canceled, :approved)
   if loan.fragment_id is some(fragment_id) { hand_on(edit tx, loan.chain(), fragment_id) }

@@ -446,13 +446,13 @@ test "an exposure that was also recorded outside the loan refuses even a curator
   })
 }
 
-test "a receipt ignores fields that it doesn't know, and refuses a body that it can't read" {
+test "a receipt refuses a field that it doesn't know or can't read" {
   with_server(() => {
     lab = add_lab("Sendai")
     path = plan_imaging_and_digestion(lab)[0]
     _ = curator().post("{path}/shipment", "")
     expect curator().post("{path}/receipt", `{"before_treatments":"yes"}`).status() == 400
-    expect lab.post("{path}/receipt", `{"note":"In good order"}`).status() == 200
+    expect lab.post("{path}/receipt", `{"note":"In good order"}`).status() == 400
   })
 }
 

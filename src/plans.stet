@@ -11,6 +11,7 @@ import server/row
 import server/row_ids { Id }
 import server/verbs { Verbs }
 import ./access { Curator, Fragments, Plans, Studies }
+import ./bodies
 import ./chain { Flaw }
 import ./chipping { Tolerance }
 import ./fragments
@@ -320,7 +321,7 @@ fn discard_plan(curator: Curator, edit tx: Tx, id: Id<Plans>) {
 }
 
 // The chains are judged again, so curators only ever adopt the figures that they were shown.
-fn adopt_plan(curator: Curator, edit tx: Tx, id: Id<Plans>) -> Plan {
+fn adopt_plan(curator: Curator, edit tx: Tx, id: Id<Plans>, _: bodies.Empty) -> Plan {
   summary = find_draft(edit tx, curator, id)
   shown = load_plan(edit tx, curator, id).steps
   chains = shown.chunks_by(step => (step.fragment_id, step.chip)).map(steps => Chain {

@@ -9,6 +9,7 @@ import server/row
 import server/row_ids { Id }
 import server/verbs { Verbs }
 import ./access { Curator, Studies, Techniques, User }
+import ./bodies
 import ./material { Exposure, Mass }
 import ./protocol { Protocol, Refusal }
 import ./techniques
@@ -96,15 +97,15 @@ fn show_study(user: User, edit tx: Tx, id: Id<Studies>) -> Study {
   error.found(tx.find<Study>(access.studies_of(user), id))
 }
 
-fn approve_study(curator: Curator, edit tx: Tx, id: Id<Studies>) -> Study {
+fn approve_study(curator: Curator, edit tx: Tx, id: Id<Studies>, _: bodies.Empty) -> Study {
   move(edit tx, access.studies(curator), id, [:proposed, :declined], :approved)
 }
 
-fn decline_study(curator: Curator, edit tx: Tx, id: Id<Studies>) -> Study {
+fn decline_study(curator: Curator, edit tx: Tx, id: Id<Studies>, _: bodies.Empty) -> Study {
   move(edit tx, access.studies(curator), id, [:proposed, :approved], :declined)
 }
 
-fn withdraw_study(user: User, edit tx: Tx, id: Id<Studies>) -> Study {
+fn withdraw_study(user: User, edit tx: Tx, id: Id<Studies>, _: bodies.Empty) -> Study {
   move(edit tx, access.studies_of(user), id, [:proposed, :approved, :declined], :withdrawn)
 }
 
