@@ -1,10 +1,10 @@
 import keys
 import tasks
-import server/scenarios
+import server/scenarios { TestClient }
 import ./scenes {
   Written, add_account, add_grain, add_lab, add_study, add_techniques, adopt, chip, correct,
-  curator, deliver, draft, draft_chips, is_conflict, schedule_chain, suggest, weighing,
-  with_new_token, with_server,
+  corrected_return, curator, deliver, draft, draft_chips, is_conflict, schedule_chain, suggest,
+  weighing, with_new_token, with_server,
 }
 
 with scenarios
@@ -175,6 +175,91 @@ test "a returned piece is unavailable while the next loan holds it" {
 
     expect is_conflict(correct(free, 41), "unbalanced")
     expect is_conflict(correct(grain, 110), "divided")
+  })
+}
+
+// ## On a return
+
+// Plans grain 1 for imaging and then digestion, and has the imaging receive it as loan 1. Returns
+// the lab.
+fn lend_for_imaging(mass_ug: Int) -> TestClient {
+  (lab, catalog, grain) = (add_lab("Sendai"), add_techniques(), add_grain("A0001", mass_ug))
+  study_ids = [catalog.imaging, catalog.digestion].map(id => add_study(lab, id, 50))
+  deliver(lab, schedule_chain(grain, study_ids)[0])
+  lab
+}
+
+fn statuses(paths: [Str]) -> List<Text> { paths.map(path => curator().get(path).text_at("status")) }
+
+test "a curator's return corrects a grain's mass, and the rest of its chain waits for a new plan" {
+  with_server(() => {
+    lab = lend_for_imaging(90)
+    (before, plan) = (records_of(1), curator().get("/plans/1"))
+    expect lab.post("/loans/1/return", corrected_return([900], 0, 900)).status() == 403
+    unbalanced = curator().post("/loans/1/return", corrected_return([800], 0, 900))
+    expect is_conflict(unbalanced, "unbalanced") and records_of(1) == before
+
+    ada = add_account("Ada", "curator")
+    returned = with_new_token("Ada", ada).post("/loans/1/return", corrected_return([900], 0, 900))
+    expect returned.status() == 200 and returned.int_at("loan.fragment.mass_ug") == 900
+    expect mass_of(1) == 900 and notes_on(1) == ["Mass corrected from 90 to 900 micrograms."]
+    listed = curator().get("/fragments/1/treatments")
+    expect listed.json_at("items.0.loan_id") == "null"
+    expect listed.int_at("items.0.recorded_by") == ada
+
+    expect statuses(["/studies/1", "/loans/2", "/studies/2"])
+      == ["completed", "canceled", "approved"]
+    expect inventory(["registered_ug", "untouched_ug", "free_untouched_ug"]) == [900, 900, 900]
+    expect plan.int_at("untouched_spent_ug") == 90 and curator().get("/plans/1").body == plan.body
+  })
+}
+
+test "a return can correct a grain to less than its study asked for" {
+  with_server(() => {
+    path = schedule_chain(add_grain("A0001", 9000), [add_digestion()])[0]
+    deliver(curator(), path)
+    expect is_conflict(correct(1, 40), "fragment_unavailable")
+    expect curator().post("{path}/return", corrected_return([], 40, 40)).status() == 200
+    expect inventory(["registered_ug", "lost_ug"]) == [40, 40]
+    expect notes_on(1)
+      == ["Implied by the study's technique.", "Mass corrected from 9000 to 40 micrograms."]
+  })
+}
+
+test "a return with the mass that's on record is an ordinary one, and a piece takes no other" {
+  with_server(() => {
+    lab = lend_for_imaging(900)
+    piece = curator().post("/loans/1/return", corrected_return([900], 0, 900)).int_at("pieces.0.id")
+    expect notes_on(piece).is_empty() and lab.get("/loans/2").int_at("fragment.id") == piece
+
+    deliver(lab, "/loans/2")
+    before = records_of(piece)
+    heavier = curator().post("/loans/2/return", corrected_return([], 950, 950))
+    expect is_conflict(heavier, "unbalanced") and records_of(piece) == before
+    expect statuses(["/loans/2"]) == ["received"]
+    expect curator().post("/loans/2/return", corrected_return([], 900, 900)).status() == 200
+  })
+}
+
+test "a return's correction needs a curator, a mass and a loan that's out" {
+  with_server(() => {
+    lab = lend_for_imaging(90)
+    (before, same) = (records_of(1), corrected_return([90], 0, 90))
+    for path in ["/loans/1/return", "/loans/2/return"] {
+      expect lab.post(path, same).status() == 403
+    }
+
+    expect add_lab("Nancy").post("/loans/1/return", same).status() == 404
+    expect is_conflict(curator().post("/loans/2/return", same), "wrong_status")
+    for body in [
+      corrected_return([], 0, 0),
+      corrected_return([1], 1_000_000_000_000, 1_000_000_000_001),
+      corrected_return(List.filled(1001, 1), 0, 1001),
+    ] {
+      expect curator().post("/loans/1/return", body).status() == 400
+    }
+
+    expect records_of(1) == before
   })
 }
 

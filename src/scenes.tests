@@ -156,3 +156,13 @@ pub fn deliver(lab: TestClient, loan_path: Str) {
   expect curator().post("{loan_path}/shipment", "").status() == 200
   expect lab.post("{loan_path}/receipt", "").status() == 200
 }
+
+// The body of a return that also corrects its fragment's mass.
+pub fn corrected_return(pieces_ug: [Int], loss_ug: Int, mass_ug: Int, study_ran: Bool = true) -> Text {
+  json.object()
+    .put("pieces_ug", pieces_ug)
+    .int("loss_ug", loss_ug)
+    .put("study_ran", study_ran)
+    .int("corrected_mass_ug", mass_ug)
+    .finish()
+}
