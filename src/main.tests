@@ -253,6 +253,41 @@ fn World.correct(edit self, id: Int, reweighing: Reweighing) {
     expect json.decode<ShownPiece>(reply.body) == @model.shown_piece(id)
   }
 
+  @expect_corrections_listed(id)
+}
+
+// The lab's balance shows what `reweighing` makes of the mass on record, and a curator enters that.
+fn World.give_back_corrected(
+  edit self,
+  loan: Loan,
+  reweighing: Reweighing,
+  outcome: Outcome,
+  has_run: Bool,
+) {
+  (terms, before) = (@model.studies[loan.study_id].terms, @model.inventory())
+  piece = @model.pieces[loan.piece else panic("it isn't this loan's turn")]
+  mass_ug = reweighing.of(piece.mass_ug)
+  masses = outcome.masses(mass_ug, terms)
+  loss_ug = mass_ug - masses.sum()
+  (path, body) =
+    ("/loans/{loan.id}/return", scenes.corrected_return(masses, loss_ug, mass_ug, has_run))
+  expect @lab_of(loan.study_id).post(path, body).status() == 403
+
+  reply = curator().post(path, body)
+  if not loan.may_return(has_run) {
+    expect scenes.is_conflict(reply, "wrong_status")
+  } else if not @model.correct_lent(loan.id, mass_ug) {
+    expect scenes.is_conflict(reply, "unbalanced")
+  } else {
+    expect reply.status() == 200
+    @model.take_back(loan.id, pieces_made(reply, masses), has_run)
+    @charge(loan, before, mass_ug == piece.mass_ug and terms.allows_return(masses, loss_ug))
+  }
+
+  @expect_corrections_listed(piece.id)
+}
+
+fn World.expect_corrections_listed(self, id: Int) {
   // Every other treatment in these histories has an exposure.
   history = listed<Noted>(curator(), "/fragments/{id}/treatments")
   expect history.filter(each => each.exposures.is_empty()).map(each => each.note)
@@ -404,6 +439,7 @@ type Action =
   | advance_all(Outcome)
   | finish(u8, Outcome)
   | give_back(u8, Outcome, has_run: Bool)
+  | give_back_corrected(u8, Reweighing, Outcome, has_run: Bool)
   | vouch(u8)
   | cancel(u8)
   | report(u8, Mark)
@@ -439,6 +475,10 @@ fn World.act(edit self, action: Action) {
     :give_back(choice, outcome, has_run) => {
       lent = @model.loans.values().filter(loan => loan.piece is not none)
       @give_back(pick(lent, choice) else return, outcome, has_run)
+    }
+    :give_back_corrected(choice, reweighing, outcome, has_run) => {
+      lent = @model.loans.values().filter(loan => loan.piece is not none)
+      @give_back_corrected(pick(lent, choice) else return, reweighing, outcome, has_run)
     }
     :vouch(choice) => @vouch(pick(@model.loans.values(), choice) else return)
     :cancel(choice) => @cancel(pick(@model.loans.values(), choice) else return)
@@ -754,6 +794,28 @@ test "the server agrees with the model on a correction of each fragment, whateve
     for action in [Action.advance_all(:whole), :finish(0, :halved), :cut_chips(0, :lightest)] {
       world.act(action)
       for id in world.model.pieces.keys() { world.correct(id, reweighing) }
+      world.expect_same()
+    }
+
+    world.play([:replan], :lighter)
+  })
+}
+
+// By the fourth step, some chains have moved on from their grains to pieces.
+test "the server agrees with the model on a return that corrects a grain, a piece or a chip" {
+  (steps, has_run) = each((0, true), (1, false), (1, true), (2, true), (4, false), (5, true))
+  (reweighing, outcome) = each<(Reweighing, Outcome)>(
+    (:same, :whole),
+    (:tenth, :gone),
+    (:one_more, :whole),
+    (:tenfold, :halved),
+  )
+  with_server(() => {
+    var world = set_up_chips(varied[1..])
+    world.cut_chips(5, :lightest)
+    for _ in 0..steps { world.act(:advance_all(:whole)) }
+    for loan in world.ready_loans() {
+      world.give_back_corrected(loan, reweighing, outcome, has_run)
       world.expect_same()
     }
 

@@ -102,19 +102,23 @@ fn Model.is_balanced(self) -> Bool {
 pub fn Model.correct(edit self, id: Int, after_ug: Int) -> Text? {
   if @pieces[id].loss_ug is not none { return "divided" }
   if not @is_free(id) { return "fragment_unavailable" }
+  if @set_mass(id, after_ug) { none } else { "unbalanced" }
+}
 
+// Returns false if the books would no longer balance.
+fn Model.set_mass(edit self, id: Int, after_ug: Int) -> Bool {
   before_ug = @pieces[id].mass_ug
   @pieces[id].mass_ug = after_ug
   if not @is_balanced() {
     @pieces[id].mass_ug = before_ug
-    return "unbalanced"
+    return false
   }
 
   if after_ug != before_ug {
     @corrections.push(Correction { piece: id, before_ug, after_ug })
   }
 
-  none
+  true
 }
 
 // ## Loans
@@ -152,6 +156,20 @@ pub fn Model.take_back(edit self, loan_id: Int, made: [(Int, Int)], has_run: Boo
   @divide(piece, made)
   @loans[loan_id] = Loan { ..loan, stage: :returned, has_run }
   @hand_on(loan.chain, made.sorted_by(((_, mass_ug)) => -mass_ug).first().map(((id, _)) => id))
+}
+
+// Sets the mass of a loan's material as it comes back, or returns false if that's refused. If it's a
+// new mass, the chain's later loans were planned on the wrong figures.
+pub fn Model.correct_lent(edit self, loan_id: Int, after_ug: Int) -> Bool {
+  loan = @loans[loan_id]
+  piece = loan.piece else panic("a loan that was shipped has material")
+  if after_ug == @pieces[piece].mass_ug { return true }
+  if not @set_mass(piece, after_ug) { return false }
+  for id, edit later in @loans {
+    if later.chain == loan.chain and id > loan_id { later.stage = :canceled }
+  }
+
+  true
 }
 
 pub fn Model.hand_on(edit self, chain: ChainKey, piece: Int?) {
