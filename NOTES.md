@@ -1,13 +1,5 @@
 # Notes
 
-## Open question
-**How should a piece's mistyped mass be corrected?** The ticket asks that any free fragment's mass can be
-set. But a piece of a division, a cut or a return has been balanced against its parent, so changing it
-alone would break rule 4. Some other figure was wrong too (a sibling, the loss or the parent's mass), and
-the request doesn't say which. So for now only an undivided grain can be corrected, and a new mass for a
-piece gets 409 `unbalanced`. To allow it, the owner has to say which figure gives way. Until then, a piece
-that's lighter than recorded can be divided into one piece and a loss. One that's heavier can't be mended.
-
 ## Rules that must always hold
 1. A fragment has every exposure that its parent had.
 2. No exposure is ever erased.
@@ -17,7 +9,7 @@ that's lighter than recorded can be divided into one piece and a loss. One that'
 5. A fragment is never promised or lent to two studies at once. One that awaits its cut is held by one
    plan, and lent to nobody.
 6. A plan sends a fragment or a chip to gentle studies first, and doesn't spend more untouched material
-   than it showed, if cuts and labs keep to what was planned.
+   than it showed, if its mass was entered rightly, and cuts and labs keep to what was planned.
 7. A lab sees and records only its own studies and loans, and only curators decide who gets what.
 8. No write begins for a token that has been replaced.
 9. Nothing that comes back from a consuming study that ran is counted as untouched. Pieces that were
@@ -26,7 +18,8 @@ that's lighter than recorded can be divided into one piece and a loss. One that'
 11. A chain that's planned on a chip starts with a piece of its own, within the range shown, and never
     gets the rest of the fragment.
 12. A cut balances, and its pieces have every exposure of their parent.
-13. Only a curator can correct a mass, and never that of material that's promised or lent.
+13. Only a curator can correct a mass, and never that of material that's promised or lent, except in
+    the return that ends its loan.
 14. Every correction stays on record, with the mass before and after it.
 15. No POST is accepted with a field of its body ignored.
 
@@ -91,9 +84,13 @@ that's lighter than recorded can be divided into one piece and a loss. One that'
   are. Of what they say, it only sees the mass and the exposures of material that's promised or lent
   to it.
 - Names, techniques, a study's terms, recorded losses and treatments can't be edited, even to mend a
-  mistake. Nor can a mass, apart from that of a free grain.
+  mistake. Nor can a mass, apart from that of a grain that's free or being returned.
 - A correction is refused for a mass that's out of range (400), then for an unknown fragment, then as
   `divided` or `fragment_unavailable`. After those, the mass that it already has gets 200, even for a piece.
+- A loan's own lab gets 403 for a return with `corrected_mass_ug`, whatever the mass or the loan's status,
+  and any other lab gets 404. A null is the same as leaving it out.
+- A return's correction is listed after the treatment that its study implies. Like any correction it has
+  no `loan_id`, so it isn't among the loan's treatments. A return whose study didn't run may have one too.
 - A correction isn't a loss or a gain. It changes the registered mass, and leaves a grain as untouched as
   it was.
 - A suggestion goes by a mass that's corrected during its search, and is refused as a written plan would

@@ -85,7 +85,7 @@ ones. A field marked ? may be left out.
 | `GET /loans`, `/loans/:id` | `status`?, `plan_id`?, `study_id`?, `fragment_id`? | `planned`, `shipped`, `received`, `returned` or `canceled` |
 | `POST /loans/:id/receipt` | `before_treatments`? | With true, a curator says that it arrived before anything recorded on this loan was done to it. A lab gets 403 |
 | `POST /loans/:id/treatments` | `exposures`, `note`? | `GET` lists them |
-| `POST /loans/:id/return` | `pieces_ug`, `loss_ug`, `study_ran`? | No pieces means that it was consumed or lost. It needs a receipt first, unless `study_ran` is false |
+| `POST /loans/:id/return` | `pieces_ug`, `loss_ug`, `study_ran`?, `corrected_mass_ug`? | No pieces means that it was consumed or lost. It needs a receipt first, unless `study_ran` is false. A lab gets 403 for `corrected_mass_ug` |
 
 Either way of drafting also takes `chip_margin_percent` (0 to 100, and 20 by default) and `chip_loss_ug`
 (the most that's lost for each chip, 0 by default), and every plan shows them. A chip may weigh from its
@@ -97,8 +97,12 @@ of entries or a chip that's out of range.
 
 A correction is listed among the grain's treatments, with a note such as `Mass corrected from 9000 to 900
 micrograms.` Sending the mass that it already has records nothing. A fragment that's divided or used up
-gets 409 `divided`, and one that's held gets 409 `fragment_unavailable`. A new mass for a piece gets 409
-`unbalanced`, since its parent would no longer add up (see the open question in NOTES.md).
+gets 409 `divided`, and one that's held gets 409 `fragment_unavailable`.
+
+If a lab finds that a lent grain's mass was mistyped, a curator sends its return with `corrected_mass_ug`.
+That records the correction and balances the return against the new mass, or does neither. The chain's
+later loans are canceled and their studies wait again, while the plan keeps the figures that it showed.
+With the mass that the fragment already has, it's an ordinary return.
 
 A POST that's sent a field it doesn't take gets 400 `unknown_name`, and changes nothing. One that needs no
 field takes no body or `{}`, and any other body that isn't a JSON object gets 400.
@@ -107,8 +111,12 @@ A list has `items`, and a `next` to pass as `after`. A request that a rule refus
 `code` such as `forbidden_exposure` or `unbalanced`. A write that's sent again with the same
 `idempotency-key` header is only done once, apart from replacing a token.
 
-**A known limit:** once a grain has about 20,000 fragments, a late exposure on the whole grain gets 503
-for as long as others are writing. Send it again when they stop.
+**Known limits:**
+- A piece's mass can't be corrected, since its parent would no longer add up. A new mass for one gets 409
+  `unbalanced`, in a correction or a return. Chips are pieces, and so is whatever has come back from a lab.
+  One that's lighter than recorded can be divided into one piece and a loss. One that's heavier can't be mended.
+- Once a grain has about 20,000 fragments, a late exposure on the whole grain gets 503 for as long as
+  others are writing. Send it again when they stop.
 
 ## What's proved, checked and tested
 **Proved,** of the functions that decide, for every input:
@@ -150,13 +158,13 @@ on, and that nothing else happens to the material, such as a leak:
 The proofs stop at those functions, and at one chain. These jobs are only tested: giving them the right
 rows and saving their answers, handing on the heaviest piece, checking that a fragment's chips fit in
 it, adding up a plan's chains or the inventory, and the rest of the planner, with or without chips.
-Nothing is proved about corrections.
+Of corrections, it's only proved that a lab's return never makes one.
 
 **Checked by the database at every commit,** whichever route writes:
 - Masses balance. Fragments have their parents' exposures, and `split` if they have siblings.
 - No exposure, treatment, fragment, technique, study or loan is erased.
-- A mass only changes on an undivided grain that no loan or plan holds, and only if that grain's latest
-  treatment notes the mass before and after.
+- A mass only changes on a grain that's undivided until then, and that no loan or plan holds by the
+  commit. That grain's latest treatment has to note the mass before and after.
 - A study starts as proposed and forbids all that its technique does. Neither's terms can change.
 - A loan is only shipped or received with material that suits its study, and only shipped once the
   earlier loans of its chain have ended. A receipt with `before_treatments` leaves out that loan's own
@@ -183,7 +191,7 @@ a chip), or who made a change, so no other program should write to it.
   (see NOTES.md). Each write is tried with a token that's replaced while its body is on the way.
 - That the routes accept what they should. Generated histories for two labs are compared with a model
   after each action: fragments, loans and their `spoiled_by`, the studies' statuses, the inventory,
-  which plans, cuts and corrections are accepted, what plans show and what's then spent.
+  which plans, cuts, returns and corrections are accepted, what plans show and what's then spent.
 - That every POST refuses a field that it doesn't take. The test finds the routes by itself.
 - That a suggestion leaves out `residue` unless it's named.
 - Races, and that a return, an adoption, a cancellation, a division, a cut or a correction is done once

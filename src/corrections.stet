@@ -20,9 +20,15 @@ fn correct_mass(curator: Curator, edit tx: Tx, id: Id<Fragments>, new: Correctio
   fragment = error.found(fragments.find(edit tx, id))
   fragment.check_undivided()
   fragments.check_not_held(edit tx, fragment)
-  if new.mass_ug == fragment.mass_ug { return fragment }
+  record(edit tx, curator.account_id, fragment, new.mass_ug)
+}
 
-  // Some other figure of its division would have to change too, and nobody has said which.
+// Returns the fragment with its new mass. By the commit, the database requires that no loan holds
+// it, and that this is its latest treatment.
+pub fn record(edit tx: Tx, curator_id: Int, fragment: Fragment, mass_ug: Mass) -> Fragment {
+  if mass_ug == fragment.mass_ug { return fragment }
+
+  // Some other figure of its division would have to change too, and those are final.
   if fragment.parent_id is some(parent_id) {
     fail error.conflict(
       "the pieces and the loss of fragment {parent_id.value} would no longer add up to its mass",
@@ -31,11 +37,15 @@ fn correct_mass(curator: Curator, edit tx: Tx, id: Id<Fragments>, new: Correctio
   }
 
   // The database looks for these very words.
-  note = "Mass corrected from {fragment.mass_ug} to {new.mass_ug} micrograms."
-  _ = treatments.record(edit tx, curator.account_id, id, none, NewTreatment { exposures: [], note })
+  note = "Mass corrected from {fragment.mass_ug} to {mass_ug} micrograms."
+  _ = treatments.record(edit tx, curator_id, fragment.id, none, NewTreatment {
+    exposures: [],
+    note,
+  })
+
   row.required(
     tx.execute_one<Fragment>(
-      "update {access.fragments()} set mass_ug = {new.mass_ug} where id = {id} returning *"
+      "update {access.fragments()} set mass_ug = {mass_ug} where id = {fragment.id} returning *"
     )
   )
 }

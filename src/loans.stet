@@ -11,6 +11,7 @@ import server/row_ids { Id }
 import server/verbs { Verbs }
 import ./access { Curator, Fragments, Loans, Plans, Studies, User }
 import ./bodies
+import ./corrections
 import ./fragments { Fragment }
 import ./material { Exposure, Mass, Micrograms, Weighing }
 import ./protocol { Protocol }
@@ -246,14 +247,27 @@ fn list_treatments(
   tx.page<Treatment>(rows, "id", paging.page())
 }
 
-data Return is Json { pieces_ug: List<Mass>, loss_ug: Micrograms, study_ran: Bool = true }
+data Return is Json {
+  pieces_ug: List<Mass>,
+  loss_ug: Micrograms,
+  study_ran: Bool = true,
+  corrected_mass_ug: Mass? = none,  // What the grain really weighed when it was lent.
+}
+
 data Returned is Json { loan: View, pieces: List<Fragment> }
 
 // This records what happened, even if it isn't what the technique led curators to expect.
 fn record_return(user: User, edit tx: Tx, id: Id<Loans>, report: Return) -> Returned {
+  claim if not user.is_curator { corrections.record never called }
+
+  loan = error.found(tx.find<Loan>(access.loans_of(user), id))
+  if report.corrected_mass_ug is not none and not user.is_curator {
+    fail error.forbidden("only a curator can correct a mass")
+  }
+
   // A study only runs on what it has received, but any shipment can come back unused.
   allowed: List<Status> = if report.study_ran { [:received] } else { [:shipped, :received] }
-  loan = find_in(edit tx, access.loans_of(user), id, allowed)
+  check_status(loan, allowed)
 
   // A treatment that the lab forgot to record mustn't leave the material looking untouched.
   exposures = protocol_of(edit tx, loan).marks()
@@ -263,14 +277,22 @@ fn record_return(user: User, edit tx: Tx, id: Id<Loans>, report: Return) -> Retu
     _ = treatments.record(edit tx, user.account_id, fragment_id, id, implied)
   }
 
-  parent = fragment_of(edit tx, loan)
+  lent = fragment_of(edit tx, loan)
+  parent = match report.corrected_mass_ug {
+    some(mass_ug) => corrections.record(edit tx, user.account_id, lent, mass_ug)
+    none => lent
+  }
+
   pieces = fragments.divide(edit tx, parent, Weighing {
     pieces_ug: report.pieces_ug,
     loss_ug: report.loss_ug,
   })
 
   returned = end(edit tx, loan, :returned, if report.study_ran { :completed } else { :approved })
-  hand_on(edit tx, loan.chain(), pieces.max_by(piece => piece.mass_ug)?.id)
+
+  // After a correction nothing goes on, since the rest of the chain was planned on the wrong mass.
+  heaviest = pieces.max_by(piece => piece.mass_ug)?.id
+  hand_on(edit tx, loan.chain(), if parent.mass_ug == lent.mass_ug { heaviest } else { none })
   Returned { loan: view(edit tx, returned), pieces }
 }
 
@@ -306,7 +328,7 @@ pub fn start_chain(
   hand_on(edit tx, access.loans_in_chain(plan_id, chain_id, chip), piece)
 }
 
-// Gives the chain's material to its next loan, if it has one. If no material is left, the rest of
+// Gives the chain's material to its next loan, if it has one. With none to give, the rest of
 // the chain is canceled.
 fn hand_on(edit tx: Tx, chain: sql.Writable<Loans, sql.Everyone>, left: Id<Fragments>?) {
   waiting = tx.all<Loan>("select * from {chain} where status = {Status.planned} order by position")

@@ -158,8 +158,8 @@ pub fn Model.take_back(edit self, loan_id: Int, made: [(Int, Int)], has_run: Boo
   @hand_on(loan.chain, made.sorted_by(((_, mass_ug)) => -mass_ug).first().map(((id, _)) => id))
 }
 
-// Sets the mass of a loan's material as it comes back, or returns false if that's refused. If it's a
-// new mass, the chain's later loans were planned on the wrong figures.
+// Sets the mass of a loan's material as it comes back, or returns false if that's refused. If it's
+// a new mass, the chain's later loans were planned on the wrong figures.
 pub fn Model.correct_lent(edit self, loan_id: Int, after_ug: Int) -> Bool {
   loan = @loans[loan_id]
   piece = loan.piece else panic("a loan that was shipped has material")

@@ -158,7 +158,12 @@ pub fn deliver(lab: TestClient, loan_path: Str) {
 }
 
 // The body of a return that also corrects its fragment's mass.
-pub fn corrected_return(pieces_ug: [Int], loss_ug: Int, mass_ug: Int, study_ran: Bool = true) -> Text {
+pub fn corrected_return(
+  pieces_ug: [Int],
+  loss_ug: Int,
+  mass_ug: Int,
+  study_ran: Bool = true,
+) -> Text {
   json.object()
     .put("pieces_ug", pieces_ug)
     .int("loss_ug", loss_ug)
