@@ -318,6 +318,26 @@ test "of a correction and a division at once, only one is done" {
   })
 }
 
+test "of a curator's correcting return and the lab's own at once, only one is done" {
+  with_server(() => {
+    lab = lend_for_imaging(90)
+    replies = simulate(only: [], () => tasks.map_index(2, i => {
+      if i == 0 {
+        return curator().post("/loans/1/return", corrected_return([900], 0, 900))
+      }
+
+      lab.post("/loans/1/return", weighing([90], 0))
+    }))
+
+    is_corrected = replies[0].status() == 200
+    expect is_conflict(replies[if is_corrected { 1 } else { 0 }], "wrong_status")
+    expect notes_on(1).size == if is_corrected { 1 } else { 0 }
+    expect statuses(["/loans/2"]) == [if is_corrected { "canceled" } else { "planned" }]
+    expect inventory(["registered_ug", "untouched_ug"])
+      == if is_corrected { [900, 900] } else { [90, 90] }
+  })
+}
+
 test "a suggestion that a correction overtakes can't be adopted" {
   with_server(() => {
     (grain, _) = (add_grain("A0001", 100), add_digestion())

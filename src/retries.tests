@@ -137,6 +137,26 @@ test "a correction that's sent again is recorded once, whatever failed the first
   })
 }
 
+test "a return and its correction are both done once or not at all, whatever failed the first time" {
+  set_time_limit(5m)
+  with_server(() => {
+    path = schedule_chain(add_grain("A0001", 60), add_two_studies())[0]
+    scenes.deliver(curator(), path)
+    returned = post_twice(
+      "{path}/return",
+      scenes.corrected_return([595], 5, 600),
+      () => {
+        noted = curator().get("/fragments/1/treatments").int_at("items.size")
+        "{statuses("/loans")}; {whole_masses()}; {noted} noted"
+      },
+      before: "received on 1, planned; [60], lost 0; 0 noted",
+      after: "returned on 1, canceled; [595], lost 5; 1 noted",
+    )
+
+    expect returned.status() == 200 and returned.int_at("loan.fragment.mass_ug") == 600
+  })
+}
+
 data Holding is Json { fragment: Weighed? }
 
 // A try that's rolled back uses up ids, so this gives the mass that each loan holds.

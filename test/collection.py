@@ -187,8 +187,10 @@ def check_largest_return(lab):
     """Ships the head of the longest chain, and takes it back in the most pieces, in each way."""
     technique = {"name": "leaching", "forbids": ["water"], "exposes": [], "pieces": 0}
     leaching = call("POST", "/techniques", technique)["id"]
-    for techniques, study_ran in [([1] * 49 + [leaching], False), ([leaching], True)]:
-        grain = call("POST", "/grains", {"name": f"Ran: {study_ran}", "mass_ug": 10**12})["id"]
+    longest = [1] * 49 + [leaching]
+    ways = [(longest, False, 10**12), ([leaching], True, 10**12), (longest, False, 1)]
+    for n, (techniques, study_ran, entered_ug) in enumerate(ways):
+        grain = call("POST", "/grains", {"name": f"Returned {n}", "mass_ug": entered_ug})["id"]
         proposals = [{"title": "Large", "technique_id": id, "min_ug": 1} for id in techniques]
         studies = [call("POST", "/studies", proposal, lab)["id"] for proposal in proposals]
         for study in studies:
@@ -203,7 +205,11 @@ def check_largest_return(lab):
         if study_ran:
             timed("POST", f"{path}/receipt", {"before_treatments": True})
         report = {"pieces_ug": [10**9] * 1000, "loss_ug": 0, "study_ran": study_ran}
+        if entered_ug != 10**12:
+            report["corrected_mass_ug"] = 10**12
         pieces = timed("POST", f"{path}/return", report)["pieces"]
+        canceled = list_all(f"/loans?plan_id={plan}&status=canceled")
+        assert len(canceled) == (49 if "corrected_mass_ug" in report else 0)
         exposures = ["water", "split", "residue"] if study_ran else ["water", "split"]
         assert [piece["exposures"] for piece in pieces] == [exposures] * 1000
 
