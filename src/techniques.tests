@@ -1,0 +1,42 @@
+import keys
+import server/scenarios { Reply }
+import ./scenes { add_lab, add_study, curator, is_conflict, propose, with_server }
+
+with scenarios
+with keys.Keys, KeyChecks = scenes.fake_keys()
+
+fn register_leach(pieces: Int) -> Reply {
+  curator().post("/techniques", `{"name":"leach","forbids":[],"exposes":[],"pieces":` + "{pieces}}")
+}
+
+test "a technique has to say how many pieces it returns" {
+  with_server(() => {
+    expect curator().post("/techniques", `{"name":"leach","forbids":[],"exposes":[]}`).status()
+      == 400
+    expect curator().get("/techniques").int_at("items.size") == 0
+  })
+}
+
+test "a mistyped technique is retired, and its name is registered again" {
+  with_server(() => {
+    (lab, mistyped) = (add_lab("Sendai"), register_leach(1))
+    expect mistyped.status() == 201 and mistyped.json_at("retired") == "false"
+    study = add_study(lab, 1, 50)
+
+    expect lab.post("/techniques/1/retire", "").status() == 403
+    expect curator().post("/techniques/999/retire", "").status() == 404
+    retired = mistyped.body.replace(`"retired":false`, `"retired":true`)
+    for _ in 0..2 {
+      reply = curator().post("/techniques/1/retire", "")
+      expect reply.status() == 200 and reply.body == retired
+    }
+
+    expect is_conflict(propose(lab, 1, 50), "retired")
+    expect lab.get("/studies/{study}").text_at("status") == "approved"
+
+    mended = register_leach(0)
+    expect mended.status() == 201 and mended.json_at("retired") == "false"
+    expect is_conflict(register_leach(0), "name_taken")
+    expect lab.get("/techniques").json_at("items") == "[{retired},{mended.body}]"
+  })
+}
