@@ -6,7 +6,7 @@ import keys
 import server/scenarios { Reply, TestClient }
 import ./model {
   Chain, ChainKey, Leeway, Inventory, Loan, Model, Piece, ShownLoan, ShownPiece, ShownStudy, Step,
-  Study, Terms,
+  Study, Technique, Terms,
 }
 import ./scenes {
   add_grain, add_lab, add_study, add_technique, add_techniques, chip, curator, cut, expose_in_vault,
@@ -59,6 +59,7 @@ fn World.expect_same(self) {
 
 fn World.expect_each_lab_sees_its_own(self) {
   for id, lab in @labs {
+    expect listed<Technique>(lab, "/techniques") == @model.techniques.values()
     expect listed<ShownStudy>(lab, "/studies")
       == @model.shown_studies().filter(study => study.lab_id == id)
     expect listed<ShownLoan>(lab, "/loans")
@@ -315,20 +316,19 @@ fn names(mark: Mark?) -> List<Text> {
 
 fn World.propose(edit self, wish: Wish) -> Int {
   (lab_id, min_ug) = (2 + @model.studies.size % 2, 4 + 12 * wish.size)
+  name = "Technique {@model.studies.size}"
   technique = json.object()
-    .text("name", "Technique {@model.studies.size}")
+    .text("name", name)
     .put("forbids", names(wish.forbids))
     .put("exposes", names(wish.exposes))
     .int("loss_ug", wish.loss_ug)
     .int("pieces", wish.pieces)
 
+  technique_id = add_technique(technique.finish())
+  @model.register(technique_id, name)
+
   added = names(wish.also_forbids)
-  id = propose(
-    @labs[lab_id],
-    add_technique(technique.finish()),
-    min_ug,
-    added.map(name => name[..]),
-  ).int_at("id")
+  id = propose(@labs[lab_id], technique_id, min_ug, added.map(mark => mark[..])).int_at("id")
   terms = Terms {
     forbids: names(wish.forbids) + added,
     exposes: names(wish.exposes),
@@ -337,8 +337,36 @@ fn World.propose(edit self, wish: Wish) -> Int {
     pieces: wish.pieces,
   }
 
-  @model.studies[id] = Study { id, lab_id, terms, decision: "proposed" }
+  @model.studies[id] = Study { id, lab_id, technique_id, terms, decision: "proposed" }
   id
+}
+
+// The lab asks for another study just like this one.
+fn World.propose_again(edit self, study: Study) {
+  forbids = study.terms.forbids.map(mark => mark[..])
+  reply = propose(@labs[study.lab_id], study.technique_id, study.terms.min_ug, forbids)
+  if @model.techniques[study.technique_id].retired {
+    expect scenes.is_conflict(reply, "retired")
+  } else {
+    id = reply.int_at("id")
+    @model.studies[id] = Study { ..copy study, id, decision: "proposed" }
+  }
+}
+
+fn World.retire(edit self, id: Int) {
+  @model.techniques[id].retired = true
+  reply = curator().post("/techniques/{id}/retire", "")
+  expect reply.status() == 200 and json.decode<Technique>(reply.body) == @model.techniques[id]
+}
+
+fn World.register_again(edit self, name: Str) {
+  terms = `"forbids":[],"exposes":[],"pieces":0`
+  reply = curator().post("/techniques", "\{\"name\":\"{name}\",{terms}}")
+  if @model.is_on_offer(name) {
+    expect scenes.is_conflict(reply, "name_taken")
+  } else {
+    @model.register(reply.int_at("id"), name)
+  }
 }
 
 table Decision | status: Str {
@@ -449,6 +477,9 @@ type Action =
   | correct_free(u8, Reweighing)
   | correct_any(u8, Reweighing)
   | propose(Wish)
+  | propose_again(u8)
+  | retire(u8)
+  | register_again(u8)
   | decide(u8, Decision)
   | replan
   | replan_with_chips(margin: Small, loss_ug: Small)
@@ -508,6 +539,10 @@ fn World.act(edit self, action: Action) {
     :correct_any(choice, reweighing) =>
       @correct(pick(@model.pieces.keys(), choice) else return, reweighing)
     :propose(wish) => _ = @propose(wish)
+    :propose_again(choice) => @propose_again(pick(@model.studies.values(), choice) else return)
+    :retire(choice) => @retire(pick(@model.techniques.keys(), choice) else return)
+    :register_again(choice) =>
+      @register_again(pick(@model.techniques.values(), choice)?.name else return)
     :decide(choice, decision) => @decide(pick(@model.studies.keys(), choice) else return, decision)
     :replan => @adopt_suggestion(suggest())
     :replan_with_chips(margin, loss_ug) => {
@@ -538,6 +573,10 @@ fn set_up(wishes: [Wish]) -> World {
   for mass_ug in [60, 100, 200] { world.add_grain(mass_ug) }
 
   catalog = add_techniques()
+  for at, name in ["imaging", "probe", "cutting", "digestion"] {
+    world.model.register(at + 1, name)
+  }
+
   probe = Terms { forbids: ["coating"], exposes: ["air", "coating"], min_ug: 30, loss_ug: 5 }
   for at, (technique_id, terms) in [
     (catalog.imaging, Terms { forbids: ["air", "coating"], min_ug: 55 }),
@@ -548,7 +587,7 @@ fn set_up(wishes: [Wish]) -> World {
   ] {
     lab_id = 2 + at % 2
     id = add_study(world.labs[lab_id], technique_id, terms.min_ug)
-    world.model.studies[id] = Study { id, lab_id, terms, decision: "approved" }
+    world.model.studies[id] = Study { id, lab_id, technique_id, terms, decision: "approved" }
   }
 
   world.act(:replan)
@@ -703,6 +742,27 @@ test "the server agrees with the model on plans by hand, old drafts and decision
     ],
     varied,
     :at_worst,
+  )
+}
+
+test "the server agrees with the model when techniques are retired, at any stage of their loans" {
+  var actions = List.filled(each(0..=3), Action.advance_all(:whole))
+  actions.extend([:propose_again(0), :propose_again(5)])
+  for at in 0..5 { actions.push(:retire(u8(at))) }
+  expect_agreement(
+    actions + [
+      Action.propose_again(0),
+      :propose_again(5),
+      :register_again(0),
+      :register_again(0),
+      :retire(5),
+      :register_again(0),
+      :decide(6, :approve),
+      :decide(7, :decline),
+      :cancel(1),
+      :replan,
+    ],
+    [Wish {}],
   )
 }
 

@@ -24,7 +24,8 @@ pub fn Terms.effects(self) -> List<Text> {
 pub data Piece { id: Int, parent: Int?, mass_ug: Int, loss_ug: Int? = none }
 data Marking { piece: Int, mark: Text, by_loan: Int? }
 data Correction { piece: Int, before_ug: Int, after_ug: Int }
-pub data Study { id: Int, lab_id: Int, terms: Terms, decision: Text }
+pub data Technique is Json { id: Int, name: Text, retired: Bool }
+pub data Study { id: Int, lab_id: Int, technique_id: Int, terms: Terms, decision: Text }
 
 pub type Stage = planned | shipped | received | returned | canceled
 pub Stage is Json
@@ -48,6 +49,7 @@ pub data Model {
   pieces: Map<Int, Piece> = Map(),
   markings: List<Marking> = [],
   corrections: List<Correction> = [],
+  techniques: Map<Int, Technique> = Map(),
   studies: Map<Int, Study> = Map(),
   loans: Map<Int, Loan> = Map(),
 }
@@ -119,6 +121,16 @@ fn Model.set_mass(edit self, id: Int, after_ug: Int) -> Bool {
   }
 
   true
+}
+
+// ## Techniques
+
+pub fn Model.register(edit self, id: Int, name: Str) {
+  @techniques[id] = Technique { id, name, retired: false }
+}
+
+pub fn Model.is_on_offer(self, name: Str) -> Bool {
+  @techniques.any((_, technique) => technique.name == name and not technique.retired)
 }
 
 // ## Loans

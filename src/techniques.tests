@@ -9,10 +9,12 @@ fn register_leach(pieces: Int) -> Reply {
   curator().post("/techniques", `{"name":"leach","forbids":[],"exposes":[],"pieces":` + "{pieces}}")
 }
 
-test "a technique has to say how many pieces it returns" {
+test "a technique has to say what it forbids, what it exposes and how many pieces it returns" {
+  terms = [`"forbids":[]`, `"exposes":[]`, `"pieces":1`]
+  left_out = terms[each(0..3)]
   with_server(() => {
-    expect curator().post("/techniques", `{"name":"leach","forbids":[],"exposes":[]}`).status()
-      == 400
+    given = terms.filter(term => term != left_out).join(",")
+    expect curator().post("/techniques", "\{\"name\":\"leach\",{given}}").status() == 400
     expect curator().get("/techniques").int_at("items.size") == 0
   })
 }
