@@ -83,8 +83,10 @@
 - Ids count up, so from its own a lab can tell how many studies, loans, treatments and fragments there
   are. Of what they say, it only sees the mass and the exposures of material that's promised or lent
   to it.
-- Names, techniques, a study's terms, recorded losses and treatments can't be edited, even to mend a
+- Names, a technique's or a study's terms, recorded losses and treatments can't be edited, even to mend a
   mistake. Nor can a mass, apart from that of a grain that's free or being returned.
+- Retiring a technique can't be undone. Its studies can still be approved, suggested and planned. A new
+  one gets 409 `retired` before its `min_ug` is compared with the technique's loss.
 - A correction is refused for a mass that's out of range (400), then for an unknown fragment, then as
   `divided` or `fragment_unavailable`. After those, the mass that it already has gets 200, even for a piece.
 - A loan's own lab gets 403 for a return with `corrected_mass_ug`, whatever the mass or the loan's status,

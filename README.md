@@ -22,7 +22,7 @@ Once it's listening, this takes a grain to its first lab and back:
     api $curator /grains '{"name": "A0001", "mass_ug": 900}'
     api $curator /grains '{"name": "A0002", "mass_ug": 80}'
     api $curator /techniques '{"name": "digestion", "forbids": ["coating"], "exposes": [], "pieces": 0}'
-    api $curator /techniques '{"name": "imaging", "forbids": ["air"], "exposes": []}'
+    api $curator /techniques '{"name": "imaging", "forbids": ["air"], "exposes": [], "pieces": 1}'
 
     api $lab /studies '{"title": "Amino acids", "technique_id": 1, "min_ug": 50}'
     api $lab /studies '{"title": "Porosity", "technique_id": 2, "min_ug": 20}'
@@ -67,7 +67,8 @@ ones. A field marked ? may be left out.
 | `POST /fragments/:id/treatments` | `exposures`, `note`? | |
 | `GET /fragments/:id/treatments` | | Includes those of its ancestors |
 | `GET /inventory` | | The untouched, altered and lost mass |
-| `POST /techniques` | `name`, `forbids`, `exposes`, `loss_ug`?, `pieces`? | The most that it loses (0 by default) and returns (1). With 0 pieces it consumes |
+| `POST /techniques` | `name`, `forbids`, `exposes`, `loss_ug`?, `pieces` | The most that it loses (0 by default) and returns. With 0 pieces it consumes |
+| `POST /techniques/:id/retire` | | Frees its name, and a new study of it gets 409 `retired`. Its studies and loans carry on |
 | `POST /studies/:id/approve`, `/decline` | | |
 | `POST /plans/suggested` | `name`, `fragment_ids`?, `study_ids`?, `max_studies_per_fragment`?, `chips`? | Drafts a plan, by default from all that's free and approved, and with no chips. It leaves out `residue` that `fragment_ids` doesn't name |
 | `POST /plans` | `name`, `chains` of `fragment_id`, `chip_ug`? and `study_ids` | Drafts a plan of your own |
@@ -78,7 +79,7 @@ ones. A field marked ? may be left out.
 
 | A lab for its own, or a curator for any | Body or query | |
 |-|-|-|
-| `GET /techniques` | | |
+| `GET /techniques` | | Includes those that are `retired` |
 | `POST /studies` | `title`, `technique_id`, `min_ug`, `also_forbids`? | Labs only |
 | `GET /studies`, `/studies/:id` | `status`? | `proposed`, `approved`, `declined`, `withdrawn`, `scheduled` or `completed` |
 | `POST /studies/:id/withdraw` | | |
@@ -166,6 +167,7 @@ Of corrections, it's only proved that a lab's return never makes one.
 - A mass only changes on a grain that's undivided until then, and that no loan or plan holds by the
   commit. That grain's latest treatment has to note the mass before and after.
 - A study starts as proposed and forbids all that its technique does. Neither's terms can change.
+- A retired technique stays retired and gets no new study. No two that are on offer share a name.
 - A loan is only shipped or received with material that suits its study, and only shipped once the
   earlier loans of its chain have ended. A receipt with `before_treatments` leaves out that loan's own
   treatments, but not what's inherited or recorded outside it.
@@ -191,7 +193,7 @@ a chip), or who made a change, so no other program should write to it.
   (see NOTES.md). Each write is tried with a token that's replaced while its body is on the way.
 - That the routes accept what they should. Generated histories for two labs are compared with a model
   after each action: fragments, loans and their `spoiled_by`, the studies' statuses, the inventory,
-  which plans, cuts, returns and corrections are accepted, what plans show and what's then spent.
+  the techniques on offer, which plans, cuts, returns and corrections are accepted, what plans show and what's then spent.
 - That every POST refuses a field that it doesn't take. The test finds the routes by itself.
 - That a suggestion leaves out `residue` unless it's named.
 - Races, and that a return, an adoption, a cancellation, a division, a cut or a correction is done once

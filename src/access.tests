@@ -14,7 +14,9 @@ with keys.Keys, KeyChecks = scenes.fake_keys()
 // draft.
 fn set_up_lab(name: Str) -> Customer {
   lab = add_lab(name)
-  technique = scenes.add_technique("\{\"name\":\"of {name}\",\"forbids\":[\"air\"],\"exposes\":[]}")
+  technique = scenes.add_technique(
+    "\{\"name\":\"of {name}\",\"forbids\":[\"air\"],\"exposes\":[],\"pieces\":1}"
+  )
   waiting = add_study(lab, technique, 10)
   _ = scenes.draft([(add_grain("{name} spare", 60), [waiting, add_study(lab, technique, 10)])])
   _ = suggest("\{\"name\":\"For {name}\",\"study_ids\":[{waiting}],\"chips\":true}")
@@ -47,6 +49,7 @@ fn set_up_lab(name: Str) -> Customer {
       "/inventory",
       "/plans/*",
       "POST /techniques",
+      "POST /techniques/:id/retire",
       "POST /studies/:id/approve",
       "POST /studies/:id/decline",
       "POST /loans/:id/shipment",

@@ -51,6 +51,7 @@ test "a write that needs no body takes none or an empty object, and does nothing
     ("/studies/4/decline", 200),
     ("/studies/4/withdraw", 200),
     ("/plans/3/adopt", 200),
+    ("/techniques/1/retire", 200),
     ("/accounts/2/token", 201),
   )
   empty = each("", `{}`)

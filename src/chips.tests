@@ -18,7 +18,7 @@ const digestion = 2
 const sectioning = 3
 
 fn open_lab() -> TestClient {
-  _ = add_technique(`{"name":"imaging","forbids":["air"],"exposes":[]}`)
+  _ = add_technique(`{"name":"imaging","forbids":["air"],"exposes":[],"pieces":1}`)
   _ = add_technique(`{"name":"digestion","forbids":["air"],"exposes":[],"pieces":0}`)
   _ = add_technique(
     `{"name":"sectioning","forbids":[],"exposes":["resin"],"loss_ug":20,"pieces":2}`

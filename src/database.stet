@@ -584,5 +584,31 @@ pub Migrations is db.Schema {
         """,
     ),
     db_rules.drop("history_is_only_added_to"),
+    // An older build would offer a retired technique, and couldn't register any.
+    db.step(
+      "add_technique_retired",
+      """
+        alter table technique
+          add column retired boolean not null default false,
+          drop constraint technique_name_key;
+        create unique index technique_offered_once on technique (name) where not retired
+        """,
+    ).block_rollback(),
+    // This replaces `technique_is_final`. A technique may now be retired, which is for good.
+    db_rules.on_update(
+      "technique_keeps_its_terms",
+      "technique",
+      """
+        (new.id, new.name, new.forbids) = (old.id, old.name, old.forbids)
+          and (new.exposes, new.loss_ug, new.pieces) = (old.exposes, old.loss_ug, old.pieces)
+          and (new.retired or not old.retired)
+        """,
+    ),
+    db_rules.drop("technique_is_final"),
+    db_rules.on_insert(
+      "study_has_a_technique_on_offer",
+      "study",
+      "exists (select 1 from technique where technique.id = new.technique_id and not technique.retired)",
+    ),
   ]
 }

@@ -453,8 +453,20 @@ test "the database refuses to change the terms of a study or a technique" {
 
     for change in changes { expect is_stopped_by("study_keeps_its_terms", change) }
     expect is_stopped_by("study_is_kept", "delete from study")
-    expect is_stopped_by("technique_is_final", "update technique set forbids = array[]::text[]")
     expect is_stopped_by("technique_is_kept", "delete from technique where name = 'imaging'")
+
+    _ = curator().post("/techniques/1/retire", "")
+    edits: List<Sql> = [
+      "update technique set forbids = array[]::text[]",
+      "update technique set exposes = array['air']",
+      "update technique set loss_ug = 4",
+      "update technique set pieces = 2",
+      "update technique set name = 'renamed' where id = 1",
+      "update technique set id = 5 where id = 1",
+      "update technique set retired = false",
+    ]
+
+    for change in edits { expect is_stopped_by("technique_keeps_its_terms", change) }
   })
 }
 
@@ -480,6 +492,18 @@ test "the database refuses a study that asks less or does less than its techniqu
     }
 
     expect refusal_of(probe_study(["coating", "heat"], ["air", "coating"], 5, 1)) is none
+  })
+}
+
+test "the database refuses a new study of a retired technique, and two on offer under one name" {
+  with_server(() => {
+    (_, catalog) = (add_lab("Sendai"), add_techniques())
+    _ = curator().post("/techniques/{catalog.probe}/retire", "")
+    study = probe_study(["coating"], ["air", "coating"], 5, 1)
+    expect is_stopped_by("study_has_a_technique_on_offer", study)
+
+    expect refusal_of(technique_with([], [])) is none
+    expect is_stopped_by("technique_offered_once", technique_with([], []))
   })
 }
 

@@ -319,7 +319,7 @@ test "what a plan shows as all spent is never counted as untouched, however much
 // of the two loans.
 fn plan_imaging_and_digestion(lab: TestClient) -> List<Text> {
   study_ids = [
-    `{"name":"imaging","forbids":["air"],"exposes":[]}`,
+    `{"name":"imaging","forbids":["air"],"exposes":[],"pieces":1}`,
     `{"name":"digestion","forbids":[],"exposes":[],"pieces":0}`,
   ].map(technique => add_study(lab, add_technique(technique), 20))
 
@@ -394,7 +394,7 @@ test "a curator writes off a parcel that's lost, which cancels the rest of its c
 
 const before_treatments: Str = `{"before_treatments":true}`
 
-const sem: Str = `{"name":"SEM","forbids":["coating"],"exposes":["coating"]}`
+const sem: Str = `{"name":"SEM","forbids":["coating"],"exposes":["coating"],"pieces":1}`
 
 fn ship_and_coat(lab: TestClient, loan_path: Str) {
   expect curator().post("{loan_path}/shipment", "").status() == 200

@@ -126,7 +126,7 @@ test "residue is only planned for by a curator who names it, and for a study tha
   with_server(() => {
     lab = add_lab("Sendai")
     digestion = add_technique(`{"name":"digestion","forbids":[],"exposes":[],"pieces":0}`)
-    imaging = add_technique(`{"name":"imaging","forbids":["air"],"exposes":[]}`)
+    imaging = add_technique(`{"name":"imaging","forbids":["air"],"exposes":[],"pieces":1}`)
     path = schedule_chain(add_grain("A0001", 500), [add_study(lab, digestion, 20)])[0]
     deliver(lab, path)
     piece = lab.post("{path}/return", weighing([200], 300)).int_at("pieces.0.id")

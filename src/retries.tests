@@ -57,7 +57,7 @@ fn lending() -> Text {
 // Returns the ids of two studies that leave a grain as it was.
 fn add_two_studies() -> List<Int> {
   (lab, technique) =
-    (add_lab("Sendai"), add_technique(`{"name":"imaging","forbids":[],"exposes":[]}`))
+    (add_lab("Sendai"), add_technique(`{"name":"imaging","forbids":[],"exposes":[],"pieces":1}`))
   List.filled_by(2, _ => add_study(lab, technique, 50))
 }
 

@@ -92,9 +92,11 @@ pub data Catalog { imaging: Int, probe: Int, cutting: Int, digestion: Int }
 // Adds a technique of each kind: one is gentle, one alters, one splits and one consumes.
 pub fn add_techniques() -> Catalog {
   Catalog {
-    imaging: add_technique(`{"name":"imaging","forbids":["air","coating"],"exposes":[]}`),
+    imaging: add_technique(
+      `{"name":"imaging","forbids":["air","coating"],"exposes":[],"pieces":1}`
+    ),
     probe: add_technique(
-      `{"name":"probe","forbids":["coating"],"exposes":["air","coating"],"loss_ug":5}`
+      `{"name":"probe","forbids":["coating"],"exposes":["air","coating"],"loss_ug":5,"pieces":1}`
     ),
     cutting: add_technique(`{"name":"cutting","forbids":[],"exposes":[],"loss_ug":10,"pieces":2}`),
     digestion: add_technique(

@@ -68,6 +68,10 @@ fn propose_study(user: User, edit tx: Tx, proposal: Proposal) -> Created<Study> 
     techniques.find(edit tx, proposal.technique_id),
     "isn't a technique",
   )
+  if technique.retired {
+    fail error.conflict("that technique has been retired", code: "retired")
+  }
+
   error.check(
     technique.pieces == 0 or proposal.min_ug > technique.loss_ug,
     "min_ug has to be more than the {technique.loss_ug} micrograms that the technique may lose",

@@ -9,10 +9,11 @@ test "curators keep the catalog of techniques, and labs read it" {
   with_server(() => {
     (lab, _) = (add_lab("Sendai"), add_techniques())
     expect lab.get("/techniques").int_at("items.size") == 4
-    expect lab.post("/techniques", `{"name":"new","forbids":[],"exposes":[]}`).status() == 403
-    expect curator().post("/techniques", `{"name":"new","forbids":[]}`).status() == 400
+    expect lab.post("/techniques", `{"name":"new","forbids":[],"exposes":[],"pieces":1}`).status()
+      == 403
+    expect curator().post("/techniques", `{"name":"new","forbids":[],"pieces":1}`).status() == 400
 
-    again = curator().post("/techniques", `{"name":"probe","forbids":[],"exposes":[]}`)
+    again = curator().post("/techniques", `{"name":"probe","forbids":[],"exposes":[],"pieces":1}`)
     expect is_conflict(again, "name_taken")
   })
 }

@@ -1,4 +1,5 @@
-// The curators' catalog of techniques. An entry is never changed, so labs can rely on it.
+// The curators' catalog of techniques. An entry's terms never change, so labs can rely on them. One
+// that's wrong is retired.
 import error
 import json { Json }
 import sql { Row }
@@ -8,11 +9,13 @@ import server/owned
 import server/row_ids { Id }
 import server/verbs { Verbs }
 import ./access { Curator, Techniques, User }
+import ./bodies
 import ./material { Exposure, Micrograms }
 import ./protocol { PieceCount }
 
 pub fn add_routes(edit router: access.Router) {
   router.change("POST /techniques", register_technique)
+  router.change("POST /techniques/:id/retire", retire_technique)
   router.read("GET /techniques", list_techniques)
 }
 
@@ -23,6 +26,7 @@ pub data Technique is Json, Row {
   exposes: List<Exposure>,
   loss_ug: Micrograms,
   pieces: PieceCount,
+  retired: Bool,
 }
 
 pub fn find(edit tx: Tx, id: Id<Techniques>) -> Technique? {
@@ -31,13 +35,14 @@ pub fn find(edit tx: Tx, id: Id<Techniques>) -> Technique? {
 
 type Name = Text where 1 <= it.char_count() <= 100
 
-// `forbids` and `exposes` have no default, since leaving one out by mistake could ruin a grain.
+// `forbids`, `exposes` and `pieces` have no default, since leaving one out by mistake could ruin a
+// grain.
 data NewTechnique is Json {
   name: Name,
   forbids: List<Exposure>,
   exposes: List<Exposure>,
   loss_ug: Micrograms = 0,
-  pieces: PieceCount = 1,
+  pieces: PieceCount,
 }
 
 fn register_technique(curator: Curator, edit tx: Tx, new: NewTechnique) -> Created<Technique> {
@@ -46,9 +51,23 @@ fn register_technique(curator: Curator, edit tx: Tx, new: NewTechnique) -> Creat
     tx.execute_one<Technique>("""
       insert into {access.techniques_to_edit(curator)} (name, forbids, exposes, loss_ug, pieces)
       values ({new.name}, {forbids}::text[], {exposes}::text[], {new.loss_ug}, {new.pieces})
-      on conflict (name) do nothing returning *
+      on conflict (name) where not retired do nothing returning *
       """)
       else fail error.conflict("another technique has that name", code: "name_taken")
+  )
+}
+
+// Its studies and loans carry on, since each study has its own copy of the terms.
+fn retire_technique(
+  curator: Curator,
+  edit tx: Tx,
+  id: Id<Techniques>,
+  _: bodies.Empty,
+) -> Technique {
+  error.found(
+    tx.execute_one<Technique>(
+      "update {access.techniques_to_edit(curator)} set retired = true where id = {id} returning *"
+    )
   )
 }
 
