@@ -333,6 +333,24 @@ test "a grain that's exposed after the adoption is still cut, but its chip isn't
   })
 }
 
+test "a chip's loan warns of what its grain has been exposed to, before that's cut" {
+  with_server(() => {
+    (lab, fragment_id) = (open_lab(), add_grain("A0001", 1000))
+    leaching = add_technique(`{"name":"leaching","forbids":[],"exposes":[],"pieces":0}`)
+    study_ids: List<Int> = [add_study(lab, imaging, 50), add_study(lab, leaching, 50)]
+    _ = adopt(draft_chips([Written { fragment_id, chip_ug: 100, study_ids }]))
+    _ = expose_in_vault(fragment_id, `["air"]`)
+    for client in [lab, curator()] {
+      expect column(client.get("/loans"), "items", "fragment") == "null null"
+      expect column(client.get("/loans"), "items", "spoiled_by") == `["air"] []`
+      expect client.get("/loans/1").json_at("spoiled_by") == `["air"]`
+    }
+
+    expect cut(fragment_id, [110], [890], 0).status() == 201
+    expect is_conflict(curator().post("/loans/1/shipment", ""), "forbidden_exposure")
+  })
+}
+
 test "the chips of one grain go their own ways, and spend no more than was shown" {
   with_server(() => {
     lab = set_up()
