@@ -820,6 +820,35 @@ test "the server agrees with the model however a cut turns out, and whichever lo
   })
 }
 
+// This says what the warning is for, and doesn't ask the model what it should be.
+test "a chip's shipment is refused for an exposure just if its loan warned of that before the cut" {
+  (mark, canceled) = (each(Mark.all), each(5..9))
+  with_server(() => {
+    var world = set_up_chips([Wish { forbids: :coating }, Wish { also_forbids: :resin }])
+    for action in [Action.cancel(u8(canceled)), :leak(4, mark)] { world.act(action) }
+    warned = listed<ShownLoan>(curator(), "/loans?plan_id=2&status=planned")
+    world.cut_chips(5, :heaviest)
+
+    // Canceling each in turn hands its chip on as it is.
+    expect warned.size == 3
+    for loan in warned {
+      shipment = curator().post("/loans/{loan.id}/shipment", "")
+      expect scenes.is_conflict(shipment, "forbidden_exposure") != loan.spoiled_by.is_empty()
+      expect curator().post("/loans/{loan.id}/cancel", "").status() == 200
+    }
+  })
+}
+
+test "the server agrees with the model on an exposure before a cut, whichever loan was canceled" {
+  canceled = each(5..9)
+  with_server(() => {
+    set_up_chips([Wish { forbids: :coating }, Wish { also_forbids: :resin }]).play(
+      [:leak(4, :air), :cancel(u8(canceled)), :leak(4, :resin), :cut_any(4, :lightest)],
+      :lighter,
+    )
+  })
+}
+
 test "cuts and labs that do their worst spend just what a plan of chips showed" {
   with_server(() => {
     var world = set_up(varied[1..])

@@ -320,7 +320,9 @@ pub fn Model.shown_loans(self) -> List<ShownLoan> {
     study = @studies[loan.study_id]
     piece = if loan.stage == :canceled { none } else { loan.piece }
     own_work: Int? = if loan.was_received { id } else { none }
-    marks = piece.map(lent => @marks(lent, apart_from_loan: own_work)) else []
+    awaits_cut = loan.stage == :planned and @plan_to_cut(loan.chain.1) is not none
+    source: Int? = if awaits_cut { loan.chain.1 } else { piece }
+    marks = source.map(lent => @marks(lent, apart_from_loan: own_work)) else []
     ShownLoan {
       id,
       study_id: study.id,
