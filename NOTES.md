@@ -74,7 +74,8 @@
   suited the study.
 - A loan's `spoiled_by` lists what its material is known to have that its study forbids, apart from
   what that lab did to it. A curator's report on the lent fragment counts, since it has no date. So
-  does the lab's own, until it has received the material.
+  does the lab's own, until it has received the material. A loan that waits behind another in its chain
+  lists nothing until its turn, unless its chip is still to be cut.
 - A curator's receipt with `before_treatments` leaves out the treatments on that loan, whoever recorded
   them, and they stay on the fragment. An exposure that's inherited, or that's also recorded outside
   that loan, still refuses it. The loan's own lab gets 403 for it, whatever the loan's status.

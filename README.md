@@ -94,7 +94,8 @@ Either way of drafting also takes `chip_margin_percent` (0 to 100, and 20 by def
 it at their heaviest and with their losses, or the plan gets 409 `too_many_chips`. A chip's steps show
 `chip_ug`, and `chip`, its number on that fragment. `max_studies_per_fragment` applies to each chain.
 Shipping gets 409 `not_cut` until the cut, and a cut gets 409 `wrong_chips` if it has the wrong number
-of entries or a chip that's out of range.
+of entries or a chip that's out of range. Until the cut, each planned loan of a chip has a null `fragment`,
+and lists in `spoiled_by` what the uncut fragment has that its study forbids. So look there before cutting.
 
 A correction is listed among the grain's treatments, with a note such as `Mass corrected from 9000 to 900
 micrograms.` Sending the mass that it already has records nothing. A fragment that's divided or used up

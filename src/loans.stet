@@ -87,7 +87,8 @@ fn view(edit tx: Tx, loan: Loan) -> View {
   // A canceled loan's fragment goes on to other labs, and what they do to it isn't shown here.
   is_shown = loan.status != :canceled and loan.fragment_id is not none
   fragment = if is_shown { some(fragment_of(edit tx, loan)) } else { none }
-  spoiled_by = if fragment is some(lent) { spoilers(edit tx, loan, lent) } else { [] }
+  source = fragment else uncut_fragment_of(edit tx, loan)
+  spoiled_by = if source is some(lent) { spoilers(edit tx, loan, lent) } else { [] }
   View {
     id: loan.id,
     plan_id: loan.plan_id,
@@ -118,6 +119,12 @@ fn fragment_of(edit tx: Tx, loan: Loan) -> Fragment {
   id = loan.fragment_id
     else fail error.conflict("an earlier study still has the material", code: "not_its_turn")
   fragments.find(edit tx, id) else panic("a foreign key keeps a loan's fragment")
+}
+
+// Returns the fragment that a planned loan's chip is still to be cut from, if there is one.
+fn uncut_fragment_of(edit tx: Tx, loan: Loan) -> Fragment? {
+  if loan.status != :planned or loan.chip is none { return none }
+  tx.find<Fragment>(access.fragments().where("loss_ug is null"), loan.chain_id)
 }
 
 fn protocol_of(edit tx: Tx, loan: Loan) -> Protocol {
