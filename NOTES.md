@@ -22,6 +22,7 @@
     the return that ends its loan.
 14. Every correction stays on record, with the mass before and after it.
 15. No POST is accepted with a field of its body ignored.
+16. A 409 for losing a race has the `code` that coming second would get.
 
 ## Other rules
 - A study can forbid any exposure, and not just the three that the spec names.

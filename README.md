@@ -200,6 +200,8 @@ a chip), or who made a change, so no other program should write to it.
 - Races, and that a return, an adoption, a cancellation, a division, a cut or a correction is done once
   if it's sent again after a crash or a lost reply. The gate tries most of the single faults in those,
   but not all.
+- That the loser of a race gets the `code` that coming second would. test/races.py races pairs of
+  competing writes on the built program, just after 1,000 studies were scheduled.
 - Size: test/collection.py takes 500 grains and 1,000 studies through the built program, and cuts 100
   chips off one grain. The gate doesn't run slow/. There, late_exposure.py exposes 10,000 fragments while
   others are written, and chips.py serves 1,000 studies from chips and cuts a grain that 5,000 loans await.

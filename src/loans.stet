@@ -51,6 +51,10 @@ data Loan is Row {
 // Adds a loan for each step of a plan, which reserves its fragments and its studies.
 pub fn schedule(edit tx: Tx, curator: Curator, plan_id: Id<Plans>) {
   (steps, every_study) = (access.plan_steps(curator), access.studies(curator))
+
+  // The plan has just been judged, so only an adoption that's racing this one can conflict with it.
+  // With `on conflict`, Postgres then has this transaction run again, and the plan is judged anew.
+  // No loan is ever skipped, or the commit would break `study_is_scheduled_while_lent`.
   tx.execute("""
     insert into {access.loans(curator)}
       (plan_id, chain_id, chip, position, study_id, lab_id, status, fragment_id)
@@ -58,6 +62,7 @@ pub fn schedule(edit tx: Tx, curator: Curator, plan_id: Id<Plans>) {
       case when position = 0 and chip is null then fragment_id end
     from {steps} join {every_study} on study.id = plan_step.study_id
     where plan_id = {plan_id} order by fragment_id, chip, position
+    on conflict do nothing
     """)
 
   tx.execute("""
