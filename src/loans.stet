@@ -289,10 +289,10 @@ fn record_return(user: User, edit tx: Tx, id: Id<Loans>, report: Return) -> Retu
     _ = treatments.record(edit tx, user.account_id, fragment_id, id, implied)
   }
 
-  lent = fragment_of(edit tx, loan)
-  parent = match report.corrected_mass_ug {
-    some(mass_ug) => corrections.record(edit tx, user.account_id, lent, mass_ug)
-    none => lent
+  var parent = fragment_of(edit tx, loan)
+  entered_ug = parent.mass_ug
+  if report.corrected_mass_ug is some(mass_ug) {
+    parent = corrections.record(edit tx, user.account_id, parent, mass_ug)
   }
 
   pieces = fragments.divide(edit tx, parent, Weighing {
@@ -304,7 +304,7 @@ fn record_return(user: User, edit tx: Tx, id: Id<Loans>, report: Return) -> Retu
 
   // After a correction nothing goes on, since the rest of the chain was planned on the wrong mass.
   heaviest = pieces.max_by(piece => piece.mass_ug)?.id
-  hand_on(edit tx, loan.chain(), if parent.mass_ug == lent.mass_ug { heaviest } else { none })
+  hand_on(edit tx, loan.chain(), if parent.mass_ug == entered_ug { heaviest } else { none })
   Returned { loan: view(edit tx, returned), pieces }
 }
 
