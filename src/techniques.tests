@@ -1,4 +1,5 @@
 import keys
+import tasks
 import server/scenarios { Reply }
 import ./scenes { add_lab, add_study, curator, is_conflict, propose, with_server }
 
@@ -40,5 +41,23 @@ test "a mistyped technique is retired, and its name is registered again" {
     expect mended.status() == 201 and mended.json_at("retired") == "false"
     expect is_conflict(register_leach(0), "name_taken")
     expect lab.get("/techniques").json_at("items") == "[{retired},{mended.body}]"
+  })
+}
+
+test "a study and a registration that race a retirement go by whichever came first" {
+  with_server(() => {
+    (lab, _) = (add_lab("Sendai"), register_leach(1))
+    replies = simulate(only: [], () => tasks.map_index(3, i => match i {
+      0 => curator().post("/techniques/1/retire", "")
+      1 => propose(lab, 1, 50)
+      else => register_leach(0)
+    }))
+
+    (is_proposed, is_registered) = (replies[1].status() == 201, replies[2].status() == 201)
+    expect replies[0].status() == 200
+    expect is_proposed or is_conflict(replies[1], "retired")
+    expect is_registered or is_conflict(replies[2], "name_taken")
+    expect lab.get("/studies").int_at("items.size") == if is_proposed { 1 } else { 0 }
+    expect lab.get("/techniques").int_at("items.size") == if is_registered { 2 } else { 1 }
   })
 }
