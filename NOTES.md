@@ -9,7 +9,7 @@
 5. A fragment is never promised or lent to two studies at once. One that awaits its cut is held by one
    plan, and lent to nobody.
 6. A plan sends a fragment or a chip to gentle studies first, and doesn't spend more untouched material
-   than it showed, if its mass was entered rightly, and cuts and labs keep to what was planned.
+   than it showed, if the masses on record are right, and cuts and labs keep to what was planned.
 7. A lab sees and records only its own studies and loans, and only curators decide who gets what.
 8. No write begins for a token that has been replaced.
 9. Nothing that comes back from a consuming study that ran is counted as untouched. Pieces that were

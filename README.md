@@ -143,8 +143,8 @@ A list has `items`, and a `next` to pass as `after`. A request that a rule refus
   its lightest and is spent at its heaviest. If the fragment is untouched, the first step also spends
   `chip_loss_ug`.
 
-*What then happens.* These two assume that each lab keeps to its technique, that the heaviest piece goes
-on, and that nothing else happens to the material, such as a leak:
+*What then happens.* These two assume that the mass on record is right, that each lab keeps to its
+technique, that the heaviest piece goes on, and that nothing else happens to the material, such as a leak:
 - The material lasts to the end of the chain. Each lab gets at least the mass that was shown, and no
   exposure that wasn't. Together they spend no more untouched material than was shown.
 - The labs also get what was shown from a chip of any mass in its range. If the cut lost no more than
@@ -160,7 +160,7 @@ on, and that nothing else happens to the material, such as a leak:
 The proofs stop at those functions, and at one chain. These jobs are only tested: giving them the right
 rows and saving their answers, handing on the heaviest piece, checking that a fragment's chips fit in
 it, adding up a plan's chains or the inventory, and the rest of the planner, with or without chips.
-Of corrections, it's only proved that a lab's return never makes one.
+Of corrections, it's only proved that a return makes none unless its caller was let in as a curator.
 
 **Checked by the database at every commit,** whichever route writes:
 - Masses balance. Fragments have their parents' exposures, and `split` if they have siblings.
