@@ -194,7 +194,8 @@ a chip), or who made a change, so no other program should write to it.
   (see NOTES.md). Each write is tried with a token that's replaced while its body is on the way.
 - That the routes accept what they should. Generated histories for two labs are compared with a model
   after each action: fragments, loans and their `spoiled_by`, the studies' statuses, the inventory,
-  the techniques on offer, which plans, cuts, returns and corrections are accepted, what plans show and what's then spent.
+  the techniques on offer, which plans, cuts, returns and corrections are accepted, what plans show and
+  what's then spent.
 - That every POST refuses a field that it doesn't take. The test finds the routes by itself.
 - That a suggestion leaves out `residue` unless it's named.
 - Races, and that a return, an adoption, a cancellation, a division, a cut or a correction is done once
