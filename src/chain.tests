@@ -10,11 +10,11 @@ const probe = Protocol {
   pieces: 1,
 }
 
-const cutting = Protocol { forbids: [], min_ug: 20, exposes: [], loss_ug: 9, pieces: 2 }
+const splitting = Protocol { forbids: [], min_ug: 20, exposes: [], loss_ug: 9, pieces: 2 }
 const digestion = Protocol { forbids: [], min_ug: 41, exposes: [], loss_ug: 0, pieces: 0 }
 
 test "one grain serves four studies, and each is charged for what it spends" {
-  visits = forecast(fresh, [imaging, cutting, probe, digestion])
+  visits = forecast(fresh, [imaging, splitting, probe, digestion])
   expect visits.map(visit => visit.arrives.mass_ug) == [100, 100, 46, 41]
   expect visits.map(visit => visit.untouched_spent_ug) == [0, 9, 91, 0]
   expect visits[3].arrives.exposures == [:air, :coating, :split]
@@ -32,17 +32,17 @@ test "a chain is refused at its first flaw" {
     problem: :unsuited(:altered(:coating)),
   }
 
-  expect forecast(fresh, [cutting, imaging]) fails Flaw {
+  expect forecast(fresh, [splitting, imaging]) fails Flaw {
     position: 1,
     problem: :unsuited(:altered(:split)),
   }
 
-  expect forecast(fresh, [cutting, cutting, digestion]) fails Flaw {
+  expect forecast(fresh, [splitting, splitting, digestion]) fails Flaw {
     position: 2,
     problem: :unsuited(:too_light),
   }
 
-  expect forecast(fresh, [digestion, cutting]) fails Flaw { position: 1, problem: :nothing_left }
+  expect forecast(fresh, [digestion, splitting]) fails Flaw { position: 1, problem: :nothing_left }
 
   weighing = Protocol { ..imaging, forbids: [] }
   expect forecast(fresh, [probe, weighing]) fails Flaw { position: 1, problem: :gentle_too_late }
@@ -50,7 +50,7 @@ test "a chain is refused at its first flaw" {
 
 test "a chip arrives at its lightest, and is spent at its heaviest with what its cut loses" {
   (grain, tolerance) = (Material { mass_ug: 1000, exposures: [] }, Tolerance { chip_loss_ug: 5 })
-  visits = forecast_chip(grain, 100, tolerance, [cutting, probe, digestion])
+  visits = forecast_chip(grain, 100, tolerance, [splitting, probe, digestion])
   expect visits.map(visit => visit.arrives.mass_ug) == [100, 46, 41]
   expect visits.map(visit => visit.untouched_spent_ug) == [14, 111, 0]
   expect visits[0].arrives.exposures == [:split]
@@ -104,7 +104,7 @@ data Played { received: List<Material>, spent_ug: Int }
 // Plays a chain out, and returns none if a study was failed.
 fn play(start: Material, turns: [Turn]) -> Played? {
   var mass_ug: Int = start.mass_ug, marks = Set.of(start.exposures), received = List<Material>()
-  var untouched_offcuts_ug = 0
+  var untouched_left_behind_ug = 0
   for turn in turns {
     if mass_ug < turn.protocol().min_ug { return none }
     if turn.forbids is some(exposure) and marks.has(exposure) { return none }
@@ -120,11 +120,11 @@ fn play(start: Material, turns: [Turn]) -> Played? {
     }
 
     mass_ug = min(back_ug.ceil_div(max(turn.pieces, 1)) + turn.lopsided_ug, back_ug)
-    if marks.all(mark => mark == :split) { untouched_offcuts_ug += back_ug - mass_ug }
+    if marks.all(mark => mark == :split) { untouched_left_behind_ug += back_ug - mass_ug }
   }
 
   before_ug = if start.exposures.all(mark => mark == :split) { start.mass_ug } else { 0 }
-  after_ug = untouched_offcuts_ug + if marks.all(mark => mark == :split) { mass_ug } else { 0 }
+  after_ug = untouched_left_behind_ug + if marks.all(mark => mark == :split) { mass_ug } else { 0 }
   Played { received, spent_ug: before_ug - after_ug }
 }
 

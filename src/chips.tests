@@ -4,9 +4,9 @@ import keys
 import tasks
 import server/scenarios { Reply, TestClient }
 import ./scenes {
-  Written, cut, cut_report, deliver, weighing, add_grain, add_lab, add_study, add_technique, adopt,
-  chip, curator, draft, draft_chips, expose_in_vault, exposures_of, is_conflict, propose, suggest,
-  with_server,
+  Written, add_grain, add_lab, add_study, add_technique, adopt, curator, cut, cut_report, deliver,
+  divide, draft, draft_chips, expose_in_vault, exposures_of, is_conflict, propose, suggest,
+  weighing, with_server,
 }
 
 with scenarios
@@ -158,7 +158,7 @@ test "an adopted plan holds its grain until it's cut" {
       expect is_conflict(curator().post("/loans/{id}/shipment", ""), "not_cut")
     }
 
-    expect is_conflict(chip(1, [500, 500], 0), "fragment_unavailable")
+    expect is_conflict(divide(1, [500, 500], 0), "fragment_unavailable")
     expect curator().get("/inventory").int_at("free_untouched_ug") == 0
 
     study_ids: List<Int> = [add_study(lab, imaging, 10)]
@@ -207,7 +207,7 @@ test "when plans with and without chips and a division want a grain at once, onl
     })
 
     replies = simulate(only: [], () => {
-      tasks.map_index(4, i => if i < 3 { adopt(drafts[i]) } else { chip(1, [1000], 0) })
+      tasks.map_index(4, i => if i < 3 { adopt(drafts[i]) } else { divide(1, [1000], 0) })
     })
 
     expect replies.count(reply => is_conflict(reply, "fragment_unavailable")) == 3

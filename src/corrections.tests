@@ -2,9 +2,9 @@ import keys
 import tasks
 import server/scenarios { TestClient }
 import ./scenes {
-  Written, add_account, add_grain, add_lab, add_study, add_techniques, adopt, chip, correct,
-  corrected_return, curator, deliver, draft, draft_chips, is_conflict, schedule_chain, suggest,
-  weighing, with_new_token, with_server,
+  Written, add_account, add_grain, add_lab, add_study, add_techniques, adopt, correct,
+  corrected_return, curator, deliver, divide, draft, draft_chips, is_conflict, schedule_chain,
+  suggest, weighing, with_new_token, with_server,
 }
 
 with scenarios
@@ -63,8 +63,8 @@ test "each change of mass is recorded, and a division goes by the last" {
     expect notes_on(grain) == notes
     expect inventory(["untouched_ug", "free_untouched_ug"]) == [950, 950]
 
-    expect is_conflict(chip(grain, [90], 0), "unbalanced")
-    pieces = chip(grain, [900, 50], 0)
+    expect is_conflict(divide(grain, [90], 0), "unbalanced")
+    pieces = divide(grain, [900, 50], 0)
     expect pieces.status() == 201 and notes_on(pieces.int_at("pieces.1.id")) == notes
     for mass_ug in [950, 951] { expect is_conflict(correct(grain, mass_ug), "divided") }
   })
@@ -141,7 +141,7 @@ test "a correction takes the least and the greatest mass, and notes them in plai
 test "a grain that has been used up can't be corrected" {
   with_server(() => {
     grain = add_grain("A0001", 900)
-    _ = chip(grain, [], 900)
+    _ = divide(grain, [], 900)
     for mass_ug in [90, 900] { expect is_conflict(correct(grain, mass_ug), "divided") }
   })
 }
@@ -149,7 +149,7 @@ test "a grain that has been used up can't be corrected" {
 test "a piece keeps the mass that balances its parent, whether or not the loss could cover a change" {
   masses: List<Int> = each([600, 290], [600])
   with_server(() => {
-    piece = chip(add_grain("A0001", 900), masses, 900 - masses.sum()).int_at("pieces.0.id")
+    piece = divide(add_grain("A0001", 900), masses, 900 - masses.sum()).int_at("pieces.0.id")
     before = records_of(piece)
     for mass_ug in [60, 599, 601, 6000] {
       expect is_conflict(correct(piece, mass_ug), "unbalanced")
@@ -303,7 +303,7 @@ test "of a correction and a division at once, only one is done" {
   with_server(() => {
     grain = add_grain("A0001", 100)
     replies = simulate(only: [], () => {
-      tasks.map_index(2, i => if i == 0 { correct(grain, 60) } else { chip(grain, [70, 30], 0) })
+      tasks.map_index(2, i => if i == 0 { correct(grain, 60) } else { divide(grain, [70, 30], 0) })
     })
 
     is_corrected = replies[0].status() == 200

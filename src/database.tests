@@ -7,8 +7,8 @@ import server/scenarios
 import ./material { Exposure, max_mass_ug }
 import ./protocol { max_pieces }
 import ./scenes {
-  Written, adopt, draft_chips, add_grain, add_lab, add_study, add_technique, add_techniques, draft,
-  curator, deliver, expose_in_vault, is_stopped_by, refusal_of, schedule_chain, weighing,
+  Written, add_grain, add_lab, add_study, add_technique, add_techniques, adopt, curator, deliver,
+  divide, draft, draft_chips, expose_in_vault, is_stopped_by, refusal_of, schedule_chain, weighing,
   with_server,
 }
 
@@ -246,10 +246,10 @@ fn complete_in_one_piece(exposures: [Str]) -> Sql {
     """
 }
 
-test "the database refuses a completed cut whose one piece isn't marked as split" {
+test "the database refuses a completed study that splits, unless its one piece is marked as split" {
   with_server(() => {
     (lab, catalog, grain) = (add_lab("Sendai"), add_techniques(), add_grain("A0001", 60))
-    deliver(lab, schedule_chain(grain, [add_study(lab, catalog.cutting, 50)])[0])
+    deliver(lab, schedule_chain(grain, [add_study(lab, catalog.splitting, 50)])[0])
     expect is_stopped_by("completed_cut_leaves_split_pieces", complete_in_one_piece([]))
     expect refusal_of(complete_in_one_piece(["split"])) is none
   })
@@ -419,7 +419,7 @@ test "the database refuses to rewrite a division, even on record and in balance"
   // Each adds to the masses of the grain and of its two pieces, and to the loss.
   (added_ug, more_lost_ug) = each(([0, 1, -1], 0), ([1, 1, 0], 0), ([1, 0, 0], 1), ([0, -1, 0], 1))
   with_server(() => {
-    _ = scenes.chip(add_grain("A0001", 60), [30, 25], 5)
+    _ = divide(add_grain("A0001", 60), [30, 25], 5)
     expect is_stopped_by(
       "fragment_keeps_its_history",
       """

@@ -143,7 +143,7 @@ pub fn divide(edit tx: Tx, parent: Fragment, weighing: Weighing) -> List<Fragmen
 
 pub data Division is Json { pieces: List<Fragment> }
 
-// A curator chips a piece off, or writes off material that has been lost.
+// A curator divides a free fragment, or writes off material that has been lost.
 fn divide_in_vault(
   _: Curator,
   edit tx: Tx,

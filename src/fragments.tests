@@ -2,9 +2,7 @@ import keys
 import tasks
 import server/scenarios
 import server/test_db
-import ./scenes {
-  add_grain, add_lab, curator, chip, is_conflict, is_stopped_by, refusal_of, with_server,
-}
+import ./scenes { add_grain, add_lab, curator, is_conflict, is_stopped_by, refusal_of, with_server }
 
 with scenarios
 with Keys, keys.KeyChecks = scenes.fake_keys()
@@ -39,13 +37,13 @@ test "pieces inherit their parent's exposures, and account for its mass" {
   with_server(() => {
     grain = add_grain("A0001", 900, `["air"]`)
     _ = add_grain("A0002", 50)
-    expect is_conflict(chip(grain, [600, 290], 9), "unbalanced")
-    expect is_conflict(chip(grain, [600, 290], 11), "unbalanced")
-    expect chip(grain, [900, 0], 0).status() == 400
-    expect chip(grain, [901], -1).status() == 400
-    expect chip(999, [900], 0).status() == 404
+    expect is_conflict(scenes.divide(grain, [600, 290], 9), "unbalanced")
+    expect is_conflict(scenes.divide(grain, [600, 290], 11), "unbalanced")
+    expect scenes.divide(grain, [900, 0], 0).status() == 400
+    expect scenes.divide(grain, [901], -1).status() == 400
+    expect scenes.divide(999, [900], 0).status() == 404
 
-    pieces = chip(grain, [600, 290], 10)
+    pieces = scenes.divide(grain, [600, 290], 10)
     expect pieces.int_at("pieces.0.mass_ug") == 600 and pieces.int_at("pieces.1.mass_ug") == 290
     expect pieces.json_at("pieces.1.exposures") == `["air","split"]`
     expect pieces.int_at("pieces.1.parent_id") == grain
@@ -58,17 +56,17 @@ test "pieces inherit their parent's exposures, and account for its mass" {
 
 test "one piece isn't a split, and no pieces is a total loss" {
   with_server(() => {
-    lighter = chip(add_grain("A0001", 900), [899], 1)
+    lighter = scenes.divide(add_grain("A0001", 900), [899], 1)
     expect lighter.json_at("pieces.0.exposures") == "[]"
-    expect chip(lighter.int_at("pieces.0.id"), [], 899).int_at("pieces.size") == 0
-    expect is_conflict(chip(lighter.int_at("pieces.0.id"), [899], 0), "divided")
+    expect scenes.divide(lighter.int_at("pieces.0.id"), [], 899).int_at("pieces.size") == 0
+    expect is_conflict(scenes.divide(lighter.int_at("pieces.0.id"), [899], 0), "divided")
   })
 }
 
 test "when two curators divide a fragment at once, only one does" {
   with_server(() => {
     grain = add_grain("A0001", 900)
-    statuses = tasks.map_index(2, i => chip(grain, [400 + i, 500 - i], 0).status())
+    statuses = tasks.map_index(2, i => scenes.divide(grain, [400 + i, 500 - i], 0).status())
     expect statuses.sorted() == [201, 409]
     expect curator().get("/fragments").int_at("items.size") == 3
   })
@@ -76,7 +74,7 @@ test "when two curators divide a fragment at once, only one does" {
 
 test "the database refuses a write that loses mass or an exposure" {
   with_server(() => {
-    _ = chip(add_grain("A0001", 900, `["air"]`), [600, 290], 10)
+    _ = scenes.divide(add_grain("A0001", 900, `["air"]`), [600, 290], 10)
     lone = add_grain("A0002", 50, `["air"]`)
     expect is_stopped_by("mass_balances", "update fragment set loss_ug = 1 where id = {lone}")
     expect is_stopped_by(

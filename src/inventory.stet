@@ -20,14 +20,14 @@ data Inventory is Json {
   lost_ug: Int,
 }
 
-data Totals is Row { grains: Int, registered_ug: Int, whole_ug: Int, lost_ug: Int }
+data Totals is Row { grains: Int, registered_ug: Int, undivided_ug: Int, lost_ug: Int }
 
 fn show_inventory(_: Curator, edit tx: Tx) -> Inventory {
   totals = row.required(tx.one<Totals>("""
     select
       count(*) filter (where parent_id is null) as grains,
       coalesce(sum(mass_ug) filter (where parent_id is null), 0)::bigint as registered_ug,
-      coalesce(sum(mass_ug) filter (where loss_ug is null), 0)::bigint as whole_ug,
+      coalesce(sum(mass_ug) filter (where loss_ug is null), 0)::bigint as undivided_ug,
       coalesce(sum(loss_ug), 0)::bigint as lost_ug
     from {access.fragments()}
     """))
@@ -38,7 +38,7 @@ fn show_inventory(_: Curator, edit tx: Tx) -> Inventory {
     registered_ug: totals.registered_ug,
     untouched_ug,
     free_untouched_ug: untouched_in(edit tx, access.free_fragments()),
-    altered_ug: totals.whole_ug - untouched_ug,
+    altered_ug: totals.undivided_ug - untouched_ug,
     lost_ug: totals.lost_ug,
   }
 }

@@ -1,7 +1,7 @@
 import keys
 import server/scenarios
 import ./scenes {
-  add_grain, add_lab, add_study, add_techniques, chip, curator, schedule_chain, with_server,
+  add_grain, add_lab, add_study, add_techniques, curator, divide, schedule_chain, with_server,
 }
 
 with scenarios
@@ -12,7 +12,7 @@ test "the inventory accounts for every microgram" {
     expect curator().get("/inventory").int_at("registered_ug") == 0
 
     _ = add_grain("A0001", 40, `["air"]`)
-    piece = chip(add_grain("A0002", 900), [600, 290], 10).int_at("pieces.1.id")
+    piece = divide(add_grain("A0002", 900), [600, 290], 10).int_at("pieces.1.id")
     _ = schedule_chain(piece, [add_study(add_lab("Sendai"), add_techniques().probe, 50)])
     expect json.decode<Inventory>(curator().get("/inventory").body) == Inventory {
       grains: 2,

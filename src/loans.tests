@@ -3,8 +3,8 @@ import keys
 import tasks
 import server/scenarios { TestClient }
 import ./scenes {
-  add_technique, add_grain, add_lab, deliver, exposures_of, weighing, expose_in_vault, add_study,
-  add_techniques, chip, curator, draft, propose, is_conflict, is_stopped_by, schedule_chain,
+  add_grain, add_lab, add_study, add_technique, add_techniques, curator, deliver, divide, draft,
+  expose_in_vault, exposures_of, is_conflict, is_stopped_by, propose, schedule_chain, weighing,
   with_server,
 }
 
@@ -30,7 +30,7 @@ test "a canceled loan hands its material on, and its study waits for another pla
     expect lab.get("/loans?status=planned&fragment_id={grain}").int_at("items.size") == 1
 
     _ = curator().post("{paths[2]}/cancel", "")
-    expect chip(grain, [30, 30], 0).status() == 201
+    expect divide(grain, [30, 30], 0).status() == 201
   })
 }
 
@@ -83,7 +83,7 @@ test "one grain serves four labs, and its fragments show what each did" {
   with_server(() => {
     (catalog, grain) = (add_techniques(), add_grain("A0001", 200))
     labs = ["Sendai", "Nancy", "Tucson", "Bern"].map(name => add_lab(name))
-    used = [catalog.imaging, catalog.cutting, catalog.probe, catalog.digestion]
+    used = [catalog.imaging, catalog.splitting, catalog.probe, catalog.digestion]
     paths = schedule_chain(grain, List.filled_by(4, at => add_study(labs[at], used[at], 50)))
 
     deliver(labs[0], paths[0])
@@ -91,7 +91,7 @@ test "one grain serves four labs, and its fragments show what each did" {
       == "[]"
 
     deliver(labs[1], paths[1])
-    offcut = labs[1].post("{paths[1]}/return", weighing([70, 122], 8)).int_at("pieces.0.id")
+    left_behind = labs[1].post("{paths[1]}/return", weighing([70, 122], 8)).int_at("pieces.0.id")
 
     deliver(labs[2], paths[2])
     expect labs[2].get(paths[2]).int_at("fragment.mass_ug") == 122
@@ -106,14 +106,14 @@ test "one grain serves four labs, and its fragments show what each did" {
       == 120
     expect curator().get("/studies?status=completed").int_at("items.size") == 4
     expect curator().get("/fragments?divided=false").int_at("items.size") == 1
-    expect exposures_of(offcut) == `["split"]`
+    expect exposures_of(left_behind) == `["split"]`
   })
 }
 
-test "a grain that was cut is split, even if only one piece of it comes back" {
+test "a technique that splits leaves `split`, even if only one piece comes back" {
   with_server(() => {
     (lab, catalog, grain) = (add_lab("Sendai"), add_techniques(), add_grain("A0001", 200))
-    path = schedule_chain(grain, [add_study(lab, catalog.cutting, 50)])[0]
+    path = schedule_chain(grain, [add_study(lab, catalog.splitting, 50)])[0]
     deliver(lab, path)
     piece = lab.post("{path}/return", weighing([192], 8)).int_at("pieces.0.id")
     expect exposures_of(piece) == `["split"]`

@@ -9,8 +9,8 @@ import ./model {
   Study, Technique, Terms,
 }
 import ./scenes {
-  add_grain, add_lab, add_study, add_technique, add_techniques, chip, curator, cut, expose_in_vault,
-  propose, suggest, with_server,
+  add_grain, add_lab, add_study, add_technique, add_techniques, correct, corrected_return, curator,
+  cut, divide, expose_in_vault, is_conflict, propose, suggest, with_server,
 }
 
 with scenarios
@@ -194,10 +194,10 @@ fn Luck.mass_of(self, step: Step, leeway: Leeway) -> Int? {
   }
 }
 
-fn World.cut_chips(edit self, id: Int, luck: Luck) {
+fn World.cut(edit self, id: Int, luck: Luck) {
   mass_ug = @model.pieces[id].mass_ug
   plan_id = @model.plan_to_cut(id) else {
-    expect scenes.is_conflict(cut(id, [], [mass_ug], 0), "wrong_status")
+    expect is_conflict(cut(id, [], [mass_ug], 0), "wrong_status")
     return
   }
 
@@ -205,7 +205,7 @@ fn World.cut_chips(edit self, id: Int, luck: Luck) {
   firsts = @adopted[plan_id].steps.filter(step => step.fragment_id == id and step.position == 0)
   chips_ug = firsts.map(step => luck.mass_of(step, leeway))
   if luck == :oversize {
-    expect scenes.is_conflict(cut(id, chips_ug, [], 0), "wrong_chips")
+    expect is_conflict(cut(id, chips_ug, [], 0), "wrong_chips")
     return
   }
 
@@ -247,9 +247,9 @@ data Noted is Json { exposures: List<Text>, note: Text }
 
 fn World.correct(edit self, id: Int, reweighing: Reweighing) {
   mass_ug = reweighing.of(@model.pieces[id].mass_ug)
-  reply = scenes.correct(id, mass_ug)
+  reply = correct(id, mass_ug)
   if @model.correct(id, mass_ug) is some(code) {
-    expect scenes.is_conflict(reply, code)
+    expect is_conflict(reply, code)
   } else {
     expect json.decode<ShownPiece>(reply.body) == @model.shown_piece(id)
   }
@@ -270,15 +270,14 @@ fn World.give_back_corrected(
   mass_ug = reweighing.of(piece.mass_ug)
   masses = outcome.masses(mass_ug, terms)
   loss_ug = mass_ug - masses.sum()
-  (path, body) =
-    ("/loans/{loan.id}/return", scenes.corrected_return(masses, loss_ug, mass_ug, has_run))
+  (path, body) = ("/loans/{loan.id}/return", corrected_return(masses, loss_ug, mass_ug, has_run))
   expect @lab_of(loan.study_id).post(path, body).status() == 403
 
   reply = curator().post(path, body)
   if not loan.may_return(has_run) {
-    expect scenes.is_conflict(reply, "wrong_status")
+    expect is_conflict(reply, "wrong_status")
   } else if not @model.correct_lent(loan.id, mass_ug) {
-    expect scenes.is_conflict(reply, "unbalanced")
+    expect is_conflict(reply, "unbalanced")
   } else {
     expect reply.status() == 200
     @model.take_back(loan.id, pieces_made(reply, masses), has_run)
@@ -346,7 +345,7 @@ fn World.propose_again(edit self, study: Study) {
   forbids = study.terms.forbids.map(mark => mark[..])
   reply = propose(@labs[study.lab_id], study.technique_id, study.terms.min_ug, forbids)
   if @model.techniques[study.technique_id].retired {
-    expect scenes.is_conflict(reply, "retired")
+    expect is_conflict(reply, "retired")
   } else {
     id = reply.int_at("id")
     @model.studies[id] = Study { ..copy study, id, decision: "proposed" }
@@ -363,7 +362,7 @@ fn World.register_again(edit self, name: Str) {
   terms = `"forbids":[],"exposes":[],"pieces":0`
   reply = curator().post("/techniques", "\{\"name\":\"{name}\",{terms}}")
   if @model.is_on_offer(name) {
-    expect scenes.is_conflict(reply, "name_taken")
+    expect is_conflict(reply, "name_taken")
   } else {
     @model.register(reply.int_at("id"), name)
   }
@@ -473,7 +472,7 @@ type Action =
   | report(u8, Mark)
   | report_on_any(u8, Mark)
   | leak(u8, Mark)
-  | cut(u8, Outcome)
+  | divide(u8, Outcome)
   | correct_free(u8, Reweighing)
   | correct_any(u8, Reweighing)
   | propose(Wish)
@@ -483,7 +482,7 @@ type Action =
   | decide(u8, Decision)
   | replan
   | replan_with_chips(margin: Small, loss_ug: Small)
-  | cut_chips(u8, Luck)
+  | cut_due(u8, Luck)
   | cut_any(u8, Luck)
   | plan_by_hand(Picks, Picks?)
   | draft(Picks, Bool)
@@ -524,11 +523,11 @@ fn World.act(edit self, action: Action) {
       expect expose_in_vault(id, "[\"{mark}\"]").status() == 201
       @model.mark(id, [mark.name])
     }
-    :cut(choice, outcome) => {
+    :divide(choice, outcome) => {
       piece = pick(@model.pieces.values(), choice) else return
       masses = outcome.masses(piece.mass_ug, Terms { min_ug: 1, pieces: 3 })
       is_free = @model.is_free(piece.id)
-      reply = chip(piece.id, masses, piece.mass_ug - masses.sum())
+      reply = divide(piece.id, masses, piece.mass_ug - masses.sum())
       expect reply.status() == if is_free { 201 } else { 409 }
       if is_free { @model.divide(piece.id, pieces_made(reply, masses)) }
     }
@@ -553,8 +552,8 @@ fn World.act(edit self, action: Action) {
         .int("chip_loss_ug", loss_ug)
       @adopt_suggestion(suggest(wishes.finish()))
     }
-    :cut_chips(choice, luck) => @cut_chips(pick(@uncut(), choice) else return, luck)
-    :cut_any(choice, luck) => @cut_chips(pick(@model.pieces.keys(), choice) else return, luck)
+    :cut_due(choice, luck) => @cut(pick(@uncut(), choice) else return, luck)
+    :cut_any(choice, luck) => @cut(pick(@model.pieces.keys(), choice) else return, luck)
     :plan_by_hand(first, second) => if @write_picks([first, second], false) { @adopt_latest() }
     :draft(picks, among_all) => _ = @write_picks([picks], among_all)
     :adopt(choice) => @adopt(pick(@drafts, choice) else return)
@@ -573,14 +572,14 @@ fn set_up(wishes: [Wish]) -> World {
   for mass_ug in [60, 100, 200] { world.add_grain(mass_ug) }
 
   catalog = add_techniques()
-  for at, name in ["imaging", "probe", "cutting", "digestion"] {
+  for at, name in ["imaging", "probe", "splitting", "digestion"] {
     world.model.register(at + 1, name)
   }
 
   probe = Terms { forbids: ["coating"], exposes: ["air", "coating"], min_ug: 30, loss_ug: 5 }
   for at, (technique_id, terms) in [
     (catalog.imaging, Terms { forbids: ["air", "coating"], min_ug: 55 }),
-    (catalog.cutting, Terms { min_ug: 40, loss_ug: 10, pieces: 2 }),
+    (catalog.splitting, Terms { min_ug: 40, loss_ug: 10, pieces: 2 }),
     (catalog.probe, probe),
     (catalog.probe, Terms { ..probe, min_ug: 50 }),
     (catalog.digestion, Terms { forbids: ["resin"], exposes: ["water"], min_ug: 20, pieces: 0 }),
@@ -599,7 +598,7 @@ fn set_up(wishes: [Wish]) -> World {
 }
 
 fn World.finish_all(edit self, outcome: Outcome) {
-  for id in @uncut() { @cut_chips(id, :heaviest) }
+  for id in @uncut() { @cut(id, :heaviest) }
   while not @ready_loans().is_empty() { @act(:advance_all(outcome)) }
   @expect_same()
 }
@@ -634,7 +633,7 @@ test "the server agrees with the model through leaks, losses and new plans" {
     :advance_all(:whole),
     :report(0, :coating),
     :advance_all(:whole),
-    :cut(0, :halved),
+    :divide(0, :halved),
     :finish(1, :gone),
     :replan,
     :leak(2, :resin),
@@ -827,13 +826,13 @@ test "a chip's shipment is refused for an exposure just if its loan warned of th
     var world = set_up_chips([Wish { forbids: :coating }, Wish { also_forbids: :resin }])
     for action in [Action.cancel(u8(canceled)), :leak(4, mark)] { world.act(action) }
     warned = listed<ShownLoan>(curator(), "/loans?plan_id=2&status=planned")
-    world.cut_chips(5, :heaviest)
+    world.cut(5, :heaviest)
 
     // Canceling each in turn hands its chip on as it is.
     expect warned.size == 3
     for loan in warned {
       shipment = curator().post("/loans/{loan.id}/shipment", "")
-      expect scenes.is_conflict(shipment, "forbidden_exposure") != loan.spoiled_by.is_empty()
+      expect is_conflict(shipment, "forbidden_exposure") != loan.spoiled_by.is_empty()
       expect curator().post("/loans/{loan.id}/cancel", "").status() == 200
     }
   })
@@ -872,7 +871,7 @@ test "the server agrees with the model when some studies need whole grains and o
     Wish { also_forbids: :split, pieces: 2 },
   ]
   with_server(() => {
-    set_up_chips(fussy).play([:cut_chips(0, :first_crumbles), :replan_with_chips(2, 3)], :lighter)
+    set_up_chips(fussy).play([:cut_due(0, :first_crumbles), :replan_with_chips(2, 3)], :lighter)
   })
 }
 
@@ -880,7 +879,7 @@ test "the server agrees with the model on a correction of each fragment, whateve
   reweighing = each(Reweighing.all)
   with_server(() => {
     var world = set_up_chips(varied[1..])
-    for action in [Action.advance_all(:whole), :finish(0, :halved), :cut_chips(0, :lightest)] {
+    for action in [Action.advance_all(:whole), :finish(0, :halved), :cut_due(0, :lightest)] {
       world.act(action)
       for id in world.model.pieces.keys() { world.correct(id, reweighing) }
       world.expect_same()
@@ -901,7 +900,7 @@ test "the server agrees with the model on a return that corrects a grain, a piec
   )
   with_server(() => {
     var world = set_up_chips(varied[1..])
-    world.cut_chips(5, :lightest)
+    world.cut(5, :lightest)
     for _ in 0..steps { world.act(:advance_all(:whole)) }
     for loan in world.ready_loans() {
       world.give_back_corrected(loan, reweighing, outcome, has_run)

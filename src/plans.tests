@@ -2,8 +2,8 @@ import keys
 import tasks
 import server/scenarios
 import ./scenes {
-  add_technique, deliver, schedule_chain, weighing, add_grain, add_lab, adopt, expose_in_vault,
-  add_study, add_techniques, chip, curator, draft, is_conflict, propose, suggest, with_server,
+  add_grain, add_lab, add_study, add_technique, add_techniques, adopt, curator, deliver, divide,
+  draft, expose_in_vault, is_conflict, propose, schedule_chain, suggest, weighing, with_server,
 }
 
 with scenarios
@@ -45,12 +45,12 @@ test "a plan that would fail a study is refused" {
     (lab, catalog) = (add_lab("Sendai"), add_techniques())
     (grain, aired) = (add_grain("A0001", 60), add_grain("A0002", 60, `["air"]`))
     (image, probe) = (add_study(lab, catalog.imaging, 10), add_study(lab, catalog.probe, 50))
-    (cut, digest) = (add_study(lab, catalog.cutting, 50), add_study(lab, catalog.digestion, 10))
+    (split, digest) = (add_study(lab, catalog.splitting, 50), add_study(lab, catalog.digestion, 10))
 
     expect is_conflict(draft([(aired, [image])]), "forbidden_exposure")
     expect is_conflict(draft([(grain, [probe, image])]), "forbidden_exposure")
-    expect is_conflict(draft([(grain, [cut, image])]), "gentle_too_late")
-    expect is_conflict(draft([(grain, [cut, probe])]), "too_light")
+    expect is_conflict(draft([(grain, [split, image])]), "gentle_too_late")
+    expect is_conflict(draft([(grain, [split, probe])]), "too_light")
     expect is_conflict(draft([(grain, [digest, probe])]), "nothing_left")
     expect draft([(grain, [])]).status() == 400
     expect curator().get("/plans").int_at("items.size") == 0
@@ -72,7 +72,7 @@ test "a plan uses each whole fragment and each approved study at most once" {
       "study_unavailable",
     )
 
-    _ = chip(first, [30, 30], 0)
+    _ = divide(first, [30, 30], 0)
     expect is_conflict(draft([(first, [image])]), "fragment_unavailable")
     expect is_conflict(
       suggest("\{\"name\":\"A\",\"fragment_ids\":[{first}]}"),
@@ -91,7 +91,7 @@ test "adopting a plan reserves its fragments and its studies" {
     expect is_conflict(adopt(plan), "wrong_status")
     expect is_conflict(curator().delete("/plans/{plan.int_at("id")}"), "wrong_status")
 
-    expect is_conflict(chip(grain, [30, 30], 0), "fragment_unavailable")
+    expect is_conflict(divide(grain, [30, 30], 0), "fragment_unavailable")
     expect is_conflict(draft([(spare, [study])]), "study_unavailable")
     expect is_conflict(lab.post("/studies/{study}/withdraw", ""), "wrong_status")
 
@@ -116,7 +116,7 @@ test "when two plans and a division want a fragment at once, only one gets it" {
   with_server(() => {
     (lab, catalog, grain) = (add_lab("Sendai"), add_techniques(), add_grain("A0001", 60))
     drafts = List.filled_by(2, _ => draft([(grain, [add_study(lab, catalog.probe, 50)])]))
-    replies = tasks.map_index(3, i => if i < 2 { adopt(drafts[i]) } else { chip(grain, [60], 0) })
+    replies = tasks.map_index(3, i => if i < 2 { adopt(drafts[i]) } else { divide(grain, [60], 0) })
     expect replies.count(reply => is_conflict(reply, "fragment_unavailable")) == 2
     expect replies.count(reply => reply.status() < 300) == 1
   })

@@ -85,12 +85,12 @@ pub proof fn labs_spend_no_more_than_was_shown(
 }
 
 // The three above would say nothing if no real history met `is_history`.
-pub proof fn an_uneven_cut_is_a_history() {
+pub proof fn an_uneven_split_is_a_history() {
   spec start = Material { mass_ug: 100, exposures: [] }
-  spec cut = Protocol { forbids: [], min_ug: 20, exposes: [:air], loss_ug: 9, pieces: 2 }
+  spec splitting = Protocol { forbids: [], min_ug: 20, exposes: [:air], loss_ug: 9, pieces: 2 }
   claim is_history(
     start,
-    [cut, cut],
+    [splitting, splitting],
     [
       Stay {
         received: start,

@@ -5,8 +5,8 @@ import keys
 import tasks
 import server/scenarios { Reply }
 import ./scenes {
-  Written, adopt, cut_report, draft_chips, add_grain, add_lab, add_study, add_technique, curator,
-  draft, is_conflict, schedule_chain, weighing, with_server,
+  Written, add_grain, add_lab, add_study, add_technique, adopt, correct, corrected_return, curator,
+  cut_report, deliver, draft, draft_chips, is_conflict, schedule_chain, weighing, with_server,
 }
 
 with scenarios
@@ -131,7 +131,7 @@ test "a correction that's sent again is recorded once, whatever failed the first
     expect corrected.status() == 200 and corrected.int_at("mass_ug") == 60
 
     // A repeat that arrives late doesn't undo a later correction.
-    _ = scenes.correct(1, 65)
+    _ = correct(1, 65)
     expect post_with_key("{path}/correction", `{"mass_ug":60}`).body == corrected.body
     expect whole_masses() == "[65], lost 0"
   })
@@ -141,10 +141,10 @@ test "a return and its correction are both done once or not at all, whatever fai
   set_time_limit(5m)
   with_server(() => {
     path = schedule_chain(add_grain("A0001", 60), add_two_studies())[0]
-    scenes.deliver(curator(), path)
+    deliver(curator(), path)
     returned = post_twice(
       "{path}/return",
-      scenes.corrected_return([595], 5, 600),
+      corrected_return([595], 5, 600),
       () => {
         noted = curator().get("/fragments/1/treatments").int_at("items.size")
         "{statuses("/loans")}; {whole_masses()}; {noted} noted"

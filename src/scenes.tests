@@ -50,7 +50,7 @@ pub fn weighing(pieces_ug: [Int], loss_ug: Int) -> Text {
   json.object().put("pieces_ug", pieces_ug).int("loss_ug", loss_ug).finish()
 }
 
-pub fn chip(fragment_id: Int, pieces_ug: [Int], loss_ug: Int) -> Reply {
+pub fn divide(fragment_id: Int, pieces_ug: [Int], loss_ug: Int) -> Reply {
   curator().post("/fragments/{fragment_id}/division", weighing(pieces_ug, loss_ug))
 }
 
@@ -87,7 +87,7 @@ pub fn expose_in_vault(fragment_id: Int, exposures: Str) -> Reply {
   curator().post("/fragments/{fragment_id}/treatments", "\{\"exposures\":{exposures}}")
 }
 
-pub data Catalog { imaging: Int, probe: Int, cutting: Int, digestion: Int }
+pub data Catalog { imaging: Int, probe: Int, splitting: Int, digestion: Int }
 
 // Adds a technique of each kind: one is gentle, one alters, one splits and one consumes.
 pub fn add_techniques() -> Catalog {
@@ -98,7 +98,9 @@ pub fn add_techniques() -> Catalog {
     probe: add_technique(
       `{"name":"probe","forbids":["coating"],"exposes":["air","coating"],"loss_ug":5,"pieces":1}`
     ),
-    cutting: add_technique(`{"name":"cutting","forbids":[],"exposes":[],"loss_ug":10,"pieces":2}`),
+    splitting: add_technique(
+      `{"name":"splitting","forbids":[],"exposes":[],"loss_ug":10,"pieces":2}`
+    ),
     digestion: add_technique(
       `{"name":"digestion","forbids":["resin"],"exposes":["water"],"pieces":0}`
     ),

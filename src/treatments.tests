@@ -2,7 +2,7 @@ import keys
 import tasks
 import server/scenarios
 import ./scenes {
-  add_grain, chip, curator, expose_in_vault, exposures_of, is_stopped_by, with_server,
+  add_grain, curator, divide, expose_in_vault, exposures_of, is_stopped_by, with_server,
 }
 
 with scenarios
@@ -11,9 +11,9 @@ with keys.Keys, KeyChecks = scenes.fake_keys()
 test "an exposure reaches all that came of a fragment, and nothing else" {
   with_server(() => {
     grain = add_grain("A0001", 900)
-    halves = chip(grain, [600, 300], 0)
+    halves = divide(grain, [600, 300], 0)
     (large, small) = (halves.int_at("pieces.0.id"), halves.int_at("pieces.1.id"))
-    crumb = chip(large, [590], 10).int_at("pieces.0.id")
+    crumb = divide(large, [590], 10).int_at("pieces.0.id")
 
     expect expose_in_vault(large, `["heat"]`).status() == 201
     expect exposures_of(crumb) == `["heat","split"]`
@@ -30,11 +30,11 @@ test "an exposure reaches all that came of a fragment, and nothing else" {
   })
 }
 
-test "pieces that are cut as their parent is exposed still inherit it" {
+test "the pieces of a fragment that's divided as it's exposed still inherit the exposure" {
   with_server(() => {
     grain = add_grain("A0001", 900)
     replies = tasks.map_index(3, i => match i {
-      0 => chip(grain, [600, 300], 0)
+      0 => divide(grain, [600, 300], 0)
       1 => expose_in_vault(grain, `["air"]`)
       else => expose_in_vault(grain, `["heat"]`)
     })

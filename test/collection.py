@@ -19,7 +19,7 @@ TECHNIQUES = [
     {"name": "imaging", "forbids": ["air", "coating", "resin"], "exposes": [], "pieces": 1},
     {"name": "tomography", "forbids": ["split"], "exposes": ["radiation"], "pieces": 1},
     {"name": "raman", "forbids": ["coating", "radiation"], "exposes": ["air"], "loss_ug": 1, "pieces": 1},
-    {"name": "cutting", "forbids": [], "exposes": [], "loss_ug": 10, "pieces": 2},
+    {"name": "splitting", "forbids": [], "exposes": [], "loss_ug": 10, "pieces": 2},
     {"name": "probe", "forbids": ["water"], "exposes": ["air", "coating", "resin"], "loss_ug": 20, "pieces": 1},
     {"name": "digestion", "forbids": ["resin", "coating"], "exposes": ["water"], "pieces": 0},
 ]
