@@ -163,6 +163,7 @@ PlanSteps is tables.Shared { name = "plan_step" }
 
 pub fn plan_steps(_: Curator) -> sql.Writable<PlanSteps, sql.Everyone> { PlanSteps.rows() }
 
+// A loan's column `chain_id` is the id of the fragment that its chain starts from.
 pub type Loans {}
 
 Loans is tables.Shared {
@@ -187,11 +188,11 @@ pub fn loans_of(user: User) -> sql.Writable<Loans, sql.Everyone> {
 // only loans.stet use them.
 pub fn loans_in_chain(
   plan_id: Id<Plans>,
-  chain_id: Id<Fragments>,
+  start_id: Id<Fragments>,
   chip: Int?,
 ) -> sql.Writable<Loans, sql.Everyone> {
   Loans.rows()
-    .where("plan_id = {plan_id} and chain_id = {chain_id} and coalesce(chip, -1) = {chip else -1}")
+    .where("plan_id = {plan_id} and chain_id = {start_id} and coalesce(chip, -1) = {chip else -1}")
 }
 
 pub fn study_of_loan(study_id: Id<Studies>) -> sql.Writable<Studies, sql.Everyone> {
@@ -206,7 +207,7 @@ pub fn loans_awaiting_cut(_: Curator) -> sql.Rows<Loans> {
     """)
 }
 
-// The fragments that are in one piece, and that no loan holds or is to have a chip of.
+// The fragments that are undivided, and that no loan holds or is to have a chip of.
 pub fn free_fragments() -> sql.Rows<Fragments> {
   Fragments.rows().read_only().where("""
     loss_ug is null

@@ -24,7 +24,7 @@ pub data Fragment is Row {
   parent_id: Id<Fragments>?,
   mass_ug: Mass,
   exposures: List<Exposure>,
-  loss_ug: Micrograms?,  // It's none for as long as the fragment exists in one piece.
+  loss_ug: Micrograms?,  // It's none until the fragment is divided.
 }
 
 pub Fragment is Json { writes_null = true }

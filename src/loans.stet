@@ -33,11 +33,11 @@ type Status = planned | shipped | received | returned | canceled
 Status is Json
 Status is Row
 
-data Loan is Row {
+data Loan {
   id: Id<Loans>,
   plan_id: Id<Plans>,
-  chain_id: Id<Fragments>,  // The fragment that its chain starts from.
-  chip: Int?,               // It's none if its chain takes that fragment whole.
+  start_id: Id<Fragments>,  // The fragment that its chain starts from.
+  chip: Int?,               // Its chip's number, or none if its chain takes that fragment whole.
   position: Int,
   study_id: Id<Studies>,
   lab_id: Int,
@@ -47,6 +47,10 @@ data Loan is Row {
   received_at: Moment?,
   ended_at: Moment?,
 }
+
+// The column was named when a fragment had only one chain, so it stood for that chain. Migrations
+// that have run use the name, so it stays.
+Loan is Row { start_id as "chain_id" }
 
 // Adds a loan for each step of a plan, which reserves its fragments and its studies.
 pub fn schedule(edit tx: Tx, curator: Curator, plan_id: Id<Plans>) {
@@ -129,7 +133,7 @@ fn fragment_of(edit tx: Tx, loan: Loan) -> Fragment {
 // Returns the fragment that a planned loan's chip is still to be cut from, if there is one.
 fn uncut_fragment_of(edit tx: Tx, loan: Loan) -> Fragment? {
   if loan.status != :planned or loan.chip is none { return none }
-  tx.find<Fragment>(access.fragments().where("loss_ug is null"), loan.chain_id)
+  tx.find<Fragment>(access.fragments().where("loss_ug is null"), loan.start_id)
 }
 
 fn protocol_of(edit tx: Tx, loan: Loan) -> Protocol {
@@ -326,18 +330,18 @@ fn end(edit tx: Tx, loan: Loan, status: Status, study_status: studies.Status) ->
 }
 
 fn Loan.chain(self) -> sql.Writable<Loans, sql.Everyone> {
-  access.loans_in_chain(@plan_id, @chain_id, @chip)
+  access.loans_in_chain(@plan_id, @start_id, @chip)
 }
 
 // Gives a chain the chip that has just been cut for it, which is none if it couldn't be made.
 pub fn start_chain(
   edit tx: Tx,
   plan_id: Id<Plans>,
-  chain_id: Id<Fragments>,
+  start_id: Id<Fragments>,
   chip: Int,
   piece: Id<Fragments>?,
 ) {
-  hand_on(edit tx, access.loans_in_chain(plan_id, chain_id, chip), piece)
+  hand_on(edit tx, access.loans_in_chain(plan_id, start_id, chip), piece)
 }
 
 // Gives the chain's material to its next loan, if it has one. With none to give, the rest of
