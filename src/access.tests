@@ -3,8 +3,9 @@ import keys
 import server/access_test { Customer }
 import server/scenarios
 import ./scenes {
-  Written, add_grain, add_lab, add_study, curator, deliver, propose, schedule_chain, suggest,
-  weighing, with_server,
+  TechniqueTerms, Written, add_grain, add_lab, add_study, add_technique, adopt, correct, curator,
+  cut, deliver, draft, draft_chips, imaging, propose, schedule_chain, suggest, weighing,
+  with_server,
 }
 
 with scenarios
@@ -14,11 +15,9 @@ with keys.Keys, KeyChecks = scenes.fake_keys()
 // draft.
 fn set_up_lab(name: Str) -> Customer {
   lab = add_lab(name)
-  technique = scenes.add_technique(
-    "\{\"name\":\"of {name}\",\"forbids\":[\"air\"],\"exposes\":[],\"pieces\":1}"
-  )
+  technique = add_technique(TechniqueTerms { ..imaging, name: "of {name}" })
   waiting = add_study(lab, technique, 10)
-  _ = scenes.draft([(add_grain("{name} spare", 60), [waiting, add_study(lab, technique, 10)])])
+  _ = draft([(add_grain("{name} spare", 60), [waiting, add_study(lab, technique, 10)])])
   _ = suggest("\{\"name\":\"For {name}\",\"study_ids\":[{waiting}],\"chips\":true}")
 
   paths = List.filled_by(4, at => {
@@ -35,9 +34,9 @@ fn set_up_lab(name: Str) -> Customer {
 
   fragment_id = add_grain("{name} chipped", 600)
   on_chip = Written { fragment_id, chip_ug: 10, study_ids: [add_study(lab, technique, 10)] }
-  _ = scenes.correct(fragment_id, 60)
-  _ = scenes.adopt(scenes.draft_chips([on_chip]))
-  _ = scenes.cut(fragment_id, [10], [50], 0)
+  _ = correct(fragment_id, 60)
+  _ = adopt(draft_chips([on_chip]))
+  _ = cut(fragment_id, [10], [50], 0)
 
   Customer {
     people: [lab],

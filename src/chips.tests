@@ -4,25 +4,29 @@ import keys
 import tasks
 import server/scenarios { Reply, TestClient }
 import ./scenes {
-  Written, add_grain, add_lab, add_study, add_technique, adopt, curator, cut, cut_report, deliver,
-  divide, draft, draft_chips, expose_in_vault, exposures_of, is_conflict, propose, suggest,
-  weighing, with_server,
+  TechniqueTerms, Written, add_grain, add_lab, add_study, add_technique, adopt, curator, cut,
+  cut_report, deliver, digestion, divide, draft, draft_chips, expose_in_vault, exposures_of,
+  imaging, is_conflict, suggest, weighing, with_server,
 }
 
 with scenarios
 with keys.Keys, KeyChecks = scenes.fake_keys()
 
 // The techniques' ids, once `open_lab` has added them.
-const imaging = 1
-const digestion = 2
-const sectioning = 3
+const imaging_id = 1
+const digestion_id = 2
+const sectioning_id = 3
 
 fn open_lab() -> TestClient {
-  _ = add_technique(`{"name":"imaging","forbids":["air"],"exposes":[],"pieces":1}`)
-  _ = add_technique(`{"name":"digestion","forbids":["air"],"exposes":[],"pieces":0}`)
-  _ = add_technique(
-    `{"name":"sectioning","forbids":[],"exposes":["resin"],"loss_ug":20,"pieces":2}`
-  )
+  _ = add_technique(imaging)
+  _ = add_technique(TechniqueTerms { ..digestion, forbids: ["air"] })
+  _ = add_technique(TechniqueTerms {
+    name: "sectioning",
+    exposes: ["resin"],
+    loss_ug: 20,
+    pieces: 2,
+  })
+
   add_lab("Sendai")
 }
 
@@ -31,7 +35,11 @@ fn open_lab() -> TestClient {
 fn set_up() -> TestClient {
   lab = open_lab()
   _ = add_grain("A0001", 1000)
-  _ = (add_study(lab, imaging, 80), add_study(lab, digestion, 50), add_study(lab, digestion, 50))
+  _ = (
+    add_study(lab, imaging_id, 80),
+    add_study(lab, digestion_id, 50),
+    add_study(lab, digestion_id, 50),
+  )
   lab
 }
 
@@ -40,11 +48,6 @@ fn two_chips(fragment_id: Int = 1, first_ug: Int = 100) -> List<Written> {
     Written { fragment_id, chip_ug: first_ug, study_ids: [1, 2] },
     Written { fragment_id, chip_ug: 52, study_ids: [3] },
   ]
-}
-
-fn add_digestion_of_whole(lab: TestClient, min_ug: Int) -> Int {
-  id = propose(lab, digestion, min_ug, ["split"]).int_at("id")
-  curator().post("/studies/{id}/approve", "").int_at("id")
 }
 
 // Returns a field of each item of a list, as in "100 52".
@@ -80,7 +83,7 @@ test "chips are refused if they don't fit, don't suit, or come off a grain that'
     expect is_conflict(draft_chips(two_chips(add_grain("A0003", 191))), "too_many_chips")
     expect is_conflict(draft_chips(two_chips(first_ug: 79)), "too_light")
 
-    fussy = add_digestion_of_whole(lab, 50)
+    fussy = add_study(lab, digestion_id, 50, ["split"])
     on_chip = Written { fragment_id: 1, chip_ug: 52, study_ids: [fussy] }
     expect is_conflict(draft_chips([on_chip]), "forbidden_exposure")
 
@@ -93,7 +96,7 @@ test "chips are refused if they don't fit, don't suit, or come off a grain that'
 test "a chip has to last through a sectioning" {
   with_server(() => {
     (lab, fragment_id) = (open_lab(), add_grain("A0001", 1000))
-    study_ids: List<Int> = [add_study(lab, sectioning, 100), add_study(lab, digestion, 60)]
+    study_ids: List<Int> = [add_study(lab, sectioning_id, 100), add_study(lab, digestion_id, 60)]
     expect is_conflict(draft_chips([Written { fragment_id, chip_ug: 138, study_ids }]), "too_light")
 
     plan = draft_chips([Written { fragment_id, chip_ug: 139, study_ids }])
@@ -161,7 +164,7 @@ test "an adopted plan holds its grain until it's cut" {
     expect is_conflict(divide(1, [500, 500], 0), "fragment_unavailable")
     expect curator().get("/inventory").int_at("free_untouched_ug") == 0
 
-    study_ids: List<Int> = [add_study(lab, imaging, 10)]
+    study_ids: List<Int> = [add_study(lab, imaging_id, 10)]
     for chip_ug in [none, some(10)] {
       written = Written { fragment_id: 1, chip_ug, study_ids }
       expect is_conflict(draft_chips([written]), "fragment_unavailable")
@@ -336,8 +339,8 @@ test "a grain that's exposed after the adoption is still cut, but its chip isn't
 test "a chip's loan warns of what its grain has been exposed to, before that's cut" {
   with_server(() => {
     (lab, fragment_id) = (open_lab(), add_grain("A0001", 1000))
-    leaching = add_technique(`{"name":"leaching","forbids":[],"exposes":[],"pieces":0}`)
-    study_ids: List<Int> = [add_study(lab, imaging, 50), add_study(lab, leaching, 50)]
+    leaching = add_technique(TechniqueTerms { name: "leaching", pieces: 0 })
+    study_ids: List<Int> = [add_study(lab, imaging_id, 50), add_study(lab, leaching, 50)]
     _ = adopt(draft_chips([Written { fragment_id, chip_ug: 100, study_ids }]))
     _ = expose_in_vault(fragment_id, `["air"]`)
     for client in [lab, curator()] {
@@ -396,7 +399,11 @@ fn suggest_chips() -> Reply { suggest(`{"name":"Chips","chips":true,"chip_loss_u
 test "a suggestion only takes chips if it's asked to, and then serves more for less" {
   with_server(() => {
     (lab, _) = (open_lab(), add_grain("A0001", 10_000))
-    _ = (add_study(lab, imaging, 20), add_study(lab, digestion, 50), add_study(lab, digestion, 100))
+    _ = (
+      add_study(lab, imaging_id, 20),
+      add_study(lab, digestion_id, 50),
+      add_study(lab, digestion_id, 100),
+    )
     whole = suggest(`{"name":"Whole","chip_loss_ug":5}`)
     expect whole.int_at("studies_served") == 2 and whole.int_at("untouched_spent_ug") == 10_000
 
@@ -416,12 +423,7 @@ test "a suggestion takes a grain whole if that spends less, or if the study forb
   )
   with_server(() => {
     (lab, _, _) = (open_lab(), add_grain("A0001", 10_000), add_grain("A0002", 55))
-    _ = if forbids_split {
-      add_digestion_of_whole(lab, min_ug)
-    } else {
-      add_study(lab, digestion, min_ug)
-    }
-
+    _ = add_study(lab, digestion_id, min_ug, if forbids_split { ["split"] } else { [] })
     plan = suggest_chips()
     expect json.decode<Start>(plan.json_at("steps.0")) == Start { fragment_id, chip_ug }
     expect plan.int_at("untouched_spent_ug") == spent_ug

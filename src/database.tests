@@ -7,9 +7,9 @@ import server/scenarios
 import ./material { Exposure, max_mass_ug }
 import ./protocol { max_pieces }
 import ./scenes {
-  Written, add_grain, add_lab, add_study, add_technique, add_techniques, adopt, curator, deliver,
-  divide, draft, draft_chips, expose_in_vault, is_stopped_by, refusal_of, schedule_chain, weighing,
-  with_server,
+  TechniqueTerms, Written, add_grain, add_lab, add_study, add_technique, add_techniques, adopt,
+  curator, deliver, divide, draft, draft_chips, expose_in_vault, imaging, is_stopped_by, refusal_of,
+  schedule_chain, weighing, with_server,
 }
 
 with scenarios
@@ -583,14 +583,16 @@ test "the database takes every exposure that the program knows, and its largest 
     _ = add_grain("A0001", max_mass_ug, names)
     expect expose_in_vault(1, names).status() == 201
 
-    technique = json.object()
-      .text("name", "everything")
-      .put("forbids", Exposure.all)
-      .put("exposes", Exposure.all)
-      .int("loss_ug", max_mass_ug - 1)
-      .int("pieces", max_pieces)
+    every_name: List<Text> = Exposure.all.map(exposure => exposure.name)
+    technique = TechniqueTerms {
+      name: "everything",
+      forbids: every_name,
+      exposes: every_name,
+      loss_ug: max_mass_ug - 1,
+      pieces: max_pieces,
+    }
 
-    study = add_study(lab, add_technique(technique.finish()), max_mass_ug)
+    study = add_study(lab, add_technique(technique), max_mass_ug)
     plan = draft([(add_grain("A0002", max_mass_ug), [study])])
     expect plan.int_at("untouched_spent_ug") == max_mass_ug
   })

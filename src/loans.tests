@@ -3,9 +3,9 @@ import keys
 import tasks
 import server/scenarios { TestClient }
 import ./scenes {
-  add_grain, add_lab, add_study, add_technique, add_techniques, curator, deliver, divide, draft,
-  expose_in_vault, exposures_of, is_conflict, is_stopped_by, propose, schedule_chain, weighing,
-  with_server,
+  TechniqueTerms, add_grain, add_lab, add_study, add_technique, add_techniques, curator, deliver,
+  digestion, divide, draft, expose_in_vault, exposures_of, imaging, is_conflict, is_stopped_by,
+  schedule_chain, weighing, with_server,
 }
 
 with scenarios
@@ -118,21 +118,17 @@ test "a technique that splits leaves `split`, even if only one piece comes back"
     piece = lab.post("{path}/return", weighing([192], 8)).int_at("pieces.0.id")
     expect exposures_of(piece) == `["split"]`
 
-    needs_whole = propose(lab, catalog.imaging, 50, ["split"]).int_at("id")
-    _ = curator().post("/studies/{needs_whole}/approve", "")
+    needs_whole = add_study(lab, catalog.imaging, 50, ["split"])
     expect is_conflict(draft([(piece, [needs_whole])]), "forbidden_exposure")
   })
 }
 
 test "what a plan shows a study doing is on all that it returns, however that's weighed" {
-  exposes = each(`[]`, `["air","coating"]`, `["split"]`)
+  exposes = each<List<Text>>([], ["air", "coating"], ["split"])
   (most_pieces, returned_pieces) = (each(1..=3), each(1..=3))
   with_server(() => {
     (lab, grain) = (add_lab("Sendai"), add_grain("A0001", 60))
-    technique_id = add_technique(
-      "\{\"name\":\"any\",\"forbids\":[],\"exposes\":{exposes},\"pieces\":{most_pieces}}"
-    )
-
+    technique_id = add_technique(TechniqueTerms { name: "any", exposes, pieces: most_pieces })
     path = schedule_chain(grain, List.filled_by(2, _ => add_study(lab, technique_id, 11)))[0]
     shown = curator().get("/plans/1").json_at("steps.1.arrives.exposures")
 
@@ -259,8 +255,7 @@ test "a lab can report what befell a shipment, even after a curator has canceled
 
 // Returns the path of a loan of 500 µg that has been received, for a digestion that lists nothing.
 fn lend_to_digestion(lab: TestClient) -> Text {
-  digestion = add_technique(`{"name":"digestion","forbids":[],"exposes":[],"pieces":0}`)
-  path = schedule_chain(add_grain("A0001", 500), [add_study(lab, digestion, 20)])[0]
+  path = schedule_chain(add_grain("A0001", 500), [add_study(lab, add_technique(digestion), 20)])[0]
   deliver(lab, path)
   path
 }
@@ -294,14 +289,11 @@ test "a study that consumes leaves no residue if it didn't run" {
 }
 
 test "what a plan shows as all spent is never counted as untouched, however much comes back" {
-  exposes = each(`[]`, `["air"]`, `["split"]`)
+  exposes = each<List<Text>>([], ["air"], ["split"])
   (most_pieces, returned_pieces) = (each(0..=2), each(0..=2))
   with_server(() => {
     (lab, grain) = (add_lab("Sendai"), add_grain("A0001", 60))
-    technique_id = add_technique(
-      "\{\"name\":\"any\",\"forbids\":[],\"exposes\":{exposes},\"pieces\":{most_pieces}}"
-    )
-
+    technique_id = add_technique(TechniqueTerms { name: "any", exposes, pieces: most_pieces })
     path = schedule_chain(grain, [add_study(lab, technique_id, 20)])[0]
     is_all_spent = curator().get("/plans/1").int_at("untouched_spent_ug") == 60
 
@@ -318,11 +310,7 @@ test "what a plan shows as all spent is never counted as untouched, however much
 // Plans a grain of 100 µg for imaging, which forbids air, and then for digestion. Returns the paths
 // of the two loans.
 fn plan_imaging_and_digestion(lab: TestClient) -> List<Text> {
-  study_ids = [
-    `{"name":"imaging","forbids":["air"],"exposes":[],"pieces":1}`,
-    `{"name":"digestion","forbids":[],"exposes":[],"pieces":0}`,
-  ].map(technique => add_study(lab, add_technique(technique), 20))
-
+  study_ids = [imaging, digestion].map(technique => add_study(lab, add_technique(technique), 20))
   schedule_chain(add_grain("A0001", 100), study_ids)
 }
 
@@ -394,7 +382,7 @@ test "a curator writes off a parcel that's lost, which cancels the rest of its c
 
 const before_treatments: Str = `{"before_treatments":true}`
 
-const sem: Str = `{"name":"SEM","forbids":["coating"],"exposes":["coating"],"pieces":1}`
+const sem = TechniqueTerms { name: "SEM", forbids: ["coating"], exposes: ["coating"] }
 
 fn ship_and_coat(lab: TestClient, loan_path: Str) {
   expect curator().post("{loan_path}/shipment", "").status() == 200

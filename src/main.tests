@@ -9,8 +9,9 @@ import ./model {
   Study, Technique, Terms,
 }
 import ./scenes {
-  add_grain, add_lab, add_study, add_technique, add_techniques, correct, corrected_return, curator,
-  cut, divide, expose_in_vault, is_conflict, propose, suggest, with_server,
+  TechniqueTerms, add_grain, add_lab, add_study, add_technique, add_techniques, correct,
+  corrected_return, curator, cut, divide, expose_in_vault, is_conflict, propose, register, suggest,
+  with_server,
 }
 
 with scenarios
@@ -316,14 +317,14 @@ fn names(mark: Mark?) -> List<Text> {
 fn World.propose(edit self, wish: Wish) -> Int {
   (lab_id, min_ug) = (2 + @model.studies.size % 2, 4 + 12 * wish.size)
   name = "Technique {@model.studies.size}"
-  technique = json.object()
-    .text("name", name)
-    .put("forbids", names(wish.forbids))
-    .put("exposes", names(wish.exposes))
-    .int("loss_ug", wish.loss_ug)
-    .int("pieces", wish.pieces)
+  technique_id = add_technique(TechniqueTerms {
+    name,
+    forbids: names(wish.forbids),
+    exposes: names(wish.exposes),
+    loss_ug: wish.loss_ug,
+    pieces: wish.pieces,
+  })
 
-  technique_id = add_technique(technique.finish())
   @model.register(technique_id, name)
 
   added = names(wish.also_forbids)
@@ -359,8 +360,7 @@ fn World.retire(edit self, id: Int) {
 }
 
 fn World.register_again(edit self, name: Str) {
-  terms = `"forbids":[],"exposes":[],"pieces":0`
-  reply = curator().post("/techniques", "\{\"name\":\"{name}\",{terms}}")
+  reply = register(TechniqueTerms { name, pieces: 0 })
   if @model.is_on_offer(name) {
     expect is_conflict(reply, "name_taken")
   } else {

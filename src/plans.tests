@@ -2,8 +2,9 @@ import keys
 import tasks
 import server/scenarios
 import ./scenes {
-  add_grain, add_lab, add_study, add_technique, add_techniques, adopt, curator, deliver, divide,
-  draft, expose_in_vault, is_conflict, propose, schedule_chain, suggest, weighing, with_server,
+  add_grain, add_lab, add_study, add_technique, add_techniques, adopt, curator, deliver, digestion,
+  divide, draft, expose_in_vault, imaging, is_conflict, propose, schedule_chain, suggest, weighing,
+  with_server,
 }
 
 with scenarios
@@ -125,15 +126,13 @@ test "when two plans and a division want a fragment at once, only one gets it" {
 test "residue is only planned for by a curator who names it, and for a study that allows it" {
   with_server(() => {
     lab = add_lab("Sendai")
-    digestion = add_technique(`{"name":"digestion","forbids":[],"exposes":[],"pieces":0}`)
-    imaging = add_technique(`{"name":"imaging","forbids":["air"],"exposes":[],"pieces":1}`)
-    path = schedule_chain(add_grain("A0001", 500), [add_study(lab, digestion, 20)])[0]
+    (digestion_id, imaging_id) = (add_technique(digestion), add_technique(imaging))
+    path = schedule_chain(add_grain("A0001", 500), [add_study(lab, digestion_id, 20)])[0]
     deliver(lab, path)
     piece = lab.post("{path}/return", weighing([200], 300)).int_at("pieces.0.id")
 
-    study = add_study(lab, imaging, 20)
-    fussy = propose(lab, imaging, 20, ["residue"]).int_at("id")
-    _ = curator().post("/studies/{fussy}/approve", "")
+    study = add_study(lab, imaging_id, 20)
+    fussy = add_study(lab, imaging_id, 20, ["residue"])
     expect suggest().json_at("unplaced_study_ids") == "[{study},{fussy}]"
 
     named = suggest("\{\"name\":\"Leftovers\",\"fragment_ids\":[{piece}]}")

@@ -5,8 +5,9 @@ import keys
 import tasks
 import server/scenarios { Reply }
 import ./scenes {
-  Written, add_grain, add_lab, add_study, add_technique, adopt, correct, corrected_return, curator,
-  cut_report, deliver, draft, draft_chips, is_conflict, schedule_chain, weighing, with_server,
+  TechniqueTerms, Written, add_grain, add_lab, add_study, add_technique, adopt, correct,
+  corrected_return, curator, cut_report, deliver, draft, draft_chips, is_conflict, schedule_chain,
+  weighing, with_server,
 }
 
 with scenarios
@@ -56,8 +57,7 @@ fn lending() -> Text {
 
 // Returns the ids of two studies that leave a grain as it was.
 fn add_two_studies() -> List<Int> {
-  (lab, technique) =
-    (add_lab("Sendai"), add_technique(`{"name":"imaging","forbids":[],"exposes":[],"pieces":1}`))
+  (lab, technique) = (add_lab("Sendai"), add_technique(TechniqueTerms { name: "weighing" }))
   List.filled_by(2, _ => add_study(lab, technique, 50))
 }
 

@@ -87,27 +87,46 @@ pub fn expose_in_vault(fragment_id: Int, exposures: Str) -> Reply {
   curator().post("/fragments/{fragment_id}/treatments", "\{\"exposures\":{exposures}}")
 }
 
+// What a curator registers. With these defaults it's gentle, and forbids nothing.
+pub data TechniqueTerms is Json {
+  name: Text,
+  forbids: List<Text> = [],
+  exposes: List<Text> = [],
+  loss_ug: Int = 0,
+  pieces: Int = 1,
+}
+
+pub const imaging = TechniqueTerms { name: "imaging", forbids: ["air"] }
+pub const digestion = TechniqueTerms { name: "digestion", pieces: 0 }
+
+pub fn register(technique: TechniqueTerms, by: TestClient = curator()) -> Reply {
+  by.post("/techniques", json.encode(technique))
+}
+
+pub fn add_technique(technique: TechniqueTerms) -> Int { register(technique).int_at("id") }
+
 pub data Catalog { imaging: Int, probe: Int, splitting: Int, digestion: Int }
 
 // Adds a technique of each kind: one is gentle, one alters, one splits and one consumes.
 pub fn add_techniques() -> Catalog {
+  probe = TechniqueTerms {
+    name: "probe",
+    forbids: ["coating"],
+    exposes: ["air", "coating"],
+    loss_ug: 5,
+  }
+
   Catalog {
-    imaging: add_technique(
-      `{"name":"imaging","forbids":["air","coating"],"exposes":[],"pieces":1}`
-    ),
-    probe: add_technique(
-      `{"name":"probe","forbids":["coating"],"exposes":["air","coating"],"loss_ug":5,"pieces":1}`
-    ),
-    splitting: add_technique(
-      `{"name":"splitting","forbids":[],"exposes":[],"loss_ug":10,"pieces":2}`
-    ),
-    digestion: add_technique(
-      `{"name":"digestion","forbids":["resin"],"exposes":["water"],"pieces":0}`
-    ),
+    imaging: add_technique(TechniqueTerms { ..imaging, forbids: ["air", "coating"] }),
+    probe: add_technique(probe),
+    splitting: add_technique(TechniqueTerms { name: "splitting", loss_ug: 10, pieces: 2 }),
+    digestion: add_technique(TechniqueTerms {
+      ..digestion,
+      forbids: ["resin"],
+      exposes: ["water"],
+    }),
   }
 }
-
-pub fn add_technique(body: Str) -> Int { curator().post("/techniques", body).int_at("id") }
 
 pub fn propose(lab: TestClient, technique_id: Int, min_ug: Int, also_forbids: [Str] = []) -> Reply {
   body = json.object()
@@ -120,8 +139,8 @@ pub fn propose(lab: TestClient, technique_id: Int, min_ug: Int, also_forbids: [S
 }
 
 // Returns the id of a study that has been approved.
-pub fn add_study(lab: TestClient, technique_id: Int, min_ug: Int) -> Int {
-  id = propose(lab, technique_id, min_ug).int_at("id")
+pub fn add_study(lab: TestClient, technique_id: Int, min_ug: Int, also_forbids: [Str] = []) -> Int {
+  id = propose(lab, technique_id, min_ug, also_forbids).int_at("id")
   curator().post("/studies/{id}/approve", "").int_at("id")
 }
 

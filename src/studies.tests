@@ -5,19 +5,6 @@ import ./scenes { add_lab, add_techniques, curator, is_conflict, propose, with_s
 with scenarios
 with keys.Keys, KeyChecks = scenes.fake_keys()
 
-test "curators keep the catalog of techniques, and labs read it" {
-  with_server(() => {
-    (lab, _) = (add_lab("Sendai"), add_techniques())
-    expect lab.get("/techniques").int_at("items.size") == 4
-    expect lab.post("/techniques", `{"name":"new","forbids":[],"exposes":[],"pieces":1}`).status()
-      == 403
-    expect curator().post("/techniques", `{"name":"new","forbids":[],"pieces":1}`).status() == 400
-
-    again = curator().post("/techniques", `{"name":"probe","forbids":[],"exposes":[],"pieces":1}`)
-    expect is_conflict(again, "name_taken")
-  })
-}
-
 test "a study forbids what its technique does, and what its lab adds" {
   with_server(() => {
     (lab, catalog) = (add_lab("Sendai"), add_techniques())

@@ -1,13 +1,24 @@
 import keys
 import tasks
 import server/scenarios { Reply }
-import ./scenes { add_lab, add_study, curator, is_conflict, propose, with_server }
+import ./scenes {
+  TechniqueTerms, add_lab, add_study, add_techniques, curator, is_conflict, propose, register,
+  with_server,
+}
 
 with scenarios
 with keys.Keys, KeyChecks = scenes.fake_keys()
 
-fn register_leach(pieces: Int) -> Reply {
-  curator().post("/techniques", `{"name":"leach","forbids":[],"exposes":[],"pieces":` + "{pieces}}")
+fn register_leach(pieces: Int) -> Reply { register(TechniqueTerms { name: "leach", pieces }) }
+
+test "curators keep the catalog of techniques, and labs read it" {
+  with_server(() => {
+    (lab, _) = (add_lab("Sendai"), add_techniques())
+    expect lab.get("/techniques").int_at("items.size") == 4
+    expect register(TechniqueTerms { name: "new" }, by: lab).status() == 403
+    expect curator().post("/techniques", `{"name":"new","forbids":[],"pieces":1}`).status() == 400
+    expect is_conflict(register(TechniqueTerms { name: "probe" }), "name_taken")
+  })
 }
 
 test "a technique has to say what it forbids, what it exposes and how many pieces it returns" {
@@ -17,6 +28,13 @@ test "a technique has to say what it forbids, what it exposes and how many piece
     given = terms.filter(term => term != left_out).join(",")
     expect curator().post("/techniques", "\{\"name\":\"leach\",{given}}").status() == 400
     expect curator().get("/techniques").int_at("items.size") == 0
+  })
+}
+
+test "a technique that doesn't say what it loses is taken to lose nothing" {
+  with_server(() => {
+    body = `{"name":"leach","forbids":[],"exposes":[],"pieces":1}`
+    expect curator().post("/techniques", body).int_at("loss_ug") == 0
   })
 }
 
