@@ -3,10 +3,11 @@ import json { Json }
 import keys
 import tasks
 import server/scenarios { Reply, TestClient }
+import ./readings { column, exposures_of, inventory, statuses }
 import ./scenes {
   TechniqueTerms, Written, add_grain, add_lab, add_study, add_technique, adopt, curator, cut,
-  cut_report, deliver, digestion, divide, draft, draft_chips, expose_in_vault, exposures_of,
-  imaging, is_conflict, suggest, weighing, with_server,
+  cut_report, deliver, digestion, divide, draft, draft_chips, expose_in_vault, imaging, is_conflict,
+  suggest, weighing, with_server,
 }
 
 with scenarios
@@ -48,11 +49,6 @@ fn two_chips(fragment_id: Int = 1, first_ug: Int = 100) -> List<Written> {
     Written { fragment_id, chip_ug: first_ug, study_ids: [1, 2] },
     Written { fragment_id, chip_ug: 52, study_ids: [3] },
   ]
-}
-
-// Returns a field of each item of a list, as in "100 52".
-fn column(reply: Reply, list: Str, field: Str) -> Text {
-  List.filled_by(reply.int_at("{list}.size"), at => reply.json_at("{list}.{at}.{field}")).join(" ")
 }
 
 // ## Drafting
@@ -222,20 +218,6 @@ test "when plans with and without chips and a division want a grain at once, onl
 
 fn cut_as_planned() -> Reply { cut(1, [120, 55], [800, 17], 8) }
 
-data Loan is Json { status: Text, fragment: Held? }
-data Held is Json { mass_ug: Int }
-
-// As in "canceled, planned on 120".
-fn lending() -> Text {
-  json.decode<List<Loan>>(curator().get("/loans").json_at("items"))
-    .map(loan => if loan.fragment is some(held) {
-      "{loan.status} on {held.mass_ug}"
-    } else {
-      loan.status
-    })
-    .join(", ")
-}
-
 test "a cut gives each chain its chip, and frees the rest" {
   with_server(() => {
     _ = set_up()
@@ -243,11 +225,9 @@ test "a cut gives each chain its chip, and frees the rest" {
     made = cut_as_planned()
     expect made.status() == 201 and column(made, "pieces", "mass_ug") == "120 55 800 17"
     expect column(made, "pieces", "exposures") == `["split"] ["split"] ["split"] ["split"]`
-    expect lending() == "planned on 120, planned, planned on 55"
+    expect statuses("/loans", on: "mass_ug") == "planned on 120, planned, planned on 55"
 
-    inventory = curator().get("/inventory")
-    expect ["untouched_ug", "free_untouched_ug", "lost_ug"].map(field => inventory.int_at(field))
-      == [992, 817, 8]
+    expect inventory(["untouched_ug", "free_untouched_ug", "lost_ug"]) == [992, 817, 8]
     expect curator().get("/plans/1").json_at("uncut_fragment_ids") == "[]"
     expect is_conflict(cut_as_planned(), "wrong_status")
     expect is_conflict(curator().post("/loans/2/shipment", ""), "not_its_turn")
@@ -272,7 +252,7 @@ test "a cut that's refused changes nothing" {
     expect cut(2, [120, 55], [800, 17], 8).status() == 404
 
     expect curator().get("/fragments").int_at("items.size") == 1
-    expect lending() == "planned, planned, planned"
+    expect statuses("/loans", on: "mass_ug") == "planned, planned, planned"
     expect cut_as_planned().status() == 201
   })
 }
@@ -291,7 +271,7 @@ test "a chip that couldn't be made cancels its chain, and no other" {
     _ = adopt(draft_chips(two_chips()))
     made = cut(1, [none, 62], [900], 38)
     expect made.status() == 201 and column(made, "pieces", "mass_ug") == "62 900"
-    expect lending() == "canceled, canceled, planned on 62"
+    expect statuses("/loans", on: "mass_ug") == "canceled, canceled, planned on 62"
     expect column(curator().get("/studies"), "items", "status")
       == `"approved" "approved" "scheduled"`
     expect curator().get("/inventory").int_at("free_untouched_ug") == 900
@@ -308,7 +288,7 @@ test "a chip goes to the first loan of its chain that's still planned, or else i
     _ = adopt(draft_chips(two_chips()))
     for id in canceled[0]..=canceled[1] { _ = curator().post("/loans/{id}/cancel", "") }
     expect cut_as_planned().status() == 201
-    expect lending() == expected
+    expect statuses("/loans", on: "mass_ug") == expected
     expect curator().get("/inventory").int_at("free_untouched_ug") == free_ug
   })
 }
@@ -321,7 +301,7 @@ test "a cut goes by the plan that holds the grain now" {
     _ = adopt(draft_chips([Written { fragment_id: 1, chip_ug: 300, study_ids: [3] }]))
     expect is_conflict(cut_as_planned(), "wrong_chips")
     expect cut(1, [300], [700], 0).status() == 201
-    expect lending() == "canceled, canceled, canceled, planned on 300"
+    expect statuses("/loans", on: "mass_ug") == "canceled, canceled, canceled, planned on 300"
   })
 }
 
@@ -365,7 +345,7 @@ test "the chips of one grain go their own ways, and spend no more than was shown
     _ = lab.post("/loans/1/return", weighing([120], 0))
     deliver(lab, "/loans/2")
     _ = lab.post("/loans/2/return", weighing([], 120))
-    expect lending() == "returned on 120, returned on 120, planned on 62"
+    expect statuses("/loans", on: "mass_ug") == "returned on 120, returned on 120, planned on 62"
 
     deliver(lab, "/loans/3")
     _ = lab.post("/loans/3/return", weighing([], 62))
@@ -388,7 +368,7 @@ test "of two cuts and a cancellation at once, one cut is made and no loan is lef
     })
 
     expect answers.sorted() == [200, 201, 409]
-    expect lending() == "canceled, planned on 120, planned on 55"
+    expect statuses("/loans", on: "mass_ug") == "canceled, planned on 120, planned on 55"
   })
 }
 

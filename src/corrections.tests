@@ -1,6 +1,7 @@
 import keys
 import tasks
 import server/scenarios { TestClient }
+import ./readings { inventory, mass_of, notes_on, records_of, status_of }
 import ./scenes {
   Written, add_account, add_grain, add_lab, add_study, add_techniques, adopt, correct,
   corrected_return, curator, deliver, divide, draft, draft_chips, is_conflict, schedule_chain,
@@ -12,25 +13,6 @@ with keys.Keys, KeyChecks = scenes.fake_keys()
 
 // Returns the id of an approved study that consumes, and asks 50 µg.
 fn add_digestion() -> Int { add_study(add_lab("Sendai"), add_techniques().digestion, 50) }
-
-fn mass_of(fragment_id: Int) -> Int { curator().get("/fragments/{fragment_id}").int_at("mass_ug") }
-
-fn notes_on(fragment_id: Int) -> List<Text> {
-  listed = curator().get("/fragments/{fragment_id}/treatments")
-  List.filled_by(listed.int_at("items.size"), at => listed.text_at("items.{at}.note"))
-}
-
-fn inventory(fields: [Str]) -> List<Int> {
-  totals = curator().get("/inventory")
-  fields.map(field => totals.int_at(field))
-}
-
-// All that a refused correction has to leave as it was.
-fn records_of(fragment_id: Int) -> List<Text> {
-  ["/fragments", "/fragments/{fragment_id}/treatments", "/inventory"].map(
-    path => curator().get(path).body
-  )
-}
 
 test "a correction changes a grain's mass and nothing else, and says who made it and when" {
   with_server(() => {
@@ -189,8 +171,6 @@ fn lend_for_imaging(mass_ug: Int) -> TestClient {
   lab
 }
 
-fn statuses(paths: [Str]) -> List<Text> { paths.map(path => curator().get(path).text_at("status")) }
-
 test "a curator's return corrects a grain's mass, and the rest of its chain waits for a new plan" {
   with_server(() => {
     lab = lend_for_imaging(90)
@@ -207,7 +187,7 @@ test "a curator's return corrects a grain's mass, and the rest of its chain wait
     expect listed.json_at("items.0.loan_id") == "null"
     expect listed.int_at("items.0.recorded_by") == ada
 
-    expect statuses(["/studies/1", "/loans/2", "/studies/2"])
+    expect ["/studies/1", "/loans/2", "/studies/2"].map(path => status_of(path))
       == ["completed", "canceled", "approved"]
     expect inventory(["registered_ug", "untouched_ug", "free_untouched_ug"]) == [900, 900, 900]
     expect plan.int_at("untouched_spent_ug") == 90 and curator().get("/plans/1").body == plan.body
@@ -236,7 +216,7 @@ test "a return with the mass that's on record is an ordinary one, and a piece ta
     before = records_of(piece)
     heavier = curator().post("/loans/2/return", corrected_return([], 950, 950))
     expect is_conflict(heavier, "unbalanced") and records_of(piece) == before
-    expect statuses(["/loans/2"]) == ["received"]
+    expect status_of("/loans/2") == "received"
     expect curator().post("/loans/2/return", corrected_return([], 900, 900)).status() == 200
   })
 }
@@ -332,7 +312,7 @@ test "of a curator's correcting return and the lab's own at once, only one is do
     is_corrected = replies[0].status() == 200
     expect is_conflict(replies[if is_corrected { 1 } else { 0 }], "wrong_status")
     expect notes_on(1).size == if is_corrected { 1 } else { 0 }
-    expect statuses(["/loans/2"]) == [if is_corrected { "canceled" } else { "planned" }]
+    expect status_of("/loans/2") == if is_corrected { "canceled" } else { "planned" }
     expect inventory(["registered_ug", "untouched_ug"])
       == if is_corrected { [900, 900] } else { [90, 90] }
   })

@@ -66,8 +66,8 @@ test "one piece isn't a split, and no pieces is a total loss" {
 test "when two curators divide a fragment at once, only one does" {
   with_server(() => {
     grain = add_grain("A0001", 900)
-    statuses = tasks.map_index(2, i => scenes.divide(grain, [400 + i, 500 - i], 0).status())
-    expect statuses.sorted() == [201, 409]
+    answers = tasks.map_index(2, i => scenes.divide(grain, [400 + i, 500 - i], 0).status())
+    expect answers.sorted() == [201, 409]
     expect curator().get("/fragments").int_at("items.size") == 3
   })
 }

@@ -2,10 +2,11 @@ import json
 import keys
 import tasks
 import server/scenarios { TestClient }
+import ./readings { exposures_of, inventory, records_of, status_of }
 import ./scenes {
   TechniqueTerms, add_grain, add_lab, add_study, add_technique, add_techniques, curator, deliver,
-  digestion, divide, draft, expose_in_vault, exposures_of, imaging, is_conflict, is_stopped_by,
-  schedule_chain, weighing, with_server,
+  digestion, divide, draft, expose_in_vault, imaging, is_conflict, is_stopped_by, schedule_chain,
+  weighing, with_server,
 }
 
 with scenarios
@@ -191,7 +192,7 @@ test "two returns and a treatment at once make one set of pieces, with the expos
     lab = add_lab("Sendai")
     path = schedule_chain(add_grain("A0001", 60), [add_study(lab, add_techniques().imaging, 50)])[0]
     deliver(lab, path)
-    statuses = tasks.map_index(3, i => {
+    answers = tasks.map_index(3, i => {
       if i == 0 {
         return lab.post("{path}/treatments", `{"exposures":["air"]}`).status()
       }
@@ -199,7 +200,7 @@ test "two returns and a treatment at once make one set of pieces, with the expos
       lab.post("{path}/return", weighing([60 - i], i)).status()
     })
 
-    expect statuses.sorted() == [200, 201, 409]
+    expect answers.sorted() == [200, 201, 409]
     left = curator().get("/fragments?divided=false")
     expect left.int_at("items.size") == 1 and left.json_at("items.0.exposures") == `["air"]`
   })
@@ -260,11 +261,7 @@ fn lend_to_digestion(lab: TestClient) -> Text {
   path
 }
 
-// The untouched, the altered and the lost mass.
-fn inventory() -> [Int; 3] {
-  totals = curator().get("/inventory")
-  [totals.int_at("untouched_ug"), totals.int_at("altered_ug"), totals.int_at("lost_ug")]
-}
+const fates: [Str] = ["untouched_ug", "altered_ug", "lost_ug"]
 
 fn without_study(pieces_ug: [Int], loss_ug: Int) -> Text {
   json.object().put("pieces_ug", pieces_ug).int("loss_ug", loss_ug).put("study_ran", false).finish()
@@ -274,7 +271,7 @@ test "what's left after a study that consumes is residue, and isn't untouched" {
   with_server(() => {
     lab = add_lab("Sendai")
     returned = lab.post("{lend_to_digestion(lab)}/return", weighing([200], 300))
-    expect inventory() == [0, 200, 300]
+    expect inventory(fates) == [0, 200, 300]
     expect returned.json_at("pieces.0.exposures") == `["residue"]`
   })
 }
@@ -283,7 +280,7 @@ test "a study that consumes leaves no residue if it didn't run" {
   with_server(() => {
     lab = add_lab("Sendai")
     returned = lab.post("{lend_to_digestion(lab)}/return", without_study([200], 300))
-    expect inventory() == [200, 0, 300]
+    expect inventory(fates) == [200, 0, 300]
     expect returned.json_at("pieces.0.exposures") == "[]"
   })
 }
@@ -300,7 +297,7 @@ test "what a plan shows as all spent is never counted as untouched, however much
     deliver(lab, path)
     (masses, loss_ug) = (List.filled(returned_pieces, 30), 60 - 30 * returned_pieces)
     expect lab.post("{path}/return", weighing(masses, loss_ug)).status() == 200
-    expect inventory()
+    expect inventory(fates)
       == if is_all_spent { [0, masses.sum(), loss_ug] } else { [masses.sum(), 0, loss_ug] }
   })
 }
@@ -335,26 +332,20 @@ test "a shipment that can't be received is weighed and returned, and its heavies
     next = lab.get(paths[1])
     expect next.int_at("fragment.mass_ug") == 60
     expect next.json_at("fragment.exposures") == `["air","split"]`
-    expect inventory() == [0, 95, 5]
+    expect inventory(fates) == [0, 95, 5]
   })
-}
-
-fn all_records() -> List<Text> {
-  ["/fragments", "/fragments/1/treatments", "/studies", "/loans"].map(
-    path => curator().get(path).body
-  )
 }
 
 test "a shipment's return changes nothing if it's early, unbalanced, another lab's or says it ran" {
   with_server(() => {
     lab = add_lab("Sendai")
     path = plan_imaging_and_digestion(lab)[0]
-    planned = all_records()
+    planned = records_of(1)
     expect is_conflict(lab.post("{path}/return", without_study([60, 35], 5)), "wrong_status")
-    expect all_records() == planned
+    expect records_of(1) == planned
 
     ship_with_broken_seal(lab, path)
-    shipped = all_records()
+    shipped = records_of(1)
     for client in [lab, curator()] {
       for body in [weighing([60, 35], 5), `{"pieces_ug":[60,35],"loss_ug":5,"study_ran":true}`] {
         expect is_conflict(client.post("{path}/return", body), "wrong_status")
@@ -363,7 +354,7 @@ test "a shipment's return changes nothing if it's early, unbalanced, another lab
 
     expect is_conflict(lab.post("{path}/return", without_study([60, 35], 4)), "unbalanced")
     expect add_lab("Nancy").post("{path}/return", without_study([60, 35], 5)).status() == 404
-    expect all_records() == shipped
+    expect records_of(1) == shipped
   })
 }
 
@@ -372,9 +363,9 @@ test "a curator writes off a parcel that's lost, which cancels the rest of its c
     paths = plan_imaging_and_digestion(add_lab("Sendai"))
     _ = curator().post("{paths[0]}/shipment", "")
     expect curator().post("{paths[0]}/return", without_study([], 100)).status() == 200
-    expect paths.map(path => curator().get(path).text_at("status")) == ["returned", "canceled"]
+    expect paths.map(path => status_of(path)) == ["returned", "canceled"]
     expect curator().get("/studies?status=approved").int_at("items.size") == 2
-    expect inventory() == [0, 0, 100]
+    expect inventory(fates) == [0, 0, 100]
   })
 }
 

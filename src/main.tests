@@ -8,6 +8,7 @@ import ./model {
   Chain, ChainKey, Leeway, Inventory, Loan, Model, Piece, ShownLoan, ShownPiece, ShownStudy, Step,
   Study, Technique, Terms,
 }
+import ./readings { listed }
 import ./scenes {
   TechniqueTerms, add_grain, add_lab, add_study, add_technique, add_techniques, correct,
   corrected_return, curator, cut, divide, expose_in_vault, is_conflict, propose, register, suggest,
@@ -35,10 +36,6 @@ data World {
 }
 
 // ## Comparing
-
-fn listed<T: Json + Owned>(client: TestClient, path: Str) -> List<T> {
-  json.decode<List<T>>(client.get(path).json_at("items"))
-}
 
 fn World.expect_same(self) {
   pieces = @model.pieces.keys().map(id => @model.shown_piece(id))

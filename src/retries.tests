@@ -4,6 +4,7 @@ import json { Json }
 import keys
 import tasks
 import server/scenarios { Reply }
+import ./readings { notes_on, statuses, undivided_masses }
 import ./scenes {
   TechniqueTerms, Written, add_grain, add_lab, add_study, add_technique, adopt, correct,
   corrected_return, curator, cut_report, deliver, draft, draft_chips, is_conflict, schedule_chain,
@@ -37,21 +38,7 @@ fn post_twice(
   second
 }
 
-data Listed is Json { status: Text, fragment: Held? = none }
-data Held is Json { id: Int }
-
-// As in "canceled, planned on 1".
-fn statuses(path: Str) -> Text {
-  json.decode<List<Listed>>(curator().get(path).json_at("items"))
-    .map(item => if item.fragment is some(held) {
-      "{item.status} on {held.id}"
-    } else {
-      item.status
-    })
-    .join(", ")
-}
-
-fn lending() -> Text {
+fn all_statuses() -> Text {
   ["/plans", "/studies", "/loans"].map(path => statuses(path)).join("; ")
 }
 
@@ -68,7 +55,7 @@ test "an adoption that's sent again makes one set of loans, whatever failed the 
     adopted = post_twice(
       "/plans/1/adopt",
       "",
-      lending,
+      all_statuses,
       before: "draft; approved, approved; ",
       after: "adopted; scheduled, scheduled; planned on 1, planned",
     )
@@ -84,7 +71,7 @@ test "a cancellation that's sent again hands the material on once, whatever fail
     canceled = post_twice(
       "{paths[0]}/cancel",
       "",
-      lending,
+      all_statuses,
       before: "adopted; scheduled, scheduled; planned on 1, planned",
       after: "adopted; approved, scheduled; canceled, planned on 1",
     )
@@ -93,20 +80,13 @@ test "a cancellation that's sent again hands the material on once, whatever fail
   })
 }
 
-data Weighed is Json { mass_ug: Int }
-
-fn whole_masses() -> Text {
-  whole = json.decode<List<Weighed>>(curator().get("/fragments?divided=false").json_at("items"))
-  "{whole.map(piece => piece.mass_ug)}, lost {curator().get("/inventory").int_at("lost_ug")}"
-}
-
 test "a division that's sent again makes one set of pieces, whatever failed the first time" {
   set_time_limit(5m)
   with_server(() => {
     divided = post_twice(
       "/fragments/{add_grain("A0001", 60)}/division",
       weighing([30, 25], 5),
-      whole_masses,
+      undivided_masses,
       before: "[60], lost 0",
       after: "[30, 25], lost 5",
     )
@@ -123,7 +103,7 @@ test "a correction that's sent again is recorded once, whatever failed the first
     corrected = post_twice(
       "{path}/correction",
       `{"mass_ug":60}`,
-      () => "{whole_masses()}; {curator().get("{path}/treatments").int_at("items.size")} noted",
+      () => "{undivided_masses()}; {notes_on(1).size} noted",
       before: "[600], lost 0; 0 noted",
       after: "[60], lost 0; 1 noted",
     )
@@ -133,7 +113,7 @@ test "a correction that's sent again is recorded once, whatever failed the first
     // A repeat that arrives late doesn't undo a later correction.
     _ = correct(1, 65)
     expect post_with_key("{path}/correction", `{"mass_ug":60}`).body == corrected.body
-    expect whole_masses() == "[65], lost 0"
+    expect undivided_masses() == "[65], lost 0"
   })
 }
 
@@ -145,10 +125,7 @@ test "a return and its correction are both done once or not at all, whatever fai
     returned = post_twice(
       "{path}/return",
       corrected_return([595], 5, 600),
-      () => {
-        noted = curator().get("/fragments/1/treatments").int_at("items.size")
-        "{statuses("/loans")}; {whole_masses()}; {noted} noted"
-      },
+      () => "{statuses("/loans")}; {undivided_masses()}; {notes_on(1).size} noted",
       before: "received on 1, planned; [60], lost 0; 0 noted",
       after: "returned on 1, canceled; [595], lost 5; 1 noted",
     )
@@ -157,26 +134,20 @@ test "a return and its correction are both done once or not at all, whatever fai
   })
 }
 
-data Holding is Json { fragment: Weighed? }
-
-// A try that's rolled back uses up ids, so this gives the mass that each loan holds.
-fn chips_held() -> Text {
-  loans = json.decode<List<Holding>>(curator().get("/loans").json_at("items"))
-  "{loans.map(loan => loan.fragment?.mass_ug else 0)}"
-}
-
 test "a cut that's sent again makes one set of chips, whatever failed the first time" {
   set_time_limit(5m)
   with_server(() => {
     fragment_id = add_grain("A0001", 200)
     chains = add_two_studies().map(id => Written { fragment_id, chip_ug: 50, study_ids: [id] })
     _ = adopt(draft_chips(chains))
+
+    // A try that's rolled back uses up ids, so this goes by the mass that each loan holds.
     made = post_twice(
       "/fragments/{fragment_id}/cut",
       cut_report([none, 55], [140], 5),
-      () => "{statuses("/studies")}; {whole_masses()}; {chips_held()}",
-      before: "scheduled, scheduled; [200], lost 0; [0, 0]",
-      after: "approved, scheduled; [55, 140], lost 5; [0, 55]",
+      () => "{statuses("/studies")}; {undivided_masses()}; {statuses("/loans", on: "mass_ug")}",
+      before: "scheduled, scheduled; [200], lost 0; planned, planned",
+      after: "approved, scheduled; [55, 140], lost 5; canceled, planned on 55",
     )
 
     expect made.status() == 201 and made.int_at("pieces.size") == 2
@@ -190,7 +161,7 @@ test "a cancellation that races the first try of itself is done once" {
     replies = simulate(only: [], () => tasks.map_index(2, _ => post_with_key(path)))
     expect replies.all(reply => reply.status() == 200 and reply.body == replies[0].body)
     expect is_conflict(curator().post(path, ""), "wrong_status")  // This one has no key.
-    expect lending() == "adopted; approved, scheduled; canceled, planned on 1"
+    expect all_statuses() == "adopted; approved, scheduled; canceled, planned on 1"
   })
 }
 
@@ -220,7 +191,7 @@ test "a shipment's return and its cancellation at once hand on one fragment or t
     })
 
     expect answers.sorted() == [200, 409]
-    expect (statuses("/loans"), whole_masses())
+    expect (statuses("/loans"), undivided_masses())
       == if answers[0] == 200 {
         ("canceled, planned on 1", "[60], lost 0")
       } else {

@@ -66,10 +66,6 @@ pub fn correct(fragment_id: Int, mass_ug: Int, by: TestClient = curator()) -> Re
   by.post("/fragments/{fragment_id}/correction", json.object().int("mass_ug", mass_ug).finish())
 }
 
-pub fn exposures_of(fragment_id: Int) -> Text {
-  curator().get("/fragments/{fragment_id}").json_at("exposures")
-}
-
 // Sends a statement past the routes, as another program might, and returns why it was refused.
 pub fn refusal_of(statement: Sql) -> Text? {
   with db.Pool = db.new_pool(), Db = test_db.of_scene() {

@@ -1,9 +1,8 @@
 import keys
 import tasks
 import server/scenarios
-import ./scenes {
-  add_grain, curator, divide, expose_in_vault, exposures_of, is_stopped_by, with_server,
-}
+import ./readings { exposures_of }
+import ./scenes { add_grain, curator, divide, expose_in_vault, is_stopped_by, with_server }
 
 with scenarios
 with keys.Keys, KeyChecks = scenes.fake_keys()
