@@ -80,6 +80,16 @@ test "the database lets a receipt leave out its own loan's treatments, if it say
 
 // ## A loan's steps
 
+test "the database refuses to lend a fragment twice, or to divide one that's held" {
+  with_server(() => {
+    (lab, catalog, grain) = (add_lab("Sendai"), add_techniques(), add_grain("A0001", 60))
+    _ = schedule_chain(grain, List.filled_by(2, _ => add_study(lab, catalog.imaging, 50)))
+    expect is_stopped_by("fragment_lent_once", "update loan set fragment_id = {grain}")
+    expect is_stopped_by("study_served_once", "update loan set study_id = 1")
+    expect is_stopped_by("lent_fragment_is_whole", "update fragment set loss_ug = mass_ug")
+  })
+}
+
 // Adds a copy of loan 1 in another status, and moves its study along as the routes would.
 fn lend_again_as(status: Str, lab_id: Int = 2) -> Sql {
   """

@@ -2,7 +2,7 @@ import json
 import keys
 import tasks
 import server/scenarios { TestClient }
-import ./readings { exposures_of, inventory, records_of, status_of }
+import ./readings { exposures_of, inventory, records_of, status_of, statuses, undivided_masses }
 import ./scenes {
   TechniqueTerms, add_grain, add_lab, add_study, add_technique, add_techniques, curator, deliver,
   digestion, divide, draft, expose_in_vault, imaging, is_conflict, is_stopped_by, schedule_chain,
@@ -32,16 +32,6 @@ test "a canceled loan hands its material on, and its study waits for another pla
 
     _ = curator().post("{paths[2]}/cancel", "")
     expect divide(grain, [30, 30], 0).status() == 201
-  })
-}
-
-test "the database refuses to lend a fragment twice, or to divide one that's held" {
-  with_server(() => {
-    (lab, catalog, grain) = (add_lab("Sendai"), add_techniques(), add_grain("A0001", 60))
-    _ = schedule_chain(grain, List.filled_by(2, _ => add_study(lab, catalog.imaging, 50)))
-    expect is_stopped_by("fragment_lent_once", "update loan set fragment_id = {grain}")
-    expect is_stopped_by("study_served_once", "update loan set study_id = 1")
-    expect is_stopped_by("lent_fragment_is_whole", "update fragment set loss_ug = mass_ug")
   })
 }
 
@@ -184,40 +174,6 @@ test "a lab that loses more than planned stops the studies that follow" {
     _ = lab.post("{paths[2]}/return", weighing([], 49))
     expect lab.get("/loans?status=canceled").int_at("items.size") == 3
     expect lab.get("/studies?status=approved").int_at("items.size") == 3
-  })
-}
-
-test "two returns and a treatment at once make one set of pieces, with the exposure" {
-  with_server(() => {
-    lab = add_lab("Sendai")
-    path = schedule_chain(add_grain("A0001", 60), [add_study(lab, add_techniques().imaging, 50)])[0]
-    deliver(lab, path)
-    answers = tasks.map_index(3, i => {
-      if i == 0 {
-        return lab.post("{path}/treatments", `{"exposures":["air"]}`).status()
-      }
-
-      lab.post("{path}/return", weighing([60 - i], i)).status()
-    })
-
-    expect answers.sorted() == [200, 201, 409]
-    left = curator().get("/fragments?divided=false")
-    expect left.int_at("items.size") == 1 and left.json_at("items.0.exposures") == `["air"]`
-  })
-}
-
-test "a return that's sent again counts once, whatever failed the first time" {
-  set_time_limit(5m)
-  with_server(() => {
-    lab = add_lab("Sendai")
-    path = schedule_chain(add_grain("A0001", 60), [add_study(lab, add_techniques().probe, 50)])[0]
-    deliver(lab, path)
-
-    keyed = lab.with_header("idempotency-key", "return-1")
-    _ = simulate(() => keyed.post("{path}/return", weighing([30, 25], 5)))
-    expect keyed.post("{path}/return", weighing([30, 25], 5)).int_at("pieces.size") == 2
-    expect curator().get("/fragments").int_at("items.size") == 3
-    expect lab.get("{path}/treatments").int_at("items.size") == 1
   })
 }
 
@@ -435,6 +391,27 @@ test "a receipt refuses a field that it doesn't know or can't read" {
   })
 }
 
+// ## Races
+
+test "two returns and a treatment at once make one set of pieces, with the exposure" {
+  with_server(() => {
+    lab = add_lab("Sendai")
+    path = schedule_chain(add_grain("A0001", 60), [add_study(lab, add_techniques().imaging, 50)])[0]
+    deliver(lab, path)
+    answers = tasks.map_index(3, i => {
+      if i == 0 {
+        return lab.post("{path}/treatments", `{"exposures":["air"]}`).status()
+      }
+
+      lab.post("{path}/return", weighing([60 - i], i)).status()
+    })
+
+    expect answers.sorted() == [200, 201, 409]
+    left = curator().get("/fragments?divided=false")
+    expect left.int_at("items.size") == 1 and left.json_at("items.0.exposures") == `["air"]`
+  })
+}
+
 test "a curator's word for a receipt and a leak at once never hide the leak" {
   with_server(() => {
     (lab, grain) = (add_lab("Sendai"), add_grain("A0001", 100))
@@ -449,5 +426,47 @@ test "a curator's word for a receipt and a leak at once never hide the leak" {
     expect is_received or is_conflict(replies[0], "forbidden_exposure")
     expect lab.get(path).text_at("status") == if is_received { "received" } else { "shipped" }
     expect replies[1].status() == 201 and lab.get(path).json_at("spoiled_by") == `["coating"]`
+  })
+}
+
+// Plans grain 1, of 60 µg, for two gentle studies. Returns the path of the first loan.
+fn ship_first_of_two() -> Text {
+  (lab, technique_id) = (add_lab("Sendai"), add_technique(imaging))
+  study_ids = List.filled_by(2, _ => add_study(lab, technique_id, 50))
+  path = schedule_chain(add_grain("A0001", 60), study_ids)[0]
+  _ = curator().post("{path}/shipment", "")
+  path
+}
+
+test "a cancellation and a receipt at once end in one or the other" {
+  with_server(() => {
+    path = ship_first_of_two()
+    answers = simulate(only: [], () => {
+      tasks.map_index(2, i => curator().post("{path}/{["cancel", "receipt"][i]}", "").status())
+    })
+
+    expect answers.sorted() == [200, 409]
+    expect statuses("/loans")
+      == if answers[0] == 200 { "canceled, planned on 1" } else { "received on 1, planned" }
+  })
+}
+
+test "a shipment's return and its cancellation at once hand on one fragment or the other" {
+  with_server(() => {
+    path = ship_first_of_two()
+    answers = simulate(only: [], () => {
+      tasks.map_index(2, i => {
+        if i == 0 { return curator().post("{path}/cancel", "").status() }
+        curator().post("{path}/return", without_study([55], 5)).status()
+      })
+    })
+
+    expect answers.sorted() == [200, 409]
+    expect (statuses("/loans"), undivided_masses())
+      == if answers[0] == 200 {
+        ("canceled, planned on 1", "[60], lost 0")
+      } else {
+        ("returned on 1, planned on 2", "[55], lost 5")
+      }
   })
 }

@@ -1,14 +1,13 @@
 // Sends a write while the server, the database or the network between them fails, and then again.
-// loans.tests does the same for a return.
 import json { Json }
 import keys
 import tasks
 import server/scenarios { Reply }
 import ./readings { notes_on, statuses, undivided_masses }
 import ./scenes {
-  TechniqueTerms, Written, add_grain, add_lab, add_study, add_technique, adopt, correct,
-  corrected_return, curator, cut_report, deliver, draft, draft_chips, is_conflict, schedule_chain,
-  weighing, with_server,
+  TechniqueTerms, Written, add_grain, add_lab, add_study, add_technique, add_techniques, adopt,
+  correct, corrected_return, curator, cut_report, deliver, draft, draft_chips, is_conflict,
+  schedule_chain, weighing, with_server,
 }
 
 with scenarios
@@ -117,6 +116,21 @@ test "a correction that's sent again is recorded once, whatever failed the first
   })
 }
 
+test "a return that's sent again counts once, whatever failed the first time" {
+  set_time_limit(5m)
+  with_server(() => {
+    lab = add_lab("Sendai")
+    path = schedule_chain(add_grain("A0001", 60), [add_study(lab, add_techniques().probe, 50)])[0]
+    deliver(lab, path)
+
+    keyed = lab.with_header("idempotency-key", "return-1")
+    _ = simulate(() => keyed.post("{path}/return", weighing([30, 25], 5)))
+    expect keyed.post("{path}/return", weighing([30, 25], 5)).int_at("pieces.size") == 2
+    expect curator().get("/fragments").int_at("items.size") == 3
+    expect lab.get("{path}/treatments").int_at("items.size") == 1
+  })
+}
+
 test "a return and its correction are both done once or not at all, whatever failed the first time" {
   set_time_limit(5m)
   with_server(() => {
@@ -162,40 +176,5 @@ test "a cancellation that races the first try of itself is done once" {
     expect replies.all(reply => reply.status() == 200 and reply.body == replies[0].body)
     expect is_conflict(curator().post(path, ""), "wrong_status")  // This one has no key.
     expect all_statuses() == "adopted; approved, scheduled; canceled, planned on 1"
-  })
-}
-
-test "a cancellation and a receipt at once end in one or the other" {
-  with_server(() => {
-    path = schedule_chain(add_grain("A0001", 60), add_two_studies())[0]
-    _ = curator().post("{path}/shipment", "")
-    answers = simulate(only: [], () => {
-      tasks.map_index(2, i => curator().post("{path}/{["cancel", "receipt"][i]}", "").status())
-    })
-
-    expect answers.sorted() == [200, 409]
-    expect statuses("/loans")
-      == if answers[0] == 200 { "canceled, planned on 1" } else { "received on 1, planned" }
-  })
-}
-
-test "a shipment's return and its cancellation at once hand on one fragment or the other" {
-  with_server(() => {
-    path = schedule_chain(add_grain("A0001", 60), add_two_studies())[0]
-    _ = curator().post("{path}/shipment", "")
-    answers = simulate(only: [], () => {
-      tasks.map_index(2, i => {
-        if i == 0 { return curator().post("{path}/cancel", "").status() }
-        curator().post("{path}/return", `{"pieces_ug":[55],"loss_ug":5,"study_ran":false}`).status()
-      })
-    })
-
-    expect answers.sorted() == [200, 409]
-    expect (statuses("/loans"), undivided_masses())
-      == if answers[0] == 200 {
-        ("canceled, planned on 1", "[60], lost 0")
-      } else {
-        ("returned on 1, planned on 2", "[55], lost 5")
-      }
   })
 }
