@@ -9,8 +9,8 @@ import ./model {
 }
 import ./readings { listed }
 import ./scenes {
-  TechniqueTerms, add_grain, add_technique, correct, corrected_return, curator, cut, is_conflict,
-  propose, register,
+  TechniqueTerms, add_grain, add_technique, correct, corrected_return, curator, cut, divide,
+  expose_in_vault, is_conflict, propose, register,
 }
 
 pub data Plan is Json { id: Int, untouched_spent_ug: Int, leeway: Flat<Leeway>, steps: List<Step> }
@@ -68,6 +68,19 @@ pub fn World.add_grain(edit self, mass_ug: Int, marks: [Text] = []) {
   @model.mark(id, marks)
 }
 
+pub fn World.divide(edit self, piece: Piece, outcome: Outcome) {
+  masses = outcome.masses(piece.mass_ug, Terms { min_ug: 1, pieces: 3 })
+  is_free = @model.is_free(piece.id)
+  reply = divide(piece.id, masses, piece.mass_ug - masses.sum())
+  expect reply.status() == if is_free { 201 } else { 409 }
+  if is_free { @model.divide(piece.id, pieces_made(reply, masses)) }
+}
+
+pub fn World.leak(edit self, id: Int, mark: Str) {
+  expect expose_in_vault(id, "[\"{mark}\"]").status() == 201
+  @model.mark(id, [mark])
+}
+
 // ## Loans
 
 // The open loans whose turn has come.
@@ -80,7 +93,7 @@ fn World.lab_of(self, study_id: Int) -> TestClient { @labs[@model.studies[study_
 // The study isn't run if its material is `unused` or `dropped`.
 pub type Outcome = at_worst | whole | lighter | halved | gone | unused | dropped
 
-pub fn Outcome.masses(self, mass_ug: Int, terms: Terms) -> List<Int> {
+fn Outcome.masses(self, mass_ug: Int, terms: Terms) -> List<Int> {
   masses: List<Int> = match self {
     :at_worst => terms.worst_masses(mass_ug)
     :whole | :unused => [mass_ug]
@@ -92,7 +105,7 @@ pub fn Outcome.masses(self, mass_ug: Int, terms: Terms) -> List<Int> {
   masses.filter(mass => mass > 0)
 }
 
-pub fn pieces_made(reply: Reply, masses: [Int]) -> List<(Int, Int)> {
+fn pieces_made(reply: Reply, masses: [Int]) -> List<(Int, Int)> {
   List.filled_by(masses.size, at => (reply.int_at("pieces.{at}.id"), masses[at]))
 }
 

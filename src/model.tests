@@ -1,6 +1,6 @@
 // A model of the service, written from SPEC.md and NOTES.md. It uses none of the program's code,
 // and stores only what happened. Conditions, statuses and totals are worked out when they're asked
-// for. main.tests compares it with the server.
+// for. harness.tests compares it with the server.
 import json { Json }
 
 const all_marks: List<Text> = [

@@ -1,138 +1,19 @@
-// Runs generated histories on the server and on the model in model.tests, and compares them after
-// each action.
+// Runs histories on the server and on the model in model.tests, and compares them after each
+// action. Some are generated, and the rest are written out.
 import json
 import keys
 import server/scenarios
-import ./harness { Decision, Luck, Mark, Outcome, Reweighing, Small, Wish, World, pieces_made }
+import ./actions { Action, Picks, act }
+import ./harness { Luck, Mark, Outcome, Reweighing, Wish, World }
 import ./model { Chain, ShownLoan, Study, Terms }
 import ./readings { listed }
-import ./scenes {
-  add_lab, add_study, add_techniques, curator, divide, expose_in_vault, is_conflict, suggest,
-  with_server,
-}
+import ./scenes { add_lab, add_study, add_techniques, curator, is_conflict, suggest, with_server }
 
 with scenarios
 with keys.Keys, KeyChecks = scenes.fake_keys()
 
-// A chain, as choices among the fragments and the studies.
-data Picks { fragment: u8, first: u8, second: u8? = none, third: u8? = none, chip: Small? = none }
-
-fn Picks.chain(self, fragment_ids: [Int], study_ids: [Int]) -> Chain? {
-  choices = [some(@first), @second, @third].filter_map(choice => choice)
-  Chain {
-    fragment_id: try pick(fragment_ids, @fragment),
-    chip_ug: @chip.map(size => 6 + 12 * size),
-    study_ids: choices.filter_map(choice => pick(study_ids, choice)),
-  }
-}
-
-// Unless `among_all`, this picks only what's available, so that more plans are accepted.
-fn World.write_picks(edit self, picks: [Picks?], among_all: Bool) -> Bool {
-  fragment_ids = @model.pieces.keys().filter(id => among_all or @model.is_free(id))
-  study_ids = @model.studies.keys().filter(id => among_all or @model.status_of(id) == "approved")
-  if study_ids.is_empty() { return false }
-  @write(picks.filter_map(each => (try each).chain(fragment_ids, study_ids)))
-}
-
-// ## Histories
-
-type Action =
-  | advance_all(Outcome)
-  | finish(u8, Outcome)
-  | give_back(u8, Outcome, has_run: Bool)
-  | give_back_corrected(u8, Reweighing, Outcome, has_run: Bool)
-  | vouch(u8)
-  | cancel(u8)
-  | report(u8, Mark)
-  | report_on_any(u8, Mark)
-  | leak(u8, Mark)
-  | divide(u8, Outcome)
-  | correct_free(u8, Reweighing)
-  | correct_any(u8, Reweighing)
-  | propose(Wish)
-  | propose_again(u8)
-  | retire(u8)
-  | register_again(u8)
-  | decide(u8, Decision)
-  | replan
-  | replan_with_chips(margin: Small, loss_ug: Small)
-  | cut_due(u8, Luck)
-  | cut_any(u8, Luck)
-  | plan_by_hand(Picks, Picks?)
-  | draft(Picks, Bool)
-  | adopt(u8)
-
 type Actions = List<Action> where it.size <= 12
 type Wishes = List<Wish> where it.size <= 4
-
-fn pick<T: Copy>(items: [T], choice: u8) -> T? {
-  if items.is_empty() { none } else { items[choice % items.size] }
-}
-
-fn World.act(edit self, action: Action) {
-  match action {
-    :advance_all(outcome) => for loan in @ready_loans() { @advance(loan, outcome) }
-    :finish(choice, outcome) => {
-      id = pick(@ready_loans(), choice)?.id else return
-      while @model.loans[id].is_open() { @advance(@model.loans[id], outcome) }
-    }
-    :give_back(choice, outcome, has_run) => {
-      lent = @model.loans.values().filter(loan => loan.piece is not none)
-      @give_back(pick(lent, choice) else return, outcome, has_run)
-    }
-    :give_back_corrected(choice, reweighing, outcome, has_run) => {
-      lent = @model.loans.values().filter(loan => loan.piece is not none)
-      @give_back_corrected(pick(lent, choice) else return, reweighing, outcome, has_run)
-    }
-    :vouch(choice) => @vouch(pick(@model.loans.values(), choice) else return)
-    :cancel(choice) => @cancel(pick(@model.loans.values(), choice) else return)
-    :report(choice, mark) => {
-      sent = @model.loans.values().filter(loan => loan.was_shipped)
-      @report(pick(sent, choice) else return, mark.name)
-    }
-    :report_on_any(choice, mark) =>
-      @report(pick(@model.loans.values(), choice) else return, mark.name)
-    :leak(choice, mark) => {
-      id = pick(@model.pieces.keys(), choice) else return
-      expect expose_in_vault(id, "[\"{mark}\"]").status() == 201
-      @model.mark(id, [mark.name])
-    }
-    :divide(choice, outcome) => {
-      piece = pick(@model.pieces.values(), choice) else return
-      masses = outcome.masses(piece.mass_ug, Terms { min_ug: 1, pieces: 3 })
-      is_free = @model.is_free(piece.id)
-      reply = divide(piece.id, masses, piece.mass_ug - masses.sum())
-      expect reply.status() == if is_free { 201 } else { 409 }
-      if is_free { @model.divide(piece.id, pieces_made(reply, masses)) }
-    }
-    :correct_free(choice, reweighing) => {
-      free = @model.pieces.keys().filter(id => @model.is_free(id))
-      @correct(pick(free, choice) else return, reweighing)
-    }
-    :correct_any(choice, reweighing) =>
-      @correct(pick(@model.pieces.keys(), choice) else return, reweighing)
-    :propose(wish) => _ = @propose(wish)
-    :propose_again(choice) => @propose_again(pick(@model.studies.values(), choice) else return)
-    :retire(choice) => @retire(pick(@model.techniques.keys(), choice) else return)
-    :register_again(choice) =>
-      @register_again(pick(@model.techniques.values(), choice)?.name else return)
-    :decide(choice, decision) => @decide(pick(@model.studies.keys(), choice) else return, decision)
-    :replan => @adopt_suggestion(suggest())
-    :replan_with_chips(margin, loss_ug) => {
-      wishes = json.object()
-        .text("name", "Chips")
-        .put("chips", true)
-        .int("chip_margin_percent", 15 * margin)
-        .int("chip_loss_ug", loss_ug)
-      @adopt_suggestion(suggest(wishes.finish()))
-    }
-    :cut_due(choice, luck) => @cut(pick(@uncut(), choice) else return, luck)
-    :cut_any(choice, luck) => @cut(pick(@model.pieces.keys(), choice) else return, luck)
-    :plan_by_hand(first, second) => if @write_picks([first, second], false) { @adopt_latest() }
-    :draft(picks, among_all) => _ = @write_picks([picks], among_all)
-    :adopt(choice) => @adopt(pick(@drafts, choice) else return)
-  }
-}
 
 // Five studies are scheduled on three grains. The wishes are approved after that, and wait.
 fn set_up(wishes: [Wish]) -> World {
@@ -157,7 +38,7 @@ fn set_up(wishes: [Wish]) -> World {
     world.model.studies[id] = Study { id, lab_id, technique_id, terms, decision: "approved" }
   }
 
-  world.act(:replan)
+  act(edit world, :replan)
   expect world.model.loans.size == 5
 
   world.add_grain(45, ["air"])
@@ -167,13 +48,13 @@ fn set_up(wishes: [Wish]) -> World {
 
 fn World.finish_all(edit self, outcome: Outcome) {
   for id in @uncut() { @cut(id, :heaviest) }
-  while not @ready_loans().is_empty() { @act(:advance_all(outcome)) }
+  while not @ready_loans().is_empty() { act(edit self, :advance_all(outcome)) }
   @expect_same()
 }
 
-fn World.play(take self, actions: [Action], ending: Outcome) {
-  for action in actions {
-    @act(action)
+fn World.play(take self, history: [Action], ending: Outcome) {
+  for action in history {
+    act(edit self, action)
     @expect_same()
   }
 
@@ -182,17 +63,17 @@ fn World.play(take self, actions: [Action], ending: Outcome) {
   @expect_each_lab_sees_its_own()
 }
 
-fn expect_agreement(actions: [Action], wishes: [Wish] = [], ending: Outcome = :lighter) {
-  with_server(() => set_up(wishes).play(actions, ending))
+fn expect_agreement(history: [Action], wishes: [Wish] = [], ending: Outcome = :lighter) {
+  with_server(() => set_up(wishes).play(history, ending))
 }
 
 test "the server agrees with a model of the spec" (
-  actions: Actions,
+  history: Actions,
   wishes: Wishes,
   ending: Outcome,
 ) {
   set_time_limit(10m)
-  expect_agreement(actions, wishes, ending)
+  expect_agreement(history, wishes, ending)
 }
 
 test "the server agrees with the model through leaks, losses and new plans" {
@@ -229,25 +110,25 @@ test "the server agrees with the model when studies don't run, and loans are can
 
 test "the server agrees with the model on a report from any lab, at any stage of its loan" {
   (steps, is_canceled) = (each(0..=3), each(false, true))
-  var actions = List.filled(steps, Action.advance_all(:whole))
+  var history = List.filled(steps, Action.advance_all(:whole))
   if is_canceled {
-    actions.extend(List.filled_by(5, at => Action.cancel(u8(at))))
+    history.extend(List.filled_by(5, at => Action.cancel(u8(at))))
   }
 
-  expect_agreement(actions + List.filled_by(5, at => Action.report_on_any(u8(at), :air)))
+  expect_agreement(history + List.filled_by(5, at => Action.report_on_any(u8(at), :air)))
 }
 
 test "the server agrees with the model on a return at any stage, of material that suits or not" {
   (steps, has_run) = (each(0..=3), each(false, true))
   (outcome, is_spoiled) = (each(Outcome.halved, :gone), each(false, true))
-  var actions = List.filled(steps, Action.advance_all(:whole))
-  if is_spoiled { actions.push(:report_on_any(0, :coating)) }
-  expect_agreement(actions + [Action.give_back(0, outcome, has_run)])
+  var history = List.filled(steps, Action.advance_all(:whole))
+  if is_spoiled { history.push(:report_on_any(0, :coating)) }
+  expect_agreement(history + [Action.give_back(0, outcome, has_run)])
 }
 
 test "the server agrees with the model on a curator's word for a receipt, at any stage" {
-  actions = List.filled(each(0..=3), Action.advance_all(:whole))
-  expect_agreement(actions + [Action.report_on_any(0, :coating), :vouch(0), :vouch(0)])
+  history = List.filled(each(0..=3), Action.advance_all(:whole))
+  expect_agreement(history + [Action.report_on_any(0, :coating), :vouch(0), :vouch(0)])
 }
 
 test "a curator's word for a receipt excuses that loan's treatments, and no others" {
@@ -270,7 +151,7 @@ test "a curator's word for a receipt excuses that loan's treatments, and no othe
     world.advance(world.model.loans[8], :whole)
 
     if is_treated { world.report(world.model.loans[8], "coating") }
-    if other is some(action) { world.act(action) }
+    if other is some(action) { act(edit world, action) }
     world.vouch(world.model.loans[8])
     expect world.model.loans[8].was_received == (other is none)
     world.finish_all(:whole)
@@ -313,11 +194,11 @@ test "the server agrees with the model on plans by hand, old drafts and decision
 }
 
 test "the server agrees with the model when techniques are retired, at any stage of their loans" {
-  var actions = List.filled(each(0..=3), Action.advance_all(:whole))
-  actions.extend([:propose_again(0), :propose_again(5)])
-  for at in 0..5 { actions.push(:retire(u8(at))) }
+  var history = List.filled(each(0..=3), Action.advance_all(:whole))
+  history.extend([:propose_again(0), :propose_again(5)])
+  for at in 0..5 { history.push(:retire(u8(at))) }
   expect_agreement(
-    actions + [
+    history + [
       Action.propose_again(0),
       :propose_again(5),
       :register_again(0),
@@ -371,12 +252,12 @@ fn set_up_chips(wishes: [Wish]) -> World {
 
 // Few of the histories above get as far as a cut, so these begin with one that's due.
 test "the server agrees with the model once chips are planned" (
-  actions: Actions,
+  history: Actions,
   wishes: Wishes,
   ending: Outcome,
 ) {
   set_time_limit(10m)
-  with_server(() => set_up_chips(wishes).play(actions, ending))
+  with_server(() => set_up_chips(wishes).play(history, ending))
 }
 
 test "the server agrees with the model however a cut turns out, and whichever loan was canceled" {
@@ -392,7 +273,7 @@ test "a chip's shipment is refused for an exposure just if its loan warned of th
   (mark, canceled) = (each(Mark.all), each(5..9))
   with_server(() => {
     var world = set_up_chips([Wish { forbids: :coating }, Wish { also_forbids: :resin }])
-    for action in [Action.cancel(u8(canceled)), :leak(4, mark)] { world.act(action) }
+    for action in [Action.cancel(u8(canceled)), :leak(4, mark)] { act(edit world, action) }
     warned = listed<ShownLoan>(curator(), "/loans?plan_id=2&status=planned")
     world.cut(5, :heaviest)
 
@@ -448,7 +329,7 @@ test "the server agrees with the model on a correction of each fragment, whateve
   with_server(() => {
     var world = set_up_chips(varied[1..])
     for action in [Action.advance_all(:whole), :finish(0, :halved), :cut_due(0, :lightest)] {
-      world.act(action)
+      act(edit world, action)
       for id in world.model.pieces.keys() { world.correct(id, reweighing) }
       world.expect_same()
     }
@@ -469,7 +350,7 @@ test "the server agrees with the model on a return that corrects a grain, a piec
   with_server(() => {
     var world = set_up_chips(varied[1..])
     world.cut(5, :lightest)
-    for _ in 0..steps { world.act(:advance_all(:whole)) }
+    for _ in 0..steps { act(edit world, :advance_all(:whole)) }
     for loan in world.ready_loans() {
       world.give_back_corrected(loan, reweighing, outcome, has_run)
       world.expect_same()
