@@ -5,13 +5,9 @@ How Postgres notices a race depends on the size of its tables, so a scene's few 
 """
 import concurrent.futures
 import itertools
-import json
-import os
 import threading
-import urllib.error
-import urllib.request
 
-from collection import CURATOR, call, running_server
+from client import CURATOR, call, running_server, send
 
 IMAGING, DIGESTION = 1, 2
 names = (f"A{n:04}" for n in itertools.count())
@@ -37,18 +33,10 @@ def draft(grain, study, chip_ug=None):
     return f"/plans/{call('POST', '/plans', {'name': 'Rival', 'chains': [chain]})['id']}"
 
 
-def send(write, token=CURATOR):
+def try_write(write, token=CURATOR):
     """Returns the reply's status and code."""
-    path, body = write
-    request = urllib.request.Request(
-        os.environ["URL"] + path, json.dumps(body).encode(), {"authorization": f"Bearer {token}"}
-    )
-    try:
-        reply = urllib.request.urlopen(request, timeout=60)
-    except urllib.error.HTTPError as refusal:
-        reply = refusal
-    with reply:
-        return reply.status, json.load(reply).get("code")
+    status, reply = send("POST", *write, token)
+    return status, reply.get("code")
 
 
 def race(writes, curators):
@@ -56,7 +44,7 @@ def race(writes, curators):
 
     def send_together(write, token):
         start.wait()
-        return send(write, token)
+        return try_write(write, token)
 
     with concurrent.futures.ThreadPoolExecutor(2) as pool:
         return list(pool.map(send_together, writes, curators))
@@ -125,7 +113,7 @@ def check_each_pair(rivals, lab, curators):
         assert min(status for status, _ in replies) < 300, (writes, replies)
         for write, (status, code) in zip(writes, replies):
             if status >= 300:
-                second = send(write)
+                second = try_write(write)
                 assert status == 409 and code and (status, code) == second, (writes, replies, second)
 
 
