@@ -1,10 +1,11 @@
-// What a POST does with a body that it wasn't meant to be sent.
+// What a POST does with a body that it wasn't meant to be sent, or whose text is too long.
+import json
 import keys
 import server/scenarios { Reply }
 import server/test_db
 import ./scenes {
-  add_grain, add_lab, add_study, add_techniques, curator, draft, is_conflict, propose,
-  schedule_chain, weighing, with_server,
+  add_grain, add_lab, add_study, add_technique, add_techniques, curator, draft, imaging,
+  is_conflict, propose, schedule_chain, weighing, with_server,
 }
 
 with scenarios
@@ -94,5 +95,38 @@ test "a plan's chain refuses a field that it doesn't take" {
     set_up()
     plan = `{"name":"A","chains":[{"fragment_id":3,"study_ids":[3],"chip":50}]}`
     expect is_unknown_name(curator().post("/plans", plan))
+  })
+}
+
+test "every name has 1 to 100 characters, however many bytes those take" {
+  (path, others) = each(
+    ("/accounts", `"role":"lab"`),
+    ("/grains", `"mass_ug":900`),
+    ("/techniques", `"forbids":[],"exposes":[],"pieces":1`),
+    ("/plans", `"chains":[]`),
+    ("/plans/suggested", `"chips":false`),
+  )
+  with_server(() => {
+    replies = [100, 101, 0].map(
+      count => curator().post(path, "\{\"name\":\"{"é".repeat(count)}\",{others}}")
+    )
+
+    expect replies[0].status() == 201
+    expect replies[1..].all(reply => reply.status() == 400 and reply.text_at("field") == "name")
+  })
+}
+
+test "a study's title has at most 200 characters, and a treatment's note 2,000" {
+  (extra, status) = each((0, 201), (1, 400))
+  with_server(() => {
+    proposal = json.object()
+      .text("title", "é".repeat(200 + extra))
+      .int("technique_id", add_technique(imaging))
+      .int("min_ug", 50)
+    expect add_lab("Sendai").post("/studies", proposal.finish()).status() == status
+
+    path = "/fragments/{add_grain("A0001", 900)}/treatments"
+    treatment = json.object().put("exposures", ["air"]).text("note", "é".repeat(2000 + extra))
+    expect curator().post(path, treatment.finish()).status() == status
   })
 }

@@ -3,7 +3,7 @@ import json { Json }
 import keys
 import tasks
 import server/scenarios { Reply, TestClient }
-import ./readings { column, exposures_of, inventory, statuses }
+import ./readings { column, exposures_of, inventory, status_of, statuses }
 import ./scenes {
   TechniqueTerms, Written, add_grain, add_lab, add_study, add_technique, adopt, curator, cut,
   cut_report, deliver, digestion, divide, draft, draft_chips, expose_in_vault, imaging, is_conflict,
@@ -275,6 +275,33 @@ test "a chip that couldn't be made cancels its chain, and no other" {
     expect column(curator().get("/studies"), "items", "status")
       == `"approved" "approved" "scheduled"`
     expect curator().get("/inventory").int_at("free_untouched_ug") == 900
+  })
+}
+
+// Loan 1 awaits a chip of 100 to 120 µg off grain 1, which has 1,000, for an imaging.
+fn plan_one_chip() {
+  (lab, fragment_id) = (open_lab(), add_grain("A0001", 1000))
+  chain = Written { fragment_id, chip_ug: 100, study_ids: [add_study(lab, imaging_id, 50)] }
+  _ = adopt(draft_chips([chain], chip_loss_ug: 0))
+}
+
+test "a cut's chips are checked before its balance, and its only piece isn't split" {
+  with_server(() => {
+    plan_one_chip()
+    expect is_conflict(cut(1, [121], [], 0), "wrong_chips")
+
+    made = cut(1, [100], [], 900)
+    expect made.status() == 201 and column(made, "pieces", "exposures") == "[]"
+    expect curator().post("/loans/1/shipment", "").status() == 200
+  })
+}
+
+test "a cut may lose the whole grain, and its study then waits again" {
+  with_server(() => {
+    plan_one_chip()
+    made = cut(1, [none], [], 1000)
+    expect made.status() == 201 and made.int_at("pieces.size") == 0
+    expect status_of("/loans/1") == "canceled" and status_of("/studies/1") == "approved"
   })
 }
 

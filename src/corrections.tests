@@ -1,11 +1,11 @@
 import keys
 import tasks
 import server/scenarios { TestClient }
-import ./readings { inventory, mass_of, notes_on, records_of, status_of }
+import ./readings { column, inventory, mass_of, notes_on, records_of, status_of }
 import ./scenes {
-  Written, add_account, add_grain, add_lab, add_study, add_techniques, adopt, correct,
-  corrected_return, curator, deliver, divide, draft, draft_chips, is_conflict, schedule_chain,
-  suggest, weighing, with_new_token, with_server,
+  Written, add_account, add_grain, add_lab, add_study, add_technique, add_techniques, adopt,
+  correct, corrected_return, curator, deliver, digestion, divide, draft, draft_chips, is_conflict,
+  schedule_chain, suggest, weighing, with_new_token, with_server,
 }
 
 with scenarios
@@ -87,8 +87,7 @@ test "a draft's chip has to fit in the corrected mass, which can't change before
   with_server(() => {
     fragment_id = add_grain("A0001", 1000)
     chains: List<Written> = [Written { fragment_id, chip_ug: 100, study_ids: [add_digestion()] }]
-    plan =
-      curator().post("/plans", json.object().text("name", "Chip").put("chains", chains).finish())
+    plan = draft_chips(chains, chip_loss_ug: 0)
     expect correct(fragment_id, 119).status() == 200 and is_conflict(adopt(plan), "too_many_chips")
     expect correct(fragment_id, 120).status() == 200
     expect adopt(plan).int_at("untouched_spent_ug") == 120
@@ -203,6 +202,21 @@ test "a return can correct a grain to less than its study asked for" {
     expect inventory(["registered_ug", "lost_ug"]) == [40, 40]
     expect notes_on(1)
       == ["Implied by the study's technique.", "Mass corrected from 9000 to 40 micrograms."]
+  })
+}
+
+test "a shipment that comes back unreceived can correct its grain, and implies no treatment" {
+  with_server(() => {
+    study = add_study(add_lab("Sendai"), add_technique(digestion), 50)
+    path = schedule_chain(add_grain("A0001", 90), [study])[0]
+    _ = curator().post("{path}/shipment", "")
+
+    report = corrected_return([500, 390], 10, 900, study_ran: false)
+    returned = curator().post("{path}/return", report)
+    expect returned.status() == 200 and returned.json_at("loan.received_at") == "null"
+    expect column(returned, "pieces", "exposures") == `["split"] ["split"]`
+    expect status_of("/studies/{study}") == "approved"
+    expect notes_on(1) == ["Mass corrected from 90 to 900 micrograms."]
   })
 }
 

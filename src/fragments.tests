@@ -2,7 +2,10 @@ import keys
 import tasks
 import server/scenarios
 import server/test_db
-import ./scenes { add_grain, add_lab, curator, is_conflict, is_stopped_by, refusal_of, with_server }
+import ./scenes {
+  add_grain, add_lab, add_study, add_technique, curator, imaging, is_conflict, is_stopped_by,
+  refusal_of, schedule_chain, with_server,
+}
 
 with scenarios
 with Keys, keys.KeyChecks = scenes.fake_keys()
@@ -60,6 +63,22 @@ test "one piece isn't a split, and no pieces is a total loss" {
     expect lighter.json_at("pieces.0.exposures") == "[]"
     expect scenes.divide(lighter.int_at("pieces.0.id"), [], 899).int_at("pieces.size") == 0
     expect is_conflict(scenes.divide(lighter.int_at("pieces.0.id"), [899], 0), "divided")
+  })
+}
+
+test "a division is refused as unknown or held, then for too many pieces, and then as divided" {
+  with_server(() => {
+    (grain, too_many) = (add_grain("A0001", 1001), List.filled(1001, 1))
+    path = schedule_chain(grain, [add_study(add_lab("Sendai"), add_technique(imaging), 50)])[0]
+    expect scenes.divide(999, too_many, 0).status() == 404
+    expect is_conflict(scenes.divide(grain, too_many, 0), "fragment_unavailable")
+
+    _ = curator().post("{path}/cancel", "")
+    expect scenes.divide(grain, too_many, 0).status() == 400
+
+    expect scenes.divide(grain, [1001], 0).status() == 201
+    expect scenes.divide(grain, too_many, 0).status() == 400
+    expect is_conflict(scenes.divide(grain, [1001], 0), "divided")
   })
 }
 

@@ -2,7 +2,9 @@ import json
 import keys
 import tasks
 import server/scenarios { TestClient }
-import ./readings { exposures_of, inventory, records_of, status_of, statuses, undivided_masses }
+import ./readings {
+  column, exposures_of, inventory, notes_on, records_of, status_of, statuses, undivided_masses,
+}
 import ./scenes {
   TechniqueTerms, add_grain, add_lab, add_study, add_technique, add_techniques, curator, deliver,
   digestion, divide, draft, expose_in_vault, imaging, is_conflict, is_stopped_by, schedule_chain,
@@ -111,6 +113,21 @@ test "a technique that splits leaves `split`, even if only one piece comes back"
 
     needs_whole = add_study(lab, catalog.imaging, 50, ["split"])
     expect is_conflict(draft([(piece, [needs_whole])]), "forbidden_exposure")
+  })
+}
+
+test "a gentle study that comes back in two records no treatment, and the first of equals goes on" {
+  with_server(() => {
+    lab = add_lab("Sendai")
+    study_ids = [imaging, digestion].map(technique => add_study(lab, add_technique(technique), 50))
+    paths = schedule_chain(add_grain("A0001", 900), study_ids)
+    deliver(lab, paths[0])
+
+    returned =
+      lab.post("{paths[0]}/return", `{"pieces_ug":[450,450],"loss_ug":0,"corrected_mass_ug":null}`)
+    expect returned.status() == 200 and notes_on(1).is_empty()
+    expect column(returned, "pieces", "exposures") == `["split"] ["split"]`
+    expect lab.get(paths[1]).int_at("fragment.id") == returned.int_at("pieces.0.id")
   })
 }
 

@@ -2,9 +2,9 @@ import keys
 import tasks
 import server/scenarios
 import ./scenes {
-  add_grain, add_lab, add_study, add_technique, add_techniques, adopt, curator, deliver, digestion,
-  divide, draft, expose_in_vault, imaging, is_conflict, propose, schedule_chain, suggest, weighing,
-  with_server,
+  Written, add_grain, add_lab, add_study, add_technique, add_techniques, adopt, curator, deliver,
+  digestion, divide, draft, draft_chips, expose_in_vault, imaging, is_conflict, propose,
+  schedule_chain, suggest, weighing, with_server,
 }
 
 with scenarios
@@ -79,6 +79,30 @@ test "a plan uses each whole fragment and each approved study at most once" {
       suggest("\{\"name\":\"A\",\"fragment_ids\":[{first}]}"),
       "fragment_unavailable",
     )
+  })
+}
+
+test "a plan is refused for its first bad chain: its material, then its studies, then their needs" {
+  with_server(() => {
+    (lab, technique_id, unknown) = (add_lab("Sendai"), add_technique(imaging), 999)
+    (small, large) = (add_grain("A0001", 100), add_grain("A0002", 1000))
+    (light, heavy) = (add_study(lab, technique_id, 50), add_study(lab, technique_id, 5000))
+
+    on_chip = Written { fragment_id: small, chip_ug: 90, study_ids: [unknown] }
+    expect is_conflict(draft_chips([on_chip], chip_loss_ug: 0), "too_many_chips")
+    expect is_conflict(draft([(large, [heavy, unknown])]), "study_unavailable")
+    expect is_conflict(draft([(large, [heavy]), (unknown, [light])]), "too_light")
+    expect is_conflict(draft([(unknown, [light]), (large, [heavy])]), "fragment_unavailable")
+  })
+}
+
+test "a written chain has at most 50 studies" {
+  with_server(() => {
+    (lab, technique_id) = (add_lab("Sendai"), add_technique(imaging))
+    grain = add_grain("A0001", 900)
+    study_ids = List.filled_by(51, _ => add_study(lab, technique_id, 50))
+    expect draft([(grain, copy study_ids[..50])]).status() == 201
+    expect draft([(grain, study_ids)]).status() == 400
   })
 }
 

@@ -151,9 +151,9 @@ pub fn draft(chains: [(Int, List<Int>)]) -> Reply {
 // A chain of a written plan, which takes its fragment whole if it has no `chip_ug`.
 pub data Written is Json { fragment_id: Int, chip_ug: Int? = none, study_ids: List<Int> }
 
-// Each chip may be 20% heavier than planned, and lose 5 µg.
-pub fn draft_chips(chains: [Written]) -> Reply {
-  body = json.object().text("name", "Chips").int("chip_loss_ug", 5).put("chains", chains)
+// Each chip may be 20% heavier than planned.
+pub fn draft_chips(chains: [Written], chip_loss_ug: Int = 5) -> Reply {
+  body = json.object().text("name", "Chips").int("chip_loss_ug", chip_loss_ug).put("chains", chains)
   curator().post("/plans", body.finish())
 }
 

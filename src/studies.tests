@@ -1,6 +1,9 @@
 import keys
 import server/scenarios
-import ./scenes { add_lab, add_techniques, curator, is_conflict, propose, with_server }
+import ./scenes {
+  TechniqueTerms, add_lab, add_technique, add_techniques, curator, is_conflict, propose,
+  with_server,
+}
 
 with scenarios
 with keys.Keys, KeyChecks = scenes.fake_keys()
@@ -15,6 +18,17 @@ test "a study forbids what its technique does, and what its lab adds" {
     expect propose(lab, catalog.probe, 5).status() == 400  // The probe may lose all 5.
     expect propose(lab, 999, 50).status() == 400
     expect propose(curator(), catalog.probe, 50).status() == 403
+  })
+}
+
+test "a study is refused for its caller, then for a retired technique, and then for its mass" {
+  with_server(() => {
+    (lab, lossy) = (add_lab("Sendai"), add_technique(TechniqueTerms { name: "lossy", loss_ug: 20 }))
+    expect propose(lab, lossy, 20).status() == 400
+
+    _ = curator().post("/techniques/{lossy}/retire", "")
+    expect is_conflict(propose(lab, lossy, 20), "retired")
+    expect propose(curator(), lossy, 20).status() == 403
   })
 }
 
