@@ -199,21 +199,23 @@ pub fn study_of_loan(study_id: Id<Studies>) -> sql.Writable<Studies, sql.Everyon
   Studies.rows().where("id = {study_id}")
 }
 
-// The open loans whose chips haven't been cut. Their plan holds the fragment that `chain_id` names.
+// ## What a plan holds
+
+// Whether `loan` is waiting for its chip to be cut from `fragment`. While any loan is, that
+// fragment awaits its cut, and the loan's plan holds it.
+pub const awaits_cut: Sql = """
+  loan.is_open and loan.chip is not null and loan.chain_id = fragment.id and fragment.loss_ug is null
+  """
+
 pub fn loans_awaiting_cut(_: Curator) -> sql.Rows<Loans> {
-  Loans.rows().read_only().where("""
-    is_open and chip is not null
-      and exists (select 1 from {Fragments.rows()} where fragment.id = loan.chain_id and fragment.loss_ug is null)
-    """)
+  Loans.rows().read_only().where("exists (select 1 from {Fragments.rows()} where {awaits_cut})")
 }
 
-// The fragments that are undivided, and that no loan holds or is to have a chip of.
+// The undivided fragments that no loan holds, and that await no cut.
 pub fn free_fragments() -> sql.Rows<Fragments> {
   Fragments.rows().read_only().where("""
     loss_ug is null
       and not exists (select 1 from {Loans.rows()} where loan.fragment_id = fragment.id and loan.is_open)
-      and not exists (
-        select 1 from {Loans.rows()}
-        where loan.chain_id = fragment.id and loan.is_open and loan.chip is not null)
+      and not exists (select 1 from {Loans.rows()} where {awaits_cut})
     """)
 }

@@ -50,7 +50,11 @@ pub fn Fragment.check_undivided(self) {
 
 // Fails if a loan holds the fragment, or if it awaits its cut.
 pub fn check_not_held(edit tx: Tx, fragment: Fragment) {
-  if fragment.loss_ug is none and available(edit tx, [fragment.id]).is_empty() {
+  // A divided fragment isn't free, but nothing holds it either. `check_undivided` refuses it with a
+  // code of its own, which in a division comes after the count of pieces.
+  if fragment.loss_ug is not none { return }
+
+  if available(edit tx, [fragment.id]).is_empty() {
     fail error.conflict("a loan holds that fragment", code: "fragment_unavailable")
   }
 }

@@ -92,12 +92,24 @@ data View {
 
 View is Json { writes_null = true }
 
-fn view(edit tx: Tx, loan: Loan) -> View {
+// A loan, with the exposures of the fragment that its chip is still to be cut from, if there is
+// one.
+data Listed is Row { loan: Loan, uncut_exposures: List<Exposure>? }
+
+fn listed(rows: sql.Rows<Loans>) -> sql.Rows<Listed> {
+  """
+    select *, (select exposures from {access.fragments()} where {access.awaits_cut}) as uncut_exposures
+    from {rows}
+    """
+}
+
+// A loan that has just moved on awaits no cut, so it needs no `uncut_exposures`.
+fn view(edit tx: Tx, loan: Loan, uncut_exposures: List<Exposure>? = none) -> View {
   // A canceled loan's fragment goes on to other labs, and what they do to it isn't shown here.
   is_shown = loan.status != :canceled and loan.fragment_id is not none
   fragment = if is_shown { some(fragment_of(edit tx, loan)) } else { none }
-  source = fragment else uncut_fragment_of(edit tx, loan)
-  spoiled_by = if source is some(lent) { spoilers(edit tx, loan, lent) } else { [] }
+  arriving = fragment.map(lent => exposures_on_arrival(edit tx, loan, lent)) else uncut_exposures
+  spoiled_by = arriving.map(exposures => forbidden_among(edit tx, loan, exposures)) else []
   View {
     id: loan.id,
     plan_id: loan.plan_id,
@@ -112,15 +124,14 @@ fn view(edit tx: Tx, loan: Loan) -> View {
   }
 }
 
-// Returns what the material has that its study forbids, leaving out what the study did to it
-// itself. Once it has been received, that can only be an exposure that was reported late.
-fn spoilers(edit tx: Tx, loan: Loan, lent: Fragment) -> List<Exposure> {
-  exposures = if loan.received_at is none {
-    lent.exposures
-  } else {
-    treatments.exposures_apart_from(edit tx, lent, loan.id)
-  }
+// Leaves out what the loan's own study did to the material. Once that has been received, an
+// exposure that's reported late on an earlier loan or in the vault still counts.
+fn exposures_on_arrival(edit tx: Tx, loan: Loan, lent: Fragment) -> List<Exposure> {
+  if loan.received_at is none { return lent.exposures }
+  treatments.exposures_apart_from(edit tx, lent, loan.id)
+}
 
+fn forbidden_among(edit tx: Tx, loan: Loan, exposures: [Exposure]) -> List<Exposure> {
   protocol_of(edit tx, loan).forbids.filter(exposure => exposures.has(exposure))
 }
 
@@ -128,12 +139,6 @@ fn fragment_of(edit tx: Tx, loan: Loan) -> Fragment {
   id = loan.fragment_id
     else fail error.conflict("an earlier study still has the material", code: "not_its_turn")
   fragments.find(edit tx, id) else panic("a foreign key keeps a loan's fragment")
-}
-
-// Returns the fragment that a planned loan's chip is still to be cut from, if there is one.
-fn uncut_fragment_of(edit tx: Tx, loan: Loan) -> Fragment? {
-  if loan.status != :planned or loan.chip is none { return none }
-  tx.find<Fragment>(access.fragments().where("loss_ug is null"), loan.start_id)
 }
 
 fn protocol_of(edit tx: Tx, loan: Loan) -> Protocol {
@@ -154,12 +159,14 @@ fn list_loans(user: User, edit tx: Tx, filter: Filter, paging: owned.Wanted<100>
   if filter.study_id is some(id) { rows = rows.where("study_id = {id}") }
   if filter.fragment_id is some(id) { rows = rows.where("fragment_id = {id}") }
 
-  page = tx.page<Loan>(rows, "id", paging.page())
-  Page { items: page.items.map(loan => view(edit tx, loan)), next: page.next }
+  page = tx.page<Listed>(listed(rows), "id", paging.page())
+  items = page.items.map(found => view(edit tx, found.loan, found.uncut_exposures))
+  Page { items, next: page.next }
 }
 
 fn show_loan(user: User, edit tx: Tx, id: Id<Loans>) -> View {
-  view(edit tx, error.found(tx.find<Loan>(access.loans_of(user), id)))
+  found = error.found(tx.find<Listed>(listed(access.loans_of(user).read_only()), id))
+  view(edit tx, found.loan, found.uncut_exposures)
 }
 
 // ## Moving a loan along
