@@ -20,13 +20,13 @@ fn correct_mass(curator: Curator, edit tx: Tx, id: Id<Fragments>, new: Correctio
   fragment = error.found(fragments.find(edit tx, id))
   fragment.check_undivided()
   fragments.check_not_held(edit tx, fragment)
-  record(edit tx, curator.account_id, fragment, new.mass_ug)
+  record(edit tx, curator.account_id, fragment, new.mass_ug) else fragment
 }
 
-// Returns the fragment with its new mass. By the commit, the database requires that no loan holds
-// it, and that this is its latest treatment.
-pub fn record(edit tx: Tx, curator_id: Int, fragment: Fragment, mass_ug: Mass) -> Fragment {
-  if mass_ug == fragment.mass_ug { return fragment }
+// Returns the fragment with its new mass, or none if it already had that mass. By the commit, the
+// database requires that no loan holds it, and that this is its latest treatment.
+pub fn record(edit tx: Tx, curator_id: Int, fragment: Fragment, mass_ug: Mass) -> Fragment? {
+  if mass_ug == fragment.mass_ug { return none }
 
   // Some other figure of its division would have to change too, and those are final.
   if fragment.parent_id is some(parent_id) {

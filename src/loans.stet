@@ -52,6 +52,30 @@ data Loan {
 // that have run use the name, so it stays.
 Loan is Row { start_id as "chain_id" }
 
+// Another lab's loan gets 404, as if it didn't exist.
+fn find_own(edit tx: Tx, user: User, id: Id<Loans>) -> Loan {
+  error.found(tx.find<Loan>(access.loans_of(user), id))
+}
+
+fn Loan.check_status(self, allowed: [Status]) {
+  if not allowed.has(@status) {
+    fail error.conflict("that loan is {@status}", code: "wrong_status")
+  }
+}
+
+fn Loan.lent_id(self) -> Id<Fragments> {
+  @fragment_id
+    else fail error.conflict("an earlier study still has the material", code: "not_its_turn")
+}
+
+fn fragment_of(edit tx: Tx, loan: Loan) -> Fragment {
+  fragments.find(edit tx, loan.lent_id()) else panic("a foreign key keeps a loan's fragment")
+}
+
+fn protocol_of(edit tx: Tx, loan: Loan) -> Protocol {
+  row.required(tx.one<Protocol>("select * from {access.study_of_loan(loan.study_id)}"))
+}
+
 // Adds a loan for each step of a plan, which reserves its fragments and its studies.
 pub fn schedule(edit tx: Tx, curator: Curator, plan_id: Id<Plans>) {
   (steps, every_study) = (access.plan_steps(curator), access.studies(curator))
@@ -92,8 +116,7 @@ data View {
 
 View is Json { writes_null = true }
 
-// A loan, with the exposures of the fragment that its chip is still to be cut from, if there is
-// one.
+// A loan, with the exposures of any fragment that its chip is still to be cut from.
 data Listed is Row { loan: Loan, uncut_exposures: List<Exposure>? }
 
 fn listed(rows: sql.Rows<Loans>) -> sql.Rows<Listed> {
@@ -135,16 +158,6 @@ fn forbidden_among(edit tx: Tx, loan: Loan, exposures: [Exposure]) -> List<Expos
   protocol_of(edit tx, loan).forbids.filter(exposure => exposures.has(exposure))
 }
 
-fn fragment_of(edit tx: Tx, loan: Loan) -> Fragment {
-  id = loan.fragment_id
-    else fail error.conflict("an earlier study still has the material", code: "not_its_turn")
-  fragments.find(edit tx, id) else panic("a foreign key keeps a loan's fragment")
-}
-
-fn protocol_of(edit tx: Tx, loan: Loan) -> Protocol {
-  row.required(tx.one<Protocol>("select * from {access.study_of_loan(loan.study_id)}"))
-}
-
 data Filter is http.Query {
   status: Status? = none,
   plan_id: Int? = none,
@@ -169,25 +182,7 @@ fn show_loan(user: User, edit tx: Tx, id: Id<Loans>) -> View {
   view(edit tx, found.loan, found.uncut_exposures)
 }
 
-// ## Moving a loan along
-
-// Another lab's loan gets 404, as if it didn't exist.
-fn find_in(
-  edit tx: Tx,
-  rows: sql.Writable<Loans, sql.Everyone>,
-  id: Id<Loans>,
-  allowed: [Status],
-) -> Loan {
-  loan = error.found(tx.find<Loan>(rows, id))
-  check_status(loan, allowed)
-  loan
-}
-
-fn check_status(loan: Loan, allowed: [Status]) {
-  if not allowed.has(loan.status) {
-    fail error.conflict("that loan is {loan.status}", code: "wrong_status")
-  }
-}
+// ## From the vault to the lab
 
 fn check_material(edit tx: Tx, loan: Loan, before_treatments: Bool = false) {
   lent = fragment_of(edit tx, loan)
@@ -204,7 +199,8 @@ fn check_material(edit tx: Tx, loan: Loan, before_treatments: Bool = false) {
 // The plan only had a forecast, so this looks at the material as it really is.
 fn record_shipment(curator: Curator, edit tx: Tx, id: Id<Loans>, _: bodies.Empty) -> View {
   rows = access.loans(curator)
-  loan = find_in(edit tx, rows, id, [:planned])
+  loan = error.found(tx.find<Loan>(rows, id))
+  loan.check_status([:planned])
   if loan.chip is not none and tx.find<Loan>(access.loans_awaiting_cut(curator), id) is not none {
     fail error.conflict("its chip hasn't been cut yet", code: "not_cut")
   }
@@ -226,16 +222,15 @@ data Receipt is Json { before_treatments: Bool = false }
 // An exposure may have been recorded since it was shipped, so this looks again.
 fn record_receipt(user: User, edit tx: Tx, id: Id<Loans>, sent: bodies.Optional<Receipt>) -> View {
   receipt = sent.value else Receipt {}
-  rows = access.loans_of(user)
-  loan = error.found(tx.find<Loan>(rows, id))
+  loan = find_own(edit tx, user, id)
   if receipt.before_treatments and not user.is_curator {
     fail error.forbidden("only a curator can say that material arrived before its treatments")
   }
 
-  check_status(loan, [:shipped])
+  loan.check_status([:shipped])
   check_material(edit tx, loan, receipt.before_treatments)
   received = row.required(tx.execute_one<Loan>("""
-    update {rows} set status = {Status.received}, received_at = now(),
+    update {access.loans_of(user)} set status = {Status.received}, received_at = now(),
       received_before_treatments = {receipt.before_treatments}
     where id = {id} returning *
     """))
@@ -250,13 +245,12 @@ fn record_treatment(
   id: Id<Loans>,
   new: NewTreatment,
 ) -> Created<Treatment> {
-  loan = error.found(tx.find<Loan>(access.loans_of(user), id))
+  loan = find_own(edit tx, user, id)
   if loan.shipped_at is none {
     fail error.conflict("that loan hasn't been shipped", code: "wrong_status")
   }
 
-  fragment = fragment_of(edit tx, loan)
-  Created(treatments.record(edit tx, user.account_id, fragment.id, id, new))
+  Created(treatments.record(edit tx, user.account_id, loan.lent_id(), id, new))
 }
 
 fn list_treatments(
@@ -265,10 +259,12 @@ fn list_treatments(
   id: Id<Loans>,
   paging: owned.Wanted<200>,
 ) -> Page<Treatment> {
-  loan = error.found(tx.find<Loan>(access.loans_of(user), id))
+  loan = find_own(edit tx, user, id)
   rows = access.treatments().where("fragment_id = {loan.fragment_id} and loan_id = {id}")
   tx.page<Treatment>(rows, "id", paging.page())
 }
+
+// ## Ending a loan
 
 data Return is Json {
   pieces_ug: List<Mass>,
@@ -277,51 +273,68 @@ data Return is Json {
   corrected_mass_ug: Mass? = none,  // What the grain really weighed when it was lent.
 }
 
+fn Return.check_allowed(self, user: User, loan: Loan) {
+  claim if succeeds and @corrected_mass_ug is not none { user.is_curator }
+
+  if @corrected_mass_ug is not none and not user.is_curator {
+    fail error.forbidden("only a curator can correct a mass")
+  }
+
+  // A study only runs on what it has received, but any shipment can come back unused.
+  allowed: List<Status> = if @study_ran { [:received] } else { [:shipped, :received] }
+  loan.check_status(allowed)
+}
+
 data Returned is Json { loan: View, pieces: List<Fragment> }
 
 // This records what happened, even if it isn't what the technique led curators to expect.
 fn record_return(user: User, edit tx: Tx, id: Id<Loans>, report: Return) -> Returned {
   claim if not user.is_curator { corrections.record never called }
 
-  loan = error.found(tx.find<Loan>(access.loans_of(user), id))
-  if report.corrected_mass_ug is not none and not user.is_curator {
-    fail error.forbidden("only a curator can correct a mass")
-  }
+  loan = find_own(edit tx, user, id)
+  report.check_allowed(user, loan)
+  if report.study_ran { record_implied_treatment(edit tx, user, loan) }
 
-  // A study only runs on what it has received, but any shipment can come back unused.
-  allowed: List<Status> = if report.study_ran { [:received] } else { [:shipped, :received] }
-  check_status(loan, allowed)
-
-  // A treatment that the lab forgot to record mustn't leave the material looking untouched.
-  exposures = protocol_of(edit tx, loan).marks()
-  if report.study_ran and not exposures.is_empty() {
-    implied = NewTreatment { exposures, note: "Implied by the study's technique." }
-    fragment_id = fragment_of(edit tx, loan).id
-    _ = treatments.record(edit tx, user.account_id, fragment_id, id, implied)
-  }
-
-  var parent = fragment_of(edit tx, loan)
-  entered_ug = parent.mass_ug
-  if report.corrected_mass_ug is some(mass_ug) {
-    parent = corrections.record(edit tx, user.account_id, parent, mass_ug)
-  }
-
-  pieces = fragments.divide(edit tx, parent, Weighing {
-    pieces_ug: report.pieces_ug,
-    loss_ug: report.loss_ug,
-  })
-
+  // This comes after that treatment, so that the pieces inherit its exposures.
+  weighed = weigh_in(edit tx, user, loan, report)
   returned = end(edit tx, loan, :returned, if report.study_ran { :completed } else { :approved })
+  hand_on(edit tx, loan.chain(), weighed.next_piece())
+  Returned { loan: view(edit tx, returned), pieces: weighed.pieces }
+}
 
-  // After a correction nothing goes on, since the rest of the chain was planned on the wrong mass.
-  heaviest = pieces.max_by(piece => piece.mass_ug)?.id
-  hand_on(edit tx, loan.chain(), if parent.mass_ug == entered_ug { heaviest } else { none })
-  Returned { loan: view(edit tx, returned), pieces }
+// A treatment that the lab forgot to record mustn't leave the material looking untouched.
+fn record_implied_treatment(edit tx: Tx, user: User, loan: Loan) {
+  exposures = protocol_of(edit tx, loan).marks()
+  if exposures.is_empty() { return }
+
+  implied = NewTreatment { exposures, note: "Implied by the study's technique." }
+  _ = treatments.record(edit tx, user.account_id, loan.lent_id(), loan.id, implied)
+}
+
+data Weighed { pieces: List<Fragment>, is_corrected: Bool }
+
+// Divides the lent fragment into what came back, after correcting its mass if the report asks.
+fn weigh_in(edit tx: Tx, user: User, loan: Loan, report: Return) -> Weighed {
+  lent = fragment_of(edit tx, loan)
+  corrected = match report.corrected_mass_ug {
+    some(mass_ug) => corrections.record(edit tx, user.account_id, lent, mass_ug)
+    none => none
+  }
+
+  weighing = Weighing { pieces_ug: report.pieces_ug, loss_ug: report.loss_ug }
+  pieces = fragments.divide(edit tx, corrected else lent, weighing)
+  Weighed { pieces, is_corrected: corrected is not none }
+}
+
+// After a correction nothing goes on, since the rest of the chain was planned on the wrong mass.
+fn Weighed.next_piece(self) -> Id<Fragments>? {
+  if @is_corrected { none } else { @pieces.max_by(piece => piece.mass_ug)?.id }
 }
 
 // The fragment goes on with the mass that it had. A shipment that has to be weighed is returned.
 fn cancel_loan(curator: Curator, edit tx: Tx, id: Id<Loans>, _: bodies.Empty) -> View {
-  loan = find_in(edit tx, access.loans(curator), id, [:planned, :shipped])
+  loan = error.found(tx.find<Loan>(access.loans(curator), id))
+  loan.check_status([:planned, :shipped])
   canceled = end(edit tx, loan, :canceled, :approved)
   if loan.fragment_id is some(fragment_id) { hand_on(edit tx, loan.chain(), fragment_id) }
   view(edit tx, canceled)
@@ -335,6 +348,8 @@ fn end(edit tx: Tx, loan: Loan, status: Status, study_status: studies.Status) ->
     )
   )
 }
+
+// ## Handing material on
 
 fn Loan.chain(self) -> sql.Writable<Loans, sql.Everyone> {
   access.loans_in_chain(@plan_id, @start_id, @chip)
