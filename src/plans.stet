@@ -12,14 +12,12 @@ import server/row_ids { Id }
 import server/verbs { Verbs }
 import ./access { Curator, Fragments, Plans, Studies }
 import ./bodies
-import ./chain { Flaw }
+import ./chain
 import ./chipping { Tolerance }
-import ./fragments
+import ./judging { Chain, Step, judge }
 import ./loans
-import ./material { Mass, Material, Micrograms }
+import ./material { Material }
 import ./planner
-import ./protocol { Protocol }
-import ./studies
 
 pub fn add_routes(edit router: access.Router) {
   router.with(http.Options { cpu: 10s }, group => {
@@ -58,125 +56,7 @@ fn summaries(curator: Curator) -> sql.Rows<Summary> {
     """
 }
 
-data Step is Json, Row {
-  fragment_id: Id<Fragments>,  // The fragment that its chain starts from.
-  chip: Int?,                  // These two are none if its chain takes that fragment whole.
-  chip_ug: Mass?,
-  position: Int,
-  study_id: Id<Studies>,
-  arrives: Material,
-  untouched_spent_ug: Micrograms,
-}
-
 data Plan is Json { summary: Flat<Summary>, steps: List<Step> }
-
-// ## Judging chains
-
-type StudyIds = List<Id<Studies>> where 1 <= it.size <= chain.max_studies
-data Chain is Json { fragment_id: Id<Fragments>, chip_ug: Mass? = none, study_ids: StudyIds }
-
-// The fragments and the studies that a plan may use.
-data Stock { fragments: Map<Id<Fragments>, Material>, studies: Map<Id<Studies>, Protocol> }
-
-// With no list of ids, this loads all that are available.
-fn load_stock(
-  edit tx: Tx,
-  curator: Curator,
-  fragment_ids: List<Id<Fragments>>?,
-  study_ids: List<Id<Studies>>?,
-) -> Stock {
-  Stock {
-    fragments: Map.of(
-      fragments.available(edit tx, fragment_ids),
-      free => (free.id, free.material()),
-    ),
-    studies: Map.of(
-      studies.waiting(edit tx, curator, study_ids),
-      study => (study.id, study.protocol),
-    ),
-  }
-}
-
-fn fragment_unavailable(id: Id<Fragments>) -> error.Error {
-  error.conflict("fragment {id.value} isn't free, or is named twice", code: "fragment_unavailable")
-}
-
-fn too_many_chips(id: Id<Fragments>) -> error.Error {
-  error.conflict(
-    "fragment {id.value} may have at most {chipping.max_chips} chips, and they have to fit in it",
-    code: "too_many_chips",
-  )
-}
-
-fn study_unavailable(id: Id<Studies>) -> error.Error {
-  error.conflict(
-    "study {id.value} isn't approved and waiting, or is named twice",
-    code: "study_unavailable",
-  )
-}
-
-// Returns the steps of these chains as things stand now, or fails if any couldn't be carried out.
-fn judge(edit tx: Tx, curator: Curator, chains: [Chain], tolerance: Tolerance) -> List<Step> {
-  // Each study and whole fragment is taken out of the stock as it's used, so none is used twice.
-  var left = load_stock(
-    edit tx,
-    curator,
-    chains.map(each => each.fragment_id),
-    chains.flat_map(each => each.study_ids),
-  )
-  var steps = List<Step>(), chips_off = Map<Id<Fragments>, List<Mass>>()
-  for Chain { fragment_id, chip_ug, study_ids } in chains {
-    start = left.fragments.get(fragment_id) else fail fragment_unavailable(fragment_id)
-    edit chips_ug = chips_off.get_or_insert(fragment_id, [])
-    var chip: Int? = none
-    if chip_ug is some(mass_ug) {
-      chip = chips_ug.size
-      chips_ug.push(mass_ug)
-      if not tolerance.fits(chips_ug, start.mass_ug) { fail too_many_chips(fragment_id) }
-    } else {
-      if not chips_ug.is_empty() { fail fragment_unavailable(fragment_id) }
-      _ = left.fragments.swap_remove(fragment_id)
-    }
-
-    var protocols = List<Protocol>()
-    for id in study_ids {
-      protocols.push(left.studies.swap_remove(id) else fail study_unavailable(id))
-    }
-
-    visits = match chip_ug {
-      some(mass_ug) => chain.forecast_chip(start, mass_ug, tolerance, protocols)
-      none => chain.forecast(start, protocols)
-    } catch flaw {
-      fail explain(flaw, study_ids[flaw.position])
-    }
-
-    for position, visit in visits {
-      steps.push(Step {
-        fragment_id,
-        chip,
-        chip_ug,
-        position,
-        study_id: study_ids[position],
-        arrives: visit.arrives,
-        untouched_spent_ug: visit.untouched_spent_ug,
-      })
-    }
-  }
-
-  steps
-}
-
-fn explain(flaw: Flaw, study_id: Id<Studies>) -> error.Error {
-  match flaw.problem {
-    :unsuited(refusal) => studies.unsuited(study_id, refusal)
-    :nothing_left =>
-      error.conflict("nothing would be left for study {study_id.value}", code: "nothing_left")
-    :gentle_too_late => error.conflict(
-      "study {study_id.value} is gentle, so it goes before those that alter the material",
-      code: "gentle_too_late",
-    )
-  }
-}
 
 // ## Drafts
 
@@ -213,14 +93,15 @@ fn search(
   request: http.Request,
   wishes: Wishes,
 ) -> Suggested {
-  var stock = db.snapshot(tx => load_stock(edit tx, curator, wishes.fragment_ids, wishes.study_ids))
+  var stock =
+    db.snapshot(tx => judging.load_stock(edit tx, curator, wishes.fragment_ids, wishes.study_ids))
   stock.fragments.retain((_, start) => wishes.allows(start))
   for id in wishes.fragment_ids else [] {
-    if not stock.fragments.has(id) { fail fragment_unavailable(id) }
+    if not stock.fragments.has(id) { fail judging.fragment_unavailable(id) }
   }
 
   for id in wishes.study_ids else [] {
-    if not stock.studies.has(id) { fail study_unavailable(id) }
+    if not stock.studies.has(id) { fail judging.study_unavailable(id) }
   }
 
   suggestion = request.compute(() => {
