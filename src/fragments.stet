@@ -8,6 +8,7 @@ import server/owned
 import server/row_ids { Id }
 import server/verbs { Verbs }
 import ./access { Curator, Fragments }
+import ./bodies { Name }
 import ./material { Exposure, Mass, Material, Micrograms, Weighing }
 import ./protocol { max_pieces }
 
@@ -59,8 +60,7 @@ pub fn check_not_held(edit tx: Tx, fragment: Fragment) {
   }
 }
 
-type GrainName = Text where 1 <= it.char_count() <= 100
-data NewGrain is Json { name: GrainName, mass_ug: Mass, exposures: List<Exposure> = [] }
+data NewGrain is Json { name: Name, mass_ug: Mass, exposures: List<Exposure> = [] }
 
 fn register_grain(_: Curator, edit tx: Tx, new: NewGrain) -> Created<Fragment> {
   exposures = material.merged(new.exposures, [])

@@ -11,7 +11,7 @@ import server/row
 import server/row_ids { Id }
 import server/verbs { Verbs }
 import ./access { Curator, Fragments, Plans, Studies }
-import ./bodies
+import ./bodies { Name }
 import ./chain
 import ./chipping { Tolerance }
 import ./judging { Chain, Step, judge }
@@ -60,7 +60,6 @@ data Plan is Json { summary: Flat<Summary>, steps: List<Step> }
 
 // ## Drafts
 
-type Name = Text where 1 <= it.char_count() <= 100
 data NewPlan is Json { name: Name, chains: List<Chain>, tolerance: Flat<Tolerance> }
 
 fn write_plan(curator: Curator, edit tx: Tx, new: NewPlan) -> Created<Plan> {

@@ -9,7 +9,7 @@ import server/owned
 import server/row_ids { Id }
 import server/verbs { Verbs }
 import ./access { Curator, Techniques, User }
-import ./bodies
+import ./bodies { Name }
 import ./material { Exposure, Micrograms }
 import ./protocol { PieceCount }
 
@@ -32,8 +32,6 @@ pub data Technique is Json, Row {
 pub fn find(edit tx: Tx, id: Id<Techniques>) -> Technique? {
   tx.find<Technique>(access.techniques(), id)
 }
-
-type Name = Text where 1 <= it.char_count() <= 100
 
 // `forbids`, `exposes` and `pieces` have no default, since leaving one out by mistake could ruin a
 // grain.
