@@ -19,6 +19,7 @@ import ./inventory
 import ./loans
 import ./plans
 import ./studies
+import ./suggestions
 import ./techniques
 import ./treatments
 
@@ -30,6 +31,7 @@ fn add_routes(edit router: access.Router) {
   techniques.add_routes(edit router)
   studies.add_routes(edit router)
   plans.add_routes(edit router)
+  suggestions.add_routes(edit router)
   cuts.add_routes(edit router)
   loans.add_routes(edit router)
   inventory.add_routes(edit router)

@@ -12,17 +12,13 @@ import server/row_ids { Id }
 import server/verbs { Verbs }
 import ./access { Curator, Fragments, Plans, Studies }
 import ./bodies { Name }
-import ./chain
 import ./chipping { Tolerance }
 import ./judging { Chain, Step, judge }
 import ./loans
-import ./material { Material }
-import ./planner
 
 pub fn add_routes(edit router: access.Router) {
   router.with(http.Options { cpu: 10s }, group => {
     group.change("POST /plans", write_plan)
-    group.change_after("POST /plans/suggested", search, save_suggested)
     group.change("POST /plans/:id/adopt", adopt_plan)
   })
 
@@ -31,11 +27,11 @@ pub fn add_routes(edit router: access.Router) {
   router.change("DELETE /plans/:id", discard_plan)
 }
 
-type Status = draft | adopted
-Status is Json
-Status is Row
+pub type Status = draft | adopted
+pub Status is Json
+pub Status is Row
 
-data Summary is Json, Row {
+pub data Summary is Json, Row {
   id: Id<Plans>,
   name: Text,
   status: Status,
@@ -56,7 +52,7 @@ fn summaries(curator: Curator) -> sql.Rows<Summary> {
     """
 }
 
-data Plan is Json { summary: Flat<Summary>, steps: List<Step> }
+pub data Plan is Json { summary: Flat<Summary>, steps: List<Step> }
 
 // ## Drafts
 
@@ -67,85 +63,9 @@ fn write_plan(curator: Curator, edit tx: Tx, new: NewPlan) -> Created<Plan> {
   Created(save_draft(edit tx, curator, new.name, new.tolerance.value, steps, []))
 }
 
-type ChainSize = Int where 1 <= it <= chain.max_studies
-
-data Wishes is Json {
-  name: Name,
-  fragment_ids: List<Id<Fragments>>? = none,
-  study_ids: List<Id<Studies>>? = none,
-  max_studies_per_fragment: ChainSize = chain.max_studies,
-  chips: Bool = false,
-  tolerance: Flat<Tolerance>,
-}
-
-// Residue is only suggested if a curator has named it.
-fn Wishes.allows(self, start: Material) -> Bool {
-  @fragment_ids is not none or not start.exposures.has(:residue)
-}
-
-data Suggested { wishes: Wishes, chains: List<Chain>, unplaced: List<Id<Studies>> }
-
-// The search runs outside any transaction, so a long one holds nobody up.
-fn search(
-  curator: Curator,
-  take _: http.CallKey,
-  request: http.Request,
-  wishes: Wishes,
-) -> Suggested {
-  var stock =
-    db.snapshot(tx => judging.load_stock(edit tx, curator, wishes.fragment_ids, wishes.study_ids))
-  stock.fragments.retain((_, start) => wishes.allows(start))
-  for id in wishes.fragment_ids else [] {
-    if not stock.fragments.has(id) { fail judging.fragment_unavailable(id) }
-  }
-
-  for id in wishes.study_ids else [] {
-    if not stock.studies.has(id) { fail judging.study_unavailable(id) }
-  }
-
-  suggestion = request.compute(() => {
-    (starts, protocols) = (stock.fragments.values(), stock.studies.values())
-    if not wishes.chips {
-      return planner.suggest(starts, protocols, wishes.max_studies_per_fragment)
-    }
-
-    planner.suggest_chips(
-      starts, protocols, wishes.max_studies_per_fragment, wishes.tolerance.value,
-    )
-  })
-
-  (fragment_ids, study_ids) = (stock.fragments.keys(), stock.studies.keys())
-  Suggested {
-    wishes,
-    chains: suggestion.routes.map(route => Chain {
-      fragment_id: fragment_ids[route.fragment],
-      chip_ug: route.chip_ug,
-      study_ids: route.studies.map(study => study_ids[study]),
-    }),
-    unplaced: suggestion.unplaced.map(study => study_ids[study]),
-  }
-}
-
-// The stock may have changed during the search. This then fails as a written plan would, or because
-// a fragment has become residue.
-fn save_suggested(curator: Curator, edit tx: Tx, found: Suggested) -> Created<Plan> {
-  tolerance = found.wishes.tolerance.value
-  steps = judge(edit tx, curator, found.chains, tolerance)
-  for step in steps {
-    if step.position == 0 and not found.wishes.allows(step.arrives) {
-      fail error.conflict(
-        "fragment {step.fragment_id.value} has just been recorded as residue",
-        code: "fragment_unavailable",
-      )
-    }
-  }
-
-  Created(save_draft(edit tx, curator, found.wishes.name, tolerance, steps, found.unplaced))
-}
-
 data StepRow is Row { plan_id: Id<Plans>, step: Step }
 
-fn save_draft(
+pub fn save_draft(
   edit tx: Tx,
   curator: Curator,
   name: Str,
