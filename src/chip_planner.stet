@@ -1,9 +1,13 @@
 // The same greedy search, for a plan that may take chips. It never chooses a chip's mass, or
 // whether to cut. Those follow from the chains that a fragment has been given: each chip is the
 // lightest that will do, and a fragment with one chain is only cut if that spends less.
-part of planner
+import ./chipping { Tolerance }
+import ./material { Mass, Material }
+import ./planner { Route, Study, Suggestion, describe, openings, study_at, usual_orders }
+import ./protocol { Protocol }
+import ./whole_planner
 
-pub fn suggest_chips(
+pub fn suggest(
   fragments: [Material],
   protocols: [Protocol],
   max_per_chain: Size,
@@ -13,7 +17,7 @@ pub fn suggest_chips(
   unused = fragments.map(start => Source { start, tolerance })
 
   // The first try builds on the plan without chips, so chips are only used if they improve on that.
-  whole = suggest(fragments, protocols, max_per_chain)
+  whole = whole_planner.suggest(fragments, protocols, max_per_chain)
   var improved = copy unused
   for route in whole.routes {
     improved[route.fragment].set_chain(0, route.studies.map(index => studies[index]))
@@ -34,12 +38,6 @@ pub fn suggest_chips(
   tries.min_by(tried => (tried.unplaced.size, tried.untouched_spent_ug, tried.fragments_cut()))
     else panic("there's always a try")
 }
-
-fn Suggestion.fragments_cut(self) -> Size {
-  Set.of(@routes.filter(route => route.chip_ug is not none).map(route => route.fragment)).size
-}
-
-fn Study.forbids_split(self) -> Bool { @terms.forbids.has(:split) }
 
 // Adding a study never makes room, so one that finds no place in its turn would find none later.
 fn fill(take sources: List<Source>, order: [Study], max_per_chain: Size) -> Suggestion {
@@ -76,12 +74,12 @@ fn fill(take sources: List<Source>, order: [Study], max_per_chain: Size) -> Sugg
 // What a chain asks of the material that it starts from, and what it does to it.
 data Demand { mass_ug: Mass, loss_ug: Int, spoils: Bool, forbids_split: Bool }
 
-fn Study.demand(self) -> Demand {
+fn demand_of(study: Study) -> Demand {
   Demand {
-    mass_ug: @terms.min_ug,
-    loss_ug: @terms.loss_ug,
-    spoils: @terms.spoils(),
-    forbids_split: @forbids_split(),
+    mass_ug: study.terms.min_ug,
+    loss_ug: study.terms.loss_ug,
+    spoils: study.terms.spoils(),
+    forbids_split: study.forbids_split(),
   }
 }
 
@@ -104,10 +102,10 @@ data Strand { studies: List<Study>, demand: Demand }
 
 // The studies have to be a chain that some fragment could serve.
 fn Strand.new(take studies: List<Study>) -> Strand {
-  var demand = studies[studies.size - 1].demand()
+  var demand = demand_of(studies[studies.size - 1])
   for study in reverse studies[..studies.size - 1] {
     mass_ug = study.terms.mass_before(demand.mass_ug) else panic("its fragment is heavy enough")
-    demand = demand.joined(study.demand(), mass_ug)
+    demand = demand.joined(demand_of(study), mass_ug)
   }
 
   Strand { studies, demand }
@@ -211,7 +209,7 @@ data Spot { fragment: Size, chain: Size, position: Size, cost: (Bill, Int) }
 
 // Tries the study in each chain of each fragment that suits it, and in a chain of its own.
 fn cheapest_spot(sources: [Source], study: Study, max_per_chain: Size) -> Spot? {
-  alone = study.demand()
+  alone = demand_of(study)
   var best: Spot? = none
   for fragment, source in sources {
     if study.terms.refusal(source.start) is not none { continue }

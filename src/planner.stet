@@ -1,24 +1,18 @@
 // Chooses a fragment for each study, so as to serve the most studies and then to spend the least
 // untouched material. It's a greedy search, so a better plan may exist. Nothing trusts its answer:
 // each chain that it suggests goes through `chain.forecast`.
-import ./chipping { Tolerance }
-import ./material { Exposure, Mass, Material, Micrograms }
+import ./material { Exposure, Mass, Material }
 import ./protocol { Protocol }
-
-part chip_planner
 
 // Fragments and studies go by their positions in the lists that were passed to `suggest`.
 pub data Route { fragment: Size, chip_ug: Mass? = none, studies: List<Size> }
 pub data Suggestion { routes: List<Route>, unplaced: List<Size>, untouched_spent_ug: Int }
 
-pub fn suggest(fragments: [Material], protocols: [Protocol], max_per_fragment: Size) -> Suggestion {
-  usual_orders(describe(fragments, protocols))
-      .map(order => place_all(fragments, order, max_per_fragment))
-      .min_by(tried => (tried.unplaced.size, tried.untouched_spent_ug, tried.routes.size))
-    else panic("there's always an order to try")
+pub fn Suggestion.fragments_cut(self) -> Size {
+  Set.of(@routes.filter(route => route.chip_ug is not none).map(route => route.fragment)).size
 }
 
-fn describe(fragments: [Material], protocols: [Protocol]) -> List<Study> {
+pub fn describe(fragments: [Material], protocols: [Protocol]) -> List<Study> {
   var studies = List<Study>()
   for index, terms in protocols {
     choices = fragments.count(fragment => terms.refusal(fragment) is none)
@@ -29,7 +23,7 @@ fn describe(fragments: [Material], protocols: [Protocol]) -> List<Study> {
 }
 
 // Whichever studies go first get the pick of the fragments, and no one order is always best.
-fn usual_orders(studies: [Study]) -> List<List<Study>> {
+pub fn usual_orders(studies: [Study]) -> List<List<Study>> {
   [
     studies.sorted_by(study => (-study.terms.min_ug, study.choices)),
     studies.sorted_by(study => (study.choices, -study.terms.min_ug)),
@@ -38,13 +32,15 @@ fn usual_orders(studies: [Study]) -> List<List<Study>> {
 }
 
 // `choices` is the number of fragments that suit it.
-data Study { index: Size, terms: Protocol, marks: List<Exposure>, choices: Int }
+pub data Study { index: Size, terms: Protocol, marks: List<Exposure>, choices: Int }
 
-fn Study.harshness(self) -> Int {
+pub fn Study.harshness(self) -> Int {
   if @terms.is_gentle() { return 0 }
   if not @terms.spoils() { return 1 }
   if @terms.pieces > 0 { 2 } else { 3 }
 }
+
+pub fn Study.forbids_split(self) -> Bool { @terms.forbids.has(:split) }
 
 fn Study.may_precede(self, later: Study) -> Bool {
   @terms.pieces > 0
@@ -52,98 +48,10 @@ fn Study.may_precede(self, later: Study) -> Bool {
     and (@terms.is_gentle() or not later.terms.is_gentle())
 }
 
-// A fragment, the studies that it has been given so far, and how much they leave untouched.
-data Queue { start: Material, studies: List<Study> = [], untouched_ug: Micrograms }
-
-fn place_all(fragments: [Material], order: [Study], max_per_fragment: Size) -> Suggestion {
-  var queues = fragments.map(start => Queue { start, untouched_ug: start.untouched_ug() })
-  var unplaced = List<Size>(), untouched_spent_ug = 0
-  for study in order {
-    place = cheapest_place(queues, study, max_per_fragment) else {
-      unplaced.push(study.index)
-      continue
-    }
-
-    edit queue = queues[place.fragment]
-    spent_ug = study.terms.spends(queue.untouched_ug)
-    queue.untouched_ug -= spent_ug
-    untouched_spent_ug += spent_ug
-    queue.studies.insert(place.position, study)
-  }
-
-  var routes = List<Route>()
-  for fragment, queue in queues {
-    if queue.studies.is_empty() { continue }
-    routes.push(Route { fragment, studies: queue.studies.map(study => study.index) })
-  }
-
-  Suggestion { routes, unplaced: unplaced.sorted(), untouched_spent_ug }
-}
-
-// What it costs to add a study to a queue. The earlier a field is, the more it counts.
-data Cost {
-  untouched_spent_ug: Int,
-  consumed_ug: Int,
-  takes_out_another: Bool,
-  risks_untouched: Bool,
-  mass_ug: Int,
-}
-
-Cost is Ordered
-
-fn Queue.cost_of(self, study: Study) -> Cost {
-  Cost {
-    untouched_spent_ug: study.terms.spends(@untouched_ug),
-    consumed_ug: if study.terms.pieces == 0 { @start.mass_ug } else { 0 },
-    takes_out_another: @studies.is_empty(),
-    risks_untouched: @untouched_ug > 0,
-    mass_ug: @start.mass_ug,
-  }
-}
-
-data Place { fragment: Size, position: Size, cost: Cost }
-
-spec fn can_take(queue: Queue, study: Study, max_per_fragment: Size) -> Bool {
-  queue.studies.size < max_per_fragment
-    and protocol.suits(study.terms, queue.start)
-    and queue.position_for(study) is not none
-}
-
-fn cheapest_place(queues: [Queue], study: Study, max_per_fragment: Size) -> Place? {
-  // A study gets a place if any queue can take it, and none that can would spend less on it.
-  claim (result is none) == every queue in queues { not can_take(queue, study, max_per_fragment) }
-  claim if result is some(place) {
-    place.fragment < queues.size
-      and can_take(queues[place.fragment], study, max_per_fragment)
-      and every queue in queues {
-        if can_take(queue, study, max_per_fragment) {
-          study.terms.spends(queues[place.fragment].untouched_ug)
-            <= study.terms.spends(queue.untouched_ug)
-        }
-      }
-  }
-
-  var best: Place? = none
-  for fragment, queue in queues {
-    invariant if best is some(place) {
-      place.fragment < fragment
-        and can_take(queues[place.fragment], study, max_per_fragment)
-        and place.cost.untouched_spent_ug == study.terms.spends(queues[place.fragment].untouched_ug)
-    }
-
-    if queue.studies.size >= max_per_fragment { continue }
-    if study.terms.refusal(queue.start) is not none { continue }
-
-    cost = queue.cost_of(study)
-    if best is some(place) and place.cost <= cost { continue }
-    if queue.position_for(study) is some(position) { best = Place { fragment, position, cost } }
-  }
-
-  best
-}
+// ## Where a study can go in a chain
 
 // Returns the first and the last position where the study harms no other and isn't harmed.
-fn openings(studies: [Study], study: Study) -> (Size, Size) {
+pub fn openings(studies: [Study], study: Study) -> (Size, Size) {
   last = studies.find_where(earlier => not earlier.may_precede(study)) else studies.size
   first = if studies.find_last_where(later => not study.may_precede(later)) is some(at) {
     at + 1
@@ -154,32 +62,7 @@ fn openings(studies: [Study], study: Study) -> (Size, Size) {
   (first, last)
 }
 
-// Returns where the study can go, as near as possible to its place in order of harshness.
-fn Queue.position_for(self, study: Study) -> Size? {
-  (first, last) = openings(@studies, study)
-  ideal = @studies.count(other => other.harshness() <= study.harshness())
-  var best: Size? = none
-  for position in first..=last {
-    if best is some(found) and (found - ideal).abs() <= (position - ideal).abs() { break }
-    if @has_mass_for(study, position) { best = position }
-  }
-
-  best
-}
-
-fn Queue.has_mass_for(self, added: Study, position: Size) -> Bool {
-  var left: Mass? = @start.mass_ug
-  for at in 0..=@studies.size {
-    study = study_at(@studies, added, position, at)
-    mass_ug = left else return false
-    if mass_ug < study.terms.min_ug { return false }
-    left = study.terms.mass_after(mass_ug)
-  }
-
-  true
-}
-
 // Returns the study that would be at `at`, if `added` were inserted at `position`.
-fn study_at(studies: [Study], added: Study, position: Size, at: Size) -> read Study {
+pub fn study_at(studies: [Study], added: Study, position: Size, at: Size) -> read Study {
   if at < position { studies[at] } else if at == position { added } else { studies[at - 1] }
 }

@@ -1,5 +1,8 @@
 import random
 import ./chain
+import ./chip_planner
+import ./chipping { Tolerance }
+import ./whole_planner { suggest }
 
 fn fresh(mass_ug: Mass) -> Material { Material { mass_ug, exposures: [] } }
 
@@ -239,30 +242,35 @@ fn digestions(masses_ug: [Mass]) -> List<Protocol> {
 }
 
 test "chips come off as few fragments as they can" {
-  plan = suggest_chips([fresh(150), fresh(900), fresh(400)], digestions([50, 60, 70]), 50, usual)
+  plan =
+    chip_planner.suggest([fresh(150), fresh(900), fresh(400)], digestions([50, 60, 70]), 50, usual)
   expect plan.routes.map(route => route.fragment) == [1, 1, 1]
   expect plan.untouched_spent_ug == 65 + 77 + 89
 }
 
 test "where mass is short, several light studies are served before a heavy one" {
-  expect suggest_chips([fresh(200)], digestions([150, 50, 50, 50]), 50, usual).unplaced == [0]
+  expect chip_planner.suggest([fresh(200)], digestions([150, 50, 50, 50]), 50, usual).unplaced
+    == [0]
 }
 
 test "a study that needs the only grain whole gives way to several that don't" {
   fussy = Protocol { ..digestion, forbids: [:split], min_ug: 900 }
-  expect suggest_chips([fresh(1000)], [fussy] + digestions([50, 50]), 50, usual).unplaced == [0]
+  expect chip_planner.suggest([fresh(1000)], [fussy] + digestions([50, 50]), 50, usual).unplaced
+    == [0]
 }
 
 test "a fragment gives at most 100 chips" {
-  plan = suggest_chips([fresh(10_000)], digestions(List.filled(101, Mass(1))), 50, usual)
+  plan = chip_planner.suggest([fresh(10_000)], digestions(List.filled(101, Mass(1))), 50, usual)
   expect plan.routes.size == 100 and plan.unplaced.size == 1
 }
 
 test "a chain that no grain could start isn't suggested" {
   tonne = material.max_mass_ug
   shatter = Protocol { ..probe, min_ug: tonne / 2, loss_ug: 0, pieces: 1000 }
-  plan =
-    suggest_chips([fresh(tonne)], List.filled(9, shatter), 50, Tolerance { chip_margin_percent: 0 })
+  plan = chip_planner.suggest([fresh(tonne)], List.filled(9, shatter), 50, Tolerance {
+    chip_margin_percent: 0,
+  })
+
   expect plan.routes.map(route => route.chip_ug) == [some(tonne / 2), some(tonne / 2)]
 }
 
@@ -289,7 +297,7 @@ fn expect_rules_kept(
   limit: Size,
   tolerance: Tolerance,
 ) {
-  plan = suggest_chips(fragments, protocols, limit, tolerance)
+  plan = chip_planner.suggest(fragments, protocols, limit, tolerance)
   placed = plan.routes.flat_map(route => route.studies)
   expect (placed + plan.unplaced).sorted() == List.filled_by(protocols.size, i => i)
 
@@ -444,7 +452,7 @@ test "over 300 small collections, suggestions with chips stay close to the best 
     fragments = random_lots(edit rng, 3).map(lot => lot.larger())
     protocols = random_needs(edit rng, 5).map(need => need.protocol())
     tolerance = Tolerance { chip_loss_ug: rng.below(3) }
-    plan = suggest_chips(fragments, protocols, chain.max_studies, tolerance)
+    plan = chip_planner.suggest(fragments, protocols, chain.max_studies, tolerance)
     best = best_chip_score(
       fragments,
       List.filled(3, []),

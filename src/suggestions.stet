@@ -10,12 +10,14 @@ import server/verbs { Verbs }
 import ./access { Curator, Fragments, Studies }
 import ./bodies { Name }
 import ./chain
+import ./chip_planner
 import ./chipping { Tolerance }
 import ./judging { Chain, judge }
 import ./material { Material }
 import ./planner { Suggestion }
 import ./plans { Plan }
 import ./protocol { Protocol }
+import ./whole_planner
 
 pub fn add_routes(edit router: access.Router) {
   router.with(http.Options { cpu: 10s }, group => {
@@ -41,8 +43,11 @@ fn Wishes.allows(self, start: Material) -> Bool {
 
 fn Wishes.plan_for(self, starts: [Material], protocols: [Protocol]) -> Suggestion {
   max_per_chain = @max_studies_per_fragment
-  if not @chips { return planner.suggest(starts, protocols, max_per_chain) }
-  planner.suggest_chips(starts, protocols, max_per_chain, @tolerance.value)
+  if not @chips {
+    return whole_planner.suggest(starts, protocols, max_per_chain)
+  }
+
+  chip_planner.suggest(starts, protocols, max_per_chain, @tolerance.value)
 }
 
 data Suggested { wishes: Wishes, chains: List<Chain>, unplaced: List<Id<Studies>> }
