@@ -1,6 +1,19 @@
-// Chooses a fragment for each study, so as to serve the most studies and then to spend the least
-// untouched material. It's a greedy search, so a better plan may exist. Nothing trusts its answer:
-// each chain that it suggests goes through `chain.forecast`.
+// What the two searches for a plan share. whole_planner.stet uses each fragment whole, and
+// chip_planner.stet may take chips. Both aim at the most studies, and then at the least untouched
+// material spent. They're greedy, so a better plan may exist. Nothing trusts their answers, since
+// each chain that they suggest is then judged as a curator's would be.
+//
+// Both work in the same way, and use the same names for it. `suggest` tries the studies in a few
+// orders, and keeps the best plan. For one order, `place_all` gives each fragment a `Queue`, and
+// puts each study in turn at the `Place` whose `Cost` is least, which `cheapest_place` finds.
+//
+// They differ because a whole fragment's mass is given, while a chip's follows from its chain:
+// - A whole fragment has one chain. With chips it may have many, so a place also says which.
+// - On a whole fragment, a study spends the same wherever it goes in the chain. So it takes the
+//   `nearest_position` to its ideal one at which the mass lasts. On a chip, its position decides
+//   how heavy the chip has to be, so it takes the `lightest_position`.
+// - On a whole fragment, a study's cost is its own. With chips it may also make a chip heavier, or
+//   change whether the fragment is cut at all, so its cost is what it adds to the whole queue's.
 import ./material { Exposure, Mass, Material }
 import ./protocol { Protocol }
 
@@ -34,7 +47,7 @@ pub fn usual_orders(studies: [Study]) -> List<List<Study>> {
 // `choices` is the number of fragments that suit it.
 pub data Study { index: Size, terms: Protocol, marks: List<Exposure>, choices: Int }
 
-pub fn Study.harshness(self) -> Int {
+fn Study.harshness(self) -> Int {
   if @terms.is_gentle() { return 0 }
   if not @terms.spoils() { return 1 }
   if @terms.pieces > 0 { 2 } else { 3 }
@@ -60,6 +73,11 @@ pub fn openings(studies: [Study], study: Study) -> (Size, Size) {
   }
 
   (first, last)
+}
+
+// Returns the position that would keep a chain in order of harshness.
+pub fn ideal_position(studies: [Study], study: Study) -> Size {
+  studies.count(other => other.harshness() <= study.harshness())
 }
 
 // Returns the study that would be at `at`, if `added` were inserted at `position`.

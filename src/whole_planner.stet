@@ -1,12 +1,14 @@
 // The search for a plan that uses each fragment whole. planner.stet says what it shares with the
 // search that takes chips.
 import ./material { Mass, Material, Micrograms }
-import ./planner { Route, Study, Suggestion, describe, openings, study_at, usual_orders }
+import ./planner {
+  Route, Study, Suggestion, describe, ideal_position, openings, study_at, usual_orders,
+}
 import ./protocol { Protocol }
 
-pub fn suggest(fragments: [Material], protocols: [Protocol], max_per_fragment: Size) -> Suggestion {
+pub fn suggest(fragments: [Material], protocols: [Protocol], max_per_chain: Size) -> Suggestion {
   usual_orders(describe(fragments, protocols))
-      .map(order => place_all(fragments, order, max_per_fragment))
+      .map(order => place_all(fragments, order, max_per_chain))
       .min_by(tried => (tried.unplaced.size, tried.untouched_spent_ug, tried.routes.size))
     else panic("there's always an order to try")
 }
@@ -14,11 +16,11 @@ pub fn suggest(fragments: [Material], protocols: [Protocol], max_per_fragment: S
 // A fragment, the studies that it has been given so far, and how much they leave untouched.
 data Queue { start: Material, studies: List<Study> = [], untouched_ug: Micrograms }
 
-fn place_all(fragments: [Material], order: [Study], max_per_fragment: Size) -> Suggestion {
+fn place_all(fragments: [Material], order: [Study], max_per_chain: Size) -> Suggestion {
   var queues = fragments.map(start => Queue { start, untouched_ug: start.untouched_ug() })
   var unplaced = List<Size>(), untouched_spent_ug = 0
   for study in order {
-    place = cheapest_place(queues, study, max_per_fragment) else {
+    place = cheapest_place(queues, study, max_per_chain) else {
       unplaced.push(study.index)
       continue
     }
@@ -62,20 +64,20 @@ fn Queue.cost_of(self, study: Study) -> Cost {
 
 data Place { fragment: Size, position: Size, cost: Cost }
 
-spec fn can_take(queue: Queue, study: Study, max_per_fragment: Size) -> Bool {
-  queue.studies.size < max_per_fragment
+spec fn can_take(queue: Queue, study: Study, max_per_chain: Size) -> Bool {
+  queue.studies.size < max_per_chain
     and protocol.suits(study.terms, queue.start)
-    and queue.position_for(study) is not none
+    and queue.nearest_position(study) is not none
 }
 
-fn cheapest_place(queues: [Queue], study: Study, max_per_fragment: Size) -> Place? {
+fn cheapest_place(queues: [Queue], study: Study, max_per_chain: Size) -> Place? {
   // A study gets a place if any queue can take it, and none that can would spend less on it.
-  claim (result is none) == every queue in queues { not can_take(queue, study, max_per_fragment) }
+  claim (result is none) == every queue in queues { not can_take(queue, study, max_per_chain) }
   claim if result is some(place) {
     place.fragment < queues.size
-      and can_take(queues[place.fragment], study, max_per_fragment)
+      and can_take(queues[place.fragment], study, max_per_chain)
       and every queue in queues {
-        if can_take(queue, study, max_per_fragment) {
+        if can_take(queue, study, max_per_chain) {
           study.terms.spends(queues[place.fragment].untouched_ug)
             <= study.terms.spends(queue.untouched_ug)
         }
@@ -86,25 +88,25 @@ fn cheapest_place(queues: [Queue], study: Study, max_per_fragment: Size) -> Plac
   for fragment, queue in queues {
     invariant if best is some(place) {
       place.fragment < fragment
-        and can_take(queues[place.fragment], study, max_per_fragment)
+        and can_take(queues[place.fragment], study, max_per_chain)
         and place.cost.untouched_spent_ug == study.terms.spends(queues[place.fragment].untouched_ug)
     }
 
-    if queue.studies.size >= max_per_fragment { continue }
+    if queue.studies.size >= max_per_chain { continue }
     if study.terms.refusal(queue.start) is not none { continue }
 
     cost = queue.cost_of(study)
     if best is some(place) and place.cost <= cost { continue }
-    if queue.position_for(study) is some(position) { best = Place { fragment, position, cost } }
+    if queue.nearest_position(study) is some(position) { best = Place { fragment, position, cost } }
   }
 
   best
 }
 
-// Returns where the study can go, as near as possible to its place in order of harshness.
-fn Queue.position_for(self, study: Study) -> Size? {
+// Returns the position nearest to its ideal one at which every study would have enough mass.
+fn Queue.nearest_position(self, study: Study) -> Size? {
   (first, last) = openings(@studies, study)
-  ideal = @studies.count(other => other.harshness() <= study.harshness())
+  ideal = ideal_position(@studies, study)
   var best: Size? = none
   for position in first..=last {
     if best is some(found) and (found - ideal).abs() <= (position - ideal).abs() { break }
