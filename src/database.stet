@@ -2,6 +2,8 @@
 import server/db
 import server/db_rules
 import server/idempotency_sql
+import ./schema/exposures
+import ./schema/replaced
 
 pub type Migrations {}
 
@@ -56,16 +58,7 @@ pub Migrations is db.Schema {
           where parent.id = fragment.parent_id and not parent.exposures <@ fragment.exposures)
         """,
     ),
-    db_rules.on_update(
-      "history_is_only_added_to",
-      "fragment",
-      """
-        new.exposures @> old.exposures
-          and (new.id, new.grain, new.mass_ug) = (old.id, old.grain, old.mass_ug)
-          and new.parent_id is not distinct from old.parent_id
-          and (old.loss_ug is null or new.loss_ug = old.loss_ug)
-        """,
-    ),
+    replaced.history_is_only_added_to,
     db_rules.on_delete("fragment_is_kept", "fragment", "false"),
     db.step(
       "create_treatment",
@@ -176,18 +169,7 @@ pub Migrations is db.Schema {
         """,
     ),
     db_rules.on_insert("loan_starts_as_planned", "loan", "new.status = 'planned'"),
-    db_rules.on_update(
-      "study_gets_suitable_material",
-      "loan",
-      """
-        new.status not in ('shipped', 'received')
-          or (new.status, new.fragment_id, new.study_id) = (old.status, old.fragment_id, old.study_id)
-          or exists (
-            select 1 from fragment, study
-            where fragment.id = new.fragment_id and study.id = new.study_id
-              and fragment.mass_ug >= study.min_ug and not fragment.exposures && study.forbids)
-        """,
-    ),
+    replaced.study_gets_suitable_material,
     db.step(
       "add_treatment_loan",
       "alter table treatment add column loan_id bigint references loan",
@@ -214,19 +196,9 @@ pub Migrations is db.Schema {
         """,
     ),
     db_rules.on_delete("study_is_kept", "study", "false"),
-    db_rules.on_update("technique_is_final", "technique", "false"),
+    replaced.technique_is_final,
     db_rules.on_delete("technique_is_kept", "technique", "false"),
-    // A loan is the record of who had what, so it only moves forward, and is given a fragment once.
-    db_rules.on_update(
-      "loan_moves_forward",
-      "loan",
-      """
-        new.status = old.status
-          or (old.status = 'planned' and new.status in ('shipped', 'canceled'))
-          or (old.status = 'shipped' and new.status in ('received', 'canceled'))
-          or (old.status = 'received' and new.status = 'returned')
-        """,
-    ),
+    replaced.loan_moves_forward,
     db_rules.on_update(
       "loan_keeps_its_terms",
       "loan",
@@ -243,16 +215,7 @@ pub Migrations is db.Schema {
       "loan",
       "exists (select 1 from study where study.id = new.study_id and study.lab_id = new.lab_id)",
     ),
-    db_rules.on_update(
-      "loan_waits_its_turn",
-      "loan",
-      """
-        new.status <> 'shipped' or not exists (
-          select 1 from loan earlier
-          where earlier.plan_id = new.plan_id and earlier.chain_id = new.chain_id
-            and earlier.position < new.position and earlier.is_open)
-        """,
-    ),
+    replaced.loan_waits_its_turn,
     // Without these two, material could come back from a lab looking just as it did when it left.
     db_rules.on_update(
       "returned_fragment_is_weighed",
@@ -277,18 +240,7 @@ pub Migrations is db.Schema {
       "study",
       "(status = 'scheduled') = exists (select 1 from loan where loan.study_id = study.id and loan.is_open)",
     ),
-    // One row that the program can't read would fail every list that has it, and a misspelled
-    // exposure would match nothing that a study forbids. A new Exposure needs a step that replaces
-    // this function.
-    db.step(
-      "create_are_exposures",
-      """
-        create function are_exposures(names text[]) returns boolean language sql immutable as $$
-          select coalesce(array_ndims(names), 1) = 1
-            and names <@ array['air', 'coating', 'resin', 'water', 'heat', 'radiation', 'split']
-        $$
-        """,
-    ),
+    replaced.create_are_exposures,
     db.step(
       "check_fragment_values",
       """
@@ -368,16 +320,7 @@ pub Migrations is db.Schema {
     ),
     // The rules about a completed study are only checked on an update.
     db_rules.on_insert("study_starts_as_proposed", "study", "new.status = 'proposed'"),
-    // An older build can't read a row that has `residue`.
-    db.step(
-      "add_residue",
-      """
-        create or replace function are_exposures(names text[]) returns boolean language sql immutable as $$
-          select coalesce(array_ndims(names), 1) = 1
-            and names <@ array['air', 'coating', 'resin', 'water', 'heat', 'radiation', 'split', 'residue']
-        $$
-        """,
-    ).block_rollback(),
+    exposures.add_residue,
     // The pieces inherit it. Those that were returned before this rule stay as they are.
     db_rules.on_update(
       "consumed_fragment_leaves_residue",
