@@ -2,8 +2,12 @@
 import server/db
 import server/db_rules
 import server/idempotency_sql
+import ./schema/account
 import ./schema/exposures
+import ./schema/fragment
 import ./schema/replaced
+import ./schema/technique
+import ./schema/treatment
 
 pub type Migrations {}
 
@@ -13,85 +17,17 @@ pub Migrations is db.Schema {
   steps = [
     db.app_id("3f83d6cc1477581a"),
     idempotency_sql.create_table,
-    db.step(
-      "create_account",
-      """
-        create table account (
-          id bigserial primary key,
-          name text not null,
-          role text not null,
-          token_hash bytea unique);
-        insert into account (name, role) values ('admin', 'curator')
-        """,
-    ),
-    // A grain is a fragment with no parent. A fragment's `loss_ug` is null until it's divided.
-    db.step(
-      "create_fragment",
-      """
-        create table fragment (
-          id bigserial primary key,
-          grain text not null,
-          parent_id bigint check (parent_id < id),
-          mass_ug bigint not null check (mass_ug > 0),
-          exposures text[] not null,
-          loss_ug bigint check (loss_ug >= 0),
-          unique (grain, id),
-          foreign key (grain, parent_id) references fragment (grain, id));
-        create unique index grain_named_once on fragment (grain) where parent_id is null;
-        create index fragment_by_parent on fragment (parent_id)
-        """,
-    ),
-    db_rules.always(
-      "mass_balances",
-      "fragment",
-      """
-        (select coalesce(sum(piece.mass_ug), 0) from fragment piece where piece.parent_id = fragment.id)
-          = case when loss_ug is null then 0 else mass_ug - loss_ug end
-        """,
-    ),
-    db_rules.always(
-      "exposures_are_inherited",
-      "fragment",
-      """
-        not exists (
-          select 1 from fragment parent
-          where parent.id = fragment.parent_id and not parent.exposures <@ fragment.exposures)
-        """,
-    ),
+    account.create_account,
+    fragment.create_fragment,
+    fragment.mass_balances,
+    fragment.exposures_are_inherited,
     replaced.history_is_only_added_to,
-    db_rules.on_delete("fragment_is_kept", "fragment", "false"),
-    db.step(
-      "create_treatment",
-      """
-        create table treatment (
-          id bigserial primary key,
-          fragment_id bigint not null references fragment,
-          exposures text[] not null,
-          note text not null,
-          recorded_by bigint not null references account,
-          recorded_at timestamptz not null default now());
-        create index treatment_by_fragment on treatment (fragment_id, id)
-        """,
-    ),
-    db_rules.on_insert(
-      "treatment_is_applied",
-      "treatment",
-      "exists (select 1 from fragment where id = new.fragment_id and exposures @> new.exposures)",
-    ),
-    db_rules.on_update("treatment_is_final", "treatment", "false"),
-    db_rules.on_delete("treatment_is_kept", "treatment", "false"),
-    db.step(
-      "create_technique",
-      """
-        create table technique (
-          id bigserial primary key,
-          name text not null unique,
-          forbids text[] not null,
-          exposes text[] not null,
-          loss_ug bigint not null check (loss_ug >= 0),
-          pieces bigint not null check (pieces >= 0))
-        """,
-    ),
+    fragment.fragment_is_kept,
+    treatment.create_treatment,
+    treatment.treatment_is_applied,
+    treatment.treatment_is_final,
+    treatment.treatment_is_kept,
+    technique.create_technique,
     // A study has its own copy of its technique's terms, with what the lab added to them.
     db.step(
       "create_study",
@@ -170,10 +106,7 @@ pub Migrations is db.Schema {
     ),
     db_rules.on_insert("loan_starts_as_planned", "loan", "new.status = 'planned'"),
     replaced.study_gets_suitable_material,
-    db.step(
-      "add_treatment_loan",
-      "alter table treatment add column loan_id bigint references loan",
-    ),
+    treatment.add_treatment_loan,
     // `study_gets_suitable_material` is only as good as the terms that it reads.
     db_rules.on_insert(
       "study_follows_its_technique",
@@ -197,7 +130,7 @@ pub Migrations is db.Schema {
     ),
     db_rules.on_delete("study_is_kept", "study", "false"),
     replaced.technique_is_final,
-    db_rules.on_delete("technique_is_kept", "technique", "false"),
+    technique.technique_is_kept,
     replaced.loan_moves_forward,
     db_rules.on_update(
       "loan_keeps_its_terms",
@@ -241,27 +174,9 @@ pub Migrations is db.Schema {
       "(status = 'scheduled') = exists (select 1 from loan where loan.study_id = study.id and loan.is_open)",
     ),
     replaced.create_are_exposures,
-    db.step(
-      "check_fragment_values",
-      """
-        alter table fragment add constraint fragment_is_readable
-          check (are_exposures(exposures) and mass_ug <= 1000000000000)
-        """,
-    ),
-    db.step(
-      "check_treatment_values",
-      """
-        alter table treatment add constraint treatment_is_readable check (are_exposures(exposures))
-        """,
-    ),
-    db.step(
-      "check_technique_values",
-      """
-        alter table technique add constraint technique_is_readable check (
-          are_exposures(forbids) and are_exposures(exposes)
-            and loss_ug <= 1000000000000 and pieces <= 1000)
-        """,
-    ),
+    fragment.check_fragment_values,
+    treatment.check_treatment_values,
+    technique.check_technique_values,
     db.step(
       "check_study_values",
       """
@@ -282,21 +197,9 @@ pub Migrations is db.Schema {
             and untouched_spent_ug between 0 and 1000000000000)
         """,
     ),
-    db.step(
-      "check_account_values",
-      "alter table account add constraint account_is_readable check (role in ('lab', 'curator'))",
-    ),
-    // A division gives its pieces `split` with no treatment, so `treatment_is_applied` misses that.
-    db_rules.on_insert("fragment_starts_whole", "fragment", "new.loss_ug is null"),
-    db_rules.on_update(
-      "several_pieces_are_split",
-      "fragment",
-      """
-        old.loss_ug is not null or (
-          select count(*) < 2 or bool_and('split' = any(piece.exposures))
-          from fragment piece where piece.parent_id = new.id)
-        """,
-    ),
+    account.check_account_values,
+    fragment.fragment_starts_whole,
+    fragment.several_pieces_are_split,
     // A technique that splits has done so even if only one piece comes back.
     db_rules.on_update(
       "completed_cut_leaves_split_pieces",
@@ -309,15 +212,7 @@ pub Migrations is db.Schema {
             where piece.parent_id = loan.fragment_id and 'split' <> all(piece.exposures)))
         """,
     ),
-    // The admin signs in by ADMIN_TOKEN alone, so changing that setting ends all of its access.
-    db.step(
-      "check_admin_has_no_stored_token",
-      """
-        update account set token_hash = null where id = 1;
-        alter table account add constraint admin_has_no_stored_token
-          check (id <> 1 or token_hash is null)
-        """,
-    ),
+    account.check_admin_has_no_stored_token,
     // The rules about a completed study are only checked on an update.
     db_rules.on_insert("study_starts_as_proposed", "study", "new.status = 'proposed'"),
     exposures.add_residue,
@@ -466,87 +361,12 @@ pub Migrations is db.Schema {
                 and step.chip_ug + step.chip_ug * plan.chip_margin_percent / 100)
         """,
     ),
-    // So a fragment that awaits its cut can't be divided in any other way. A step from db_rules
-    // would also run for each of the thousands of fragments that a late exposure updates.
-    db.step(
-      "cut_leaves_no_chain_without_a_chip",
-      """
-        create function check_chains_have_chips() returns trigger language plpgsql as $$
-        begin
-          if exists (
-            select 1 from loan
-            where loan.chain_id = new.id and loan.is_open and loan.chip is not null
-            group by loan.chip having count(loan.fragment_id) = 0)
-          then
-            raise check_violation using constraint = tg_name, message = tg_name || ' is broken';
-          end if;
-          return null;
-        end $$;
-        create constraint trigger cut_leaves_no_chain_without_a_chip after update of loss_ug on fragment
-          deferrable initially deferred for each row
-          when (old.loss_ug is null and new.loss_ug is not null)
-          execute function check_chains_have_chips()
-        """,
-    ),
-    // A mass only changes if nothing holds the fragment, and its latest treatment records the
-    // change. Like the rule above, it's a plain trigger so that a late exposure doesn't run it.
-    db.step(
-      "correction_is_free_and_recorded",
-      """
-        create function check_correction() returns trigger language plpgsql as $$
-        begin
-          if exists (select 1 from loan where loan.fragment_id = new.id and loan.is_open)
-            or exists (
-              select 1 from loan where loan.chain_id = new.id and loan.is_open and loan.chip is not null)
-          then
-            raise check_violation using constraint = 'held_mass_is_final', message = 'held_mass_is_final is broken';
-          end if;
-          if (select note from treatment where fragment_id = new.id order by id desc limit 1)
-            is distinct from format('Mass corrected from %s to %s micrograms.', old.mass_ug, new.mass_ug)
-          then
-            raise check_violation using constraint = 'correction_is_noted', message = 'correction_is_noted is broken';
-          end if;
-          return null;
-        end $$;
-        create constraint trigger correction_is_free_and_recorded after update of mass_ug on fragment
-          deferrable initially deferred for each row when (new.mass_ug <> old.mass_ug)
-          execute function check_correction()
-        """,
-    ),
-    // This replaces `history_is_only_added_to`. A grain's mass may now change until it's divided. A
-    // piece's never does, since it has been balanced against its parent.
-    db_rules.on_update(
-      "fragment_keeps_its_history",
-      "fragment",
-      """
-        new.exposures @> old.exposures
-          and (new.id, new.grain) = (old.id, old.grain)
-          and (new.mass_ug = old.mass_ug or (new.parent_id is null and new.loss_ug is null))
-          and new.parent_id is not distinct from old.parent_id
-          and (old.loss_ug is null or new.loss_ug = old.loss_ug)
-        """,
-    ),
+    fragment.cut_leaves_no_chain_without_a_chip,
+    fragment.correction_is_free_and_recorded,
+    fragment.fragment_keeps_its_history,
     db_rules.drop("history_is_only_added_to"),
-    // An older build would offer a retired technique, and couldn't register any.
-    db.step(
-      "add_technique_retired",
-      """
-        alter table technique
-          add column retired boolean not null default false,
-          drop constraint technique_name_key;
-        create unique index technique_offered_once on technique (name) where not retired
-        """,
-    ).block_rollback(),
-    // This replaces `technique_is_final`. A technique may now be retired, which is for good.
-    db_rules.on_update(
-      "technique_keeps_its_terms",
-      "technique",
-      """
-        (new.id, new.name, new.forbids) = (old.id, old.name, old.forbids)
-          and (new.exposes, new.loss_ug, new.pieces) = (old.exposes, old.loss_ug, old.pieces)
-          and (new.retired or not old.retired)
-        """,
-    ),
+    technique.add_technique_retired,
+    technique.technique_keeps_its_terms,
     db_rules.drop("technique_is_final"),
     db_rules.on_insert(
       "study_has_a_technique_on_offer",
