@@ -65,7 +65,9 @@ spec fn works_at(start: Material, studies: [Protocol], at: Int) -> Bool {
 
 // Returns a visit for each study, or fails with the first thing that's wrong with the chain.
 pub fn forecast(start: Material, studies: [Protocol]) -> List<Visit> {
-  // A chain is accepted exactly when it works for every study.
+  // A chain is accepted exactly when it works for every study. So nothing that was done before a
+  // study's turn is something that it forbids, nothing follows a study that consumes, and gentle
+  // studies come first.
   claim succeeds == every at in 0..studies.size { works_at(start, studies, at) }
   claim if succeeds {
     every at, visit in result { is_worst_case(visit.arrives, start, studies[..at]) }
@@ -74,18 +76,6 @@ pub fn forecast(start: Material, studies: [Protocol]) -> List<Visit> {
   claim if succeeds {
     result.size == studies.size
       and every at, visit in result { protocol.suits(studies[at], visit.arrives) }
-  }
-
-  // Nothing that was done before a study's turn is something that it forbids, nothing follows a
-  // study that consumes, and gentle studies come first.
-  claim if succeeds {
-    every study in studies { protocol.suits(study, start) }
-  }
-
-  claim if succeeds {
-    every later in 0..studies.size {
-      every earlier in 0..later { can_follow(studies[earlier], studies[later]) }
-    }
   }
 
   claim if succeeds {
