@@ -13,7 +13,7 @@
    than it showed, if the masses on record are right, and cuts and labs keep to what was planned.
 7. A lab sees and records only its own studies and loans, and only curators decide who gets what.
 8. No write begins for a token that has been replaced.
-9. No return counts what's left from a consuming study that ran as untouched.
+9. Once a study that consumes has run, its return leaves nothing that counts as untouched.
 10. A chain that's planned on a chip starts with a piece of its own, within the range shown, and never
     gets the rest of the fragment.
 11. Only a curator can correct a mass, and never that of material that's promised or lent, except in
@@ -22,37 +22,28 @@
 13. A 409 for losing a race has the `code` that coming second would get.
 
 ## Other rules
+README.md explains the words, and has the rules that a user needs first. These are the rest.
 
 ### Material
-- Material is untouched if it has no exposure but `split`. A piece that was only broken off is as
-  fresh as its grain was.
 - An exposure that comes to light late is recorded, and reaches every fragment that came from that
   material. A study may have received one by then, and all the service can do is say so.
 - A division is refused for an unknown fragment, then as `fragment_unavailable`, then for too many
   pieces (400), then as `divided`, and then as `unbalanced`.
-- Names, a technique's or a study's terms, recorded losses and treatments can't be edited, even to mend a
-  mistake.
+- Names, a study's terms, recorded losses and treatments can't be edited, even to mend a mistake.
 
 ### Studies
-- A study can forbid any exposure, and not just the three that the spec names.
-- A study is gentle if its technique exposes nothing, loses nothing and returns one piece. A plan
-  that has a gentle study after any other is refused, even if a curator wrote it.
+- A study can forbid any exposure, including `split` and `residue`.
 - A study's `min_ug` has to be more than its technique's loss, unless the technique consumes.
 - Retiring a technique can't be undone. A new study of it gets 409 `retired` before its `min_ug` is
   compared with the technique's loss.
 
 ### Plans
-- Material is only lent through an adopted plan, and comes back to the curators between labs.
-- After a split, the heaviest piece goes on and the others are free. A plan only counts on an even
-  share for that piece, but counts the whole fragment as spent if a later study alters any of it.
+- A plan only counts on an even share going on from a study that splits, but counts the whole fragment as
+  spent if a later study alters any of it.
 - A written plan is refused for its first chain that has a fault. A chain's fragment and chip are checked
   first, then that all its studies are available, and then that each would get what it needs.
-- A draft reserves nothing. It can't be adopted once its figures no longer hold, or once another plan
-  has one of its fragments or studies.
-- A suggestion serves the most studies first. So without `chips`, or for a study that forbids `split`,
-  it will consume a large untouched grain for a study that needs 1 µg, if there's no other. Being
-  greedy, it can also spend an untouched grain where a better plan spends none. Curators see the
-  figure before they adopt.
+- A draft can't be adopted once its figures no longer hold, or once another plan has one of its fragments
+  or studies.
 - A suggestion with `chips` aims at the most studies, then the least spending, then the fewest
   fragments cut. It keeps four rules:
   - It uses no chips unless it then serves more studies than it would without, or as many for less.
@@ -64,12 +55,10 @@
   if a fragment that it picked by itself has become `residue`. A curator's own plan may use residue.
 
 ### Chips and cuts
-- A plan may take several chips off a fragment or use it whole, but not both. A chip's chain is judged
-  as arriving at `chip_ug` with its fragment's exposures and `split`, and spends as if the chip were at
-  its heaviest. If the fragment is untouched, its first step also spends `chip_loss_ug`. The rest of the
-  fragment isn't spent.
-- Adopting cuts nothing. The plan holds a fragment until it's cut, or until all the loans of its chips
-  are canceled. Until then it can't be divided or planned, and those loans have no fragment.
+- A plan may take several chips off a fragment or use it whole, but not both. The rest of a fragment that
+  gives chips isn't spent.
+- A fragment awaits its cut until that's recorded, or until all the loans of its chips are canceled. Until
+  then it can't be divided in another way, or planned again.
 - A cut has an entry for every planned chip, even one whose loans are all canceled. Each chip goes to
   the first loan of its chain that's still planned, or else is free. A null cancels that chain's loans.
 - A cut is recorded even if it lost more than its plan allowed, or if the fragment has been exposed
@@ -85,20 +74,16 @@
 - A return is recorded even if it lost more, or came back in more pieces, than its technique allows.
   If that leaves the next study unsuited, shipping is refused until a curator cancels that loan. If
   nothing comes back, the rest of the chain is canceled.
+- Of a return's heaviest pieces, the first that's listed goes on. The other pieces are free.
 - A study whose loan is canceled, or is returned with `study_ran` false, is approved and waiting again.
-- A loan that has been received can't be canceled, only returned. Canceling a shipment hands its
-  fragment on unweighed. To record new masses, or a parcel that's lost, return it instead.
+- A loan that has been received can't be canceled, only returned.
 - A shipment that's returned without a receipt keeps a null `received_at`, whether or not its material
   suited the study.
-- A loan's `spoiled_by` lists what its material is known to have that its study forbids, apart from
-  what that lab did to it. A curator's report on the lent fragment counts, since it has no date. So
-  does the lab's own, until it has received the material. A loan that waits behind another in its chain
-  lists nothing until its turn, unless its chip is still to be cut.
+- A curator's report on a lent fragment counts in that loan's `spoiled_by` even after the receipt, since
+  it doesn't say when the exposure happened.
 - A curator's receipt with `before_treatments` leaves out the treatments on that loan, whoever recorded
   them, and they stay on the fragment. An exposure that's inherited, or that's also recorded outside
   that loan, still refuses it. The loan's own lab gets 403 for it, whatever the loan's status.
-- A lab can record a treatment from the shipment on, even after its loan is returned or canceled.
-  Nobody reviews it, and it marks all that has come of that fragment for good.
 
 ### Corrections
 - A correction isn't a loss or a gain. It changes the registered mass, and leaves a grain as untouched as
@@ -117,5 +102,5 @@
   are. Of what they say, it only sees the mass and the exposures of material that's promised or lent
   to it.
 - A chain has at most 50 studies, a division or a return 1,000 pieces, and a grain a tonne. A name has 1 to
-  100 characters, a study's title 1 to 200, and a treatment's note at most 2,000. Labs have no quotas,
-  since curators choose who gets an account.
+  100 characters, a study's title 1 to 200, and a treatment's note at most 2,000. Nothing limits a
+  grain's fragments, or how much a lab adds, since curators choose who gets an account.
