@@ -19,13 +19,13 @@ pub fn status_of(path: Str) -> Text { curator().get(path).text_at("status") }
 // fragment also shows the field of it that `on` names.
 pub fn statuses(list_path: Str, on: Str = "id") -> Text {
   items = curator().get(list_path)
-  List
-    .filled_by(items.int_at("items.size"), at => {
-      item = json.parse(items.json_at("items.{at}"))
-      status = item.at("status").text()
-      if item.at("fragment").at(on).opt_int() is some(held) { "{status} on {held}" } else { status }
-    })
-    .join(", ")
+  described = List.filled_by(items.int_at("items.size"), at => {
+    item = json.parse(items.json_at("items.{at}"))
+    status = item.at("status").text()
+    if item.at("fragment").at(on).opt_int() is some(held) { "{status} on {held}" } else { status }
+  })
+
+  described.join(", ")
 }
 
 pub fn mass_of(fragment_id: Int) -> Int {
